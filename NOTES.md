@@ -1,0 +1,23 @@
+# Notes
+
+## Open questions about the spec
+- **Does a dispute over an answer that controls nothing make an interview incomplete?** The spec
+  only says so of answers that control the path. Here it doesn't: the interview is complete, but the
+  answer stays out of the totals and is listed for a return visit.
+- **Does a supervisor outrank an interviewer?** Here, only over what they had seen. Different answers
+  given without sight of each other are a dispute, whoever gave them. An interviewer can't overwrite
+  a supervisor: contradicting one opens a dispute, which lasts until the interviewer agrees or a
+  supervisor answers again.
+- **What if both sides of a dispute lead down the same branch,** as ages of 34 and 35 do? The branch
+  still waits, since the return visit may find a third answer.
+- **Do incomplete interviews count?** Their usable answers do. The totals say how many interviews
+  are complete.
+- **Can a household be empty?** Here an interview is incomplete until somebody is on its list.
+
+## What must always hold
+1. An answer on a skipped branch never enters the totals, and never decides what else is asked.
+2. When a branch reopens, its answers come back exactly as they were.
+3. An answer stays with its person, whoever is added to the household, removed or renamed.
+4. An interview is never called complete while an answer that controls its path is disputed.
+5. An answer is never lost, to a crash, to the network or to somebody who hadn't seen it.
+6. Tablets that have heard the same things print the same report, in whatever order they heard them.
