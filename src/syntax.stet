@@ -1,0 +1,58 @@
+// What questionnaires and scripts share: one statement on each line, made of words, numbers and
+// quoted text, with comments after a #.
+import scan { Scanner }
+
+// A mistake in a file, or a line of a script that a tablet refused.
+pub data BadLine { number: Int, message: Text }
+
+const word_bytes = ascii_set_where(c => c is 'a'..='z' | 'A'..='Z' | '0'..='9' | '_' | '-')
+const number_bytes = ascii_set("-0123456789")
+
+// Calls `read_statement` on each line that has one. It has to read the whole line.
+pub fn each_statement(text: Str, read_statement: fn(Int, edit Scanner) fails scan.ParseError) {
+  for index, line in text.trim_prefix("\u{feff}").lines() {
+    var input = scan.new(line, scan.Comments { line: "#" })
+    if input.skip_to_token() is none { continue }
+    read_statement(index + 1, edit input) catch e {
+      fail BadLine { number: index + 1, message: e.message }
+    }
+
+    if input.skip_to_token() is not none {
+      fail BadLine { number: index + 1, message: "unexpected `{input.rest}`" }
+    }
+  }
+}
+
+pub fn eat_keyword(edit input: Scanner, keyword: Str) -> Bool {
+  input.eat_keyword(keyword, word_bytes)
+}
+
+// `expected` says what the word stands for, for the message if there's none.
+pub fn read_word(edit input: Scanner, expected: Str) -> Text {
+  word = input.eat_word(word_bytes)
+  if word.is_empty() { fail input.error("expected {expected}") }
+  word
+}
+
+pub fn read_number(edit input: Scanner) -> Int {
+  input.eat_word(number_bytes).to_int() else fail input.error("expected a whole number")
+}
+
+// Reads text in double quotes, in which a quote is written twice.
+pub fn read_quoted(edit input: Scanner, expected: Str) -> Text {
+  if not input.eat_token("\"") { fail input.error("expected {expected}, in quotes") }
+  var text = ""
+  loop {
+    text.add(input.eat_until('"'))
+    if not input.eat("\"") { fail input.error("a quote isn't closed") }
+    if not input.eat("\"") { break }
+    text.add("\"")
+  }
+
+  if text.is_blank() { fail input.error("expected {expected} between the quotes") }
+  if text.chars.any(c => c.is_unsafe_to_print()) {
+    fail input.error("quoted text can't have control characters")
+  }
+
+  text
+}
