@@ -37,7 +37,8 @@ fn print(text: Str) {
 
 fn list_questions(form: Questionnaire) -> Text {
   rows = form.questions.map(question => {
-    row: List<Text> = [question.name, question.scope.name, question.kind.describe()]
+    var row: List<Text> = [question.name, question.scope.name, question.kind.describe()]
+    if not question.conditions.is_empty() { row.push("if {form.describe(question.conditions)}") }
     row
   })
 

@@ -4,6 +4,7 @@ import server/scenarios { CommandResult, run_command, write_file }
 const small_form = """
   household tenure "Owned or rented?" choice owned, rented
   person age "How old?" number 0..120
+  person works "In work?" choice yes, no if age >= 15
   """
 
 fn with_tool(scene: fn()) {
@@ -16,6 +17,7 @@ test "check lists the questions" with scenarios {
       stdout: """
         tenure  household  one of owned, rented
         age     person     a number from 0 to 120
+        works   person     one of yes, no          if age >= 15
 
         """,
     }

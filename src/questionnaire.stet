@@ -10,7 +10,34 @@ pub type Kind = number(Bounds) | choice(Choices) | text
 // An answer. A choice is held as its text.
 pub type Value = number(Int) | text(Text)
 
-pub data Question { name: Text, prompt: Text, scope: Scope, kind: Kind }
+// A symbol comes before any other that it starts with, since they're tried in order.
+pub table Operator | symbol: Str {
+  at_most          | "<="
+  at_least         | ">="
+  differs          | "!="
+  below            | "<"
+  above            | ">"
+  equals           | "="
+}
+
+// Tests the answer to an earlier question. Only numbers are tested for their order.
+pub data Comparison { question: Size, operator: Operator, value: Value }
+
+pub type Condition =
+  | compare(Comparison)
+  | negated(Condition)
+  | all_of(List<Condition>)
+  | any_of(List<Condition>)
+  | anyone(Condition)  // It holds for some member of the household.
+
+pub data Question {
+  name: Text,
+  prompt: Text,
+  scope: Scope,
+  kind: Kind,
+  conditions: List<Condition> = [],  // It applies if all of them hold: its sections', then its own.
+  controls_path: Bool = false,       // Some condition tests its answer.
+}
 
 // Questions are asked in this order, and other modules refer to them by position.
 pub data Questionnaire { questions: List<Question> = [] }
@@ -32,5 +59,33 @@ pub fn Kind.describe(self) -> Text {
     :number(bounds) => "a number from {bounds.low} to {bounds.high}"
     :choice(choices) => "one of {choices.join(", ")}"
     :text => "any text"
+  }
+}
+
+// Returns the conditions as a questionnaire would have them, joined by "and".
+pub fn Questionnaire.describe(self, conditions: [Condition]) -> Text {
+  if conditions is [only] { return @describe_one(only) }
+  conditions
+    .map(part => if part is :any_of(_) { "({@describe_one(part)})" } else { @describe_one(part) })
+    .join(" and ")
+}
+
+fn Questionnaire.describe_one(self, condition: Condition) -> Text {
+  match condition {
+    :compare(comparison) => {
+      name = @questions[comparison.question].name
+      "{name} {comparison.operator.symbol} {comparison.value.describe()}"
+    }
+    :negated(inner) => "not ({@describe_one(inner)})"
+    :all_of(parts) => @describe(parts)
+    :any_of(parts) => parts.map(part => @describe_one(part)).join(" or ")
+    :anyone(inner) => "anyone({@describe_one(inner)})"
+  }
+}
+
+pub fn Value.describe(self) -> Text {
+  match self {
+    :number(n) => "{n}"
+    :text(text) => text
   }
 }

@@ -1,28 +1,79 @@
 // Reads a questionnaire from the format that README.md describes.
 import scan { Scanner }
-import ./questionnaire { Bounds, Kind, Question, Questionnaire, Scope }
-import ./syntax { eat_keyword, read_number, read_quoted, read_word }
+import ./condition_syntax { read_condition }
+import ./questionnaire { Bounds, Condition, Kind, Question, Questionnaire, Scope }
+import ./syntax { BadLine, eat_keyword, read_number, read_quoted, read_word }
+
+// A section that has begun, and hasn't ended yet.
+data Section { line_number: Int, condition: Condition }
 
 pub fn parse(text: Str) -> Questionnaire {
-  var form = Questionnaire {}
-  syntax.each_statement(text, (_, edit input) => {
-    form.questions.push(read_question(edit input, form))
+  var form = Questionnaire {}, sections = List<Section>()
+  syntax.each_statement(text, (line_number, edit input) => {
+    if eat_keyword(edit input, "section") {
+      if not eat_keyword(edit input, "if") { fail input.error("expected `if`") }
+      sections.push(Section { line_number, condition: read_condition(edit input, form) })
+    } else if eat_keyword(edit input, "end") {
+      if sections.pop() is none { fail input.error("there's no section to end") }
+    } else {
+      add_question(edit form, read_question(edit input, form, sections))
+    }
   })
 
+  if sections.last() is some(section) {
+    fail BadLine { number: section.line_number, message: "this section has no `end`" }
+  }
+
   if form.questions.is_empty() {
-    fail syntax.BadLine { number: 1, message: "there are no questions" }
+    fail BadLine { number: 1, message: "there are no questions" }
   }
 
   form
 }
 
-fn read_question(edit input: Scanner, earlier: Questionnaire) -> Question {
-  starts = "`household` or `person`"
+fn add_question(edit form: Questionnaire, take question: Question) {
+  for condition in question.conditions {
+    for tested in tested_questions(condition, looks_in_anyone: true) {
+      form.questions[tested].controls_path = true
+    }
+  }
+
+  form.questions.push(question)
+}
+
+fn tested_questions(condition: Condition, looks_in_anyone: Bool) -> List<Size> {
+  match condition {
+    :compare(comparison) => [comparison.question]
+    :negated(inner) => tested_questions(inner, looks_in_anyone)
+    :all_of(parts) | :any_of(parts) =>
+      parts.flat_map(part => tested_questions(part, looks_in_anyone))
+    :anyone(inner) => if looks_in_anyone { tested_questions(inner, looks_in_anyone) } else { [] }
+  }
+}
+
+fn read_question(edit input: Scanner, earlier: Questionnaire, sections: [Section]) -> Question {
+  starts = "`household`, `person`, `section` or `end`"
   scope = Scope.from_name(read_word(edit input, starts)) else fail input.error("expected {starts}")
   name = read_word(edit input, "the question's name")
+  if name is "not" | "anyone" { fail input.error("a question can't be named {name}") }
   if earlier.find(name) is not none { fail input.error("there's already a question named {name}") }
   prompt = read_quoted(edit input, "the question's wording")
-  Question { name, prompt, scope, kind: read_kind(edit input) }
+  kind = read_kind(edit input)
+
+  var conditions = sections.map(section => section.condition)
+  if eat_keyword(edit input, "if") { conditions.push(read_condition(edit input, earlier)) }
+  if scope == :household {
+    for position in conditions.flat_map(part => tested_questions(part, looks_in_anyone: false)) {
+      tested = earlier.questions[position]
+      if tested.scope == :person {
+        fail input.error(
+          "{name} is about the household, so it needs anyone(...) to test {tested.name}"
+        )
+      }
+    }
+  }
+
+  Question { name, prompt, scope, kind, conditions }
 }
 
 fn read_kind(edit input: Scanner) -> Kind {

@@ -45,3 +45,58 @@ test problem {
   `person a "A?" choice x y`    => "1: unexpected `y`"
   "person a \"A?\" text\nhousehold a \"B?\" text" => "2: there's already a question named a"
 }
+
+const three_questions = """
+  person age "Age?" number 0..120
+  person works "Works?" choice yes, no
+  person job "Job?" text
+
+  """
+
+// Reads these lines after three questions, and returns the last question's condition or the
+// problem.
+fn last_condition(lines: Str) -> Text {
+  form = parse(three_questions + lines) catch e { return "{e.number}: {e.message}" }
+  form.describe(form.questions[form.questions.size - 1].conditions)
+}
+
+fn condition(text: Str) -> Text { last_condition("person last \"Last?\" text if {text}") }
+
+test condition {
+  "age>=15"                                => "age >= 15"
+  "(age < 5) or (age > 9 and works != no)" => "age < 5 or age > 9 and works != no"
+  "(age < 5 or age > 9) and works = no"    => "(age < 5 or age > 9) and works = no"
+  "not age <= 5 and anyone(works = yes)"   => "not (age <= 5) and anyone(works = yes)"
+  "last = 1"                               => "4: no earlier question is named last"
+  "age 1"                                  => "4: expected =, !=, <, <=, > or >="
+  "age = yes"                              => "4: expected a whole number"
+  "works = maybe"                          => "4: works is one of yes, no"
+  "works < yes"                            => "4: works is a choice, so test it with = or !="
+  "job = cook"                             => "4: job is free text, which a condition can't test"
+  "anyone(anyone(age = 1))"                => "4: anyone(...) can't be inside another"
+}
+
+expect condition("(".repeat(100_000)) == "4: the condition is nested too deeply"
+
+test "a question has the conditions of the sections that it's in" {
+  nested = "section if age < 5 or age > 9\nsection if works = yes\n"
+  last = "person last \"Last?\" text if age != 3\n"
+  expect last_condition("{nested}{last}end\nend")
+    == "(age < 5 or age > 9) and works = yes and age != 3"
+  expect last_condition("{nested}end\nend\n{last}") == "age != 3"
+  expect last_condition("{nested}{last}end") == "4: this section has no `end`"
+  expect last_condition("end") == "4: there's no section to end"
+}
+
+test "a household's question tests a person's answer only through anyone" {
+  last = "household last \"Last?\" text"
+  refusal = "last is about the household, so it needs anyone(...) to test age"
+  expect last_condition("{last} if anyone(age < 5)") == "anyone(age < 5)"
+  expect last_condition("{last} if not age < 5") == "4: {refusal}"
+  expect last_condition("section if age < 5\n{last}\nend") == "5: {refusal}"
+}
+
+test "a question controls the path if a condition tests it" {
+  form = parse(three_questions + `household last "Last?" text if not anyone(works = no)`)
+  expect form.questions.map(question => question.controls_path) == [false, true, false, false]
+}
