@@ -1,0 +1,132 @@
+// Works out which questions apply to a household, from its answers alone. Nothing here is stored or
+// sent: each tablet works it out again from what it has merged.
+import ./household { Household, Member, Place }
+import ./path { Fact, Truth, Walk }
+import ./questionnaire { Questionnaire, Value }
+import ./register { Reading }
+
+// One question, as put to the household or to one member.
+pub data Slot { place: Place, applies: Truth, controls_path: Bool, reading: Reading<Value> }
+
+pub type Status =
+  | usable
+  | unanswered
+  | disputed
+  | shelved  // It has an answer, on a skipped branch.
+  | skipped
+  | held      // It has an answer, on a branch that's undecided.
+  | possible  // It has no answer, and may need one when its branch is decided.
+
+// The slots are in the questionnaire's order.
+pub data Interview { members: List<Member>, slots: List<Slot> }
+
+table status_of(applies: Truth, reading: Reading<Value>) -> Status {
+  :yes       | :agreed(_)   => :usable
+  :yes       | :blank       => :unanswered
+  :yes       | :disputed(_) => :disputed
+  :no        | :blank       => :skipped
+  :no        | _            => :shelved
+  :undecided | :blank       => :possible
+  :undecided | _            => :held
+}
+
+pub fn Slot.status(self) -> Status { status_of(@applies, @reading) }
+
+// Later conditions and the totals see a slot only through this.
+pub fn Slot.fact(self) -> Fact {
+  claim (result is :known(_)) == (@status() == :usable)
+  claim if result is :known(value) { @applies == :yes and @reading == :agreed(value) }
+  claim (result is :skipped) == (@applies == :no)
+
+  if @applies == :no { return :skipped }
+  if @applies == :yes and @reading is :agreed(value) { :known(value) } else { :unknown }
+}
+
+pub fn is_listed(member: Member) -> Truth {
+  match member.presence {
+    :blank | :agreed(:listed) => :yes
+    :agreed(:removed) => :no
+    :disputed(_) => :undecided
+  }
+}
+
+pub fn Interview.of(form: Questionnaire, home: Household) -> Interview {
+  // Whatever the path, a slot shows what's stored for its own person and question.
+  claim every slot in result.slots { identical(slot.reading, home.answer(slot.place)) }
+
+  members = home.members()
+  var walk = Walk { listed: members.map(member => is_listed(member)) }, slots = List<Slot>()
+  for position, question in form.questions {
+    match question.scope {
+      :household => {
+        applies = walk.all_hold(question.conditions, none)
+        slot = slot_for(form, home, Place { subject: :household, question: position }, applies)
+        walk.facts.push(:household(slot.fact()))
+        slots.push(slot)
+      }
+      :person => {
+        var facts = List<Fact>()
+        for line, member in members {
+          applies = path.both(walk.listed[line], walk.all_hold(question.conditions, line))
+          slot =
+            slot_for(form, home, Place { subject: :person(member.id), question: position }, applies)
+          facts.push(slot.fact())
+          slots.push(slot)
+        }
+
+        walk.facts.push(:members(facts))
+      }
+    }
+  }
+
+  Interview { members, slots }
+}
+
+fn slot_for(form: Questionnaire, home: Household, take place: Place, applies: Truth) -> Slot {
+  reading = home.answer(place)
+  controls_path = form.questions[place.question].controls_path
+  Slot { place, applies, controls_path, reading }
+}
+
+// Returns none if the question isn't put to this subject.
+pub fn Interview.slot(self, place: Place) -> read Slot? {
+  @slots.first_where(slot => slot.place == place)
+}
+
+pub fn Interview.has_members(self) -> Bool { @members.any(member => is_listed(member) == :yes) }
+
+pub fn Interview.is_complete(self) -> Bool {
+  // A dispute over the path holds the interview up, unless it's on a skipped branch.
+  claim if result {
+    every slot in @slots {
+      slot.applies == :no or not (slot.controls_path and slot.reading is :disputed(_))
+    }
+  }
+
+  claim if result {
+    every member in @members { member.presence is not :disputed(_) }
+  }
+
+  claim if result {
+    every slot in @slots { slot.applies == :no or slot.reading is not :blank }
+  }
+
+  // Nothing on a skipped branch does.
+  claim if @has_members()
+      and (every member in @members { member.presence is not :disputed(_) })
+      and (every slot in @slots { slot.applies == :no or slot.status() == :usable }) {
+    result
+  }
+
+  @has_members()
+    and @members.all(member => is_listed(member) != :undecided)
+    and @slots.all(slot => is_settled(slot))
+}
+
+fn is_settled(slot: Slot) -> Bool {
+  match slot.status() {
+    :usable | :shelved | :skipped => true
+    :disputed => not slot.controls_path
+    :unanswered | :held | :possible => false
+  }
+}
