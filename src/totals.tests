@@ -1,0 +1,33 @@
+import ./household { Place }
+import ./path { Truth }
+import ./register { Reading }
+
+fn slot(applies: Truth, take reading: Reading<Value>) -> Slot {
+  Slot { place: Place { subject: :household, question: 0 }, applies, controls_path: false, reading }
+}
+
+fn totals_of(slots: [Slot]) -> Totals {
+  var totals = Totals.new()
+  for one in slots { totals.add(Interview { members: [], slots: [one] }) }
+  totals
+}
+
+test "only usable answers are counted" {
+  totals = totals_of([
+    slot(:yes, :agreed(:number(3))),
+    slot(:yes, :agreed(:number(3))),
+    slot(:yes, :agreed(:number(-1))),
+    slot(:no, :agreed(:number(100))),
+    slot(:undecided, :agreed(:number(1000))),
+    slot(:yes, :disputed([])),
+    slot(:yes, :blank),
+  ])
+  expect totals.answers(0) == 3 and totals.sum(0) == 5 and totals.count(0, :number(3)) == 2
+  expect totals.answers(1) == 0 and totals.sum(1) == 0
+  expect totals.interviews == 7 and totals.complete_interviews == 0
+}
+
+test "a sum may be larger than any answer can be" {
+  largest = slot(:yes, :agreed(:number(Int.max_value())))
+  expect totals_of([largest, largest]).sum(0) == i128(Int.max_value()) * 2
+}
