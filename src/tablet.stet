@@ -1,0 +1,102 @@
+// The rules that every tablet follows, whether it's an interviewer's or a supervisor's. All that it
+// knows follows from its log, which only grows.
+import ./household { Change, Household, PersonId, Place }
+import ./interview { Interview }
+import ./questionnaire { Questionnaire, Value }
+import ./register { EntryId, Role, Stamp }
+
+// `address` says which household it's about.
+pub data Entry { stamp: Stamp, address: Text, change: Change }
+
+// What somebody does on a tablet.
+pub type Action = add_member(name: Text) | change(Change)
+
+pub table Refusal | message: Str {
+  unknown_person  | "this tablet doesn't know that person"
+  wrong_subject   | "that question isn't put to them"
+  wrong_value     | "that isn't one of the question's answers"
+  skipped         | "that question is skipped on this tablet"
+}
+
+pub type Tablet {
+  pub readonly name: Text,
+  pub readonly role: Role,
+
+  // An entry comes after all that its author had seen, so any first part of this makes sense alone.
+  pub readonly log: List<Entry> = [],
+
+  // For each author, where their entries are in the log, in order of number and with none missing.
+  positions: Map<Text, List<Size>> = Map(),
+  pub readonly households: Map<Text, Household> = Map(),
+}
+
+// Starts a tablet from what it had saved, which is nothing the first time.
+pub fn Tablet.new(name: Str, role: Role, saved: [Entry] = []) -> Tablet {
+  claim result.log == saved
+
+  var tablet = Tablet { name, role }
+  for at, entry in saved {
+    invariant tablet.log == saved[..at]
+
+    tablet.record(entry)
+  }
+
+  tablet
+}
+
+// Records an action, and returns its entry's id. The log has to be saved before the tablet sends
+// anything more, or after a crash it could give the same id to another entry.
+pub fn Tablet.enter(edit self, form: Questionnaire, address: Str, action: Action) -> EntryId {
+  claim if fails { identical(self, old self) }
+  claim if succeeds {
+    @log.size == (old @log).size + 1 and @log.starts_with(old @log)
+  }
+
+  id = EntryId { tablet: @name, number: @count_from(@name) + 1 }
+  nothing_known = Household.new()
+  home = @households.get(address) else nothing_known
+  change: Change = match action {
+    :add_member(name) => :name(PersonId { added_by: id }, name)
+    :change(change) => {
+      if refusal(form, home, change) is some(reason) { fail reason }
+      change
+    }
+  }
+
+  stamp = Stamp { id, role: @role, replaces: home.replaced_by(change, @role) }
+  @record(Entry { stamp, address, change })
+  id
+}
+
+fn refusal(form: Questionnaire, home: Household, change: Change) -> Refusal? {
+  match change {
+    :name(person, _) | :presence(person, _) => if home.has_person(person) {
+      none
+    } else {
+      :unknown_person
+    }
+    :answer(place, value) => answer_refusal(form, home, place, value)
+  }
+}
+
+// A question on an undecided branch may be answered, so that one dispute doesn't stop a visit.
+fn answer_refusal(form: Questionnaire, home: Household, place: Place, value: Value) -> Refusal? {
+  if place.subject is :person(person) and not home.has_person(person) { return :unknown_person }
+  visit = Interview.of(form, home)
+  slot = visit.slot(place) else return :wrong_subject
+  if slot.applies == :no { return :skipped }
+  if form.questions[place.question].kind.allows(value) { none } else { :wrong_value }
+}
+
+fn Tablet.count_from(self, author: Str) -> Size { @positions.get(author)?.size else 0 }
+
+fn Tablet.record(edit self, entry: Entry) {
+  require entry.stamp.id.number == @count_from(entry.stamp.id.tablet) + 1
+  claim @log == old @log + [entry]
+
+  @positions.get_or_insert(entry.stamp.id.tablet, []).push(@log.size)
+  @households
+    .get_or_insert_by(entry.address, () => Household.new())
+    .merge(entry.stamp, entry.change)
+  @log.push(entry)
+}
