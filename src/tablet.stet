@@ -18,6 +18,13 @@ pub table Refusal | message: Str {
   skipped         | "that question is skipped on this tablet"
 }
 
+// How many entries a tablet has from each author.
+pub type Summary = Map<Text, Size>
+
+// A tablet asks another for news, and asks again later whether or not it's answered. So nothing is
+// acknowledged, and a message may be lost, late or repeated.
+pub type Message = request(has: Summary) | news(after: Summary, entries: List<Entry>)
+
 pub type Tablet {
   pub readonly name: Text,
   pub readonly role: Role,
@@ -86,6 +93,46 @@ fn answer_refusal(form: Questionnaire, home: Household, place: Place, value: Val
   slot = visit.slot(place) else return :wrong_subject
   if slot.applies == :no { return :skipped }
   if form.questions[place.question].kind.allows(value) { none } else { :wrong_value }
+}
+
+pub fn Tablet.summary(self) -> Summary {
+  Map.of_pairs(@positions.map((author, positions) => (copy author, Size(positions.size))))
+}
+
+// Returns the reply, if there is one.
+pub fn Tablet.receive(edit self, message: Message) -> Message? {
+  // No message can remove or change an entry.
+  claim @log.starts_with(old @log)
+
+  match message {
+    :request(has) => {
+      entries = @entries_beyond(has)
+      if entries.is_empty() { none } else { :news(has, entries) }
+    }
+    :news(after, entries) => {
+      // A crash since the request may have lost entries that these build on.
+      if after.any((author, count) => @count_from(author) < count) { return none }
+      for entry in entries {
+        invariant @log.starts_with(old @log)
+
+        if entry.stamp.id.number > @count_from(entry.stamp.id.tablet) { @record(entry) }
+      }
+
+      none
+    }
+  }
+}
+
+// This includes other authors' entries, so news can travel between tablets that never meet.
+fn Tablet.entries_beyond(self, has: Summary) -> List<Entry> {
+  var missing = List<Size>()
+  for author, positions in @positions {
+    known = has.get(author) else 0
+    if known < positions.size { missing.extend(positions[known..]) }
+  }
+
+  missing.sort()
+  missing.map(position => @log[position])
 }
 
 fn Tablet.count_from(self, author: Str) -> Size { @positions.get(author)?.size else 0 }

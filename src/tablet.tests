@@ -59,3 +59,51 @@ test "a tablet that starts from its log carries on where it was" {
   restarted.answer(ana, age, 18)
   expect restarted.log == ivy.log
 }
+
+fn Tablet.news_for(edit self, asker: Tablet) -> Message {
+  @receive(:request(asker.summary())) else panic("there's news")
+}
+
+fn Tablet.hear_from(edit self, edit other: Tablet) { _ = @receive(other.news_for(self)) }
+
+test "news is passed on by a third tablet, and a repeat changes nothing" {
+  var ivy = Tablet.new("ivy", :interviewer), ian = Tablet.new("ian", :interviewer)
+  var sam = Tablet.new("sam", :supervisor)
+  ana = ivy.add("Ana")
+  ian.hear_from(edit ivy)
+  ian.answer(ana, age, 17)
+
+  news = ian.news_for(sam)
+  expect sam.receive(news) is none and sam.receive(news) is none
+  expect sam.log == ian.log
+  expect ian.receive(:request(sam.summary())) is none
+}
+
+test "news is sent in an order that puts each entry after what its author had seen" {
+  var ivy = Tablet.new("ivy", :interviewer), sam = Tablet.new("sam", :supervisor)
+  _ = ivy.add("Ana")
+  ben = sam.add("Ben")
+  ivy.hear_from(edit sam)
+  ivy.answer(ben, age, 17)
+
+  var ian = Tablet.new("ian", :interviewer)
+  ian.hear_from(edit ivy)
+  expect ian.log.map(entry => entry.stamp.id.tablet) == ["ivy", "sam", "ivy"]
+}
+
+test "news that builds on entries lost in a crash is ignored" {
+  var ivy = Tablet.new("ivy", :interviewer), ian = Tablet.new("ian", :interviewer)
+  var sam = Tablet.new("sam", :supervisor)
+  ana = ivy.add("Ana")
+  ian.hear_from(edit ivy)
+  sam.hear_from(edit ivy)
+  sam.answer(ana, age, 14)
+
+  late = sam.news_for(ian)
+  ian = Tablet.new("ian", :interviewer)
+  _ = ian.receive(late)
+  expect ian.log.is_empty()
+
+  ian.hear_from(edit sam)
+  expect ian.log == sam.log
+}
