@@ -6,6 +6,8 @@ import ./register { EntryId, Reading, Register, Role, Stamp, Version }
 // A person is known by the entry that added them, and never by a name or a line on the list.
 pub data PersonId { added_by: EntryId }
 
+pub fn PersonId.describe(self) -> Text { "{@added_by.tablet}.{@added_by.number}" }
+
 pub type Subject = household | person(PersonId)
 
 // Where an answer belongs: whom it's about, and its question's position in the questionnaire.
@@ -20,6 +22,15 @@ pub type Change =
 
 // Somebody who is on the list, or once was. Their presence is blank until they're first removed.
 pub data Member { id: PersonId, name: Reading<Text>, presence: Reading<Presence> }
+
+// There's more than one while the name is disputed.
+pub fn Member.names(self) -> List<Text> {
+  match @name {
+    :blank => panic("a person is added by giving them a name")
+    :agreed(name) => [name]
+    :disputed(versions) => Set.of(versions.map(version => version.value)).into_list()
+  }
+}
 
 pub type Household {
   names: Map<PersonId, Register<Text>> = Map(),

@@ -1,0 +1,172 @@
+// Prints a copy of the survey: each household's usable answers, its shelved ones and what a return
+// visit has to ask, and then the totals.
+import unicode
+import ./household { Household, Member, Subject }
+import ./interview { Interview, Slot }
+import ./path { Truth }
+import ./questionnaire { Questionnaire }
+import ./register { Reading }
+import ./totals { Totals }
+
+type Row = List<Text>
+
+// How the household, or one of its members, appears in the report.
+data Heading { line: Size, label: Text, is_listed: Truth }
+
+data Sections {
+  usable: List<Row> = [],
+  shelved: List<Row> = [],
+  return_visit: List<Row> = [],
+  possible: List<Row> = [],
+}
+
+pub fn of_survey(form: Questionnaire, households: Map<Text, Household>) -> Text {
+  var text = "", sums = Totals.new()
+  for address in households.keys().sorted() {
+    visit = Interview.of(form, households[address])
+    text.add(of_interview(form, address, visit) + "\n")
+    sums.add(visit)
+  }
+
+  text + of_totals(form, sums)
+}
+
+fn of_interview(form: Questionnaire, address: Str, visit: Interview) -> Text {
+  headings = headings_of(visit.members)
+  var sections = Sections {}, names = List<Text>()
+  for member in visit.members {
+    heading = headings[:person(member.id)]
+    sections.add_member(heading.label, member)
+    names.push(match heading.is_listed {
+      :yes => heading.label
+      :no => "{heading.label} (removed)"
+      :undecided => "{heading.label} (disputed)"
+    })
+  }
+
+  if not visit.has_members() {
+    sections.return_visit.push([household_label, "(members)", "unanswered", "Who lives here?"])
+  }
+
+  for slot in visit.slots.sorted_by(slot => headings[slot.place.subject].line) {
+    sections.add_slot(form, headings[slot.place.subject], slot)
+  }
+
+  "Household {address}: {if visit.is_complete() { "complete" } else { "incomplete" }}\n"
+    + "  Members: {if names.is_empty() { "none" } else { names.join(", ") }}\n"
+    + section("Usable answers", sections.usable)
+    + section("Shelved answers", sections.shelved)
+    + section("Return visit", sections.return_visit)
+    + if sections.possible.is_empty() {
+      ""
+    } else {
+      section("May also be needed", sections.possible)
+    }
+}
+
+const household_label = "(household)"
+
+// Members who share a name are told apart by their ids, as a script would write them.
+fn headings_of(members: [Member]) -> Map<Subject, Heading> {
+  var bearers = Map<Text, Int>()
+  for member in members {
+    for name in member.names() { bearers.increment(name) }
+  }
+
+  var headings = Map<Subject, Heading>()
+  headings[:household] = Heading { line: 0, label: household_label, is_listed: :yes }
+  for index, member in members {
+    names = member.names()
+    var label = names.join("/")
+    if names.any(name => bearers[name] > 1) { label.add("@{member.id.describe()}") }
+    headings[:person(member.id)] = Heading {
+      line: index + 1,
+      label,
+      is_listed: interview.is_listed(member),
+    }
+  }
+
+  headings
+}
+
+fn Sections.add_member(edit self, label: Str, member: Member) {
+  if member.presence is :disputed(_) {
+    sides = describe(member.presence, presence => presence.name)
+    @return_visit.push([label, "(on the list)", "disputed, controls the path", sides])
+  }
+
+  if member.name is :disputed(_) and interview.is_listed(member) != :no {
+    @return_visit.push([label, "(name)", "disputed", describe(member.name, name => name)])
+  }
+}
+
+fn Sections.add_slot(edit self, form: Questionnaire, heading: Heading, slot: Slot) {
+  question = form.questions[slot.place.question]
+  start: Row = [heading.label, question.name]
+  answer = describe(slot.reading, value => value.describe())
+  match slot.status() {
+    :usable => @usable.push(start + [answer])
+    :unanswered => @return_visit.push(start + ["unanswered", question.prompt])
+    :disputed => {
+      why = if slot.controls_path { "disputed, controls the path" } else { "disputed" }
+      @return_visit.push(start + [why, answer])
+    }
+    :shelved => {
+      why = if heading.is_listed == :no {
+        "not on the list"
+      } else {
+        "needs {form.describe(question.conditions)}"
+      }
+
+      @shelved.push(start + [answer, "skipped: {why}"])
+    }
+    :held => @shelved.push(start + [answer, "held: counts if {open_issue(form, heading, slot)}"])
+    :possible => @possible.push(start + ["if {open_issue(form, heading, slot)}"])
+    :skipped => {}
+  }
+}
+
+// Says what an undecided slot waits for.
+fn open_issue(form: Questionnaire, heading: Heading, slot: Slot) -> Text {
+  conditions = form.questions[slot.place.question].conditions
+  if heading.is_listed == :yes { return form.describe(conditions) }
+  if conditions.is_empty() { "on the list" } else { "on the list, and {form.describe(conditions)}" }
+}
+
+fn describe<T>(reading: Reading<T>, show: fn(T) -> Text) -> Text {
+  match reading {
+    :blank => ""
+    :agreed(value) => show(value)
+    :disputed(versions) => {
+      versions.map(version => "{show(version.value)} ({version.stamp.id.tablet})").join(" or ")
+    }
+  }
+}
+
+fn of_totals(form: Questionnaire, sums: Totals) -> Text {
+  var rows = List<Row>()
+  for position, question in form.questions {
+    var row: Row = [question.name, sums.answers(position).with_noun("answer", "answers")]
+    match question.kind {
+      :number(_) => row.push("sum {sums.sum(position)}")
+      :choice(choices) => {
+        row.push(choices.map(choice => "{choice} {sums.count(position, :text(choice))}").join(", "))
+      }
+      :text => {}
+    }
+
+    rows.push(row)
+  }
+
+  interviews = sums.interviews.with_noun("interview", "interviews")
+  "Totals of usable answers: {interviews}, {sums.complete_interviews} complete\n"
+    + indented(rows, "  ")
+}
+
+fn section(title: Str, rows: [Row]) -> Text {
+  if rows.is_empty() { "  {title}: none\n" } else { "  {title}:\n" + indented(rows, "    ") }
+}
+
+fn indented(rows: [Row], indent: Str) -> Text {
+  unicode.format_table(rows, []).lines().map(line => "{indent}{line}\n").join("")
+}

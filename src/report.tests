@@ -1,0 +1,84 @@
+import ./household { Change, PersonId, Place }
+import ./questionnaire { Value }
+import ./questionnaire_file
+import ./tablet { Tablet }
+
+fn small_form() -> Questionnaire {
+  questionnaire_file.parse("""
+    person age "Age?" number 0..99
+    person works "Works?" choice yes, no if age >= 15
+    household street "Which street?" text
+    """)
+}
+
+fn Tablet.add(edit self, name: Str) -> PersonId {
+  PersonId { added_by: @enter(small_form(), "home", :add_member(name)) }
+}
+
+fn Tablet.change(edit self, take change: Change) {
+  _ = @enter(small_form(), "home", :change(change))
+}
+
+fn Tablet.answer(edit self, person: PersonId, question: Size, take value: Value) {
+  @change(:answer(Place { subject: :person(person), question }, value))
+}
+
+fn Tablet.hear_from(edit self, edit other: Tablet) {
+  if other.receive(:request(@summary())) is some(news) { _ = @receive(news) }
+}
+
+test "every section of a report" {
+  var ivy = Tablet.new("ivy", :interviewer), sam = Tablet.new("sam", :supervisor)
+  (ana, ben, cy) = (ivy.add("Ana"), ivy.add("Ben"), ivy.add("Cy"))
+  sam.hear_from(edit ivy)
+  for person in [ana, ben, cy] {
+    ivy.answer(person, 0, :number(17))
+    ivy.answer(person, 1, :text("yes"))
+  }
+
+  ivy.answer(ana, 0, :number(14))
+  ivy.change(:presence(ben, :removed))
+  ivy.change(:name(cy, "Cyd"))
+  sam.change(:name(cy, "Cyril"))
+  sam.answer(cy, 0, :number(12))
+  _ = sam.add("Ana")
+  ivy.hear_from(edit sam)
+  expect of_survey(small_form(), ivy.households) == """
+    Household home: incomplete
+      Members: Ana@ivy.1, Ben (removed), Cyd/Cyril, Ana@sam.3
+      Usable answers:
+        Ana@ivy.1  age  14
+      Shelved answers:
+        Ana@ivy.1  works  yes  skipped: needs age >= 15
+        Ben        age    17   skipped: not on the list
+        Ben        works  yes  skipped: not on the list
+        Cyd/Cyril  works  yes  held: counts if age >= 15
+      Return visit:
+        Cyd/Cyril    (name)  disputed                     Cyd (ivy) or Cyril (sam)
+        (household)  street  unanswered                   Which street?
+        Cyd/Cyril    age     disputed, controls the path  17 (ivy) or 12 (sam)
+        Ana@sam.3    age     unanswered                   Age?
+      May also be needed:
+        Ana@sam.3  works  if age >= 15
+
+    Totals of usable answers: 1 interview, 0 complete
+      age     1 answer   sum 14
+      works   0 answers  yes 0, no 0
+      street  0 answers
+
+    """
+}
+
+test "a household with nobody on its list needs a return visit" {
+  var ivy = Tablet.new("ivy", :interviewer)
+  ivy.change(:answer(Place { subject: :household, question: 2 }, :text("Mill Lane")))
+  expect of_survey(small_form(), ivy.households).starts_with("""
+    Household home: incomplete
+      Members: none
+      Usable answers:
+        (household)  street  Mill Lane
+      Shelved answers: none
+      Return visit:
+        (household)  (members)  unanswered  Who lives here?
+    """)
+}
