@@ -1,0 +1,27 @@
+// Sends a thousand packets, one each tick, and returns their numbers as they arrive.
+fn arrivals(edit network: Network) -> List<Size> {
+  var rng = random.new(1), arrived = List<Size>()
+  for number in 0..1100 {
+    if number < 1000 {
+      network.send(edit rng, Packet { from: number, to: 0, message: :request(Map()) })
+    }
+
+    arrived.append(network.tick().map(packet => packet.from))
+  }
+
+  arrived
+}
+
+test "without faults, every packet arrives once and in order" {
+  var network = Network.new(Faults { loss: 0, repeats: 0, max_delay: 0 })
+  expect arrivals(edit network) == List.filled_by(1000, number => Size(number))
+}
+
+test "with faults, packets are lost, repeated and reordered" {
+  var network = Network.new(Faults { loss: 30, repeats: 20, max_delay: 9 })
+  arrived = arrivals(edit network)
+  expect 250 < network.lost < 350 and 100 < network.repeated < 180
+  expect Set.of(arrived).size == 1000 - network.lost
+  expect arrived.size == 1000 - network.lost + network.repeated
+  expect not arrived.is_sorted()
+}
