@@ -32,6 +32,11 @@ test "a byte-order mark and CR LF are accepted" {
   expect problem("\u{feff}person a \"A?\" text\r\nperson b \"B?\" text\r\n") == "none"
 }
 
+test "names and choices may be in any alphabet" {
+  text = "person noté \"A?\" choice sí, नहीं\nperson b \"B?\" text if noté = नहीं"
+  expect problem(text) == "none"
+}
+
 test problem {
   ""                            => "1: there are no questions"
   `person a A? text`            => "1: expected the question's wording, in quotes"

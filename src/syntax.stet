@@ -5,7 +5,6 @@ import scan { Scanner }
 // A mistake in a file, or a line of a script that a tablet refused.
 pub data BadLine { number: Int, message: Text }
 
-const word_bytes = ascii_set_where(c => c is 'a'..='z' | 'A'..='Z' | '0'..='9' | '_' | '-')
 const number_bytes = ascii_set("-0123456789")
 
 // Calls `read_statement` on each line that has one. It has to read the whole line.
@@ -23,13 +22,22 @@ pub fn each_statement(text: Str, read_statement: fn(Int, edit Scanner) fails sca
   }
 }
 
+// A word may be in any alphabet.
+fn is_in_word(c: Char) -> Bool {
+  if Int(c) < 128 { return c is 'a'..='z' | 'A'..='Z' | '0'..='9' | '_' | '-' }
+  not c.is_space() and not c.is_unsafe_to_print()
+}
+
 pub fn eat_keyword(edit input: Scanner, keyword: Str) -> Bool {
-  input.eat_keyword(keyword, word_bytes)
+  _ = input.skip_to_token()
+  var ahead = copy input
+  ahead.eat_chars_while(is_in_word) == keyword and input.eat(keyword)
 }
 
 // `expected` says what the word stands for, for the message if there's none.
 pub fn read_word(edit input: Scanner, expected: Str) -> Text {
-  word = input.eat_word(word_bytes)
+  _ = input.skip_to_token()
+  word = input.eat_chars_while(is_in_word)
   if word.is_empty() { fail input.error("expected {expected}") }
   word
 }
