@@ -3,13 +3,17 @@ import cli
 import io
 import system
 import unicode
+import ./fleet { Fleet }
+import ./network { Faults }
 import ./questionnaire { Questionnaire }
 import ./questionnaire_file
+import ./script
 import ./syntax { BadLine }
 
 // Merges a household survey's answers between tablets, and works out which of them apply.
 type Command =
-  | check(questionnaire: cli.File)  // read a questionnaire, and list its questions
+  | check(questionnaire: cli.File)                   // read a questionnaire, and list its questions
+  | play(questionnaire: cli.File, script: cli.File)  // act out a script, and print its reports
 
 Command is cli.Cli
 
@@ -45,9 +49,23 @@ fn list_questions(form: Questionnaire) -> Text {
   unicode.format_table(rows, [])
 }
 
+// The reports from before a bad line are still printed. They don't depend on the seed or the
+// faults.
+fn play(form: Questionnaire, file: cli.File) {
+  text = read_file(file)
+  var output = ""
+  script.play(form, Fleet.new(Faults {}, seed: 1), text, edit output) catch line {
+    print(output)
+    fail failure_in(file, line)
+  }
+
+  print(output)
+}
+
 fn run(command: Command) {
   match command {
     :check(file) => print(list_questions(read_questionnaire(file)))
+    :play(file, script_file) => play(read_questionnaire(file), script_file)
   }
 }
 

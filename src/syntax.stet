@@ -64,3 +64,12 @@ pub fn read_quoted(edit input: Scanner, expected: Str) -> Text {
 
   text
 }
+
+// Reads a word, or quoted text if it needs spaces or punctuation.
+pub fn read_text(edit input: Scanner, expected: Str) -> Text {
+  if input.skip_to_token() == '"' {
+    read_quoted(edit input, expected)
+  } else {
+    read_word(edit input, expected)
+  }
+}

@@ -1,0 +1,161 @@
+// Plays a script, in the format that README.md describes, on a fleet of tablets.
+import scan { Scanner }
+import ./device { Device }
+import ./fleet { Fleet }
+import ./household { Change, PersonId, Place, Subject }
+import ./questionnaire { Questionnaire, Value }
+import ./register { Role }
+import ./report
+import ./syntax { eat_keyword, read_number, read_text, read_word }
+import ./tablet { Action, Refusal, Tablet }
+
+type Verb = adds | removes | restores | renames | answers | crashes | restarts | reports
+
+// `address` is the household that the next lines are about.
+type Stage { form: read Questionnaire, fleet: Fleet, address: Text? = none }
+
+// Adds each report to `output`, and stops at the first line that's wrong or refused.
+pub fn play(form: Questionnaire, take tablets: Fleet, text: Str, edit output: Text) {
+  var stage = Stage { form, fleet: tablets }
+  syntax.each_statement(text, (_, edit input) => stage.run_line(edit input, edit output))
+}
+
+fn Stage.run_line(edit self, edit input: Scanner, edit output: Text) {
+  first = read_word(edit input, "a tablet's name")
+  if Role.from_name(first) is some(role) {
+    @add_tablet(edit input, role)
+  } else if first == "household" {
+    @address = read_text(edit input, "the household's address")
+  } else if first == "sync" {
+    @sync(edit input)
+  } else {
+    @run_verb(edit input, @position_of(input, first), edit output)
+  }
+}
+
+fn Stage.add_tablet(edit self, edit input: Scanner, role: Role) {
+  name = read_word(edit input, "a tablet's name")
+  if name is "interviewer" | "supervisor" | "household" | "sync" {
+    fail input.error("a tablet can't be named {name}")
+  }
+
+  if @fleet.devices.any(other => other.name == name) {
+    fail input.error("there's already a tablet named {name}")
+  }
+
+  @fleet.devices.push(Device.new(name, role))
+}
+
+fn Stage.position_of(self, input: Scanner, name: Str) -> Size {
+  @fleet.devices.find_where(other => other.name == name)
+    else fail input.error("no interviewer or supervisor is named {name}")
+}
+
+fn Stage.sync(edit self, edit input: Scanner) {
+  var group = List<Size>()
+  while input.skip_to_token() is not none {
+    group.push_unique(@position_of(input, read_word(edit input, "a tablet's name")))
+  }
+
+  if group.size == 1 {
+    fail input.error("a sync needs two tablets, or none to mean all of them")
+  }
+
+  @fleet.sync(if group.is_empty() { @fleet.everyone() } else { group })
+}
+
+fn Stage.run_verb(edit self, edit input: Scanner, position: Size, edit output: Text) {
+  verbs = "one of {Verb.all.map(verb => verb.name).join(", ")}"
+  verb = Verb.from_name(read_word(edit input, verbs)) else fail input.error("expected {verbs}")
+  edit actor = @fleet.devices[position]
+  running = actor.memory else {
+    if verb != :restarts {
+      fail input.error("{actor.name} has crashed, and hasn't restarted")
+    }
+
+    return actor.restart()
+  }
+
+  match verb {
+    :restarts => fail input.error("{actor.name} hasn't crashed")
+    :crashes => actor.crash(written: 0)
+    :reports => {
+      if not output.is_empty() { output.add("\n") }
+      output.add("== {actor.name}'s copy ==\n{report.of_survey(@form, running.households)}")
+    }
+    :adds | :removes | :restores | :renames | :answers => {
+      address = @address else fail input.error("a `household` line has to come first")
+      action = read_action(edit input, verb, View { form: @form, running, address })
+      _ = actor.enter(@form, address, action) catch e {
+        match e {
+          Refusal(reason) => fail input.error(reason.message)
+          device.IsDown(_) => panic("it was just seen to be running")
+        }
+      }
+    }
+  }
+}
+
+// What the person at a tablet has in front of them.
+type View { form: read Questionnaire, running: read Tablet, address: Str }
+
+fn read_action(edit input: Scanner, verb: Verb, view: View) -> Action {
+  match verb {
+    :adds => :add_member(read_text(edit input, "a person's name"))
+    :removes => :change(:presence(read_person(edit input, view), :removed))
+    :restores => :change(:presence(read_person(edit input, view), :listed))
+    :renames => {
+      person = read_person(edit input, view)
+      if not eat_keyword(edit input, "to") { fail input.error("expected `to`") }
+      :change(:name(person, read_text(edit input, "a person's name")))
+    }
+    :answers => :change(read_answer(edit input, view))
+    :crashes | :restarts | :reports => panic("these make no entry")
+  }
+}
+
+fn read_answer(edit input: Scanner, view: View) -> Change {
+  name = read_word(edit input, "a question's name")
+  position = view.form.find(name) else fail input.error("no question is named {name}")
+  question = view.form.questions[position]
+  input.expect_token("=")
+  value: Value = if question.kind is :number(_) {
+    :number(read_number(edit input))
+  } else {
+    :text(read_text(edit input, "an answer"))
+  }
+
+  if not question.kind.allows(value) { fail input.error("{name} is {question.kind.describe()}") }
+
+  is_for_person = eat_keyword(edit input, "for")
+  subject: Subject = match question.scope {
+    :household if is_for_person => fail input.error("{name} is about the whole household")
+    :household => :household
+    :person if is_for_person => :person(read_person(edit input, view))
+    :person => fail input.error("expected `for` and a person's name")
+  }
+
+  :answer(Place { subject, question: position }, value)
+}
+
+// Reads a name such as Ana or Ana@ivy.1, and finds whom it means on this tablet.
+fn read_person(edit input: Scanner, view: View) -> PersonId {
+  name = read_text(edit input, "a person's name")
+  members = view.running.households.get(view.address)?.members() else []
+  var ids = members.filter(member => member.names().has(name)).map(member => member.id)
+  var written = copy name
+  if input.eat("@") {
+    author = read_word(edit input, "a tablet's name")
+    input.expect_token(".")
+    id = "{author}.{read_number(edit input)}"
+    ids.retain(other => other.describe() == id)
+    written.add("@{id}")
+  }
+
+  match ids {
+    [id] => id
+    [] => fail input.error("{view.running.name} knows nobody named {written} in this household")
+    else =>
+      fail input.error("{name} could be {ids.map(id => "{name}@{id.describe()}").join(" or ")}")
+  }
+}

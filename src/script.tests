@@ -1,0 +1,88 @@
+import ./network { Faults }
+import ./questionnaire_file
+
+const labour: Str = embed "../examples/labour.survey"
+
+// Plays these lines after a common start, and returns the reports and then any problem.
+fn played(lines: Str, seed: Int = 1) -> Text {
+  start = "interviewer ivy\ninterviewer ian\nsupervisor sam\nhousehold home\nivy adds Ana\nsync\n"
+  tablets = Fleet.new(Faults { loss: 50, repeats: 30, max_delay: 20 }, seed)
+  var output = ""
+  play(questionnaire_file.parse(labour), tablets, start + lines, edit output) catch e {
+    output.add(e.message)
+  }
+
+  output
+}
+
+// Says whether the report has this row, however its columns are padded.
+fn has_row(output: Str, row: Str) -> Bool {
+  output.lines().any(line => line.words().list().join(" ") == row)
+}
+
+test "answers follow their person through changes to the list on other tablets" (seed: Int) {
+  output = played(
+    """
+      ian adds Ben
+      ian answers age = 40 for Ben
+      sam renames Ana to "Ana María"
+      sam adds Ana
+      ivy answers age = 3 for Ana
+      sync
+      sam reports
+      """,
+    seed,
+  )
+  expect has_row(output, "Members: Ben, Ana María, Ana")
+  expect has_row(output, "Ana María age 3") and has_row(output, "Ben age 40")
+  expect has_row(output, "Ana age unanswered How old is this person?")
+}
+
+test "an answer given while its person was being removed is shelved, and comes back with them" {
+  removed = "sam removes Ana\nivy answers age = 30 for Ana\nsync\n"
+  shelved = played("{removed}ian reports")
+  expect has_row(shelved, "Ana age 30 skipped: not on the list")
+  expect has_row(shelved, "age 0 answers sum 0")
+  expect has_row(played("{removed}sam restores Ana\nsam reports"), "age 1 answer sum 30")
+
+  disputed = played("{removed}ivy restores Ana\nivy reports")
+  expect has_row(
+    disputed,
+    "Ana (on the list) disputed, controls the path listed (ivy) or removed (sam)",
+  )
+  expect has_row(disputed, "Ana age 30 held: counts if on the list")
+}
+
+test "an interviewer settles a dispute between interviewers, or by agreeing with a supervisor" {
+  other = each("ian", "sam")
+  disputed = "ivy answers age = 30 for Ana\n{other} answers age = 31 for Ana\nsync\n"
+  expect has_row(played("{disputed}ivy reports"), "age 0 answers sum 0")
+  expect has_row(played("{disputed}ivy answers age = 31 for Ana\nivy reports"), "Ana age 31")
+  insisted = played("{disputed}ivy answers age = 32 for Ana\nivy reports")
+  expect has_row(insisted, "Ana age 32") == (other == "ian")
+}
+
+test "people who share a name are told apart by their ids" {
+  twice = "sam adds Ana\nsync\n"
+  expect played("{twice}sam removes Ana") == "Ana could be Ana@ivy.1 or Ana@sam.1"
+  output = played("{twice}sam removes Ana@sam.1\nsam reports")
+  expect has_row(output, "Members: Ana@ivy.1, Ana@sam.1 (removed)")
+}
+
+test played {
+  "eve adds Ben"                                     => "no interviewer or supervisor is named eve"
+  "supervisor ivy"                                   => "there's already a tablet named ivy"
+  "supervisor sync"                                  => "a tablet can't be named sync"
+  "sync ivy ivy"                                     => "a sync needs two tablets, or none to mean all of them"
+  "ivy restarts"                                     => "ivy hasn't crashed"
+  "ivy crashes\nivy adds Ben"                        => "ivy has crashed, and hasn't restarted"
+  "ivy adds Ben\nsync ivy ian\nsam removes Ben"      => "sam knows nobody named Ben in this household"
+  "household other\nivy removes Ana"                 => "ivy knows nobody named Ana in this household"
+  "ivy removes Ana@ivy.2"                            => "ivy knows nobody named Ana@ivy.2 in this household"
+  "ivy renames Ana Anna"                             => "expected `to`"
+  "ivy answers height = 2"                           => "no question is named height"
+  "ivy answers age = 100 for Ana"                    => "age is a number from 0 to 99"
+  "ivy answers age = 1"                              => "expected `for` and a person's name"
+  "ivy answers tenure = owned for Ana"               => "tenure is about the whole household"
+  "ivy answers tenure = owned\nivy answers rent = 5" => "that question is skipped on this tablet"
+}
