@@ -35,12 +35,14 @@ pub fn Fleet.tick(edit self, group: [Size]) {
 // Runs until those in the group that are running have the same entries, and has them all save. The
 // faults change how long that takes, but not what they end up with.
 pub fn Fleet.sync(edit self, group: [Size]) {
-  while not @agrees(group) { @tick(group) }
-  for position in group { @devices[position].save() }
+  // Leaving out those that are down also drops what they sent earlier, which would arrive by luck.
+  running = group.filter(position => @devices[position].is_running())
+  while not @agrees(running) { @tick(running) }
+  for position in running { @devices[position].save() }
 }
 
 fn Fleet.agrees(self, group: [Size]) -> Bool {
-  summaries = group.filter_map(position => @devices[position].memory?.summary())
+  summaries = group.map(position => @devices[position].memory?.summary())
   summaries.all(summary => summary == summaries[0])
 }
 

@@ -32,6 +32,15 @@ test "a sync doesn't wait for a tablet that's down" (seed: Int) {
   expect fleet.saved() == ["ab", "ab", "c"]
 }
 
+test "news from a tablet that has since crashed doesn't slip into a sync" {
+  var fleet = three_tablets(Faults { loss: 0, max_delay: 0 }, 1)
+  message = fleet.devices[2].receive(:request(Map())) else panic("it has news")
+  fleet.network.send(edit fleet.rng, Packet { from: 2, to: 0, message })
+  fleet.devices[2].crash(0)
+  fleet.sync(fleet.everyone())
+  expect fleet.saved() == ["ab", "ab", "c"]
+}
+
 test "tablets catch up on a network that loses almost everything" {
   var fleet = three_tablets(Faults { loss: 99 }, 1)
   fleet.sync(fleet.everyone())
