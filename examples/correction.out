@@ -28,10 +28,10 @@ Household 4 Mill Lane: incomplete
   Usable answers:
     (household)  tenure  owned
   Shelved answers:
-    Ana  school  no              held: counts if age >= 5 and age < 18
-    Ana  works   yes             held: counts if age >= 15
-    Ana  job     shop assistant  held: counts if age >= 15 and works = yes
-    Ana  hours   20              held: counts if age >= 15 and works = yes
+    Ana  school  no              held until it's known whether age >= 5 and age < 18
+    Ana  works   yes             held until it's known whether age >= 15
+    Ana  job     shop assistant  held until it's known whether age >= 15 and works = yes
+    Ana  hours   20              held until it's known whether age >= 15 and works = yes
   Return visit:
     Ana  age  disputed, controls the path  17 (ivy) or 14 (sam)
   May also be needed:

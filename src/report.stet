@@ -120,7 +120,11 @@ fn Sections.add_slot(edit self, form: Questionnaire, heading: Heading, slot: Slo
 
       @shelved.push(start + [answer, "skipped: {why}"])
     }
-    :held => @shelved.push(start + [answer, "held: counts if {open_issue(form, heading, slot)}"])
+    :held => {
+      issue = open_issue(form, heading, slot)
+      @shelved.push(start + [answer, "held until it's known whether {issue}"])
+      if slot.reading is :disputed(_) { @possible.push(start + ["if {issue}"]) }
+    }
     :possible => @possible.push(start + ["if {open_issue(form, heading, slot)}"])
     :skipped => {}
   }

@@ -52,7 +52,7 @@ test "every section of a report" {
         Ana@ivy.1  works  yes  skipped: needs age >= 15
         Ben        age    17   skipped: not on the list
         Ben        works  yes  skipped: not on the list
-        Cyd/Cyril  works  yes  held: counts if age >= 15
+        Cyd/Cyril  works  yes  held until it's known whether age >= 15
       Return visit:
         Cyd/Cyril    (name)  disputed                     Cyd (ivy) or Cyril (sam)
         (household)  street  unanswered                   Which street?

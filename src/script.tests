@@ -50,7 +50,7 @@ test "an answer given while its person was being removed is shelved, and comes b
     disputed,
     "Ana (on the list) disputed, controls the path listed (ivy) or removed (sam)",
   )
-  expect has_row(disputed, "Ana age 30 held: counts if on the list")
+  expect has_row(disputed, "Ana age 30 held until it's known whether on the list")
 }
 
 test "an interviewer settles a dispute between interviewers, or by agreeing with a supervisor" {
@@ -60,6 +60,13 @@ test "an interviewer settles a dispute between interviewers, or by agreeing with
   expect has_row(played("{disputed}ivy answers age = 31 for Ana\nivy reports"), "Ana age 31")
   insisted = played("{disputed}ivy answers age = 32 for Ana\nivy reports")
   expect has_row(insisted, "Ana age 32") == (other == "ian")
+}
+
+test "a dispute on an undecided branch may need the return visit too" {
+  output =
+    played("ivy answers works = yes for Ana\nian answers works = no for Ana\nsync\nsam reports")
+  expect has_row(output, "Ana works no (ian) or yes (ivy) held until it's known whether age >= 15")
+  expect has_row(output, "Ana works if age >= 15")
 }
 
 test "people who share a name are told apart by their ids" {
