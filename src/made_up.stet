@@ -1,0 +1,88 @@
+// Makes up what interviewers and supervisors do. Each looks only at their own tablet's copy.
+import random { Rng }
+import ./household { Change, Member }
+import ./interview { Interview, Slot }
+import ./network { happens }
+import ./questionnaire { Kind, Questionnaire, Value }
+import ./register { Role }
+import ./tablet { Action }
+
+// There are few enough that two members sometimes share one.
+const names: List<Text> = [
+  "Ana", "Ben", "Chidi", "Dara", "Emil", "Farah", "Gus", "Hana", "Ines", "Jun", "Kofi", "Lena",
+  "Mateo", "Noor", "Omar", "Priya", "Rosa", "Sven", "Tariq", "Uma", "Vera", "Wei", "Yara", "Zeno",
+]
+
+const texts: List<Text> = ["alder", "birch", "cedar", "elm", "hazel", "maple", "oak", "willow"]
+
+// Returns none if there's nothing that they'd do in this household now.
+pub fn action(edit rng: Rng, form: Questionnaire, role: Role, visit: Interview) -> Action? {
+  match role {
+    :interviewer => interviewer_action(edit rng, form, visit)
+    :supervisor => :change(try supervisor_change(edit rng, form, visit))
+  }
+}
+
+// An interviewer lists the household, and then asks the first open question.
+fn interviewer_action(edit rng: Rng, form: Questionnaire, visit: Interview) -> Action? {
+  listed = visit.members.count(member => interview.is_listed(member) != :no)
+  if listed == 0 or (listed < 4 and happens(edit rng, 8)) {
+    return :add_member(pick(edit rng, names))
+  }
+
+  if happens(edit rng, 2) {
+    return :change(list_change(edit rng, pick(edit rng, visit.members)))
+  }
+
+  slot = try visit.slots.first_where(slot => slot.status() == :unanswered)
+  :change(new_answer(edit rng, form, slot))
+}
+
+// A supervisor settles disputes, and corrects answers, most often those that control the path.
+fn supervisor_change(edit rng: Rng, form: Questionnaire, visit: Interview) -> Change? {
+  if visit.members.first_where(member => member.presence is :disputed(_)) is some(member) {
+    return :presence(member.id, if happens(edit rng, 50) { :listed } else { :removed })
+  }
+
+  if visit.slots.first_where(slot => slot.status() == :disputed) is some(slot) {
+    :disputed(versions) = slot.reading else panic("its status says so")
+    return :answer(slot.place, pick(edit rng, versions).value)
+  }
+
+  if happens(edit rng, 60) { return none }
+  if happens(edit rng, 15) { return list_change(edit rng, try rng.choice(visit.members)) }
+  needs_control = happens(edit rng, 70)
+  candidates = visit.slots.filter(
+    slot => slot.status() == :usable and (slot.controls_path or not needs_control)
+  )
+  new_answer(edit rng, form, try rng.choice(candidates))
+}
+
+fn list_change(edit rng: Rng, member: Member) -> Change {
+  if interview.is_listed(member) != :yes { return :presence(member.id, :listed) }
+  if happens(edit rng, 50) {
+    :presence(member.id, :removed)
+  } else {
+    :name(member.id, pick(edit rng, names))
+  }
+}
+
+fn new_answer(edit rng: Rng, form: Questionnaire, slot: Slot) -> Change {
+  :answer(slot.place, value(edit rng, form.questions[slot.place.question].kind))
+}
+
+fn value(edit rng: Rng, kind: Kind) -> Value {
+  match kind {
+    :number(bounds) => {
+      // The bounds may be further apart than an Int can say.
+      count = i128(bounds.high) - bounds.low + 1
+      :number(Int(bounds.low + i128(rng.next()) % count))
+    }
+    :choice(choices) => :text(pick(edit rng, choices))
+    :text => :text(pick(edit rng, texts))
+  }
+}
+
+pub fn pick<T: Copy>(edit rng: Rng, items: [T]) -> T {
+  rng.choice(items) else panic("there's one to pick")
+}
