@@ -83,6 +83,6 @@ fn value(edit rng: Rng, kind: Kind) -> Value {
   }
 }
 
-pub fn pick<T: Copy>(edit rng: Rng, items: [T]) -> T {
+fn pick<T: Copy>(edit rng: Rng, items: [T]) -> T {
   rng.choice(items) else panic("there's one to pick")
 }

@@ -3,8 +3,9 @@ import cli
 import io
 import system
 import unicode
+import ./fieldwork { Count, Plan }
 import ./fleet { Fleet }
-import ./network { Faults }
+import ./network { Faults, LossPercent, Percent }
 import ./questionnaire { Questionnaire }
 import ./questionnaire_file
 import ./script
@@ -12,10 +13,37 @@ import ./syntax { BadLine }
 
 // Merges a household survey's answers between tablets, and works out which of them apply.
 type Command =
-  | check(questionnaire: cli.File)                   // read a questionnaire, and list its questions
+  | check(questionnaire: cli.File)  // read a questionnaire, and list its questions
   | play(questionnaire: cli.File, script: cli.File)  // act out a script, and print its reports
+  | simulate(questionnaire: cli.File, Simulate)  // make up fieldwork, and print the merged report
+
+data Simulate {
+  seed: Int = 1,            // the same seed gives the same run
+  interviewers: Count = 2,  // how many interviewers have tablets
+  supervisors: Size = 1,    // how many supervisors have tablets
+  households: Count = 3,    // how many households they share
+  ticks: Size = 150,        // how long the fieldwork lasts
+  crashes: Size = 5,        // the most crashes that there are, in all
+  offline: Percent = 40,    // the percentage of the time that a tablet is out of reach
+  loss: LossPercent = 20,   // the percentage of messages that are lost
+  repeats: Percent = 10,    // the percentage of messages that arrive twice
+  max_delay: u16 = 5,       // how many ticks late a message may be
+}
 
 Command is cli.Cli
+
+fn Simulate.plan(self) -> Plan {
+  Plan {
+    seed: @seed,
+    interviewers: @interviewers,
+    supervisors: @supervisors,
+    households: @households,
+    ticks: @ticks,
+    crashes: @crashes,
+    offline: @offline,
+    faults: Faults { loss: @loss, repeats: @repeats, max_delay: @max_delay },
+  }
+}
 
 // Why a run stopped, with the message for the user.
 data Failure { exit_code: u8, message: Text }
@@ -66,6 +94,7 @@ fn run(command: Command) {
   match command {
     :check(file) => print(list_questions(read_questionnaire(file)))
     :play(file, script_file) => play(read_questionnaire(file), script_file)
+    :simulate(file, options) => print(fieldwork.run(read_questionnaire(file), options.plan()))
   }
 }
 

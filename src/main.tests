@@ -67,3 +67,32 @@ test "a script stops at a bad line, after printing its earlier reports" with sce
     }
   })
 }
+
+test "a simulation repeats for its seed, and differs for another" with scenarios {
+  with_tool(() => {
+    first = run_command("simulate form --seed 7")
+    expect first.exit_code == 0 and first.stdout.contains("on 3 tablets, 5 crashes\n")
+    expect run_command("simulate form --seed 7") == first
+    expect run_command("simulate form --seed 8") != first
+  })
+}
+
+test "a simulation runs at the ends of its options' ranges" with scenarios {
+  with_tool(() => {
+    options = each(
+      "--ticks 0",
+      "--interviewers 1 --supervisors 0",
+      "--interviewers 5 --households 1",
+      "--crashes 100000",
+      "--offline 100 --repeats 100 --max-delay 0",
+    )
+    expect run_command("simulate form {options}").stdout.contains("Totals of usable answers")
+  })
+}
+
+test "an option that's out of range exits with 2" with scenarios {
+  with_tool(() => {
+    option = each("--loss 100", "--offline 101", "--households 0", "--interviewers 0", "--ticks -1")
+    expect run_command("simulate form {option}").exit_code == 2
+  })
+}
