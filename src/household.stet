@@ -47,6 +47,16 @@ pub fn Household.merge(edit self, stamp: Stamp, change: Change) {
       or identical(@answer(place), (old self).answer(place))
   }
 
+  // An answer is merged with the others for its own person and question.
+  claim if change is :answer(place, value) {
+    @answers.get(place) is some(after) and after.heard.has(Version { stamp, value })
+  }
+
+  claim every place, before in old @answers {
+    @answers.get(place) is some(after)
+      and every version in before.heard { after.heard.has(version) }
+  }
+
   match change {
     :name(person, name) => {
       @names.get_or_insert(person, Register.new()).merge(Version { stamp, value: name })

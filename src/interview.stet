@@ -53,6 +53,9 @@ pub fn is_listed(member: Member) -> Truth {
 pub fn Interview.of(form: Questionnaire, home: Household) -> Interview {
   // Whatever the path, a slot shows what's stored for its own person and question.
   claim every slot in result.slots { identical(slot.reading, home.answer(slot.place)) }
+  claim every slot in result.slots {
+    form.questions.get(slot.place.question)?.controls_path == slot.controls_path
+  }
 
   members = home.members()
   var walk = Walk { listed: members.map(member => is_listed(member)) }, slots = List<Slot>()
