@@ -1,12 +1,28 @@
 #!/bin/sh
-# Tests the output and exit codes of the built program, $PROGRAM. It runs in an empty folder.
-set -eu
+# Runs the built program, $PROGRAM, on the examples and on a large survey. It starts in an empty
+# folder.
+set -e
+examples="$(dirname "$0")/../examples"
 
-echo 'person age "How old?" number 0..120' > form
-"$PROGRAM" check form > out
-echo 'age  person  a number from 0 to 120' | diff - out
+"$PROGRAM" check "$examples/labour.survey" > out
+grep -q '^childcare .* if anyone(age < 5)$' out
+
+"$PROGRAM" play "$examples/labour.survey" "$examples/correction.script" > out
+diff "$examples/correction.out" out
 
 code=0
 "$PROGRAM" check missing 2> err || code=$?
 [ "$code" = 2 ]
 grep -q 'no such file or folder' err
+
+# The totals of a large run have to match the usable answers that it prints, and not the shelved ones.
+"$PROGRAM" simulate "$examples/labour.survey" --households 2000 --interviewers 10 --supervisors 2 \
+  --ticks 10000 --crashes 50 > out
+grep -q '^Totals of usable answers: 2,000 interviews' out
+awk '
+  /^(Household|Totals)/ || /^  [A-Z]/ { section = $1 }
+  section == "Usable" && $2 == "hours" { usable += $3 }
+  section == "Shelved" && $2 == "hours" { shelved += 1 }
+  section == "Totals" && $1 == "hours" { total = $5 }
+  END { exit !(shelved > 0 && usable > 0 && usable == total) }
+' out
