@@ -21,3 +21,23 @@
 4. An interview is never called complete while an answer that controls its path is disputed.
 5. An answer is never lost, to a crash, to the network or to somebody who hadn't seen it.
 6. Tablets that have heard the same things print the same report, in whatever order they heard them.
+
+## Other rules
+- Every comparison with a skipped question is false, so `works != yes` is false and
+  `not works = yes` is true.
+- A tablet refuses an answer to a question that's skipped on its own copy. It accepts one to a
+  question that's undecided.
+- A member whose place on the list is disputed has all their questions undecided, unless a
+  condition skips them anyway.
+- A disputed name needs a return visit, and doesn't make the interview incomplete.
+- If two tablets add the same person, there are two members, who both count until one is removed.
+  Their answers aren't combined.
+- Members are listed by the name of the tablet that added them, and then in the order it did.
+- An answer can be replaced but not erased, and a household can't be removed.
+- Free text is counted in the totals but not listed there, and a condition can't test it.
+- A condition can be nested 500 deep, and `anyone` can't be inside another.
+- All tablets have the same questionnaire, which doesn't change during the fieldwork.
+- What a tablet hears from others is saved only now and then, so a crash may lose some until it asks
+  again. A script's `sync` ends with everything saved, so its reports don't depend on the faults.
+- In `simulate`, there's at most one crash in a tick, and a household that nobody visited isn't in
+  the report.
