@@ -42,11 +42,7 @@ pub fn Tablet.new(name: Str, role: Role, saved: [Entry] = []) -> Tablet {
   claim result.log == saved
 
   var tablet = Tablet { name, role }
-  for at, entry in saved {
-    invariant tablet.log == saved[..at]
-
-    tablet.record(entry)
-  }
+  for entry in saved { tablet.record(entry) }
 
   tablet
 }
@@ -113,8 +109,6 @@ pub fn Tablet.receive(edit self, message: Message) -> Message? {
       // A crash since the request may have lost entries that these build on.
       if after.any((author, count) => @count_from(author) < count) { return none }
       for entry in entries {
-        invariant @log.starts_with(old @log)
-
         if entry.stamp.id.number > @count_from(entry.stamp.id.tablet) { @record(entry) }
       }
 
