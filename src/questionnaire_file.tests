@@ -38,6 +38,10 @@ test "names and choices may be in any alphabet" {
 }
 
 test problem {
+  `people a "A?" text`          => "1: expected `household`, `person`, `section` or `end`"
+  `person "A?" text`            => "1: expected the question's name"
+  `person not "A?" text`        => "1: a question can't be named not"
+  "section a = 1"               => "1: expected `if`"
   ""                            => "1: there are no questions"
   `person a A? text`            => "1: expected the question's wording, in quotes"
   `person a "A? text`           => "1: a quote isn't closed"

@@ -77,6 +77,7 @@ test "people who share a name are told apart by their ids" {
 }
 
 test played {
+  "ivy sings"                                        => "expected one of adds, removes, restores, renames, answers, crashes, restarts, reports"
   "eve adds Ben"                                     => "no interviewer or supervisor is named eve"
   "supervisor ivy"                                   => "there's already a tablet named ivy"
   "supervisor sync"                                  => "a tablet can't be named sync"
