@@ -1,6 +1,6 @@
-import ./household { PersonId }
-import ./interview { Slot }
-import ./model { Ask, Home }
+import ./against_model
+import ./model
+import ./model_form { Form }
 import ./questionnaire_file
 import ./tablet { Tablet }
 
@@ -18,37 +18,25 @@ fn busy_plan(seed: Int, offline: Percent, faults: Faults) -> Plan {
   }
 }
 
-fn check_slot(slot: Slot, home: Home) {
-  ask = Ask.all[slot.place.question]
-  person: PersonId? = if slot.place.subject is :person(id) { id } else { none }
-  expect Int(slot.applies) == home.applies(ask, person)
-
-  values = match slot.reading {
-    :blank => []
-    :agreed(value) => [value]
-    :disputed(versions) => versions.map(version => version.value)
-  }
-
-  expect Set.of(values) == Set.of(home.values(ask, person))
-  expect (slot.reading is :disputed(_)) == (home.values(ask, person).size > 1)
+fn check_copy(form: Form, running: Tablet, devices: [Device]) {
+  against_model.check(form, running, model.standing(running.log, devices))
 }
 
-fn check_copy(form: Questionnaire, running: Tablet, devices: [Device]) {
-  var homes = List<Home>()
-  for address in Set.of(running.log.map(entry => entry.address)) {
-    home = Home.of(running.log, address, devices)
-    visit = Interview.of(form, running.households[address])
-    expect Set.of(visit.members.map(member => member.id)) == Set.of(home.people())
-    expect Set.of(visit.slots.map(slot => slot.place)).size
-      == Ask.all.sum(ask => home.subjects(ask).size)
-    for slot in visit.slots { check_slot(slot, home) }
-    expect visit.is_complete() == home.is_complete()
-    homes.push(home)
+fn check_fieldwork(model_form: Form, seed: Int, offline: Percent) {
+  form = questionnaire_file.parse(model_form.text)
+  var work =
+    Fieldwork.new(form, busy_plan(seed, offline, Faults { loss: 30, repeats: 30, max_delay: 12 }))
+  while work.now < work.plan.ticks {
+    for _ in 0..10 { work.tick() }
+    devices = work.tablets.devices
+    if devices[work.now / 10 % devices.size].memory is some(running) {
+      check_copy(model_form, running, devices)
+    }
   }
 
-  printed =
-    report.of_survey(form, running.households).lines().map(line => line.words().list().join(" "))
-  expect printed.last_items(Ask.all.size + 1) == model.totals(homes)
+  work.finish()
+  devices = work.tablets.devices
+  check_copy(model_form, devices[0].memory else panic("it's running"), devices)
 }
 
 test "each tablet's copy matches the model, during the fieldwork and after it" (
@@ -56,19 +44,16 @@ test "each tablet's copy matches the model, during the fieldwork and after it" (
   offline: Percent,
 ) {
   set_time_limit(120s)
-  form = questionnaire_file.parse(model.form_text)
-  var work =
-    Fieldwork.new(form, busy_plan(seed, offline, Faults { loss: 30, repeats: 30, max_delay: 12 }))
-  while work.now < work.plan.ticks {
-    for _ in 0..10 { work.tick() }
-    devices = work.tablets.devices
-    if devices[work.now / 10 % devices.size].memory is some(running) {
-      check_copy(form, running, devices)
-    }
-  }
+  check_fieldwork(Form.sample(), seed, offline)
+}
 
-  work.finish()
-  check_copy(form, work.tablets.devices[0].memory else panic("it's running"), work.tablets.devices)
+test "each tablet's copy matches the model on a made-up questionnaire" (
+  seed: Int,
+  offline: Percent,
+) {
+  set_time_limit(120s)
+  var rng = random.new(seed)
+  check_fieldwork(Form.made_up(edit rng), seed, offline)
 }
 
 type Delay = u16 where it <= 60
@@ -82,7 +67,7 @@ test "whatever the faults, every tablet ends with every confirmed entry, and the
   max_delay: Delay,
 ) {
   set_time_limit(120s)
-  form = questionnaire_file.parse(model.form_text)
+  form = questionnaire_file.parse(Form.sample().text)
   var work = Fieldwork.new(form, busy_plan(seed, offline, Faults { loss, repeats, max_delay }))
   work.finish()
   expect work.confirmed.size > 0 and work.crashes > 0
@@ -101,7 +86,7 @@ test "whatever the faults, every tablet ends with every confirmed entry, and the
 
 // Without this, the tests above could pass on runs in which nothing is ever corrected or disputed.
 test "made-up fieldwork reaches every status, and disputes over the list" {
-  form = questionnaire_file.parse(model.form_text)
+  form = questionnaire_file.parse(Form.sample().text)
   var seen = Set<Text>()
   for seed in 0..30 {
     var work = Fieldwork.new(form, busy_plan(seed, 60, Faults {}))

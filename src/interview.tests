@@ -103,3 +103,23 @@ test "anyone looks only at those on the list, and waits while the list is disput
   desk.enter(:presence(bo, :listed), is_unseen: true)
   expect desk.statuses().ends_with(" possible") and not desk.interview().is_complete()
 }
+
+test "an answer controls the path if only a section tests it" {
+  var desk = Desk {
+    form: questionnaire_file.parse("""
+      person age "Age?" number 0..99
+      person works "Works?" choice yes, no
+      section if age >= 15
+        person job "Job?" text if works = yes
+      end
+      """),
+  }
+
+  ana = desk.add("Ana")
+  desk.answer(ana, "works", :text("no"))
+  desk.answer(ana, "age", :number(17))
+  expect desk.interview().is_complete()
+
+  desk.answer(ana, "age", :number(14), is_unseen: true)
+  expect desk.statuses() == "disputed usable skipped" and not desk.interview().is_complete()
+}

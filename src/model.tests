@@ -2,34 +2,10 @@
 // data types and calls none of its code. It ignores what an entry says that it replaces, and goes
 // by what was on its author's disk when it was made.
 import ./device { Device }
-import ./household { Change, PersonId }
+import ./household { PersonId, Place, Subject }
+import ./model_form { Form, Test }
 import ./questionnaire { Value }
 import ./tablet { Entry }
-
-// This uses every operator and every way of combining them. `Home.applies` says the same in code.
-pub const form_text = """
-  household rents "Rents?" choice yes, no
-  household rent "Rent?" number 0..3 if rents = yes
-  person age "Age?" number 0..5
-  section if age >= 2
-    person works "Works?" choice yes, no
-    person hours "Hours?" number 0..3 if works != no and (age < 5 or rent > 1)
-  end
-  person idle "Idle?" choice yes, no if not works = yes
-  household care "Care?" number 0..3 if anyone(age <= 1) or not anyone(not idle = no)
-  person carer "Carer?" choice yes, no if care > 0 and anyone(hours = 3)
-  """
-
-pub table Ask | is_personal: Bool | controls: Bool {
-  rents       | false             | true
-  rent        | false             | true
-  age         | true              | true
-  works       | true              | true
-  hours       | true              | true
-  idle        | true              | true
-  care        | false             | true
-  carer       | true              | false
-}
 
 fn is_same_fact(a: Entry, b: Entry) -> Bool {
   a.address == b.address and match (a.change, b.change) {
@@ -47,120 +23,112 @@ fn overrules(later: Entry, earlier: Entry, devices: [Device]) -> Bool {
   author.disk[..at].has(earlier)
 }
 
-// The changes to one household that nothing in the log overrules.
-pub data Home { changes: List<Change> }
+// Returns the entries that nothing in the log overrules.
+pub fn standing(log: [Entry], devices: [Device]) -> List<Entry> {
+  log.filter(entry => not log.any(other => overrules(other, entry, devices)))
+}
 
-pub fn Home.of(log: [Entry], address: Str, devices: [Device]) -> Home {
-  entries = log.filter(entry => entry.address == address)
-  standing = entries.filter(entry => not entries.any(other => overrules(other, entry, devices)))
-  Home { changes: standing.map(entry => entry.change) }
+// Truth is a number here: 0 for no, 1 for undecided and 2 for yes. So `and` is min, `or` is max,
+// and `not` is subtraction from 2.
+pub data Home { form: Form, address: Text, entries: List<Entry>, applies: Map<Place, Int> = Map() }
+
+// Returns the households that these standing entries are about, in order of address.
+pub fn homes(form: Form, entries: [Entry]) -> List<Home> {
+  Set.of(entries.map(entry => entry.address)).keys().sorted().map(address => {
+    own = entries.filter(entry => entry.address == address).sorted_by(entry => entry.stamp.id)
+    var home = Home { form, address, entries: own }
+    for question, ask in form.asks {
+      for subject in home.subjects(question) {
+        condition = ask.tests.map(test => home.truth(test, subject)).min() else 2
+        home.applies[Place { subject, question }] = min(home.listed(subject), condition)
+      }
+    }
+
+    home
+  })
 }
 
 pub fn Home.people(self) -> List<PersonId> {
-  Set.of(@changes.filter_map(change => if change is :name(id, _) { id } else { none })).keys()
+  ids = @entries.filter_map(entry => if entry.change is :name(id, _) { id } else { none })
+  Set.of(ids).keys().sorted_by(id => id.added_by)
 }
 
-pub fn Home.subjects(self, ask: Ask) -> List<PersonId?> {
-  var subjects = List<PersonId?>()
-  if not ask.is_personal { subjects.push(none) }
-  for id in @people() {
-    if ask.is_personal { subjects.push(id) }
-  }
-
-  subjects
+fn Home.subjects(self, question: Size) -> List<Subject> {
+  if @form.asks[question].is_personal { @people().map(id => :person(id)) } else { [:household] }
 }
 
-pub fn Home.values(self, ask: Ask, person: PersonId?) -> List<Value> {
+pub fn Home.values(self, place: Place) -> List<Value> {
   var values = List<Value>()
-  for change in @changes {
-    :answer(place, value) = change else continue
-    is_theirs = match place.subject {
-      :household => true
-      :person(id) => person == id
-    }
-
-    if place.question == Int(ask) and is_theirs { values.push_unique(value) }
+  for entry in @entries {
+    if entry.change is :answer(at, value) and at == place { values.push_unique(value) }
   }
 
   values
 }
 
-// Truth is a number here: 0 for no, 1 for undecided and 2 for yes. So `and` is min, `or` is max,
-// and `not` is subtraction from 2.
-pub fn Home.listed(self, id: PersonId) -> Int {
-  if not @changes.has(:presence(id, :removed)) { return 2 }
-  if @changes.has(:presence(id, :listed)) { 1 } else { 0 }
+pub fn Home.listed(self, subject: Subject) -> Int {
+  :person(id) = subject else return 2
+  if not @entries.any(entry => entry.change == :presence(id, :removed)) { return 2 }
+  if @entries.any(entry => entry.change == :presence(id, :listed)) { 1 } else { 0 }
 }
 
-fn Home.is_so(self, ask: Ask, person: PersonId?, accepted: [Int]) -> Int {
-  applies = @applies(ask, person)
-  if applies == 0 { return 0 }
-  [value] = @values(ask, person) else return 1
-  if applies == 1 { return 1 }
-  number = match value {
-    :number(n) => n
-    :text(text) => if text == "yes" { 1 } else { 0 }
+fn Home.truth(self, test: Test, subject: Subject) -> Int {
+  match test {
+    :negated(inner) => 2 - @truth(inner, subject)
+    :both(a, b) => min(@truth(a, subject), @truth(b, subject))
+    :either(a, b) => max(@truth(a, subject), @truth(b, subject))
+    :anyone(inner) =>
+      @people().map(id => min(@listed(:person(id)), @truth(inner, :person(id)))).max() else 0
+    :compare(question, sign, other) => {
+      is_personal = @form.asks[question].is_personal
+      place = Place { subject: if is_personal { subject } else { :household }, question }
+      if @applies[place] < 2 { return @applies[place] }
+      [value] = @values(place) else return 1
+      if is_so(value, sign, other) { 2 } else { 0 }
+    }
   }
-
-  if accepted.has(number) { 2 } else { 0 }
 }
 
-fn Home.anyone(self, truth: fn(PersonId) -> Int) -> Int {
-  @people().map(id => min(@listed(id), truth(id))).max() else 0
+fn is_so(value: Value, sign: Str, other: Value) -> Bool {
+  if sign == "!=" { return value != other }
+  if value == other { return sign.contains("=") }
+  (:number(a), :number(b)) = (value, other) else return false
+  sign.contains(if a < b { "<" } else { ">" })
 }
 
-pub fn Home.applies(self, ask: Ask, person: PersonId?) -> Int {
-  condition = match ask {
-    :rents | :age => 2
-    :rent => @is_so(:rents, none, [1])
-    :works => @is_so(:age, person, [2, 3, 4, 5])
-    :hours => min(
-      min(@is_so(:age, person, [2, 3, 4, 5]), @is_so(:works, person, [1])),
-      max(@is_so(:age, person, [0, 1, 2, 3, 4]), @is_so(:rent, none, [2, 3])),
-    )
-    :idle => 2 - @is_so(:works, person, [1])
-    :care =>
-      max(@anyone(id => @is_so(:age, id, [0, 1])), 2 - @anyone(id => 2 - @is_so(:idle, id, [0])))
-    :carer => min(@is_so(:care, none, [1, 2, 3]), @anyone(id => @is_so(:hours, id, [3])))
-  }
-
-  if ask.is_personal and person is some(id) { min(@listed(id), condition) } else { condition }
-}
-
-pub fn Home.usable(self, ask: Ask) -> List<Value> {
-  @subjects(ask)
-    .filter(person => @applies(ask, person) == 2 and @values(ask, person).size == 1)
-    .map(person => @values(ask, person)[0])
+fn Home.usable(self, question: Size) -> List<Value> {
+  @subjects(question)
+    .map(subject => Place { subject, question })
+    .filter(place => @applies[place] == 2 and @values(place).size == 1)
+    .map(place => @values(place)[0])
 }
 
 pub fn Home.is_complete(self) -> Bool {
-  for ask in Ask.all {
-    for person in @subjects(ask) {
-      (applies, answers) = (@applies(ask, person), @values(ask, person).size)
-      if applies == 1 or (applies == 2 and (answers == 0 or (answers > 1 and ask.controls))) {
-        return false
-      }
-    }
+  for place, applies in @applies {
+    answers = @values(place).size
+    is_open = answers == 0 or (answers > 1 and @form.controls(place.question))
+    if applies == 1 or (applies == 2 and is_open) { return false }
   }
 
-  listed = @people().map(id => @listed(id))
+  listed = @people().map(id => @listed(:person(id)))
   listed.has(2) and not listed.has(1)
 }
 
 // The report's totals, with one space between columns.
-pub fn totals(homes: [Home]) -> List<Text> {
-  complete = homes.count(home => home.is_complete())
-  interviews = homes.size.with_noun("interview", "interviews")
+pub fn totals(form: Form, all: [Home]) -> List<Text> {
+  complete = all.count(home => home.is_complete())
+  interviews = all.size.with_noun("interview", "interviews")
   var lines: List<Text> = ["Totals of usable answers: {interviews}, {complete} complete"]
-  for ask in Ask.all {
-    values = homes.flat_map(home => home.usable(ask))
-    total = if ask is :rent | :age | :hours | :care {
-      "sum {values.sum(value => if value is :number(n) { n } else { 0 })}"
-    } else {
-      "yes {values.count(value => value == :text("yes"))}, no {values.count(value => value == :text("no"))}"
+  for question, ask in form.asks {
+    values = all.flat_map(home => home.usable(question))
+    (yes, no) = (values.count(one => one == :text("yes")), values.count(one => one == :text("no")))
+    total = match ask.answers {
+      :up_to(_) => " sum {values.sum(value => if value is :number(n) { n } else { 0 })}"
+      :yes_or_no => " yes {yes}, no {no}"
+      :words => ""
     }
 
-    lines.push("{ask.name} {values.size.with_noun("answer", "answers")} {total}")
+    lines.push("{ask.name} {values.size.with_noun("answer", "answers")}{total}")
   }
 
   lines
