@@ -4,6 +4,7 @@ import ./household { Change, PersonId, Place, Subject }
 import ./interview { Interview, Slot }
 import ./model { Home }
 import ./model_form { Form, pick }
+import ./model_report
 import ./questionnaire_file
 import ./register { EntryId, Stamp }
 import ./report
@@ -37,7 +38,7 @@ pub fn check(model_form: Form, running: Tablet, standing: [Entry]) {
 
   printed =
     report.of_survey(form, running.households).lines().map(line => line.words().list().join(" "))
-  expect printed.last_items(model_form.asks.size + 1) == model.totals(model_form, homes)
+  expect printed == model_report.lines(model_form, homes)
 }
 
 // Entries from tablets that never saw each other's, so all of them stand. They take no notice of
@@ -94,4 +95,35 @@ test "any mix of answers matches the model, on made-up questionnaires" (seed: In
     entries = jumbled_survey(edit rng, form)
     check(form, Tablet.new("ivy", :interviewer, entries), entries)
   }
+}
+
+// Without this, the test above could pass on jumbles that never reach the harder rows.
+test "jumbles reach every mix of a branch and an answer, and every remark in a report" {
+  var rng = random.new(1), mixes = Set<(Int, Int)>(), printed = ""
+  for _ in 0..30 {
+    form = Form.made_up(edit rng)
+    homes = model.homes(form, jumbled_survey(edit rng, form))
+    for home in homes {
+      for place, applies in home.applies { mixes.add((applies, min(home.values(place).size, 2))) }
+    }
+
+    printed.add(model_report.lines(form, homes).join("\n"))
+  }
+
+  expect mixes.size == 3 * 3
+  remarks = [
+    ": complete",
+    "(removed)",
+    "(on the list)",
+    "(name)",
+    "(members)",
+    "@ivy",
+    "skipped: needs",
+    "skipped: not on the list",
+    "whether on the list, and",
+    "anyone(",
+    "not (",
+    "and (",
+  ]
+  for remark in remarks { expect printed.contains(remark) }
 }

@@ -82,3 +82,18 @@ test "a household with nobody on its list needs a return visit" {
         (household)  (members)  unanswered  Who lives here?
     """)
 }
+
+test "a shelved answer that's also disputed is listed with both its sides" {
+  var ivy = Tablet.new("ivy", :interviewer), sam = Tablet.new("sam", :supervisor)
+  ana = ivy.add("Ana")
+  sam.hear_from(edit ivy)
+  ivy.answer(ana, 1, :text("yes"))
+  sam.answer(ana, 1, :text("no"))
+  sam.answer(ana, 0, :number(14))
+  ivy.hear_from(edit sam)
+  expect of_survey(small_form(), ivy.households).contains("""
+      Shelved answers:
+        Ana  works  yes (ivy) or no (sam)  skipped: needs age >= 15
+      Return visit:
+    """)
+}
