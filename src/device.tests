@@ -1,5 +1,5 @@
 fn Device.add(edit self, name: Str) -> EntryId {
-  @enter(Questionnaire {}, "home", :add_member(name))
+  @enter(Questionnaire.new(), "home", :add_member(name))
 }
 
 fn Device.hear_from(edit self, edit other: Device) {
@@ -30,7 +30,7 @@ test "a crash keeps what was entered, and what's lost is heard again" {
 test "an entry cut off by a crash is kept whole or not at all" {
   var ivy = Device.new("ivy", :interviewer)
   written = each(0..=1)
-  ivy.enter_and_crash(Questionnaire {}, "home", :add_member("Ana"), written)
+  ivy.enter_and_crash(Questionnaire.new(), "home", :add_member("Ana"), written)
   ivy.restart()
   expect ivy.add("Ben").number == written + 1
 }

@@ -5,7 +5,7 @@ fn three_tablets(faults: Faults, seed: Int) -> Fleet {
   var fleet = Fleet.new(faults, seed)
   for name in ["a", "b", "c"] {
     var added = Device.new(name, :interviewer)
-    _ = added.enter(Questionnaire {}, "home", :add_member(name))
+    _ = added.enter(Questionnaire.new(), "home", :add_member(name))
     fleet.devices.push(added)
   }
 

@@ -30,6 +30,29 @@ pub type Condition =
   | any_of(List<Condition>)
   | anyone(Condition)  // It holds for some member of the household.
 
+// Says whether any part of the condition tests this question.
+pub spec fn tests(condition: Condition, question: Int) -> Bool {
+  match condition {
+    :compare(comparison) => comparison.question == question
+    :negated(inner) | :anyone(inner) => tests(inner, question)
+    :all_of(parts) | :any_of(parts) => any part in parts { tests(part, question) }
+  }
+}
+
+pub fn Condition.tested_questions(self, looks_in_anyone: Bool) -> List<Size> {
+  claim if looks_in_anyone {
+    every question: Size { result.has(question) == tests(self, question) }
+  }
+
+  match self {
+    :compare(comparison) => [comparison.question]
+    :negated(inner) => inner.tested_questions(looks_in_anyone)
+    :all_of(parts) | :any_of(parts) =>
+      parts.flat_map(part => part.tested_questions(looks_in_anyone))
+    :anyone(inner) => if looks_in_anyone { inner.tested_questions(looks_in_anyone) } else { [] }
+  }
+}
+
 pub data Question {
   name: Text,
   prompt: Text,
@@ -40,7 +63,50 @@ pub data Question {
 }
 
 // Questions are asked in this order, and other modules refer to them by position.
-pub data Questionnaire { questions: List<Question> = [] }
+pub type Questionnaire { pub readonly questions: List<Question> = [] }
+  // A question is marked as controlling the path exactly when some condition tests it.
+  claim every position, question in @questions {
+    question.controls_path == any other in @questions { depends_on(other, position) }
+  }
+
+  // A condition tests only earlier questions, so a path never depends on itself.
+  claim every position, question in @questions {
+    every tested: Size {
+      if depends_on(question, tested) { tested < position }
+    }
+  }
+
+pub spec fn depends_on(question: Question, other: Int) -> Bool {
+  any condition in question.conditions { tests(condition, other) }
+}
+
+pub fn Questionnaire.new() -> Questionnaire { Questionnaire {} }
+
+pub fn Questionnaire.add(edit self, take question: Question) {
+  require not question.controls_path
+  claim @questions.size == (old @questions).size + 1 and @questions.last() == old question
+
+  // Earlier questions change only by being marked.
+  claim every position, before in old @questions {
+    before == Question { ..@questions[position], controls_path: before.controls_path }
+  }
+
+  tested = question.conditions.flat_map(part => part.tested_questions(looks_in_anyone: true))
+  prove every position: Size { tested.has(position) == depends_on(question, position) }
+  for done, position in tested {
+    invariant @questions.size == (old @questions).size
+    invariant every earlier in tested[..done] { earlier < @questions.size }
+    invariant every at, before in old @questions {
+      @questions[at]
+        == Question { ..before, controls_path: before.controls_path or tested[..done].has(at) }
+    }
+
+    @questions[position].controls_path = true
+  }
+
+  prove every at, before in old @questions { @questions[at].conditions == before.conditions }
+  @questions.push(question)
+}
 
 pub fn Questionnaire.find(self, name: Str) -> Size? {
   @questions.find_where(question => question.name == name)

@@ -8,7 +8,7 @@ import ./syntax { BadLine, eat_keyword, read_number, read_quoted, read_word }
 data Section { line_number: Int, condition: Condition }
 
 pub fn parse(text: Str) -> Questionnaire {
-  var form = Questionnaire {}, sections = List<Section>()
+  var form = Questionnaire.new(), sections = List<Section>()
   syntax.each_statement(text, (line_number, edit input) => {
     if eat_keyword(edit input, "section") {
       if not eat_keyword(edit input, "if") { fail input.error("expected `if`") }
@@ -16,7 +16,7 @@ pub fn parse(text: Str) -> Questionnaire {
     } else if eat_keyword(edit input, "end") {
       if sections.pop() is none { fail input.error("there's no section to end") }
     } else {
-      add_question(edit form, read_question(edit input, form, sections))
+      form.add(read_question(edit input, form, sections))
     }
   })
 
@@ -31,26 +31,6 @@ pub fn parse(text: Str) -> Questionnaire {
   form
 }
 
-fn add_question(edit form: Questionnaire, take question: Question) {
-  for condition in question.conditions {
-    for tested in tested_questions(condition, looks_in_anyone: true) {
-      form.questions[tested].controls_path = true
-    }
-  }
-
-  form.questions.push(question)
-}
-
-fn tested_questions(condition: Condition, looks_in_anyone: Bool) -> List<Size> {
-  match condition {
-    :compare(comparison) => [comparison.question]
-    :negated(inner) => tested_questions(inner, looks_in_anyone)
-    :all_of(parts) | :any_of(parts) =>
-      parts.flat_map(part => tested_questions(part, looks_in_anyone))
-    :anyone(inner) => if looks_in_anyone { tested_questions(inner, looks_in_anyone) } else { [] }
-  }
-}
-
 fn read_question(edit input: Scanner, earlier: Questionnaire, sections: [Section]) -> Question {
   starts = "`household`, `person`, `section` or `end`"
   scope = Scope.from_name(read_word(edit input, starts)) else fail input.error("expected {starts}")
@@ -63,7 +43,7 @@ fn read_question(edit input: Scanner, earlier: Questionnaire, sections: [Section
   var conditions = sections.map(section => section.condition)
   if eat_keyword(edit input, "if") { conditions.push(read_condition(edit input, earlier)) }
   if scope == :household {
-    for position in conditions.flat_map(part => tested_questions(part, looks_in_anyone: false)) {
+    for position in conditions.flat_map(part => part.tested_questions(looks_in_anyone: false)) {
       tested = earlier.questions[position]
       if tested.scope == :person {
         fail input.error(
