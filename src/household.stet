@@ -1,7 +1,7 @@
 // One copy of what's known about a household. It knows nothing of branches: an answer is kept in
 // the same way whether or not its question applies, which is why a shelved one can come back.
 import ./questionnaire { Value }
-import ./register { EntryId, Reading, Register, Role, Stamp, Version }
+import ./register { EntryId, Reading, Register, Role, Stamp, Version, is_reading_of }
 
 // A person is known by the entry that added them, and never by a name or a line on the list.
 pub data PersonId { added_by: EntryId }
@@ -37,10 +37,109 @@ pub type Household {
   presences: Map<PersonId, Register<Presence>> = Map(),
   answers: Map<Place, Register<Value>> = Map(),
 }
+  claim every _, name in @names { name.heard.size > 0 }
 
-pub fn Household.new() -> Household { Household {} }
+// Says whether this change is among those merged for its own fact.
+pub spec fn Household.has_heard(self, stamp: Stamp, change: Change) -> Bool {
+  match change {
+    :name(person, value) => heard_in(@names.get(person)).has(Version { stamp, value })
+    :presence(person, value) => heard_in(@presences.get(person)).has(Version { stamp, value })
+    :answer(place, value) => heard_in(@answers.get(place)).has(Version { stamp, value })
+  }
+}
+
+// Says whether this change is among those that its fact's reading is made from.
+pub spec fn Household.stands(self, stamp: Stamp, change: Change) -> Bool {
+  match change {
+    :name(person, value) => @standing_names(person).has(Version { stamp, value })
+    :presence(person, value) => @standing_presences(person).has(Version { stamp, value })
+    :answer(place, value) => @standing_answers(place).has(Version { stamp, value })
+  }
+}
+
+pub spec fn Household.standing_names(self, person: PersonId) -> [Version<Text>] {
+  if @names.get(person) is some(fact) { fact.standing } else { [] }
+}
+
+pub spec fn Household.standing_presences(self, person: PersonId) -> [Version<Presence>] {
+  if @presences.get(person) is some(fact) { fact.standing } else { [] }
+}
+
+pub spec fn Household.standing_answers(self, place: Place) -> [Version<Value>] {
+  if @answers.get(place) is some(fact) { fact.standing } else { [] }
+}
+
+spec fn heard_in<T: Key + Copy + Owned>(fact: Register<T>?) -> [Version<T>] {
+  if fact is some(known) { known.heard } else { [] }
+}
+
+pub spec fn is_same_fact(a: Change, b: Change) -> Bool {
+  match a {
+    :name(person, _) => b is :name(other, _) and other == person
+    :presence(person, _) => b is :presence(other, _) and other == person
+    :answer(place, _) => b is :answer(other, _) and other == place
+  }
+}
+
+// A change stands from when it's heard until one is heard that's about the same fact and names it
+// as replaced.
+pub proof fn stands_until_replaced(home: Household, stamp: Stamp, change: Change) {
+  claim home.stands(stamp, change)
+    == (home.has_heard(stamp, change) and not any later: Stamp {
+      any other: Change {
+        home.has_heard(later, other)
+          and is_same_fact(other, change)
+          and later.replaces.has(stamp.id)
+      }
+    })
+
+  match change {
+    :name(person, _) => prove every one in heard_in(home.names.get(person)) {
+      home.has_heard(one.stamp, :name(person, one.value))
+    }
+    :presence(person, _) => prove every one in heard_in(home.presences.get(person)) {
+      home.has_heard(one.stamp, :presence(person, one.value))
+    }
+    :answer(place, _) => prove every one in heard_in(home.answers.get(place)) {
+      home.has_heard(one.stamp, :answer(place, one.value))
+    }
+  }
+}
+
+pub fn Household.new() -> Household {
+  claim every any_stamp: Stamp {
+    every any_change: Change { not result.has_heard(any_stamp, any_change) }
+  }
+
+  Household {}
+}
 
 pub fn Household.merge(edit self, stamp: Stamp, change: Change) {
+  // It hears this change and no other, and forgets none.
+  claim every any_stamp: Stamp {
+    every any_change: Change {
+      @has_heard(any_stamp, any_change)
+        == ((old self).has_heard(any_stamp, any_change)
+          or (any_stamp == stamp and any_change == change))
+    }
+  }
+
+  // Only a person's own name adds or renames them, and nothing takes them out of the household.
+  claim every person: PersonId {
+    if change is :name(named, _) and named == person {
+      @has_person(person)
+    } else {
+      @has_person(person) == (old self).has_person(person)
+        and @standing_names(person) == (old self).standing_names(person)
+    }
+  }
+
+  // Only a change to a person's own presence takes them off the list or puts them back.
+  claim every person: PersonId {
+    (change is :presence(changed, _) and changed == person)
+      or @standing_presences(person) == (old self).standing_presences(person)
+  }
+
   // No change to the list touches an answer, and an answer touches no other.
   claim every place: Place {
     (change is :answer(changed, _) and changed == place)
@@ -72,6 +171,29 @@ pub fn Household.merge(edit self, stamp: Stamp, change: Change) {
 
 // Returns the entries that this change replaces, if somebody in this role makes it on this copy.
 pub fn Household.replaced_by(self, change: Change, role: Role) -> List<EntryId> {
+  claim every id: EntryId {
+    result.has(id) == any seen: Stamp {
+      any other: Change {
+        @stands(seen, other)
+          and is_same_fact(other, change)
+          and seen.id == id
+          and (role == :supervisor or seen.role == :interviewer)
+      }
+    }
+  }
+
+  prove match change {
+    :name(person, _) => every one in @standing_names(person) {
+      @stands(one.stamp, :name(person, one.value))
+    }
+    :presence(person, _) => every one in @standing_presences(person) {
+      @stands(one.stamp, :presence(person, one.value))
+    }
+    :answer(place, _) => every one in @standing_answers(place) {
+      @stands(one.stamp, :answer(place, one.value))
+    }
+  }
+
   match change {
     :name(person, _) => @names.get(person)?.replaced_by(role) else []
     :presence(person, _) => @presences.get(person)?.replaced_by(role) else []
@@ -80,13 +202,39 @@ pub fn Household.replaced_by(self, change: Change, role: Role) -> List<EntryId> 
 }
 
 pub fn Household.answer(self, place: Place) -> Reading<Value> {
+  claim is_reading_of(result, @standing_answers(place))
+
   @answers.get(place)?.reading() else :blank
 }
 
-pub fn Household.has_person(self, person: PersonId) -> Bool { @names.has(person) }
+pub fn Household.has_person(self, person: PersonId) -> Bool {
+  claim result == any stamp: Stamp {
+    any name: Text { @has_heard(stamp, :name(person, name)) }
+  }
+
+  prove if heard_in(@names.get(person)).first() is some(one) {
+    @has_heard(one.stamp, :name(person, one.value))
+  }
+
+  @names.has(person)
+}
 
 // The order doesn't depend on when this copy heard of each person.
 pub fn Household.members(self) -> List<Member> {
+  // Everybody who was ever added is here once, with their own name and presence.
+  claim every person: PersonId {
+    @has_person(person) == any member in result { member.id == person }
+  }
+
+  claim every j in 0..result.size {
+    every i in 0..j { result[i].id != result[j].id }
+  }
+
+  claim every member in result {
+    is_reading_of(member.name, @standing_names(member.id))
+      and is_reading_of(member.presence, @standing_presences(member.id))
+  }
+
   var members = @names.map((id, name) => {
     Member { id, name: name.reading(), presence: @presences.get(id)?.reading() else :blank }
   })

@@ -61,6 +61,21 @@ pub fn Register.replaced_by(self, role: Role) -> List<EntryId> {
     .map(version => version.stamp.id)
 }
 
+// What `Register.reading` claims, for those that hand a reading on.
+pub spec fn is_reading_of<T: Key + Copy + Owned>(
+  reading: Reading<T>,
+  standing: [Version<T>],
+) -> Bool {
+  match reading {
+    :blank => standing.is_empty()
+    :agreed(value) => not standing.is_empty()
+      and every version in standing { version.value == value }
+    :disputed(versions) => is_permutation(versions, standing) and any a in standing {
+      any b in standing { a.value != b.value }
+    }
+  }
+}
+
 pub fn Register.reading(self) -> Reading<T> {
   claim (result is :blank) == @standing.is_empty()
   claim (result is :disputed(_)) == any a in @standing {
