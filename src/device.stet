@@ -2,7 +2,7 @@
 // others is saved only now and then, since it can ask for that again.
 import ./questionnaire { Questionnaire }
 import ./register { EntryId, Role }
-import ./tablet { Action, Entry, Message, Tablet }
+import ./tablet { Action, Entry, Message, Tablet, records }
 
 pub type Device {
   pub readonly name: Text,
@@ -11,6 +11,7 @@ pub type Device {
   pub readonly memory: Tablet?,  // This is none from a crash until the restart.
 }
   claim if @memory is some(running) { running.log.starts_with(@disk) }
+  claim if @memory is some(running) { running.name == @name and running.role == @role }
 
   // What has been saved is never lost or changed.
   claim every method { @disk.starts_with(old @disk) }
@@ -25,6 +26,14 @@ pub fn Device.is_running(self) -> Bool { @memory is not none }
 
 pub fn Device.enter(edit self, form: Questionnaire, address: Str, action: Action) -> EntryId {
   claim if succeeds { @memory is some(running) and running.log == @disk }
+
+  // What's confirmed is on the disk, where it wasn't before.
+  claim if succeeds {
+    @disk.size > (old @disk).size
+      and @disk.last() is some(entry)
+      and entry.stamp.id == result
+      and records(entry, address, action)
+  }
 
   edit running = @memory else fail IsDown {}
   id = running.enter(form, address, action)

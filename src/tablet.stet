@@ -1,6 +1,6 @@
 // The rules that every tablet follows, whether it's an interviewer's or a supervisor's. All that it
 // knows follows from its log, which only grows.
-import ./household { Change, Household, PersonId, Place }
+import ./household { Change, Household, PersonId, Place, is_same_fact }
 import ./interview { Interview }
 import ./questionnaire { Questionnaire, Value }
 import ./register { EntryId, Role, Stamp }
@@ -36,10 +36,63 @@ pub type Tablet {
   positions: Map<Text, List<Size>> = Map(),
   pub readonly households: Map<Text, Household> = Map(),
 }
+  // The households have heard all that's in the log, each its own entries, and nothing else.
+  claim every address: Text {
+    every stamp: Stamp {
+      every change: Change {
+        @log.has(Entry { stamp, address, change })
+          == (@households.get(address) is some(home) and home.has_heard(stamp, change))
+      }
+    }
+  }
+
+  claim every address, _ in @households {
+    any entry in @log { entry.address == address }
+  }
+
+  // `positions` points to each entry, and to nothing else. So no two entries have the same id.
+  claim every at, entry in @log {
+    @positions.get(entry.stamp.id.tablet) is some(own) and own.get(entry.stamp.id.number - 1) == at
+  }
+
+  claim every author, own in @positions {
+    every index, at in own {
+      at < @log.size
+        and @log[at].stamp.id.tablet == author
+        and @log[at].stamp.id.number == index + 1
+    }
+  }
+
+  claim every method { @name == old @name and @role == old @role }
+
+pub spec fn has_id(log: [Entry], id: EntryId) -> Bool {
+  any entry in log { entry.stamp.id == id }
+}
+
+// Says whether the entry is among those that this tablet's readings are made from.
+pub spec fn Tablet.stands(self, entry: Entry) -> Bool {
+  @households.get(entry.address) is some(home) and home.stands(entry.stamp, entry.change)
+}
+
+// Says whether the entry records this action, for this household.
+pub spec fn records(entry: Entry, address: Str, action: Action) -> Bool {
+  entry.address == address and match action {
+    :add_member(name) =>
+      entry.change is :name(person, given) and person.added_by == entry.stamp.id and given == name
+    :change(change) => entry.change == change
+  }
+}
+
+// Says whether `later` may replace `earlier`, if its author has seen that.
+pub spec fn may_replace(later: Entry, earlier: Entry) -> Bool {
+  later.address == earlier.address
+    and is_same_fact(earlier.change, later.change)
+    and (later.stamp.role == :supervisor or earlier.stamp.role == :interviewer)
+}
 
 // Starts a tablet from what it had saved, which is nothing the first time.
 pub fn Tablet.new(name: Str, role: Role, saved: [Entry] = []) -> Tablet {
-  claim result.log == saved
+  claim result.log == saved and result.name == name and result.role == role
 
   var tablet = Tablet { name, role }
   for entry in saved { tablet.record(entry) }
@@ -53,6 +106,25 @@ pub fn Tablet.enter(edit self, form: Questionnaire, address: Str, action: Action
   claim if fails { identical(self, old self) }
   claim if succeeds {
     @log.size == (old @log).size + 1 and @log.starts_with(old @log)
+  }
+
+  // The new entry says what was done and by whom, under an id that's new to this log.
+  claim if succeeds {
+    @log.last() is some(entry)
+      and records(entry, address, action)
+      and entry.stamp.id == result
+      and result.tablet == @name
+      and entry.stamp.role == @role
+      and not has_id(old @log, result)
+  }
+
+  // It replaces what stood on this copy, and so nothing that its author hadn't seen.
+  claim if succeeds and @log.last() is some(entry) {
+    every id: EntryId {
+      entry.stamp.replaces.has(id) == any seen in old @log {
+        seen.stamp.id == id and (old self).stands(seen) and may_replace(entry, seen)
+      }
+    }
   }
 
   id = EntryId { tablet: @name, number: @count_from(@name) + 1 }
