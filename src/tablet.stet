@@ -90,6 +90,20 @@ pub spec fn may_replace(later: Entry, earlier: Entry) -> Bool {
     and (later.stamp.role == :supervisor or earlier.stamp.role == :interviewer)
 }
 
+// An entry stands from when it's in the log until another there names it as replaced.
+pub proof fn stands_until_replaced(tablet: Tablet, entry: Entry) {
+  claim tablet.stands(entry)
+    == (tablet.log.has(entry) and not any later in tablet.log {
+      later.address == entry.address
+        and is_same_fact(later.change, entry.change)
+        and later.stamp.replaces.has(entry.stamp.id)
+    })
+
+  if tablet.households.get(entry.address) is some(home) {
+    household.stands_until_replaced(home, entry.stamp, entry.change)
+  }
+}
+
 // Starts a tablet from what it had saved, which is nothing the first time.
 pub fn Tablet.new(name: Str, role: Role, saved: [Entry] = []) -> Tablet {
   claim result.log == saved and result.name == name and result.role == role
@@ -163,8 +177,27 @@ fn answer_refusal(form: Questionnaire, home: Household, place: Place, value: Val
   if form.questions[place.question].kind.allows(value) { none } else { :wrong_value }
 }
 
+// Says whether the summary's sender has the entry with this id.
+pub spec fn covers(summary: Summary, id: EntryId) -> Bool {
+  id.number <= (summary.get(id.tablet) else 0)
+}
+
+// Says whether the log has all that the summary's sender had.
+pub spec fn has_all(log: [Entry], summary: Summary) -> Bool {
+  every id: EntryId {
+    if id.number > 0 and covers(summary, id) { has_id(log, id) }
+  }
+}
+
 pub fn Tablet.summary(self) -> Summary {
-  Map.of_pairs(@positions.map((author, positions) => (copy author, Size(positions.size))))
+  claim every id: EntryId {
+    if id.number > 0 { covers(result, id) == has_id(@log, id) }
+  }
+
+  proof ids_are_counted(self)
+  summary = Map.of_pairs(@positions.map((author, positions) => (copy author, Size(positions.size))))
+  prove every author: Text { (summary.get(author) else 0) == @count_from(author) }
+  summary
 }
 
 // Returns the reply, if there is one.
@@ -172,15 +205,47 @@ pub fn Tablet.receive(edit self, message: Message) -> Message? {
   // No message can remove or change an entry.
   claim @log.starts_with(old @log)
 
+  // The reply to a request has just the entries that its sender lacks.
+  claim if message is :request(has) {
+    identical(self, old self) and match result {
+      none => every entry in @log { covers(has, entry.stamp.id) }
+      some(reply) => reply is :news(after, entries)
+        and identical(after, has)
+        and every entry: Entry {
+          entries.has(entry) == (@log.has(entry) and not covers(has, entry.stamp.id))
+        }
+    }
+  }
+
+  // All of the news is kept, unless it builds on something that this tablet has lost.
+  claim if message is :news(after, entries) {
+    if has_all(old @log, after) {
+      every entry in entries { entry.stamp.id.number == 0 or has_id(@log, entry.stamp.id) }
+    } else {
+      identical(self, old self)
+    }
+  }
+
+  // Nothing else is added, and news gets no reply.
+  claim if message is :news(_, entries) {
+    result is none and every entry in @log { (old @log).has(entry) or entries.has(entry) }
+  }
+
   match message {
     :request(has) => {
       entries = @entries_beyond(has)
       if entries.is_empty() { none } else { :news(has, entries) }
     }
     :news(after, entries) => {
+      proof ids_are_counted(self)
+      prove every author, count in after {
+        covers(after, EntryId { tablet: author, number: count })
+      }
+
       // A crash since the request may have lost entries that these build on.
       if after.any((author, count) => @count_from(author) < count) { return none }
       for entry in entries {
+        proof ids_are_counted(self)
         if entry.stamp.id.number > @count_from(entry.stamp.id.tablet) { @record(entry) }
       }
 
@@ -191,8 +256,17 @@ pub fn Tablet.receive(edit self, message: Message) -> Message? {
 
 // This includes other authors' entries, so news can travel between tablets that never meet.
 fn Tablet.entries_beyond(self, has: Summary) -> List<Entry> {
+  claim every entry: Entry {
+    result.has(entry) == (@log.has(entry) and not covers(has, entry.stamp.id))
+  }
+
   var missing = List<Size>()
   for author, positions in @positions {
+    invariant every at in missing { at < @log.size and not covers(has, @log[at].stamp.id) }
+    invariant every at, entry in @log {
+      _rest.has(entry.stamp.id.tablet) or covers(has, entry.stamp.id) or missing.has(at)
+    }
+
     known = has.get(author) else 0
     if known < positions.size { missing.extend(positions[known..]) }
   }
@@ -202,6 +276,18 @@ fn Tablet.entries_beyond(self, has: Summary) -> List<Entry> {
 }
 
 fn Tablet.count_from(self, author: Str) -> Size { @positions.get(author)?.size else 0 }
+
+proof fn ids_are_counted(tablet: Tablet) {
+  claim every id: EntryId {
+    has_id(tablet.log, id) == (1 <= id.number <= tablet.count_from(id.tablet))
+  }
+
+  prove every id: EntryId {
+    if tablet.positions.get(id.tablet) is some(own) and 1 <= id.number <= own.size {
+      tablet.log[own[id.number - 1]].stamp.id == id
+    }
+  }
+}
 
 fn Tablet.record(edit self, entry: Entry) {
   require entry.stamp.id.number == @count_from(entry.stamp.id.tablet) + 1
