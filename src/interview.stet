@@ -1,9 +1,10 @@
 // Works out which questions apply to a household, from its answers alone. Nothing here is stored or
 // sent: each tablet works it out again from what it has merged.
 import ./household { Household, Member, Place }
-import ./path { Fact, Truth, Walk }
+import ./path { Fact, Source, Truth, Walk }
 import ./questionnaire { Questionnaire, Value }
 import ./register { Reading }
+import ./rules
 
 // One question, as put to the household or to one member.
 pub data Slot { place: Place, applies: Truth, controls_path: Bool, reading: Reading<Value> }
@@ -57,9 +58,30 @@ pub fn Interview.of(form: Questionnaire, home: Household) -> Interview {
     form.questions.get(slot.place.question)?.controls_path == slot.controls_path
   }
 
+  // There's one slot for each question that's put to the household or to a member, and no other.
+  claim every place: Place {
+    rules.is_asked(form, home, place) == any slot in result.slots { slot.place == place }
+  }
+
+  claim are_distinct(result.slots)
+  claim result.members == home.members()
+
+  // A slot applies, is skipped or is undecided just as the rules say.
+  claim every slot in result.slots { slot.applies == rules.applies(form, home, slot.place) }
+
   members = home.members()
-  var walk = Walk { listed: members.map(member => is_listed(member)) }, slots = List<Slot>()
+  spec source = Source { form, home, people: members.map(member => member.id) }
+  var walk = Walk { listed: members.map(member => is_listed(member)), source: proof_only(source) }
+  var slots = List<Slot>()
   for position, question in form.questions {
+    invariant walk.is_right() and walk.facts.size == position and identical(walk.source, source)
+    invariant every slot in slots { slot.applies == rules.applies(form, home, slot.place) }
+    invariant are_distinct(slots)
+    invariant every place: Place {
+      (any slot in slots { slot.place == place })
+        == (place.question < position and rules.is_asked(form, home, place))
+    }
+
     match question.scope {
       :household => {
         applies = walk.all_hold(question.conditions, none)
@@ -70,6 +92,25 @@ pub fn Interview.of(form: Questionnaire, home: Household) -> Interview {
       :person => {
         var facts = List<Fact>()
         for line, member in members {
+          invariant facts.size == line
+          invariant every at, fact in facts {
+            path.is_right_fact(fact, source, Place {
+              subject: :person(members[at].id),
+              question: position,
+            })
+          }
+
+          invariant every slot in slots { slot.applies == rules.applies(form, home, slot.place) }
+          invariant are_distinct(slots)
+          invariant every place: Place {
+            (any slot in slots { slot.place == place })
+              == if place.question == position {
+                any done in members[..line] { place.subject == :person(done.id) }
+              } else {
+                place.question < position and rules.is_asked(form, home, place)
+              }
+          }
+
           applies = path.both(walk.listed[line], walk.all_hold(question.conditions, line))
           slot =
             slot_for(form, home, Place { subject: :person(member.id), question: position }, applies)
@@ -83,6 +124,12 @@ pub fn Interview.of(form: Questionnaire, home: Household) -> Interview {
   }
 
   Interview { members, slots }
+}
+
+pub spec fn are_distinct(slots: [Slot]) -> Bool {
+  every j in 0..slots.size {
+    every i in 0..j { slots[i].place != slots[j].place }
+  }
 }
 
 fn slot_for(form: Questionnaire, home: Household, take place: Place, applies: Truth) -> Slot {

@@ -1,0 +1,134 @@
+// README.md's rules for which questions apply and which answers are usable, written for claims to
+// be judged by. None of this runs. It goes straight from the answers that stand, and has to stay
+// apart from the code in path and interview, or one slip would change both.
+import ./household { Household, PersonId, Place, Subject }
+import ./path { Truth }
+import ./questionnaire { Comparison, Condition, Questionnaire, Value }
+
+// Says whether the place's question is put to its subject.
+pub spec fn is_asked(form: Questionnaire, home: Household, place: Place) -> Bool {
+  form.questions.get(place.question) is some(question) and match place.subject {
+    :household => question.scope == :household
+    :person(person) => question.scope == :person and home.has_person(person)
+  }
+}
+
+pub spec fn on_list(home: Household, subject: Subject) -> Truth {
+  :person(person) = subject else return :yes
+  standing = home.standing_presences(person)
+  if every version in standing { version.value == :listed } { return :yes }
+  if every version in standing { version.value == :removed } { :no } else { :undecided }
+}
+
+// Returns none if there's no answer, or a dispute.
+pub spec fn agreed_answer(home: Household, place: Place) -> Value? {
+  standing = home.standing_answers(place)
+  first = standing.first() else return none
+  if every version in standing { version.value == first.value } { first.value } else { none }
+}
+
+pub spec fn is_disputed(home: Household, place: Place) -> Bool {
+  not home.standing_answers(place).is_empty() and agreed_answer(home, place) is none
+}
+
+pub spec fn is_usable(form: Questionnaire, home: Household, place: Place, value: Value) -> Bool {
+  is_asked(form, home, place)
+    and applies(form, home, place) == :yes
+    and agreed_answer(home, place) == value
+}
+
+// A question applies if its subject is on the list and all its conditions hold.
+pub spec fn applies(form: Questionnaire, home: Household, place: Place) -> Truth {
+  decreases (place.question, 1, 0)
+
+  question = form.questions.get(place.question) else return :no
+  listed = on_list(home, place.subject)
+  verdict(
+    is_so: listed == :yes
+      and every part in question.conditions { truth(form, home, part, place) == :yes },
+    is_not: listed == :no
+      or any part in question.conditions { truth(form, home, part, place) == :no },
+  )
+}
+
+// Says whether a condition holds, for the question and the subject at `place`.
+pub spec fn truth(
+  form: Questionnaire,
+  home: Household,
+  condition: Condition,
+  place: Place,
+) -> Truth {
+  decreases (place.question, 0, weight(condition))
+
+  match condition {
+    :compare(comparison) => {
+      if comparison.question >= place.question { return :undecided }  // No questionnaire has this.
+      tested = tested_place(form, comparison.question, place.subject)
+      branch = applies(form, home, tested)
+      if branch != :yes { return branch }
+      answer = agreed_answer(home, tested) else return :undecided
+      if satisfies(answer, comparison) { :yes } else { :no }
+    }
+    :negated(inner) => {
+      inside = truth(form, home, inner, place)
+      verdict(is_so: inside == :no, is_not: inside == :yes)
+    }
+    :all_of(parts) => verdict(
+      is_so: every part in parts { truth(form, home, part, place) == :yes },
+      is_not: any part in parts { truth(form, home, part, place) == :no },
+    )
+    :any_of(parts) => verdict(
+      is_so: any part in parts { truth(form, home, part, place) == :yes },
+      is_not: every part in parts { truth(form, home, part, place) == :no },
+    )
+    :anyone(inner) => verdict(
+      is_so: any person: PersonId {
+        home.has_person(person)
+          and on_list(home, :person(person)) == :yes
+          and truth(form, home, inner, Place { ..place, subject: :person(person) }) == :yes
+      },
+      is_not: every person: PersonId {
+        not home.has_person(person)
+          or on_list(home, :person(person)) == :no
+          or truth(form, home, inner, Place { ..place, subject: :person(person) }) == :no
+      },
+    )
+  }
+}
+
+pub spec fn verdict(is_so: Bool, is_not: Bool) -> Truth {
+  if is_so { :yes } else if is_not { :no } else { :undecided }
+}
+
+// A person's condition tests that person's own answer, or else the household's.
+pub spec fn tested_place(form: Questionnaire, question: Size, subject: Subject) -> Place {
+  is_personal = form.questions.get(question)?.scope == :person
+  Place { subject: if is_personal { subject } else { :household }, question }
+}
+
+pub spec fn satisfies(answer: Value, comparison: Comparison) -> Bool {
+  is_below = answer is :number(a) and comparison.value is :number(b) and a < b
+  is_equal = answer == comparison.value
+  match comparison.operator {
+    :equals => is_equal
+    :differs => not is_equal
+    :below => is_below
+    :at_most => is_below or is_equal
+    :above => not is_below and not is_equal
+    :at_least => not is_below
+  }
+}
+
+// This only shows that the recursion ends.
+spec fn weight(condition: Condition) -> Int {
+  claim result > 0
+  claim if condition is :all_of(parts) | :any_of(parts) {
+    every part in parts { weight(part) < result }
+  }
+
+  match condition {
+    :compare(_) => 1
+    :negated(inner) | :anyone(inner) => 1 + weight(inner)
+    :all_of(parts) | :any_of(parts) => 1 + parts.sum(part => weight(part))
+  }
+}
