@@ -1,9 +1,9 @@
 // Works out which questions apply to a household, from its answers alone. Nothing here is stored or
 // sent: each tablet works it out again from what it has merged.
-import ./household { Household, Member, Place }
+import ./household { Household, Member, PersonId, Place }
 import ./path { Fact, Source, Truth, Walk }
-import ./questionnaire { Questionnaire, Value }
-import ./register { Reading }
+import ./questionnaire { Questionnaire, Value, depends_on }
+import ./register { Reading, Version }
 import ./rules
 
 // One question, as put to the household or to one member.
@@ -64,7 +64,15 @@ pub fn Interview.of(form: Questionnaire, home: Household) -> Interview {
   }
 
   claim are_distinct(result.slots)
-  claim result.members == home.members()
+
+  // Everybody who was ever added is a member, who is on the list or not as the rules say.
+  claim every person: PersonId {
+    home.has_person(person) == any member in result.members { member.id == person }
+  }
+
+  claim every member in result.members {
+    is_listed(member) == rules.on_list(home, :person(member.id))
+  }
 
   // A slot applies, is skipped or is undecided just as the rules say.
   claim every slot in result.slots { slot.applies == rules.applies(form, home, slot.place) }
@@ -171,6 +179,43 @@ pub fn Interview.is_complete(self) -> Bool {
   @has_members()
     and @members.all(member => is_listed(member) != :undecided)
     and @slots.all(slot => is_settled(slot))
+}
+
+// From the stored answers to the verdict, with nothing taken on trust from the slots.
+pub proof fn complete_just_when_rules_say(form: Questionnaire, home: Household) {
+  claim if Interview.of(form, home) returns visit {
+    visit.is_complete() == rules.is_complete(form, home)
+  }
+
+  if Interview.of(form, home) returns visit {
+    prove every member in visit.members {
+      is_listed(member) == rules.on_list(home, :person(member.id))
+    }
+
+    prove every slot in visit.slots {
+      slot.controls_path == rules.is_tested(form, slot.place.question)
+    }
+
+    prove every slot in visit.slots { is_settled(slot) == rules.is_settled(form, home, slot.place) }
+  }
+}
+
+// The harm: an interview is signed off, while it's in dispute what should have been asked.
+pub proof fn never_complete_over_a_dispute(
+  form: Questionnaire,
+  home: Household,
+  place: Place,
+  a: Version<Value>,
+  b: Version<Value>,
+) {
+  require rules.is_asked(form, home, place), rules.applies(form, home, place) != :no
+  require any later in form.questions { depends_on(later, place.question) }
+  require home.stands(a.stamp, :answer(place, a.value)),
+    home.stands(b.stamp, :answer(place, b.value))
+  require a.value != b.value
+  claim if Interview.of(form, home) returns visit { not visit.is_complete() }
+
+  complete_just_when_rules_say(form, home)
 }
 
 fn is_settled(slot: Slot) -> Bool {

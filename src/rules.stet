@@ -3,7 +3,7 @@
 // apart from the code in path and interview, or one slip would change both.
 import ./household { Household, PersonId, Place, Subject }
 import ./path { Truth }
-import ./questionnaire { Comparison, Condition, Questionnaire, Value }
+import ./questionnaire { Comparison, Condition, Questionnaire, Value, depends_on }
 
 // Says whether the place's question is put to its subject.
 pub spec fn is_asked(form: Questionnaire, home: Household, place: Place) -> Bool {
@@ -116,6 +116,100 @@ pub spec fn satisfies(answer: Value, comparison: Comparison) -> Bool {
     :at_most => is_below or is_equal
     :above => not is_below and not is_equal
     :at_least => not is_below
+  }
+}
+
+pub spec fn is_complete(form: Questionnaire, home: Household) -> Bool {
+  (any person: PersonId {
+    home.has_person(person) and on_list(home, :person(person)) == :yes
+  })
+    and (every person: PersonId {
+      not home.has_person(person) or on_list(home, :person(person)) != :undecided
+    })
+    and every place: Place {
+      not is_asked(form, home, place) or is_settled(form, home, place)
+    }
+}
+
+pub spec fn is_settled(form: Questionnaire, home: Household, place: Place) -> Bool {
+  match applies(form, home, place) {
+    :no => true
+    :undecided => false
+    :yes => agreed_answer(home, place) is not none
+      or (is_disputed(home, place) and not is_tested(form, place.question))
+  }
+}
+
+pub spec fn is_tested(form: Questionnaire, question: Size) -> Bool {
+  any other in form.questions { depends_on(other, question) }
+}
+
+// Says whether two copies have the same list, and differ at most in answers that `a` has shelved.
+pub spec fn differ_only_off_path(form: Questionnaire, a: Household, b: Household) -> Bool {
+  (every person: PersonId {
+    a.has_person(person) == b.has_person(person)
+      and on_list(a, :person(person)) == on_list(b, :person(person))
+  })
+    and every place: Place {
+      if applies(form, a, place) == :yes { agreed_answer(a, place) == agreed_answer(b, place) }
+    }
+}
+
+// Shelved answers could be anything, or missing, and the path would be the same. So they decide
+// nothing, and putting a correction back brings back the path that there was.
+pub proof fn shelved_answers_decide_nothing(
+  form: Questionnaire,
+  a: Household,
+  b: Household,
+  place: Place,
+) {
+  require differ_only_off_path(form, a, b)
+  decreases (place.question, 1, 0)
+  claim applies(form, a, place) == applies(form, b, place)
+
+  if form.questions.get(place.question) is some(question) {
+    prove every part in question.conditions {
+      truth(form, a, part, place) == truth(form, b, part, place)
+    } by {
+      same_truth(form, a, b, part, place)
+    }
+  }
+}
+
+proof fn same_truth(
+  form: Questionnaire,
+  a: Household,
+  b: Household,
+  condition: Condition,
+  place: Place,
+) {
+  require differ_only_off_path(form, a, b)
+  decreases (place.question, 0, weight(condition))
+  claim truth(form, a, condition, place) == truth(form, b, condition, place)
+
+  match condition {
+    :compare(comparison) => if comparison.question < place.question {
+      shelved_answers_decide_nothing(
+        form,
+        a,
+        b,
+        tested_place(form, comparison.question, place.subject),
+      )
+    }
+    :negated(inner) => same_truth(form, a, b, inner, place)
+    :all_of(parts) | :any_of(parts) => {
+      prove every part in parts { truth(form, a, part, place) == truth(form, b, part, place) } by {
+        same_truth(form, a, b, part, place)
+      }
+    }
+    :anyone(inner) => {
+      prove every person: PersonId {
+        truth(form, a, inner, Place { ..place, subject: :person(person) })
+          == truth(form, b, inner, Place { ..place, subject: :person(person) })
+      } by {
+        same_truth(form, a, b, inner, Place { ..place, subject: :person(person) })
+      }
+    }
   }
 }
 
