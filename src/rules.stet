@@ -1,9 +1,10 @@
 // README.md's rules for which questions apply and which answers are usable, written for claims to
 // be judged by. None of this runs. It goes straight from the answers that stand, and has to stay
 // apart from the code in path and interview, or one slip would change both.
-import ./household { Household, PersonId, Place, Subject }
+import ./household { Change, Household, PersonId, Place, Subject }
 import ./path { Truth }
 import ./questionnaire { Comparison, Condition, Questionnaire, Value, depends_on }
+import ./register { Stamp }
 
 // Says whether the place's question is put to its subject.
 pub spec fn is_asked(form: Questionnaire, home: Household, place: Place) -> Bool {
@@ -144,15 +145,18 @@ pub spec fn is_tested(form: Questionnaire, question: Size) -> Bool {
   any other in form.questions { depends_on(other, question) }
 }
 
-// Says whether two copies have the same list, and differ at most in answers that `a` has shelved.
-pub spec fn differ_only_off_path(form: Questionnaire, a: Household, b: Household) -> Bool {
-  (every person: PersonId {
+pub spec fn have_same_list(a: Household, b: Household) -> Bool {
+  every person: PersonId {
     a.has_person(person) == b.has_person(person)
       and on_list(a, :person(person)) == on_list(b, :person(person))
-  })
-    and every place: Place {
-      if applies(form, a, place) == :yes { agreed_answer(a, place) == agreed_answer(b, place) }
-    }
+  }
+}
+
+// Says whether two copies have the same list, and differ at most in answers that `a` has shelved.
+pub spec fn differ_only_off_path(form: Questionnaire, a: Household, b: Household) -> Bool {
+  have_same_list(a, b) and every place: Place {
+    if applies(form, a, place) == :yes { agreed_answer(a, place) == agreed_answer(b, place) }
+  }
 }
 
 // Shelved answers could be anything, or missing, and the path would be the same. So they decide
@@ -210,6 +214,63 @@ proof fn same_truth(
         same_truth(form, a, b, inner, Place { ..place, subject: :person(person) })
       }
     }
+  }
+}
+
+// Says whether two copies have the same members, path, agreed answers, disputes and verdict.
+pub spec fn agree(form: Questionnaire, a: Household, b: Household) -> Bool {
+  have_same_list(a, b) and is_complete(form, a) == is_complete(form, b) and every place: Place {
+    applies(form, a, place) == applies(form, b, place)
+      and agreed_answer(a, place) == agreed_answer(b, place)
+      and is_disputed(a, place) == is_disputed(b, place)
+  }
+}
+
+pub proof fn same_changes_agree(form: Questionnaire, a: Household, b: Household) {
+  require every stamp: Stamp {
+    every change: Change { a.has_heard(stamp, change) == b.has_heard(stamp, change) }
+  }
+
+  claim agree(form, a, b)
+
+  prove every stamp: Stamp {
+    every change: Change { a.stands(stamp, change) == b.stands(stamp, change) }
+  } by {
+    household.stands_until_replaced(a, stamp, change)
+    household.stands_until_replaced(b, stamp, change)
+  }
+
+  prove every person: PersonId { a.has_person(person) == b.has_person(person) }
+  prove every person: PersonId { on_list(a, :person(person)) == on_list(b, :person(person)) } by {
+    prove every one in a.standing_presences(person) {
+      b.stands(one.stamp, :presence(person, one.value)) and b.standing_presences(person).has(one)
+    }
+
+    prove every one in b.standing_presences(person) {
+      a.stands(one.stamp, :presence(person, one.value)) and a.standing_presences(person).has(one)
+    }
+  }
+
+  prove every place: Place {
+    agreed_answer(a, place) == agreed_answer(b, place)
+      and is_disputed(a, place) == is_disputed(b, place)
+  } by {
+    prove every one in a.standing_answers(place) {
+      b.stands(one.stamp, :answer(place, one.value)) and b.standing_answers(place).has(one)
+    }
+
+    prove every one in b.standing_answers(place) {
+      a.stands(one.stamp, :answer(place, one.value)) and a.standing_answers(place).has(one)
+    }
+  }
+
+  prove every place: Place { applies(form, a, place) == applies(form, b, place) } by {
+    shelved_answers_decide_nothing(form, a, b, place)
+  }
+
+  prove every place: Place {
+    is_asked(form, a, place) == is_asked(form, b, place)
+      and is_settled(form, a, place) == is_settled(form, b, place)
   }
 }
 

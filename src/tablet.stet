@@ -4,6 +4,7 @@ import ./household { Change, Household, PersonId, Place, is_same_fact }
 import ./interview { Interview }
 import ./questionnaire { Questionnaire, Value }
 import ./register { EntryId, Role, Stamp }
+import ./rules
 
 // `address` says which household it's about.
 pub data Entry { stamp: Stamp, address: Text, change: Change }
@@ -104,6 +105,29 @@ pub proof fn stands_until_replaced(tablet: Tablet, entry: Entry) {
   }
 }
 
+// Tablets with the same entries, in any order, reach the same conclusions about every household.
+pub proof fn same_entries_agree(form: Questionnaire, a: Tablet, b: Tablet, address: Text) {
+  require every entry: Entry { a.log.has(entry) == b.log.has(entry) }
+  claim a.households.has(address) == b.households.has(address)
+  claim if a.households.get(address) is some(x) and b.households.get(address) is some(y) {
+    rules.agree(form, x, y)
+  }
+
+  prove every entry in a.log {
+    a.log.has(Entry { stamp: entry.stamp, address: entry.address, change: entry.change })
+      and b.households.has(entry.address)
+  }
+
+  prove every entry in b.log {
+    b.log.has(Entry { stamp: entry.stamp, address: entry.address, change: entry.change })
+      and a.households.has(entry.address)
+  }
+
+  if a.households.get(address) is some(x) and b.households.get(address) is some(y) {
+    rules.same_changes_agree(form, x, y)
+  }
+}
+
 // Starts a tablet from what it had saved, which is nothing the first time.
 pub fn Tablet.new(name: Str, role: Role, saved: [Entry] = []) -> Tablet {
   claim result.log == saved and result.name == name and result.role == role
@@ -121,6 +145,11 @@ pub fn Tablet.enter(edit self, form: Questionnaire, address: Str, action: Action
   claim if succeeds {
     @log.size == (old @log).size + 1 and @log.starts_with(old @log)
   }
+
+  // It's refused exactly when it doesn't fit this copy.
+  claim fails
+    == (action is :change(change)
+      and not fits(form, (old @households).get(address) else Household.new(), change))
 
   // The new entry says what was done and by whom, under an id that's new to this log.
   claim if succeeds {
@@ -157,7 +186,18 @@ pub fn Tablet.enter(edit self, form: Questionnaire, address: Str, action: Action
   id
 }
 
+pub spec fn fits(form: Questionnaire, home: Household, change: Change) -> Bool {
+  match change {
+    :name(person, _) | :presence(person, _) => home.has_person(person)
+    :answer(place, value) => rules.is_asked(form, home, place)
+      and rules.applies(form, home, place) != :no
+      and form.questions[place.question].kind.allows(value)
+  }
+}
+
 fn refusal(form: Questionnaire, home: Household, change: Change) -> Refusal? {
+  claim (result is none) == fits(form, home, change)
+
   match change {
     :name(person, _) | :presence(person, _) => if home.has_person(person) {
       none
