@@ -219,6 +219,14 @@ pub fn Household.has_person(self, person: PersonId) -> Bool {
   @names.has(person)
 }
 
+// Everybody who was ever added, in no set order.
+pub spec fn Household.people(self) -> [PersonId] {
+  claim every person: PersonId { result.has(person) == @has_person(person) }
+  claim result.all_distinct(person => person)
+
+  @names.entry_list().map(entry => entry.key)
+}
+
 // The order doesn't depend on when this copy heard of each person.
 pub fn Household.members(self) -> List<Member> {
   // Everybody who was ever added is here once, with their own name and presence.

@@ -21,14 +21,41 @@ data Sections {
 }
 
 pub fn of_survey(form: Questionnaire, households: Map<Text, Household>) -> Text {
-  var text = "", sums = Totals.new()
-  for address in households.keys().sorted() {
-    visit = Interview.of(form, households[address])
-    text.add(of_interview(form, address, visit) + "\n")
-    sums.add(visit)
+  claim before of_totals(_, shown) {
+    shown.are_for(form, households.entry_list().map(entry => entry.value))
   }
 
+  var text = "", sums = Totals.new()
+  addresses = households.keys().sorted()
+  for done, address in addresses {
+    invariant sums.are_for(form, homes_at(households, addresses[..done]))
+
+    visit = sums.add_household(form, households[address])
+    text.add(of_interview(form, address, visit) + "\n")
+    prove identical(
+      homes_at(households, addresses[..done + 1]),
+      homes_at(households, addresses[..done]) + [households[address]],
+    )
+  }
+
+  proof permutation_map(
+    addresses,
+    households.keys(),
+    address => households.get(address) else Household.new(),
+  )
+  prove identical(
+    homes_at(households, households.keys()),
+    households.entry_list().map(entry => entry.value),
+  )
+  prove is_permutation(
+    homes_at(households, addresses),
+    households.entry_list().map(entry => entry.value),
+  )
   text + of_totals(form, sums)
+}
+
+spec fn homes_at(households: Map<Text, Household>, addresses: [Text]) -> [Household] {
+  addresses.map(address => households.get(address) else Household.new())
 }
 
 fn of_interview(form: Questionnaire, address: Str, visit: Interview) -> Text {

@@ -38,6 +38,21 @@ pub spec fn is_usable(form: Questionnaire, home: Household, place: Place, value:
     and agreed_answer(home, place) == value
 }
 
+// How many usable answers to this question have this value.
+pub spec fn times_given(form: Questionnaire, home: Household, question: Size, value: Value) -> Int {
+  subjects(home).count(subject => is_usable(form, home, Place { subject, question }, value))
+}
+
+pub spec fn subjects(home: Household) -> [Subject] {
+  claim every subject: Subject {
+    result.has(subject) == if subject is :person(person) { home.has_person(person) } else { true }
+  }
+
+  claim result.all_distinct(subject => subject)
+
+  home.people().map(person => Subject.person(person)) + [Subject.household]
+}
+
 // A question applies if its subject is on the list and all its conditions hold.
 pub spec fn applies(form: Questionnaire, home: Household, place: Place) -> Truth {
   decreases (place.question, 1, 0)

@@ -1,6 +1,8 @@
 // Counts the usable answers of many interviews.
+import ./household { Household, Place }
 import ./interview { Interview, Slot }
-import ./questionnaire { Value }
+import ./questionnaire { Questionnaire, Value }
+import ./rules
 
 pub type Totals {
   // For each question that has usable answers, how often each was given.
@@ -34,6 +36,17 @@ pub spec fn amount(value: Value) -> Int {
   if value is :number(n) { n } else { 0 }
 }
 
+// Says whether these are the totals of every usable answer in these households, and of no other.
+pub spec fn Totals.are_for(self, form: Questionnaire, homes: [Household]) -> Bool {
+  @interviews == homes.size
+    and @complete_interviews == homes.count(home => rules.is_complete(form, home))
+    and every question: Size {
+      every value: Value {
+        @count(question, value) == homes.sum(home => rules.times_given(form, home, question, value))
+      }
+    }
+}
+
 pub fn Totals.new() -> Totals {
   claim result.interviews == 0 and result.complete_interviews == 0
   claim every question: Size {
@@ -43,7 +56,28 @@ pub fn Totals.new() -> Totals {
   Totals {}
 }
 
-pub fn Totals.add(edit self, visit: Interview) {
+// Adds a household, and returns the interview that it was counted by.
+pub fn Totals.add_household(edit self, form: Questionnaire, home: Household) -> Interview {
+  claim every homes: List<Household> {
+    if (old self).are_for(form, homes) { @are_for(form, homes + [home]) }
+  }
+
+  visit = Interview.of(form, home)
+  proof interview.complete_just_when_rules_say(form, home)
+  prove every question: Size {
+    every value: Value {
+      visit.slots.count(slot => gives(slot, question, value))
+        == rules.times_given(form, home, question, value)
+    }
+  } by {
+    counts_usable_answers(form, home, question, value)
+  }
+
+  @add(visit)
+  visit
+}
+
+fn Totals.add(edit self, visit: Interview) {
   // Each agreed answer to a question that applies is counted once, and nothing else is counted.
   claim every question: Size {
     every value: Value {
@@ -80,6 +114,33 @@ fn Totals.count_one(edit self, question: Size, value: Value) {
 
 spec fn gives(slot: Slot, question: Size, value: Value) -> Bool {
   slot.place.question == question and slot.applies == :yes and slot.reading == :agreed(value)
+}
+
+// What `add` counts of a household's interview is its usable answers, each once.
+proof fn counts_usable_answers(form: Questionnaire, home: Household, question: Size, value: Value) {
+  claim if Interview.of(form, home) returns visit {
+    visit.slots.count(slot => gives(slot, question, value))
+      == rules.times_given(form, home, question, value)
+  }
+
+  if Interview.of(form, home) returns visit {
+    prove every slot in visit.slots {
+      gives(slot, question, value)
+        == (slot.place.question == question and rules.is_usable(form, home, slot.place, value))
+    }
+
+    slots = visit.slots.filter(slot => gives(slot, question, value))
+    subjects = rules.subjects(home)
+      .filter(subject => rules.is_usable(form, home, Place { subject, question }, value))
+    prove visit.slots.all_distinct(slot => slot.place)
+    prove slots.all_distinct(slot => slot.place)
+    pigeonhole(slots, slot => slot.place.subject, subjects)
+    prove every subject in subjects {
+      any slot in slots { slot.place == Place { subject, question } }
+    }
+
+    pigeonhole(subjects, subject => subject, slots.map(slot => slot.place.subject))
+  }
 }
 
 pub fn Totals.count(self, question: Size, value: Value) -> Int {
