@@ -128,6 +128,34 @@ fn Sections.add_member(edit self, label: Str, member: Member) {
 }
 
 fn Sections.add_slot(edit self, form: Questionnaire, heading: Heading, slot: Slot) {
+  // Every answer is in one of the first three lists, whether or not it's disputed.
+  spec is_agreed = slot.reading is :agreed(_)
+  claim gains_row(old @usable, @usable, slot.applies == :yes and is_agreed, form, heading, slot)
+  claim gains_row(
+    old @return_visit,
+    @return_visit,
+    slot.applies == :yes and not is_agreed,
+    form,
+    heading,
+    slot,
+  )
+  claim gains_row(
+    old @shelved,
+    @shelved,
+    slot.applies != :yes and slot.reading is not :blank,
+    form,
+    heading,
+    slot,
+  )
+  claim gains_row(
+    old @possible,
+    @possible,
+    slot.applies == :undecided and not is_agreed,
+    form,
+    heading,
+    slot,
+  )
+
   question = form.questions[slot.place.question]
   start: Row = [heading.label, question.name]
   answer = describe(slot.reading, value => value.describe())
@@ -155,6 +183,22 @@ fn Sections.add_slot(edit self, form: Questionnaire, heading: Heading, slot: Slo
     :possible => @possible.push(start + ["if {open_issue(form, heading, slot)}"])
     :skipped => {}
   }
+}
+
+// Says whether the list has gained the slot's row if that's due, and is otherwise as it was.
+spec fn gains_row(
+  before: [Row],
+  after: [Row],
+  is_due: Bool,
+  form: Questionnaire,
+  heading: Heading,
+  slot: Slot,
+) -> Bool {
+  if not is_due { return after == before }
+  after.size == before.size + 1
+    and after.starts_with(before)
+    and after[before.size].get(0) == heading.label
+    and after[before.size].get(1) == form.questions.get(slot.place.question)?.name
 }
 
 // Says what an undecided slot waits for.
