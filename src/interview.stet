@@ -83,8 +83,8 @@ pub fn Interview.of(form: Questionnaire, home: Household) -> Interview {
   var slots = List<Slot>()
   for position, question in form.questions {
     invariant walk.is_right() and walk.facts.size == position and identical(walk.source, source)
-    invariant every slot in slots { slot.applies == rules.applies(form, home, slot.place) }
-    invariant are_distinct(slots)
+
+    // The slots so far are those of the earlier questions.
     invariant every place: Place {
       (any slot in slots { slot.place == place })
         == (place.question < position and rules.is_asked(form, home, place))
@@ -109,7 +109,6 @@ pub fn Interview.of(form: Questionnaire, home: Household) -> Interview {
           }
 
           invariant every slot in slots { slot.applies == rules.applies(form, home, slot.place) }
-          invariant are_distinct(slots)
           invariant every place: Place {
             (any slot in slots { slot.place == place })
               == if place.question == position {
@@ -192,10 +191,6 @@ pub proof fn complete_just_when_rules_say(form: Questionnaire, home: Household) 
       is_listed(member) == rules.on_list(home, :person(member.id))
     }
 
-    prove every slot in visit.slots {
-      slot.controls_path == rules.is_tested(form, slot.place.question)
-    }
-
     prove every slot in visit.slots { is_settled(slot) == rules.is_settled(form, home, slot.place) }
   }
 }
@@ -214,8 +209,6 @@ pub proof fn never_complete_over_a_dispute(
     home.stands(b.stamp, :answer(place, b.value))
   require a.value != b.value
   claim if Interview.of(form, home) returns visit { not visit.is_complete() }
-
-  complete_just_when_rules_say(form, home)
 }
 
 fn is_settled(slot: Slot) -> Bool {

@@ -83,13 +83,7 @@ pub fn Walk.all_hold(self, conditions: [Condition], member: Size?) -> Truth {
   claim (result == :no) == any part in conditions { @by_rules(part, member) == :no }
 
   var truth = Truth.yes
-  for at, condition in conditions {
-    invariant (truth == :yes) == every part in conditions[..at] { @by_rules(part, member) == :yes }
-    invariant (truth == :no) == any part in conditions[..at] { @by_rules(part, member) == :no }
-
-    truth = both(truth, @holds(condition, member))
-  }
-
+  for condition in conditions { truth = both(truth, @holds(condition, member)) }
   truth
 }
 
@@ -103,13 +97,7 @@ fn Walk.holds(self, condition: Condition, member: Size?) -> Truth {
     :all_of(parts) => @all_hold(parts, member)
     :any_of(parts) => {
       var truth = Truth.no
-      for at, part in parts {
-        invariant (truth == :yes) == any done in parts[..at] { @by_rules(done, member) == :yes }
-        invariant (truth == :no) == every done in parts[..at] { @by_rules(done, member) == :no }
-
-        truth = either(truth, @holds(part, member))
-      }
-
+      for part in parts { truth = either(truth, @holds(part, member)) }
       truth
     }
     :anyone(inner) => {

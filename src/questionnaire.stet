@@ -94,7 +94,6 @@ pub fn Questionnaire.add(edit self, take question: Question) {
   tested = question.conditions.flat_map(part => part.tested_questions(looks_in_anyone: true))
   prove every position: Size { tested.has(position) == depends_on(question, position) }
   for done, position in tested {
-    invariant @questions.size == (old @questions).size
     invariant every earlier in tested[..done] { earlier < @questions.size }
     invariant every at, before in old @questions {
       @questions[at]
@@ -104,7 +103,6 @@ pub fn Questionnaire.add(edit self, take question: Question) {
     @questions[position].controls_path = true
   }
 
-  prove every at, before in old @questions { @questions[at].conditions == before.conditions }
   @questions.push(question)
 }
 

@@ -32,17 +32,8 @@ pub fn of_survey(form: Questionnaire, households: Map<Text, Household>) -> Text 
 
     visit = sums.add_household(form, households[address])
     text.add(of_interview(form, address, visit) + "\n")
-    prove identical(
-      homes_at(households, addresses[..done + 1]),
-      homes_at(households, addresses[..done]) + [households[address]],
-    )
   }
 
-  proof permutation_map(
-    addresses,
-    households.keys(),
-    address => households.get(address) else Household.new(),
-  )
   prove identical(
     homes_at(households, households.keys()),
     households.entry_list().map(entry => entry.value),

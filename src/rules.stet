@@ -251,6 +251,7 @@ pub proof fn same_changes_agree(form: Questionnaire, a: Household, b: Household)
   prove every stamp: Stamp {
     every change: Change { a.stands(stamp, change) == b.stands(stamp, change) }
   } by {
+    // On each copy, what stands follows from what was heard.
     household.stands_until_replaced(a, stamp, change)
     household.stands_until_replaced(b, stamp, change)
   }

@@ -113,16 +113,6 @@ pub proof fn same_entries_agree(form: Questionnaire, a: Tablet, b: Tablet, addre
     rules.agree(form, x, y)
   }
 
-  prove every entry in a.log {
-    a.log.has(Entry { stamp: entry.stamp, address: entry.address, change: entry.change })
-      and b.households.has(entry.address)
-  }
-
-  prove every entry in b.log {
-    b.log.has(Entry { stamp: entry.stamp, address: entry.address, change: entry.change })
-      and a.households.has(entry.address)
-  }
-
   if a.households.get(address) is some(x) and b.households.get(address) is some(y) {
     rules.same_changes_agree(form, x, y)
   }
@@ -235,9 +225,7 @@ pub fn Tablet.summary(self) -> Summary {
   }
 
   proof ids_are_counted(self)
-  summary = Map.of_pairs(@positions.map((author, positions) => (copy author, Size(positions.size))))
-  prove every author: Text { (summary.get(author) else 0) == @count_from(author) }
-  summary
+  Map.of_pairs(@positions.map((author, positions) => (copy author, Size(positions.size))))
 }
 
 // Returns the reply, if there is one.
@@ -277,7 +265,6 @@ pub fn Tablet.receive(edit self, message: Message) -> Message? {
       if entries.is_empty() { none } else { :news(has, entries) }
     }
     :news(after, entries) => {
-      proof ids_are_counted(self)
       prove every author, count in after {
         covers(after, EntryId { tablet: author, number: count })
       }
