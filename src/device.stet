@@ -50,6 +50,9 @@ pub fn Device.enter_and_crash(
   action: Action,
   written: Size,
 ) {
+  // It mustn't carry on with an entry that's unsaved, whose id it could later give to another.
+  claim if succeeds { @memory is none }
+
   edit running = @memory else fail IsDown {}
   _ = running.enter(form, address, action)
   @crash(written)

@@ -102,3 +102,10 @@ test "made-up fieldwork reaches every status, and disputes over the list" {
 
   expect seen == Set.of(interview.Status.all.map(status => "{status.name}") + ["complete", "list"])
 }
+
+test "a crash that's counted takes a tablet down" (seed: Int) {
+  form = questionnaire_file.parse(Form.sample().text)
+  var work = Fieldwork.new(form, busy_plan(seed, 0, Faults {}))
+  work.crash_one()
+  expect work.crashes == 1 and work.tablets.devices.count(one => not one.is_running()) == 1
+}

@@ -46,3 +46,44 @@ test "tablets catch up on a network that loses almost everything" {
   fleet.sync(fleet.everyone())
   expect fleet.saved() == ["abc", "abc", "abc"]
 }
+
+type Owner = a | b | c
+type Step = add(Owner) | crash_or_restart(Owner) | sync_all | sync_without(Owner)
+type Steps = List<Step> where it.size <= 30
+
+// This is why a script's reports don't depend on the faults. Messages from one sync are still on
+// their way during the next.
+test "each sync pools what its running tablets have, whatever the network does" (
+  steps: Steps,
+  seed: Int,
+) {
+  var fleet = three_tablets(Faults { loss: 30, repeats: 50, max_delay: 20 }, seed)
+  var known = fleet.devices.map(one => Set.of([one.disk[0].stamp.id]))
+  for step in steps {
+    match step {
+      :add(owner) => {
+        edit actor = fleet.devices[Int(owner)]
+        if not actor.is_running() { continue }
+        id = actor.enter(Questionnaire.new(), "home", :add_member("Ana"))
+        expect known.all(ids => not ids.has(id))
+        known[Int(owner)].add(id)
+      }
+      :crash_or_restart(owner) => {
+        edit actor = fleet.devices[Int(owner)]
+        if actor.is_running() { actor.crash(0) } else { actor.restart() }
+      }
+      :sync_all | :sync_without(_) => {
+        group =
+          fleet.everyone().filter(at => not (step is :sync_without(owner) and Int(owner) == at))
+        running = group.filter(at => fleet.devices[at].is_running())
+        pooled = Set.of(running.flat_map(at => known[at].keys()))
+        for at in running { known[at] = pooled }
+        fleet.sync(group)
+      }
+    }
+
+    for at, one in fleet.devices {
+      expect Set.of(one.disk.map(entry => entry.stamp.id)) == known[at] and one.unsaved() == 0
+    }
+  }
+}
