@@ -103,6 +103,12 @@ test "a household's question tests a person's answer only through anyone" {
   expect last_condition("{last} if anyone(age < 5)") == "anyone(age < 5)"
   expect last_condition("{last} if not age < 5") == "4: {refusal}"
   expect last_condition("section if age < 5\n{last}\nend") == "5: {refusal}"
+
+  // It may be in any of the question's conditions, and in any part of one.
+  (fair, unfair) = ("anyone(works = no)", "age < 5")
+  (first, second) = each((fair, unfair), (unfair, fair))
+  expect last_condition("section if {first}\n{last} if {second}\nend") == "5: {refusal}"
+  expect last_condition("{last} if {first} {each("and", "or")} {second}") == "4: {refusal}"
 }
 
 test "a question controls the path if a condition tests it" {

@@ -76,6 +76,18 @@ test "people who share a name are told apart by their ids" {
   expect has_row(output, "Members: Ana@ivy.1, Ana@sam.1 (removed)")
 }
 
+test "an id has to match in full" {
+  twelve = "ivy adds Ana\n".repeat(11)
+  output = played("{twelve}ivy answers age = 30 for Ana@ivy.1\nivy reports")
+  expect has_row(output, "Ana@ivy.1 age 30") and has_row(output, "age 1 answer sum 30")
+}
+
+test "a person whose name is disputed goes by either" {
+  renamed = "ivy renames Ana to Anna\nian renames Ana to Hana\nsync\n"
+  output = played("{renamed}sam answers age = 30 for {each("Anna", "Hana")}\nsam reports")
+  expect has_row(output, "Hana/Anna age 30")
+}
+
 test played {
   "ivy sings"                                        => "expected one of adds, removes, restores, renames, answers, crashes, restarts, reports"
   "eve adds Ben"                                     => "no interviewer or supervisor is named eve"
