@@ -25,6 +25,8 @@
 ## Other rules
 - Every comparison with a skipped question is false, so `works != yes` is false and
   `not works = yes` is true.
+- A section with no questions in it is ignored, so its condition doesn't make an answer control the
+  path.
 - A tablet refuses an answer to a question that's skipped on its own copy. It accepts one to a
   question that's undecided.
 - A member whose place on the list is disputed has all their questions undecided, unless a

@@ -76,31 +76,62 @@ Quote a name or an answer that isn't one word. If two members share a name, add 
 report shows, as in `Ana@ivy.1`.
 
 ## What's proved, and what's tested
-Proved:
-- The counts behind the totals include each agreed answer to a question that applies once, and no
-  other answer.
-- Merging a change to the list, or one answer, leaves every other answer as it was. Whatever the path,
-  an answer in an interview is the one that's stored for that person and question. So shelving alters
-  nothing.
-- An interview isn't complete while the list is disputed, or while a disputed answer is marked as
-  controlling the path and isn't on a skipped branch. It is complete once it has an undisputed list
-  with somebody on it, and every question that isn't skipped has a usable answer.
-- A version of an answer stands until one that names it as replaced is heard. So copies that have
-  heard the same versions keep the same ones, in any order and with any repeats.
-- A tablet's log is all on disk when it confirms an entry, nothing takes an entry off the disk, and a
-  restart reads them all back.
+The proofs start from a questionnaire that has already been read, and stop short of the printed
+text. They cover the calls that return, and don't rule out a panic. "The rules" are those above, as
+src/rules.stet restates them.
+
+Proved, of the path:
+- An interview has each question once for the household, or once for each person who was ever added.
+  Each applies, is skipped or is undecided just as the rules say, and shows the answer that's stored
+  for that person and question. So shelving alters nothing.
+- Shelved answers decide nothing: whatever they are, the same questions apply.
+- A question is marked as controlling the path exactly when a later question's condition tests it,
+  including the conditions of the sections that the later one is in.
+- An interview is complete exactly when the rules say so. It never is while an answer that a
+  condition tests is disputed, unless that answer is on a skipped branch.
+
+Of the report:
+- The counts and sums behind the totals include every usable answer of every household once, and no
+  other. So they leave out a removed member's, a shelved one and a disputed one. The numbers of
+  interviews and of complete ones are right too.
+- The step that files a question adds one row to each list that it's due in, and none to the others.
+  That every question goes through that step, and what's printed, are only tested.
+
+Of merging:
+- A tablet's households have heard exactly the entries in its log, and no two of those share an id.
+  An answer, a name or a place on the list stands until an entry about the same fact replaces it.
+- Merging a change to the list, or one answer, leaves every other answer as it was. Only an entry
+  about a person adds, renames, removes or restores them.
+- A tablet refuses an action exactly when the person is unknown, the question isn't put to them or
+  is skipped, or the question doesn't allow the value. Which values it allows is only tested.
+- Otherwise it records the action that it was given. The entry replaces just what stood for that fact
+  on its own copy, less a supervisor's entries if it's an interviewer's.
+- A tablet's summary says which entries it has, and the reply to it has exactly those that it lacks.
+  The tablet keeps each entry of the reply whose id is new to it, unless it has lost an entry since it
+  asked. Then it ignores the reply. No message removes or changes an entry.
+- Tablets with the same entries, in any order, have the same households, people on the list, paths,
+  usable answers and disputed ones, and call the same interviews complete.
+- A confirmed action is on the tablet's disk with all the rest of its log, nothing takes an entry off
+  the disk, and a restart reads them all back.
 
 Only tested:
-- Which questions apply (and so that a shelved answer decides nothing), which ones control the path,
-  that an entry replaces what its author saw, and the totals as printed. These are compared with a
-  plain model (src/model.tests), during and after fieldwork with crashes and network faults.
-- That tablets catch up and print the same report, with no confirmed entry lost. `simulate` also
-  checks this on every run.
-- Reading questionnaires and scripts, and the rest of the report.
+- Reading a questionnaire, and the report as it's printed. On made-up questionnaires, the whole report
+  is compared with a plain model's (src/model*.tests), during and after fieldwork with crashes and
+  network faults, and on jumbles of missing and disputed answers. The model doesn't use
+  src/rules.stet, so it's also a check on that.
+- That news comes in an order that makes sense, that an id isn't used again after a crash, and that a
+  `sync` reaches just its own tablets.
+- That the simulation passes those messages on, so that tablets do catch up and print the same
+  report, with no confirmed entry lost.
+- Reading scripts, including whom a name means, and the command line.
+
+Checked as it runs:
+- A tablet panics if an entry would leave a gap in its author's numbers.
+- `simulate` checks on every run that the tablets' reports agree and that no confirmed entry is lost.
 
 The simulated disk writes an entry whole or not at all. Messages aren't corrupted or forged.
 
 ## The code
 The rules that a tablet follows are in src/register, household, path, interview, totals and tablet,
 and use no files, clock or network. src/device, network and fleet simulate what's around them, and
-src/script and fieldwork drive that.
+src/script and fieldwork drive that. src/rules is only for the proofs, and never runs.
