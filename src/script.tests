@@ -53,6 +53,16 @@ test "an answer given while its person was being removed is shelved, and comes b
   expect has_row(disputed, "Ana age 30 held until it's known whether on the list")
 }
 
+test "an interviewer who removes somebody whom a supervisor added opens a dispute" {
+  removed = "sam adds Ben\nsync\nivy removes Ben\nsync\n"
+  expect has_row(
+    played("{removed}sam reports"),
+    "Ben (on the list) disputed, controls the path removed (ivy) or listed (sam)",
+  )
+  expect has_row(played("{removed}ivy restores Ben\nivy reports"), "Members: Ana, Ben")
+  expect has_row(played("{removed}sam removes Ben\nsam reports"), "Members: Ana, Ben (removed)")
+}
+
 test "an interviewer settles a dispute between interviewers, or by agreeing with a supervisor" {
   other = each("ian", "sam")
   disputed = "ivy answers age = 30 for Ana\n{other} answers age = 31 for Ana\nsync\n"
