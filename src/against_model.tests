@@ -1,14 +1,17 @@
 // Compares a tablet's copy with the model.
 import random { Rng }
-import ./household { Change, PersonId, Place, Subject }
+import ./device { Device }
+import ./fleet { Fleet }
+import ./household { Change, Household, PersonId, Place, Subject }
 import ./interview { Interview, Slot }
 import ./model { Home }
 import ./model_form { Form, pick }
 import ./model_report
+import ./network { Faults }
 import ./questionnaire_file
 import ./register { EntryId, Stamp }
 import ./report
-import ./tablet { Entry, Tablet }
+import ./tablet { Action, Entry, Tablet }
 
 fn check_slot(slot: Slot, home: Home) {
   expect Int(slot.applies) == home.applies[slot.place]
@@ -39,6 +42,93 @@ pub fn check(model_form: Form, running: Tablet, standing: [Entry]) {
   printed =
     report.of_survey(form, running.households).lines().map(line => line.words().list().join(" "))
   expect printed == model_report.lines(model_form, homes)
+}
+
+// Made-up fieldwork keeps each role to its usual jobs. This draws from all that a tablet offers.
+fn any_action(edit rng: Rng, form: Form, home: Household) -> Action {
+  names: List<Text> = ["Ana", "Ben", "Cy"]
+  people = home.members().map(member => member.id)
+  if people.is_empty() or rng.below(8) == 0 { return :add_member(pick(edit rng, names)) }
+  person = pick(edit rng, people)
+  question = Size(rng.below(form.asks.size))
+  ask = form.asks[question]
+  subject: Subject = if ask.is_personal { :person(person) } else { :household }
+  :change(match rng.below(8) {
+    0 => :name(person, pick(edit rng, names))
+    1 => :presence(person, :removed)
+    2 => :presence(person, :listed)
+    else => :answer(Place { subject, question }, ask.made_up_value(edit rng))
+  })
+}
+
+// Says whether this copy now says something other than the action did, with no dispute.
+fn is_overruled(home: Household, action: Action, id: EntryId) -> Bool {
+  match action {
+    :add_member(name) => {
+      person = PersonId { added_by: id }
+      contradicts(home, :name(person, name)) or contradicts(home, :presence(person, :listed))
+    }
+    :change(change) => contradicts(home, change)
+  }
+}
+
+fn contradicts(home: Household, change: Change) -> Bool {
+  members = Map.of(home.members(), member => (member.id, member))
+  match change {
+    :name(person, name) => members[person].name is :agreed(now) and now != name
+    :presence(person, presence) => members[person].presence is :agreed(now) and now != presence
+    :answer(place, value) => home.answer(place) is :agreed(now) and now != value
+  }
+}
+
+fn Device.running(self) -> read Tablet { @memory else panic("it never crashes") }
+
+fn Device.home(self) -> Household { @running().households.get("home") else Household.new() }
+
+// Returns what was done, or none if it drew an answer to a skipped question.
+fn Device.act(edit self, edit rng: Rng, form: Form) -> (Action, EntryId)? {
+  action = any_action(edit rng, form, @home())
+  id = @enter(questionnaire_file.parse(form.text), "home", action) catch e {
+    expect e is tablet.Refusal(:skipped)
+    return none
+  }
+
+  (action, id)
+}
+
+fn team(seed: Int) -> Fleet {
+  var tablets = Fleet.new(Faults {}, seed)
+  for name in ["ivy", "ian"] { tablets.devices.push(Device.new(name, :interviewer)) }
+  for name in ["sam", "sue"] { tablets.devices.push(Device.new(name, :supervisor)) }
+  tablets
+}
+
+test "each copy matches the model, whoever does what" (seed: Int) {
+  set_time_limit(120s)
+  var rng = random.new(seed), tablets = team(seed)
+  form = Form.made_up(edit rng)
+  for _ in 0..40 {
+    (actor, other) = (Size(rng.below(4)), Size(rng.below(4)))
+    if other != actor { tablets.sync([actor, other]) }
+    _ = tablets.devices[actor].act(edit rng, form)
+    running = tablets.devices[actor].running()
+    check(form, running, model.standing(running.log, tablets.devices))
+  }
+}
+
+// This needs no model, so it can't share a model's mistakes.
+test "interviewers can dispute what a supervisor last did, but never overrule it" (seed: Int) {
+  set_time_limit(120s)
+  var rng = random.new(seed), tablets = team(seed)
+  form = Form.made_up(edit rng)
+  for _ in 0..8 {
+    (action, id) = tablets.devices[2].act(edit rng, form) else continue
+    for _ in 0..8 {
+      _ = tablets.devices[rng.below(2)].act(edit rng, form)
+      tablets.sync(tablets.everyone())
+      expect not is_overruled(tablets.devices[2].home(), action, id)
+    }
+  }
 }
 
 // Entries from tablets that never saw each other's, so all of them stand. They take no notice of

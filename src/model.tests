@@ -19,13 +19,24 @@ fn overrules(later: Entry, earlier: Entry, devices: [Device]) -> Bool {
   if not is_same_fact(later, earlier) { return false }
   if later.stamp.role == :interviewer and earlier.stamp.role == :supervisor { return false }
   author = devices.first_where(one => one.name == later.stamp.id.tablet) else panic("it has one")
-  at = author.disk.find(later) else panic("an entry is saved before it's sent")
-  author.disk[..at].has(earlier)
+  at = author.disk.find_where(entry => entry.stamp.id == later.stamp.id)
+    else panic("an entry is saved before it's sent")
+  author.disk[..at].any(entry => entry.stamp.id == earlier.stamp.id)
+}
+
+// Whoever adds a person says two things: what they're called, and that they're on the list.
+fn one_for_each_fact(entry: Entry) -> List<Entry> {
+  if entry.change is :name(id, _) and id.added_by == entry.stamp.id {
+    [entry, Entry { ..entry, change: :presence(id, :listed) }]
+  } else {
+    [entry]
+  }
 }
 
 // Returns the entries that nothing in the log overrules.
 pub fn standing(log: [Entry], devices: [Device]) -> List<Entry> {
-  log.filter(entry => not log.any(other => overrules(other, entry, devices)))
+  said = log.flat_map(entry => one_for_each_fact(entry))
+  said.filter(entry => not said.any(other => overrules(other, entry, devices)))
 }
 
 // Truth is a number here: 0 for no, 1 for undecided and 2 for yes. So `and` is min, `or` is max,
