@@ -34,7 +34,7 @@ tablets took 18 seconds and 2.6 GB.
 ## The rules
 - A new answer replaces those that its author had seen, but an interviewer's never replaces a
   supervisor's. If the answers that are left differ, they're *disputed*. A member's name, and whether
-  they're on the list, merge in the same way.
+  they're on the list, merge in the same way. Whoever adds a member gives both.
 - A question applies, is skipped, or is *undecided* because its condition turns on an answer that's
   missing or disputed. A removed member's questions are all skipped.
 - An answer is *usable* if its question applies and it isn't disputed. It's *shelved* if its question

@@ -140,7 +140,9 @@ fn Jumble.next_id(self, tablet: Str) -> EntryId {
 }
 
 fn Jumble.enter(edit self, tablet: Str, address: Str, take change: Change) {
-  stamp = Stamp { id: @next_id(tablet), role: :interviewer, replaces: [] }
+  // Nobody can remove or restore a person without having seen them added.
+  replaces: List<EntryId> = if change is :presence(person, _) { [person.added_by] } else { [] }
+  stamp = Stamp { id: @next_id(tablet), role: :interviewer, replaces }
   @entries.push(Entry { stamp, address, change })
 }
 

@@ -20,7 +20,16 @@ pub type Change =
   | presence(PersonId, Presence)
   | answer(Place, Value)
 
-// Somebody who is on the list, or once was. Their presence is blank until they're first removed.
+// Says whether whoever made the change `made` has thereby said `change`. To add a person is to name
+// them and also to say that they're on the list, so a removal has to overrule that like any other.
+pub spec fn says(stamp: Stamp, made: Change, change: Change) -> Bool {
+  change == made
+    or (made is :name(person, _)
+      and person.added_by == stamp.id
+      and change == :presence(person, :listed))
+}
+
+// Somebody who is on the list, or once was.
 pub data Member { id: PersonId, name: Reading<Text>, presence: Reading<Presence> }
 
 // There's more than one while the name is disputed.
@@ -115,12 +124,12 @@ pub fn Household.new() -> Household {
 }
 
 pub fn Household.merge(edit self, stamp: Stamp, change: Change) {
-  // It hears this change and no other, and forgets none.
+  // It hears what this change says and nothing else, and forgets nothing.
   claim every any_stamp: Stamp {
     every any_change: Change {
       @has_heard(any_stamp, any_change)
         == ((old self).has_heard(any_stamp, any_change)
-          or (any_stamp == stamp and any_change == change))
+          or (any_stamp == stamp and says(stamp, change, any_change)))
     }
   }
 
@@ -134,9 +143,11 @@ pub fn Household.merge(edit self, stamp: Stamp, change: Change) {
     }
   }
 
-  // Only a change to a person's own presence takes them off the list or puts them back.
+  // Only adding a person, or a change to their own presence, puts them on the list or takes them
+  // off.
   claim every person: PersonId {
-    (change is :presence(changed, _) and changed == person)
+    says(stamp, change, :presence(person, :listed))
+      or change == :presence(person, :removed)
       or @standing_presences(person) == (old self).standing_presences(person)
   }
 
@@ -159,14 +170,17 @@ pub fn Household.merge(edit self, stamp: Stamp, change: Change) {
   match change {
     :name(person, name) => {
       @names.get_or_insert(person, Register.new()).merge(Version { stamp, value: name })
+      if person.added_by == stamp.id { @merge_presence(stamp, person, :listed) }
     }
-    :presence(person, presence) => {
-      @presences.get_or_insert(person, Register.new()).merge(Version { stamp, value: presence })
-    }
+    :presence(person, presence) => @merge_presence(stamp, person, presence)
     :answer(place, value) => {
       @answers.get_or_insert(place, Register.new()).merge(Version { stamp, value })
     }
   }
+}
+
+fn Household.merge_presence(edit self, stamp: Stamp, person: PersonId, value: Presence) {
+  @presences.get_or_insert(person, Register.new()).merge(Version { stamp, value })
 }
 
 // Returns the entries that this change replaces, if somebody in this role makes it on this copy.

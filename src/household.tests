@@ -21,7 +21,7 @@ test "a removed person keeps their answers" {
   var home = Household.new()
   home.merge(stamp("ivy", 1), :name(ana, "Ana"))
   home.merge(stamp("ivy", 2), :answer(age_of(ana), :number(17)))
-  home.merge(stamp("ivy", 3), :presence(ana, :removed))
+  home.merge(Stamp { ..stamp("ivy", 3), replaces: [ana.added_by] }, :presence(ana, :removed))
   expect home.members() == [Member { id: ana, name: :agreed("Ana"), presence: :agreed(:removed) }]
   expect home.answer(age_of(ana)) == :agreed(:number(17))
 }
@@ -33,5 +33,6 @@ test "a change replaces only entries about the same fact" {
   expect home.replaced_by(:answer(age_of(ana), :number(14)), :supervisor) == [stamp("ivy", 2).id]
   expect home.replaced_by(:answer(age_of(ben), :number(14)), :supervisor) == []
   expect home.replaced_by(:name(ana, "Anna"), :supervisor) == [stamp("ivy", 1).id]
-  expect home.replaced_by(:presence(ana, :removed), :supervisor) == []
+  expect home.replaced_by(:presence(ana, :removed), :supervisor) == [stamp("ivy", 1).id]
+  expect home.replaced_by(:presence(ben, :removed), :supervisor) == []
 }

@@ -1,6 +1,6 @@
 // The rules that every tablet follows, whether it's an interviewer's or a supervisor's. All that it
 // knows follows from its log, which only grows.
-import ./household { Change, Household, PersonId, Place, is_same_fact }
+import ./household { Change, Household, PersonId, Place, is_same_fact, says }
 import ./interview { Interview }
 import ./questionnaire { Questionnaire, Value }
 import ./register { EntryId, Role, Stamp }
@@ -37,11 +37,11 @@ pub type Tablet {
   positions: Map<Text, List<Size>> = Map(),
   pub readonly households: Map<Text, Household> = Map(),
 }
-  // The households have heard all that's in the log, each its own entries, and nothing else.
+  // The households have heard all that the log says, each its own entries, and nothing else.
   claim every address: Text {
     every stamp: Stamp {
       every change: Change {
-        @log.has(Entry { stamp, address, change })
+        is_said(@log, Entry { stamp, address, change })
           == (@households.get(address) is some(home) and home.has_heard(stamp, change))
       }
     }
@@ -70,6 +70,15 @@ pub spec fn has_id(log: [Entry], id: EntryId) -> Bool {
   any entry in log { entry.stamp.id == id }
 }
 
+// Says whether the entry is in the log, or is the other half of one there that adds a person.
+pub spec fn is_said(log: [Entry], entry: Entry) -> Bool {
+  any made in log {
+    made.stamp == entry.stamp
+      and made.address == entry.address
+      and says(made.stamp, made.change, entry.change)
+  }
+}
+
 // Says whether the entry is among those that this tablet's readings are made from.
 pub spec fn Tablet.stands(self, entry: Entry) -> Bool {
   @households.get(entry.address) is some(home) and home.stands(entry.stamp, entry.change)
@@ -94,8 +103,9 @@ pub spec fn may_replace(later: Entry, earlier: Entry) -> Bool {
 // An entry stands from when it's in the log until another there names it as replaced.
 pub proof fn stands_until_replaced(tablet: Tablet, entry: Entry) {
   claim tablet.stands(entry)
-    == (tablet.log.has(entry) and not any later in tablet.log {
-      later.address == entry.address
+    == (is_said(tablet.log, entry) and not any later: Entry {
+      is_said(tablet.log, later)
+        and later.address == entry.address
         and is_same_fact(later.change, entry.change)
         and later.stamp.replaces.has(entry.stamp.id)
     })
@@ -154,9 +164,16 @@ pub fn Tablet.enter(edit self, form: Questionnaire, address: Str, action: Action
   // It replaces what stood on this copy, and so nothing that its author hadn't seen.
   claim if succeeds and @log.last() is some(entry) {
     every id: EntryId {
-      entry.stamp.replaces.has(id) == any seen in old @log {
+      entry.stamp.replaces.has(id) == any seen: Entry {
         seen.stamp.id == id and (old self).stands(seen) and may_replace(entry, seen)
       }
+    }
+  }
+
+  // An interviewer never undoes what a supervisor said, such as that somebody is on the list.
+  claim if @role == :interviewer {
+    every said: Entry {
+      if said.stamp.role == :supervisor and (old self).stands(said) { @stands(said) }
     }
   }
 
@@ -172,8 +189,53 @@ pub fn Tablet.enter(edit self, form: Questionnaire, address: Str, action: Action
   }
 
   stamp = Stamp { id, role: @role, replaces: home.replaced_by(change, @role) }
-  @record(Entry { stamp, address, change })
+  prove every seen: Stamp {
+    every other: Change {
+      home.stands(seen, other) == @stands(Entry { stamp: seen, address, change: other })
+    }
+  }
+
+  added = Entry { stamp, address, change }
+  prove every other: EntryId {
+    if added.stamp.replaces.has(other) {
+      any seen: Entry {
+        seen.stamp.id == other and @stands(seen) and may_replace(added, seen)
+      }
+    }
+  }
+
+  spec before = self
+  @record(added)
+  proof supervisors_word_stands(before, self, added)
   id
+}
+
+// An id belongs to one entry, so an interviewer can't name a supervisor's by naming another.
+proof fn supervisors_word_stands(before: Tablet, after: Tablet, added: Entry) {
+  require after.log == before.log + [added]
+  require every other: EntryId {
+    if added.stamp.replaces.has(other) {
+      any seen: Entry {
+        seen.stamp.id == other and before.stands(seen) and may_replace(added, seen)
+      }
+    }
+  }
+
+  claim every said: Entry {
+    if added.stamp.role == :interviewer and said.stamp.role == :supervisor and before.stands(said) {
+      after.stands(said)
+    }
+  } by {
+    stands_until_replaced(before, said)
+    stands_until_replaced(after, said)
+    prove every seen: Entry {
+      if before.stands(seen) and seen.stamp.id == said.stamp.id { seen.stamp.role == :supervisor }
+    } by {
+      stands_until_replaced(before, seen)
+    }
+
+    prove not added.stamp.replaces.has(said.stamp.id)
+  }
 }
 
 pub spec fn fits(form: Questionnaire, home: Household, change: Change) -> Bool {
