@@ -115,3 +115,10 @@ test "a question controls the path if a condition tests it" {
   form = parse(three_questions + `household last "Last?" text if not anyone(works = no)`)
   expect form.questions.map(question => question.controls_path) == [false, true, false, false]
 }
+
+test "a comment doesn't swallow choices, or lines that end in a lone CR" {
+  expect problem(`person a "A?" choice Java, C#, Go`)
+    == "1: a comment needs a space on each side of its #, and text with a # needs quotes"
+  expect problem("person a \"A?\" text # First.\rperson b \"B?\" text\r")
+    == "1: a line has to end in LF or CR LF"
+}

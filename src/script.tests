@@ -116,3 +116,10 @@ test played {
   "ivy answers tenure = owned for Ana"               => "tenure is about the whole household"
   "ivy answers tenure = owned\nivy answers rent = 5" => "that question is skipped on this tablet"
 }
+
+test "a # in an address or an answer isn't taken for a comment" {
+  line = each("household Flat #4", "household Flat#4", "ivy adds Ben #2", "ivy adds Ben#")
+  expect played(line)
+    == "a comment needs a space on each side of its #, and text with a # needs quotes"
+  expect has_row(played("ivy adds \"Ben #2\" # The son.\nivy reports"), "Members: Ana, Ben #2")
+}
