@@ -61,6 +61,9 @@ A condition compares earlier questions with values, by `=`, `!=`, `<`, `<=`, `>`
 those by `not`, `and`, `or` and parentheses. A person's question tests that person's answers and the
 household's. `anyone(...)` tests each member's. In quotes, write a quote twice.
 
+Here and in a script, a comment begins with a `#` that starts its line or has a space on each side.
+Any other `#` has to be in quotes, as in `"Flat #4"`.
+
 ## A script
 | Line | What happens |
 |-|-|

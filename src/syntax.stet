@@ -10,7 +10,7 @@ const number_bytes = ascii_set("-0123456789")
 // Calls `read_statement` on each line that has one. It has to read the whole line.
 pub fn each_statement(text: Str, read_statement: fn(Int, edit Scanner) fails scan.ParseError) {
   for index, line in text.trim_prefix("\u{feff}").lines() {
-    var input = scan.new(line, scan.Comments { line: "#" })
+    var input = scan.new(statement_in(line.trim(), index + 1))
     if input.skip_to_token() is none { continue }
     read_statement(index + 1, edit input) catch e {
       fail BadLine { number: index + 1, message: e.message }
@@ -20,6 +20,30 @@ pub fn each_statement(text: Str, read_statement: fn(Int, edit Scanner) fails sca
       fail BadLine { number: index + 1, message: "unexpected `{input.rest}`" }
     }
   }
+}
+
+// Returns the line without its comment. After a statement the # has to stand alone, or `Flat #4`
+// would quietly be read as `Flat`.
+fn statement_in(line: Str, number: Int) -> Str {
+  if line.has('\r') {
+    fail BadLine { number, message: "a line has to end in LF or CR LF" }
+  }
+
+  var is_quoted = false
+  for at, byte in line.bytes {
+    if byte == '"' { is_quoted = not is_quoted }
+    if byte != '#' or is_quoted { continue }
+    if at == 0 or (line[at - 1].is_space() and (at + 1 == line.size or line[at + 1].is_space())) {
+      return line[..at]
+    }
+
+    fail BadLine {
+      number,
+      message: "a comment needs a space on each side of its #, and text with a # needs quotes",
+    }
+  }
+
+  line
 }
 
 // A word may be in any alphabet.
