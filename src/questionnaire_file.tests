@@ -122,3 +122,8 @@ test "a comment doesn't swallow choices, or lines that end in a lone CR" {
   expect problem("person a \"A?\" text # First.\rperson b \"B?\" text\r")
     == "1: a line has to end in LF or CR LF"
 }
+
+test "a choice or a question's name is the same however its accents were typed" {
+  expect problem("person a \"A?\" choice s\u{ed}, si\u{301}") == "1: s\u{ed} is listed twice"
+  expect problem("person \u{e9} \"A?\" choice x\nperson b \"B?\" text if e\u{301} = x") == "none"
+}

@@ -123,3 +123,17 @@ test "a # in an address or an answer isn't taken for a comment" {
     == "a comment needs a space on each side of its #, and text with a # needs quotes"
   expect has_row(played("ivy adds \"Ben #2\" # The son.\nivy reports"), "Members: Ana, Ben #2")
 }
+
+// Each pair prints alike. The first has its accent as one character, and as two.
+test "text that differs only in how it was typed is the same address, name or answer" {
+  (one, other) = each(("Jos\u{e9}", "Jose\u{301}"), ("Bo", `" Bo "`), ("Bo", "\"Bo\u{a0}\""))
+  twice = played("household {one}\nivy adds Cy\nhousehold {other}\nivy removes Cy\nivy reports")
+  expect has_row(twice, "Members: Cy (removed)")
+
+  namesakes = played("ivy adds {one}\nivy adds {other}\nivy reports")
+  expect has_row(namesakes, "Members: Ana, {one}@ivy.2, {one}@ivy.3")
+
+  working = "ivy answers age = 30 for Ana\nivy answers works = yes for Ana\nsync\n"
+  jobs = "ivy answers job = {one} for Ana\nsam answers job = {other} for Ana\nsync\n"
+  expect has_row(played("{working}{jobs}sam reports"), "Ana job {one}")
+}
