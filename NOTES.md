@@ -36,6 +36,8 @@
   Their answers aren't combined.
 - Members are listed by the name of the tablet that added them, and then in the order it did.
 - An answer can be replaced but not erased, and a household can't be removed.
+- Spaces at either end of quoted text are dropped, and it doesn't matter whether an accented letter
+  was typed as one character or two. Text is printed in Unicode's composed form (NFC).
 - Free text is counted in the totals but not listed there, and a condition can't test it.
 - A condition can be nested 500 deep, and `anyone` can't be inside another.
 - All tablets have the same questionnaire, which doesn't change during the fieldwork.

@@ -1,6 +1,8 @@
 // What questionnaires and scripts share: one statement on each line, made of words, numbers and
-// quoted text, with comments after a #.
+// quoted text, with comments after a #. Words and text are returned in one spelling, whichever way
+// their accents were typed, so that the rest of the program can compare them with ==.
 import scan { Scanner }
+import unicode
 
 // A mistake in a file, or a line of a script that a tablet refused.
 pub data BadLine { number: Int, message: Text }
@@ -63,7 +65,7 @@ pub fn read_word(edit input: Scanner, expected: Str) -> Text {
   _ = input.skip_to_token()
   word = input.eat_chars_while(is_in_word)
   if word.is_empty() { fail input.error("expected {expected}") }
-  word
+  unicode.nfc(word)
 }
 
 pub fn read_number(edit input: Scanner) -> Int {
@@ -86,7 +88,7 @@ pub fn read_quoted(edit input: Scanner, expected: Str) -> Text {
     fail input.error("quoted text can't have control characters")
   }
 
-  text
+  unicode.nfc(unicode.trim(text))
 }
 
 // Reads a word, or quoted text if it needs spaces or punctuation.
