@@ -86,6 +86,12 @@ test "people who share a name are told apart by their ids" {
   expect has_row(output, "Members: Ana@ivy.1, Ana@sam.1 (removed)")
 }
 
+test "the ids that are offered for a name of several words can be typed back" {
+  twice = "ivy adds \"Ana Paz\"\n".repeat(2)
+  expect played("{twice}ivy removes \"Ana Paz\"")
+    == `"Ana Paz" could be "Ana Paz"@ivy.2 or "Ana Paz"@ivy.3`
+}
+
 test "an id has to match in full" {
   twelve = "ivy adds Ana\n".repeat(11)
   output = played("{twelve}ivy answers age = 30 for Ana@ivy.1\nivy reports")
