@@ -92,6 +92,20 @@ test "the ids that are offered for a name of several words can be typed back" {
     == `"Ana Paz" could be "Ana Paz"@ivy.2 or "Ana Paz"@ivy.3`
 }
 
+type NameParts = List<u8> where it.size <= 5
+
+test "whatever a shared name is, the first that's offered means the first of them" (
+  parts: NameParts,
+) {
+  pieces: List<Text> = ["a", " a", "é", "-", "'", `""`, "@", "#", ".", "/"]
+  name = "\"B{parts.map(part => pieces[Int(part) % pieces.size]).join("")}\""
+  twice = "ivy adds {name}\n".repeat(2)
+  (_, some(offered)) =
+    played("{twice}ivy removes {name}").cut_text(" could be ") else panic("it's refused")
+  expect played("{twice}ivy removes {offered.cut_text(" or ").0}\nivy reports")
+    .contains("@ivy.2 (removed)")
+}
+
 test "an id has to match in full" {
   twelve = "ivy adds Ana\n".repeat(11)
   output = played("{twelve}ivy answers age = 30 for Ana@ivy.1\nivy reports")
