@@ -76,7 +76,7 @@ Any other `#` has to be in quotes, as in `"Flat #4"`.
 | `ivy reports` | Its copy is printed. |
 
 Quote a name or an answer that isn't one word. If two members share a name, add the id that the
-report shows, as in `Ana@ivy.1`.
+report shows, as in `Ana@ivy.1` or `"Ana Paz"@ivy.1`.
 
 ## What's proved, and what's tested
 The proofs start from a questionnaire that has already been read, and stop short of the printed

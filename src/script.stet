@@ -6,7 +6,7 @@ import ./household { Change, PersonId, Place, Subject }
 import ./questionnaire { Questionnaire, Value }
 import ./register { Role }
 import ./report
-import ./syntax { eat_keyword, read_number, read_text, read_word }
+import ./syntax { eat_keyword, read_number, read_text, read_word, write_text }
 import ./tablet { Action, Refusal, Tablet }
 
 type Verb = adds | removes | restores | renames | answers | crashes | restarts | reports
@@ -143,7 +143,7 @@ fn read_person(edit input: Scanner, view: View) -> PersonId {
   name = read_text(edit input, "a person's name")
   members = view.running.households.get(view.address)?.members() else []
   var ids = members.filter(member => member.names().has(name)).map(member => member.id)
-  var written = copy name
+  var written = write_text(name)
   if input.eat("@") {
     author = read_word(edit input, "a tablet's name")
     input.expect_token(".")
@@ -155,7 +155,8 @@ fn read_person(edit input: Scanner, view: View) -> PersonId {
   match ids {
     [id] => id
     [] => fail input.error("{view.running.name} knows nobody named {written} in this household")
-    else =>
-      fail input.error("{name} could be {ids.map(id => "{name}@{id.describe()}").join(" or ")}")
+    else => fail input.error(
+      "{written} could be {ids.map(id => "{written}@{id.describe()}").join(" or ")}"
+    )
   }
 }

@@ -99,3 +99,8 @@ pub fn read_text(edit input: Scanner, expected: Str) -> Text {
     read_word(edit input, expected)
   }
 }
+
+// Returns what `read_text` reads as this text.
+pub fn write_text(text: Str) -> Text {
+  if text.chars.all(is_in_word) { text } else { "\"{text.replace(`"`, `""`)}\"" }
+}
