@@ -85,6 +85,7 @@ test condition {
   "anyone(anyone(age = 1))"                => "4: anyone(...) can't be inside another"
 }
 
+expect condition("(".repeat(500) + "age = 1" + ")".repeat(500)) == "age = 1"
 expect condition("(".repeat(100_000)) == "4: the condition is nested too deeply"
 
 test "a question has the conditions of the sections that it's in" {
