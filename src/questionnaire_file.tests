@@ -1,3 +1,5 @@
+import random
+
 fn problem(text: Str) -> Text {
   _ = parse(text) catch e { return "{e.number}: {e.message}" }
   "none"
@@ -87,6 +89,22 @@ test condition {
 
 expect condition("(".repeat(500) + "age = 1" + ")".repeat(500)) == "age = 1"
 expect condition("(".repeat(100_000)) == "4: the condition is nested too deeply"
+
+test "any way of nesting may go 500 deep, and no deeper" (seed: Int) {
+  var rng = random.new(seed), text = "age = 1"
+  anyone_at = rng.below(1000)
+  for depth in 0..500 {
+    text = match rng.below(3) {
+      _ if depth == anyone_at => "anyone({text})"
+      0 => "not {text}"
+      1 => "(age = 2 or {text})"
+      else => "(age = 2 or age = 3 and {text})"
+    }
+  }
+
+  expect condition(text).contains("age = 1")
+  expect condition("({text})") == "4: the condition is nested too deeply"
+}
 
 test "a question has the conditions of the sections that it's in" {
   nested = "section if age < 5 or age > 9\nsection if works = yes\n"
