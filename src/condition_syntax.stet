@@ -26,7 +26,9 @@ fn read_conjunction(edit input: Scanner, earlier: Questionnaire, is_in_anyone: B
 }
 
 fn read_term(edit input: Scanner, earlier: Questionnaire, is_in_anyone: Bool) -> Condition {
-  max_depth 500  // This keeps everything that walks a condition well inside the stack.
+  // 500 levels, and the comparison inside them. This keeps everything that walks a condition well
+  // inside the stack.
+  max_depth 501
 
   if eat_keyword(edit input, "not") {
     return :negated(read_term(edit input, earlier, is_in_anyone))
