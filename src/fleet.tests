@@ -47,6 +47,27 @@ test "tablets catch up on a network that loses almost everything" {
   expect fleet.saved() == ["abc", "abc", "abc"]
 }
 
+// Empties the network, and returns how many replies were on their way to each tablet.
+fn Fleet.drain_replies(edit self, max_delay: u16) -> List<Int> {
+  var replies = List.filled(@devices.size, 0)
+  for _ in 0..=max_delay {
+    for packet in @network.tick() {
+      if packet.message is :news(_, _) { replies[packet.to] += 1 }
+    }
+  }
+
+  replies
+}
+
+// Each reply may be a copy of a whole log, so their number decides how much memory a run takes.
+const most_replies = 100
+
+test "replies don't pile up on a very slow network" {
+  var fleet = three_tablets(Faults { max_delay: 10_000 }, 1)
+  for _ in 0..5000 { fleet.tick(fleet.everyone()) }
+  expect fleet.drain_replies(10_000).all(count => count <= most_replies)
+}
+
 type Owner = a | b | c
 type Step = add(Owner) | crash_or_restart(Owner) | sync_all | sync_without(Owner)
 type Steps = List<Step> where it.size <= 30
