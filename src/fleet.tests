@@ -68,6 +68,20 @@ test "replies don't pile up on a very slow network" {
   expect fleet.drain_replies(10_000).all(count => count <= most_replies)
 }
 
+test "whatever the faults, replies don't pile up and tablets still catch up" (
+  faults: Faults,
+  seed: Int,
+) {
+  set_time_limit(120s)
+  var fleet = three_tablets(faults, seed)
+  for _ in 0..min(Int(faults.max_delay), 3000) { fleet.tick(fleet.everyone()) }
+  var paused = copy fleet
+  expect paused.drain_replies(faults.max_delay).all(count => count <= most_replies)
+
+  fleet.sync(fleet.everyone())
+  expect fleet.saved() == ["abc", "abc", "abc"]
+}
+
 type Owner = a | b | c
 type Step = add(Owner) | crash_or_restart(Owner) | sync_all | sync_without(Owner)
 type Steps = List<Step> where it.size <= 30
