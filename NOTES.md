@@ -45,3 +45,4 @@
   again. A script's `sync` ends with everything saved, so its reports don't depend on the faults.
 - In `simulate`, there's at most one crash in a tick, and a household that nobody visited isn't in
   the report.
+- A tablet stops asking for news while 16 of its requests, or the replies to them, are on their way.

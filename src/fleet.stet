@@ -7,6 +7,10 @@ import ./network { Faults, Network, Packet, happens }
 const asking_percent = 25
 const saving_percent = 10
 
+// A tablet isn't made to ask while it has this many messages in flight. Each reply may hold a whole
+// log, so on a slow network they would otherwise fill the memory.
+const max_in_flight = 16
+
 pub type Fleet { pub devices: List<Device> = [], pub readonly network: Network, rng: Rng }
 
 pub fn Fleet.new(faults: Faults, seed: Int) -> Fleet {
@@ -25,7 +29,8 @@ pub fn Fleet.tick(edit self, group: [Size]) {
   for at, from in group {
     if happens(edit @rng, saving_percent) { @devices[from].save() }
     running = @devices[from].memory else continue
-    if group.size > 1 and happens(edit @rng, asking_percent) {
+    may_ask = group.size > 1 and @network.in_flight_for(from) < max_in_flight
+    if may_ask and happens(edit @rng, asking_percent) {
       to = group[(at + @rng.between(1, group.size - 1)) % group.size]
       @network.send(edit @rng, Packet { from, to, message: :request(running.summary()) })
     }
