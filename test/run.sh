@@ -15,6 +15,14 @@ code=0
 [ "$code" = 2 ]
 grep -q 'no such file or folder' err
 
+# A full disk is reported as lost output.
+if [ -e /dev/full ]; then
+  code=0
+  "$PROGRAM" check "$examples/labour.survey" > /dev/full 2> err || code=$?
+  [ "$code" = 3 ]
+  grep -q 'the output is incomplete' err
+fi
+
 # The totals of a large run have to match the usable answers that it prints, and not the shelved ones.
 "$PROGRAM" simulate "$examples/labour.survey" --households 2000 --interviewers 10 --supervisors 2 \
   --ticks 10000 --crashes 50 > out
