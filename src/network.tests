@@ -25,3 +25,17 @@ test "with faults, packets are lost, repeated and reordered" {
   expect arrived.size == 1000 - network.lost + network.repeated
   expect not arrived.is_sorted()
 }
+
+test "a request and its reply count against the asker, for just as long as they're in flight" (
+  seed: Int,
+) {
+  var network = Network.new(Faults { loss: 30, repeats: 30, max_delay: 9 })
+  var rng = random.new(seed), arrived = 0
+  for _ in 0..30 {
+    network.send(edit rng, Packet { from: 0, to: 1, message: :request(Map()) })
+    network.send(edit rng, Packet { from: 1, to: 0, message: :news(Map(), []) })
+    arrived += network.tick().size
+    expect network.in_flight_for(0) == network.sent - network.lost + network.repeated - arrived
+    expect network.in_flight_for(1) == 0
+  }
+}
