@@ -29,7 +29,9 @@ the interviewer was asking about her job:
 
 The exit code is 1 for a bad or refused line in a file, 2 for a bad option or an unreadable file,
 and 3 if output was lost. Every tablet is held in memory with a full copy: 10,000 households on 24
-tablets took 18 seconds and 2.6 GB.
+tablets took 18 seconds and 2.6 GB. Each answer works out its household's whole path again, so
+filling in one household of 8 with 500 questions each took a second, and one of 10 with 2,000 each
+took 30.
 
 ## The rules
 - A new answer replaces those that its author had seen, but an interviewer's never replaces a
@@ -109,6 +111,8 @@ Of merging:
   is skipped, or the question doesn't allow the value. Which values it allows is only tested.
 - Otherwise it records the action that it was given. The entry replaces just what stood for that fact
   on its own copy, less a supervisor's entries if it's an interviewer's.
+- After an interviewer's action, all that a supervisor had said still stands on that tablet, including
+  that a person whom they added is on the list. That it does on the others is only tested.
 - A tablet's summary says which entries it has, and the reply to it has exactly those that it lacks.
   The tablet keeps each entry of the reply whose id is new to it, unless it has lost an entry since it
   asked. Then it ignores the reply. No message removes or changes an entry.
@@ -120,12 +124,12 @@ Of merging:
 Only tested:
 - Reading a questionnaire, and the report as it's printed. On made-up questionnaires, the whole report
   is compared with a plain model's (src/model*.tests), during and after fieldwork with crashes and
-  network faults, and on jumbles of missing and disputed answers. The model doesn't use
-  src/rules.stet, so it's also a check on that.
+  network faults, after any actions by either role, and on jumbles of missing and disputed answers.
+  The model doesn't use src/rules.stet, so it's also a check on that.
 - That news comes in an order that makes sense, that an id isn't used again after a crash, and that a
   `sync` reaches just its own tablets.
 - That the simulation passes those messages on, so that tablets do catch up and print the same
-  report, with no confirmed entry lost.
+  report, with no confirmed entry lost, and that replies don't pile up on a slow network.
 - Reading scripts, including whom a name means, and the command line.
 
 Checked as it runs:
