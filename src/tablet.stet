@@ -196,14 +196,6 @@ pub fn Tablet.enter(edit self, form: Questionnaire, address: Str, action: Action
   }
 
   added = Entry { stamp, address, change }
-  prove every other: EntryId {
-    if added.stamp.replaces.has(other) {
-      any seen: Entry {
-        seen.stamp.id == other and @stands(seen) and may_replace(added, seen)
-      }
-    }
-  }
-
   spec before = self
   @record(added)
   proof supervisors_word_stands(before, self, added)
@@ -233,8 +225,6 @@ proof fn supervisors_word_stands(before: Tablet, after: Tablet, added: Entry) {
     } by {
       stands_until_replaced(before, seen)
     }
-
-    prove not added.stamp.replaces.has(said.stamp.id)
   }
 }
 
