@@ -42,8 +42,14 @@ took 30.
 - An answer is *usable* if its question applies and it isn't disputed. It's *shelved* if its question
   is skipped or undecided. Only usable answers are totalled, or seen by conditions.
 - A question that applies needs a *return visit* if it's unanswered or disputed.
-- An interview is *complete* if it has a member, nobody's place on the list is disputed, no question
-  is undecided, and each that applies has an answer, which is undisputed if any condition tests it.
+- Two members are *namesakes to check* if different tablets added them, they share a name, and neither
+  is removed. Either side of a disputed name counts, and so does a member whose place on the list is
+  disputed. They may be one person, so each is listed for a return visit until removing or renaming
+  leaves no such pair. Meanwhile their answers count as usual, and they're never combined. Namesakes
+  added on one tablet are different people. One person under two spellings isn't noticed.
+- An interview is *complete* if it has a member, nobody's place on the list is disputed, there are no
+  namesakes to check, no question is undecided, and each that applies has an answer, which is
+  undisputed if any condition tests it.
 
 NOTES.md has the open questions and the smaller rules.
 
@@ -139,6 +145,6 @@ Checked as it runs:
 The simulated disk writes an entry whole or not at all. Messages aren't corrupted or forged.
 
 ## The code
-The rules that a tablet follows are in src/register, household, path, interview, totals and tablet,
-and use no files, clock or network. src/device, network and fleet simulate what's around them, and
-src/script and fieldwork drive that. src/rules is only for the proofs, and never runs.
+The rules that a tablet follows are in src/register, household, path, namesakes, interview, totals and
+tablet, and use no files, clock or network. src/device, network and fleet simulate what's around them,
+and src/script and fieldwork drive that. src/rules is only for the proofs, and never runs.

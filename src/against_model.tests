@@ -208,6 +208,7 @@ test "jumbles reach every mix of a branch and an answer, and every remark in a r
     "(removed)",
     "(on the list)",
     "(name)",
+    "(namesake)",
     "(members)",
     "@ivy",
     "skipped: needs",

@@ -1,6 +1,7 @@
 // Works out which questions apply to a household, from its answers alone. Nothing here is stored or
 // sent: each tablet works it out again from what it has merged.
 import ./household { Household, Member, PersonId, Place }
+import ./namesakes
 import ./path { Fact, Source, Truth, Walk }
 import ./questionnaire { Questionnaire, Value, depends_on }
 import ./register { Reading, Version }
@@ -178,6 +179,7 @@ pub fn Interview.is_complete(self) -> Bool {
   @has_members()
     and @members.all(member => is_listed(member) != :undecided)
     and @slots.all(slot => is_settled(slot))
+    and namesakes.to_check(@members).all(others => others.is_empty())
 }
 
 // From the stored answers to the verdict, with nothing taken on trust from the slots.

@@ -96,3 +96,120 @@ test "an option that's out of range exits with 2" with scenarios {
     expect run_command("simulate form {option}").exit_code == 2
   })
 }
+
+// Plays these lines from line 4 of a script, on a questionnaire that only asks for ages.
+fn play_ages(lines: Str) -> CommandResult {
+  write_file("ages", `person age "How old?" number 0..99`)
+  write_file("story", "interviewer ivy\nsupervisor sam\nhousehold H\n{lines}\n")
+  run_command("play ages story")
+}
+
+test "a person added on two tablets holds up the interview until one is removed" with scenarios {
+  with_tool(() => {
+    result = play_ages("""
+      ivy adds Ana
+      ivy answers age = 40 for Ana
+      sam adds Ana
+      sam answers age = 40 for Ana
+      sync
+      ivy reports
+      sam removes Ana@sam.1
+      sync
+      ivy reports
+      """)
+    expect result == CommandResult {
+      stdout: """
+        == ivy's copy ==
+        Household H: incomplete
+          Members: Ana@ivy.1, Ana@sam.1
+          Usable answers:
+            Ana@ivy.1  age  40
+            Ana@sam.1  age  40
+          Shelved answers: none
+          Return visit:
+            Ana@ivy.1  (namesake)  may be listed twice  same name as Ana@sam.1
+            Ana@sam.1  (namesake)  may be listed twice  same name as Ana@ivy.1
+
+        Totals of usable answers: 1 interview, 0 complete
+          age  2 answers  sum 80
+
+        == ivy's copy ==
+        Household H: complete
+          Members: Ana@ivy.1, Ana@sam.1 (removed)
+          Usable answers:
+            Ana@ivy.1  age  40
+          Shelved answers:
+            Ana@sam.1  age  40  skipped: not on the list
+          Return visit: none
+
+        Totals of usable answers: 1 interview, 1 complete
+          age  1 answer  sum 40
+
+        """,
+    }
+  })
+}
+
+test "namesakes from one tablet are different people, and renaming settles the others"
+    with scenarios {
+  with_tool(() => {
+    result = play_ages("""
+      ivy adds Ana
+      ivy answers age = 40 for Ana
+      ivy adds Ana
+      ivy answers age = 9 for Ana@ivy.3
+      ivy reports
+      sam adds Ana
+      sync
+      sam reports
+      sam renames Ana@sam.1 to "Ana senior"
+      sam answers age = 70 for "Ana senior"
+      sam reports
+      """)
+    expect result == CommandResult {
+      stdout: """
+        == ivy's copy ==
+        Household H: complete
+          Members: Ana@ivy.1, Ana@ivy.3
+          Usable answers:
+            Ana@ivy.1  age  40
+            Ana@ivy.3  age  9
+          Shelved answers: none
+          Return visit: none
+
+        Totals of usable answers: 1 interview, 1 complete
+          age  2 answers  sum 49
+
+        == sam's copy ==
+        Household H: incomplete
+          Members: Ana@ivy.1, Ana@ivy.3, Ana@sam.1
+          Usable answers:
+            Ana@ivy.1  age  40
+            Ana@ivy.3  age  9
+          Shelved answers: none
+          Return visit:
+            Ana@ivy.1  (namesake)  may be listed twice  same name as Ana@sam.1
+            Ana@ivy.3  (namesake)  may be listed twice  same name as Ana@sam.1
+            Ana@sam.1  (namesake)  may be listed twice  same name as Ana@ivy.1, Ana@ivy.3
+            Ana@sam.1  age         unanswered           How old?
+
+        Totals of usable answers: 1 interview, 0 complete
+          age  2 answers  sum 49
+
+        == sam's copy ==
+        Household H: complete
+          Members: Ana@ivy.1, Ana@ivy.3, Ana senior
+          Usable answers:
+            Ana@ivy.1   age  40
+            Ana@ivy.3   age  9
+            Ana senior  age  70
+          Shelved answers: none
+          Return visit: none
+
+        Totals of usable answers: 1 interview, 1 complete
+          age  3 answers  sum 119
+
+        """,
+    }
+  })
+}

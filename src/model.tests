@@ -64,6 +64,27 @@ pub fn Home.people(self) -> List<PersonId> {
   Set.of(ids).keys().sorted_by(id => id.added_by)
 }
 
+pub fn Home.names(self, person: PersonId) -> List<Text> {
+  var names = List<Text>()
+  for entry in @entries {
+    if entry.change is :name(id, name) and id == person { names.push_unique(name) }
+  }
+
+  names
+}
+
+pub fn Home.share_a_name(self, a: PersonId, b: PersonId) -> Bool {
+  @names(a).any(name => @names(b).has(name))
+}
+
+pub fn Home.namesakes_to_check(self, id: PersonId) -> List<PersonId> {
+  @people().filter(other => {
+    other.added_by.tablet != id.added_by.tablet
+      and @share_a_name(id, other)
+      and min(@listed(:person(id)), @listed(:person(other))) > 0
+  })
+}
+
 fn Home.subjects(self, question: Size) -> List<Subject> {
   if @form.asks[question].is_personal { @people().map(id => :person(id)) } else { [:household] }
 }
@@ -121,6 +142,7 @@ pub fn Home.is_complete(self) -> Bool {
     if applies == 1 or (applies == 2 and is_open) { return false }
   }
 
+  if @people().any(id => not @namesakes_to_check(id).is_empty()) { return false }
   listed = @people().map(id => @listed(:person(id)))
   listed.has(2) and not listed.has(1)
 }

@@ -80,8 +80,13 @@ fn list_rows(home: Home) -> List<Text> {
       )
     }
 
-    if listed > 0 and names(home, id).size > 1 {
+    if listed > 0 and home.names(id).size > 1 {
       found.push("{who} (name) disputed {sides(home, change => name_in(change, id))}")
+    }
+
+    others = home.namesakes_to_check(id).map(other => label(home, :person(other)))
+    if not others.is_empty() {
+      found.push("{who} (namesake) may be listed twice same name as {others.join(", ")}")
     }
   }
 
@@ -100,14 +105,10 @@ fn presence_in(change: Change, person: PersonId) -> Text? {
   if change is :presence(id, presence) and id == person { presence.name } else { none }
 }
 
-fn names(home: Home, id: PersonId) -> List<Text> {
-  Set.of(home.entries.filter_map(entry => name_in(entry.change, id))).keys()
-}
-
 fn label(home: Home, subject: Subject) -> Text {
   :person(id) = subject else return "(household)"
-  own = names(home, id)
-  is_shared = home.people().any(other => other != id and names(home, other).any(n => own.has(n)))
+  own = home.names(id)
+  is_shared = home.people().any(other => other != id and home.share_a_name(id, other))
   own.join("/") + if is_shared { "@{id.added_by.tablet}.{id.added_by.number}" } else { "" }
 }
 

@@ -3,6 +3,7 @@
 import unicode
 import ./household { Household, Member, Subject }
 import ./interview { Interview, Slot }
+import ./namesakes
 import ./path { Truth }
 import ./questionnaire { Questionnaire }
 import ./register { Reading }
@@ -52,9 +53,11 @@ spec fn homes_at(households: Map<Text, Household>, addresses: [Text]) -> [Househ
 fn of_interview(form: Questionnaire, address: Str, visit: Interview) -> Text {
   headings = headings_of(visit.members)
   var sections = Sections {}, names = List<Text>()
-  for member in visit.members {
+  to_check = namesakes.to_check(visit.members)
+  for line, member in visit.members {
     heading = headings[:person(member.id)]
-    sections.add_member(heading.label, member)
+    others = to_check[line].map(other => headings[:person(visit.members[other].id)].label)
+    sections.add_member(heading.label, member, others)
     names.push(match heading.is_listed {
       :yes => heading.label
       :no => "{heading.label} (removed)"
@@ -107,7 +110,7 @@ fn headings_of(members: [Member]) -> Map<Subject, Heading> {
   headings
 }
 
-fn Sections.add_member(edit self, label: Str, member: Member) {
+fn Sections.add_member(edit self, label: Str, member: Member, namesake_labels: [Text]) {
   if member.presence is :disputed(_) {
     sides = describe(member.presence, presence => presence.name)
     @return_visit.push([label, "(on the list)", "disputed, controls the path", sides])
@@ -115,6 +118,11 @@ fn Sections.add_member(edit self, label: Str, member: Member) {
 
   if member.name is :disputed(_) and interview.is_listed(member) != :no {
     @return_visit.push([label, "(name)", "disputed", describe(member.name, name => name)])
+  }
+
+  if not namesake_labels.is_empty() {
+    others = namesake_labels.join(", ")
+    @return_visit.push([label, "(namesake)", "may be listed twice", "same name as {others}"])
   }
 }
 

@@ -54,10 +54,12 @@ test "every section of a report" {
         Ben        works  yes  skipped: not on the list
         Cyd/Cyril  works  yes  held until it's known whether age >= 15
       Return visit:
-        Cyd/Cyril    (name)  disputed                     Cyd (ivy) or Cyril (sam)
-        (household)  street  unanswered                   Which street?
-        Cyd/Cyril    age     disputed, controls the path  17 (ivy) or 12 (sam)
-        Ana@sam.3    age     unanswered                   Age?
+        Ana@ivy.1    (namesake)  may be listed twice          same name as Ana@sam.3
+        Cyd/Cyril    (name)      disputed                     Cyd (ivy) or Cyril (sam)
+        Ana@sam.3    (namesake)  may be listed twice          same name as Ana@ivy.1
+        (household)  street      unanswered                   Which street?
+        Cyd/Cyril    age         disputed, controls the path  17 (ivy) or 12 (sam)
+        Ana@sam.3    age         unanswered                   Age?
       May also be needed:
         Ana@sam.3  works  if age >= 15
 

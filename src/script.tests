@@ -86,6 +86,33 @@ test "people who share a name are told apart by their ids" {
   expect has_row(output, "Members: Ana@ivy.1, Ana@sam.1 (removed)")
 }
 
+// Returns the rows about the list itself, in order.
+fn list_rows(output: Str) -> List<Text> {
+  output.lines()
+    .map(line => line.words().list().join(" "))
+    .filter(row => row.contains(" (name") or row.contains(" (on the list) "))
+}
+
+test "either side of a disputed name makes a namesake, who is given once and in order" {
+  renamed = "sam adds Cy\nsync\nivy renames Cy to Ana\nsam renames Cy to Ben\n"
+  twice = "ian renames Ana to Ben\nivy renames Ana@ivy.1 to Ana\n"
+  expect list_rows(played("{renamed}{twice}ian adds Ben\nsync\nsam reports")) == [
+    "Ben@ian.2 (namesake) may be listed twice same name as Ben/Ana@ivy.1, Ana/Ben@sam.1",
+    "Ben/Ana@ivy.1 (name) disputed Ben (ian) or Ana (ivy)",
+    "Ben/Ana@ivy.1 (namesake) may be listed twice same name as Ben@ian.2, Ana/Ben@sam.1",
+    "Ana/Ben@sam.1 (name) disputed Ana (ivy) or Ben (sam)",
+    "Ana/Ben@sam.1 (namesake) may be listed twice same name as Ben@ian.2, Ben/Ana@ivy.1",
+  ]
+}
+
+test "a namesake whose removal is disputed still has to be checked" {
+  expect list_rows(played("sam adds Ana\nsync\nivy removes Ana@sam.1\nivy reports")) == [
+    "Ana@ivy.1 (namesake) may be listed twice same name as Ana@sam.1",
+    "Ana@sam.1 (on the list) disputed, controls the path removed (ivy) or listed (sam)",
+    "Ana@sam.1 (namesake) may be listed twice same name as Ana@ivy.1",
+  ]
+}
+
 test "the ids that are offered for a name of several words can be typed back" {
   twice = "ivy adds \"Ana Paz\"\n".repeat(2)
   expect played("{twice}ivy removes \"Ana Paz\"")
