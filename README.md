@@ -99,7 +99,10 @@ Proved, of the path:
 - A question is marked as controlling the path exactly when a later question's condition tests it,
   including the conditions of the sections that the later one is in.
 - An interview is complete exactly when the rules say so. It never is while an answer that a
-  condition tests is disputed, unless that answer is on a skipped branch.
+  condition tests is disputed, unless that answer is on a skipped branch. Nor is it while the totals
+  count an answer to one question from each of two namesakes whom different tablets added.
+- Each member's namesakes to check are all found, once each and in the list's order, and nobody else
+  is. Their rows in the report are only tested.
 
 Of the report:
 - The counts and sums behind the totals include every usable answer of every household once, and no
@@ -122,8 +125,8 @@ Of merging:
 - A tablet's summary says which entries it has, and the reply to it has exactly those that it lacks.
   The tablet keeps each entry of the reply whose id is new to it, unless it has lost an entry since it
   asked. Then it ignores the reply. No message removes or changes an entry.
-- Tablets with the same entries, in any order, have the same households, people on the list, paths,
-  usable answers and disputed ones, and call the same interviews complete.
+- Tablets with the same entries, in any order, have the same households, people on the list, namesakes
+  to check, paths, usable answers and disputed ones, and call the same interviews complete.
 - A confirmed action is on the tablet's disk with all the rest of its log, nothing takes an entry off
   the disk, and a restart reads them all back.
 

@@ -32,8 +32,15 @@ pub spec fn says(stamp: Stamp, made: Change, change: Change) -> Bool {
 // Somebody who is on the list, or once was.
 pub data Member { id: PersonId, name: Reading<Text>, presence: Reading<Presence> }
 
+pub spec fn Member.goes_by(self, name: Text) -> Bool {
+  @name == :agreed(name)
+    or (@name is :disputed(versions) and any version in versions { version.value == name })
+}
+
 // There's more than one while the name is disputed.
 pub fn Member.names(self) -> List<Text> {
+  claim every name: Text { result.has(name) == @goes_by(name) }
+
   match @name {
     :blank => panic("a person is added by giving them a name")
     :agreed(name) => [name]

@@ -75,6 +75,10 @@ pub fn Interview.of(form: Questionnaire, home: Household) -> Interview {
     is_listed(member) == rules.on_list(home, :person(member.id))
   }
 
+  claim every member in result.members {
+    every name: Text { member.goes_by(name) == rules.goes_by(home, member.id, name) }
+  }
+
   // A slot applies, is skipped or is undecided just as the rules say.
   claim every slot in result.slots { slot.applies == rules.applies(form, home, slot.place) }
 
@@ -153,6 +157,14 @@ pub fn Interview.slot(self, place: Place) -> read Slot? {
 
 pub fn Interview.has_members(self) -> Bool { @members.any(member => is_listed(member) == :yes) }
 
+fn Interview.has_namesakes_to_check(self) -> Bool {
+  claim result == any a in @members {
+    any b in @members { namesakes.are_to_check(a, b) }
+  }
+
+  namesakes.to_check(@members).any(others => not others.is_empty())
+}
+
 pub fn Interview.is_complete(self) -> Bool {
   // A dispute over the path holds the interview up, unless it's on a skipped branch.
   claim if result {
@@ -169,8 +181,11 @@ pub fn Interview.is_complete(self) -> Bool {
     every slot in @slots { slot.applies == :no or slot.reading is not :blank }
   }
 
+  claim if result { not @has_namesakes_to_check() }
+
   // Nothing on a skipped branch does.
   claim if @has_members()
+      and not @has_namesakes_to_check()
       and (every member in @members { member.presence is not :disputed(_) })
       and (every slot in @slots { slot.applies == :no or slot.status() == :usable }) {
     result
@@ -179,18 +194,24 @@ pub fn Interview.is_complete(self) -> Bool {
   @has_members()
     and @members.all(member => is_listed(member) != :undecided)
     and @slots.all(slot => is_settled(slot))
-    and namesakes.to_check(@members).all(others => others.is_empty())
+    and not @has_namesakes_to_check()
 }
 
 // From the stored answers to the verdict, with nothing taken on trust from the slots.
 pub proof fn complete_just_when_rules_say(form: Questionnaire, home: Household) {
-  claim if Interview.of(form, home) returns visit {
-    visit.is_complete() == rules.is_complete(form, home)
+  claim if Interview.of(form, home) returns visit and visit.is_complete() returns verdict {
+    verdict == rules.is_complete(form, home)
   }
 
   if Interview.of(form, home) returns visit {
     prove every member in visit.members {
       is_listed(member) == rules.on_list(home, :person(member.id))
+    }
+
+    prove every a in visit.members {
+      every b in visit.members {
+        namesakes.are_to_check(a, b) == rules.are_namesakes_to_check(home, a.id, b.id)
+      }
     }
 
     prove every slot in visit.slots { is_settled(slot) == rules.is_settled(form, home, slot.place) }
@@ -211,6 +232,35 @@ pub proof fn never_complete_over_a_dispute(
     home.stands(b.stamp, :answer(place, b.value))
   require a.value != b.value
   claim if Interview.of(form, home) returns visit { not visit.is_complete() }
+}
+
+// The harm: an interview is signed off, while somebody whom two tablets added is counted twice.
+pub proof fn never_complete_with_somebody_counted_twice(
+  form: Questionnaire,
+  home: Household,
+  a: PersonId,
+  b: PersonId,
+  question: Size,
+) {
+  require a.added_by.tablet != b.added_by.tablet
+  require any name: Text {
+    rules.goes_by(home, a, name) and rules.goes_by(home, b, name)
+  }
+
+  require any value: Value {
+    rules.is_usable(form, home, Place { subject: :person(a), question }, value)
+  }
+
+  require any value: Value {
+    rules.is_usable(form, home, Place { subject: :person(b), question }, value)
+  }
+
+  claim if Interview.of(form, home) returns visit and visit.is_complete() returns verdict {
+    not verdict
+  }
+
+  complete_just_when_rules_say(form, home)
+  prove rules.are_namesakes_to_check(home, a, b)
 }
 
 fn is_settled(slot: Slot) -> Bool {

@@ -135,12 +135,29 @@ pub spec fn satisfies(answer: Value, comparison: Comparison) -> Bool {
   }
 }
 
+// Either side of a disputed name counts.
+pub spec fn goes_by(home: Household, person: PersonId, name: Text) -> Bool {
+  any version in home.standing_names(person) { version.value == name }
+}
+
+pub spec fn are_namesakes_to_check(home: Household, a: PersonId, b: PersonId) -> Bool {
+  home.has_person(a)
+    and home.has_person(b)
+    and a.added_by.tablet != b.added_by.tablet
+    and on_list(home, :person(a)) != :no
+    and on_list(home, :person(b)) != :no
+    and any name: Text { goes_by(home, a, name) and goes_by(home, b, name) }
+}
+
 pub spec fn is_complete(form: Questionnaire, home: Household) -> Bool {
   (any person: PersonId {
     home.has_person(person) and on_list(home, :person(person)) == :yes
   })
     and (every person: PersonId {
       not home.has_person(person) or on_list(home, :person(person)) != :undecided
+    })
+    and (every a: PersonId {
+      every b: PersonId { not are_namesakes_to_check(home, a, b) }
     })
     and every place: Place {
       not is_asked(form, home, place) or is_settled(form, home, place)
@@ -232,13 +249,25 @@ proof fn same_truth(
   }
 }
 
-// Says whether two copies have the same members, path, agreed answers, disputes and verdict.
-pub spec fn agree(form: Questionnaire, a: Household, b: Household) -> Bool {
-  have_same_list(a, b) and is_complete(form, a) == is_complete(form, b) and every place: Place {
-    applies(form, a, place) == applies(form, b, place)
-      and agreed_answer(a, place) == agreed_answer(b, place)
-      and is_disputed(a, place) == is_disputed(b, place)
+spec fn have_same_namesakes(a: Household, b: Household) -> Bool {
+  every one: PersonId {
+    every other: PersonId {
+      are_namesakes_to_check(a, one, other) == are_namesakes_to_check(b, one, other)
+    }
   }
+}
+
+// Says whether two copies have the same members, namesakes, path, agreed answers, disputes and
+// verdict.
+pub spec fn agree(form: Questionnaire, a: Household, b: Household) -> Bool {
+  have_same_list(a, b)
+    and have_same_namesakes(a, b)
+    and is_complete(form, a) == is_complete(form, b)
+    and every place: Place {
+      applies(form, a, place) == applies(form, b, place)
+        and agreed_answer(a, place) == agreed_answer(b, place)
+        and is_disputed(a, place) == is_disputed(b, place)
+    }
 }
 
 pub proof fn same_changes_agree(form: Questionnaire, a: Household, b: Household) {
@@ -267,6 +296,19 @@ pub proof fn same_changes_agree(form: Questionnaire, a: Household, b: Household)
     }
   }
 
+  prove every person: PersonId {
+    every name: Text { goes_by(a, person, name) == goes_by(b, person, name) }
+  } by {
+    prove every one in a.standing_names(person) {
+      b.stands(one.stamp, :name(person, one.value)) and b.standing_names(person).has(one)
+    }
+
+    prove every one in b.standing_names(person) {
+      a.stands(one.stamp, :name(person, one.value)) and a.standing_names(person).has(one)
+    }
+  }
+
+  prove have_same_namesakes(a, b)
   prove every place: Place {
     agreed_answer(a, place) == agreed_answer(b, place)
       and is_disputed(a, place) == is_disputed(b, place)
