@@ -69,6 +69,10 @@ A condition compares earlier questions with values, by `=`, `!=`, `<`, `<=`, `>`
 those by `not`, `and`, `or` and parentheses. A person's question tests that person's answers and the
 household's. `anyone(...)` tests each member's. In quotes, write a quote twice.
 
+A comparison is refused if no number that its question allows makes it true, wherever it stands, even
+under `not`. For `0..99`, that refuses `= 150`, `> 99` and `< 0`, and accepts `>= 99` and `!= 150`.
+Each comparison is judged alone, so `age < 5 and age > 15` is accepted, though it never holds.
+
 Here and in a script, a comment begins with a `#` that starts its line or has a space on each side.
 Any other `#` has to be in quotes, as in `"Flat #4"`.
 
@@ -87,7 +91,7 @@ Quote a name or an answer that isn't one word. If two members share a name, add 
 report shows, as in `Ana@ivy.1` or `"Ana Paz"@ivy.1`.
 
 ## What's proved, and what's tested
-The proofs start from a questionnaire that has already been read, and stop short of the printed
+The proofs leave out reading a questionnaire's file, and stop short of the printed
 text. They cover the calls that return, and don't rule out a panic. "The rules" are those above, as
 src/rules.stet restates them.
 
@@ -103,6 +107,10 @@ Proved, of the path:
   count an answer to one question from each of two namesakes whom different tablets added.
 - Each member's namesakes to check are all found, once each and in the list's order, and nobody else
   is. Their rows in the report are only tested.
+
+Of a questionnaire:
+- The test for a comparison that can never hold passes exactly those that some allowed number makes
+  true. That every comparison in a file is put to it is only tested.
 
 Of the report:
 - The counts and sums behind the totals include every usable answer of every household once, and no

@@ -55,7 +55,16 @@ fn read_comparison(edit input: Scanner, earlier: Questionnaire) -> Comparison {
   operator = read_operator(edit input)
   kind = earlier.questions[question].kind
   value: Value = match kind {
-    :number(_) => :number(read_number(edit input))
+    :number(bounds) => {
+      number = read_number(edit input)
+      if not bounds.can_satisfy(operator, number) {
+        fail input.error(
+          "{name} {operator.symbol} {number} can never hold, since {name} is {kind.describe()}"
+        )
+      }
+
+      :number(number)
+    }
     :choice(choices) => {
       if operator is not :equals | :differs {
         fail input.error("{name} is a choice, so test it with = or !=")

@@ -213,3 +213,39 @@ test "namesakes from one tablet are different people, and renaming settles the o
     }
   })
 }
+
+test "a comparison that can never hold is refused, and each is judged alone" with scenarios {
+  with_tool(() => {
+    age = "person age \"How old?\" number 0..99\n"
+    write_file(
+      "slip",
+      age + """
+        section if age >= 150
+          person works "Any work?" choice yes, no
+        end
+        """,
+    )
+    expect run_command(each("check slip", "simulate slip")) == CommandResult {
+      exit_code: 1,
+      stderr: "survey: slip:2: age >= 150 can never hold, since age is a number from 0 to 99\n",
+    }
+
+    write_file(
+      "odd",
+      age + """
+        person a "A?" text if age >= 99
+        person b "B?" text if age != 150
+        person c "C?" text if age < 5 and age > 15
+        """,
+    )
+    expect run_command("check odd") == CommandResult {
+      stdout: """
+        age  person  a number from 0 to 99
+        a    person  any text               if age >= 99
+        b    person  any text               if age != 150
+        c    person  any text               if age < 5 and age > 15
+
+        """,
+    }
+  })
+}

@@ -128,6 +128,15 @@ fn is_so(value: Value, sign: Str, other: Value) -> Bool {
   sign.contains(if a < b { "<" } else { ">" })
 }
 
+// Says whether any answer from `low` to `high` makes the comparison true, by trying them all.
+pub fn can_hold(low: Int, high: Int, sign: Str, other: Value) -> Bool {
+  for answer in low..=high {
+    if is_so(:number(answer), sign, other) { return true }
+  }
+
+  false
+}
+
 fn Home.usable(self, question: Size) -> List<Value> {
   @subjects(question)
     .map(subject => Place { subject, question })

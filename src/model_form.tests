@@ -1,6 +1,7 @@
 // The model's own questionnaires. Each is built a line at a time, as text for the program to read
 // and as data for the model, so the model relies on none of the program's reading.
 import random { Rng }
+import ./model
 import ./questionnaire { Value }
 
 pub type Test =
@@ -163,7 +164,12 @@ fn Form.made_up_test(
   ask = @asks[question]
   signs: List<Text> = ["=", "!=", "<", "<=", ">", ">="]
   sign = pick(edit rng, if ask.answers == :yes_or_no { signs[..2] } else { signs[..] })
-  test = Test.compare(question, sign, ask.made_up_value(edit rng))
+  var value = ask.made_up_value(edit rng)
+  while ask.answers is :up_to(high) and not model.can_hold(0, high, sign, value) {
+    value = ask.made_up_value(edit rng)
+  }
+
+  test = Test.compare(question, sign, value)
   if ask.is_personal and not has_person { :anyone(test) } else { test }
 }
 

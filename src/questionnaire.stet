@@ -1,4 +1,5 @@
 // The questionnaire that the statistics office supplies. Every tablet has the same one.
+import ./rules
 
 // Whether a question is asked once, or once for each member.
 pub type Scope = household | person
@@ -116,6 +117,34 @@ pub fn Kind.allows(self, value: Value) -> Bool {
     :choice(choices) => value is :text(text) and choices.has(text)
     :text => value is :text(_)
   }
+}
+
+// Says whether any number within the bounds, compared with `other`, makes the comparison true.
+pub fn Bounds.can_satisfy(self, operator: Operator, other: Int) -> Bool {
+  claim result == any answer: Int { @is_satisfied_by(answer, operator, other) }
+
+  // If any answer does, then one of these does.
+  prove (any answer: Int { @is_satisfied_by(answer, operator, other) })
+    == (@is_satisfied_by(@low, operator, other)
+      or @is_satisfied_by(@high, operator, other)
+      or @is_satisfied_by(other, operator, other))
+
+  match operator {
+    :equals => @low <= other <= @high
+    :differs => @low != other or @high != other
+    :below => @low < other
+    :at_most => @low <= other
+    :above => @high > other
+    :at_least => @high >= other
+  }
+}
+
+spec fn Bounds.is_satisfied_by(self, answer: Int, operator: Operator, other: Int) -> Bool {
+  Kind.number(self).allows(:number(answer)) and rules.satisfies(:number(answer), Comparison {
+    question: 0,
+    operator,
+    value: :number(other),
+  })
 }
 
 pub fn Kind.describe(self) -> Text {

@@ -1,4 +1,5 @@
 import random
+import ./model
 
 fn problem(text: Str) -> Text {
   _ = parse(text) catch e { return "{e.number}: {e.message}" }
@@ -104,6 +105,33 @@ test "any way of nesting may go 500 deep, and no deeper" (seed: Int) {
 
   expect condition(text).contains("age = 1")
   expect condition("({text})") == "4: the condition is nested too deeply"
+}
+
+test "a comparison is refused exactly when no number that its question allows makes it true" {
+  (low, high) = each(
+    (0, 99),
+    (-3, -2),
+    (5, 5),
+    (Int.min_value() + 1, Int.min_value() + 2),
+    (Int.max_value() - 2, Int.max_value() - 1),
+  )
+  sign = each("=", "!=", "<", "<=", ">", ">=")
+  other =
+    each(Int.min_value(), low - 1, low, low + 1, high - 1, high, high + 1, 150, Int.max_value())
+  found = problem("person n \"N?\" number {low}..{high}\nperson b \"B?\" text if n {sign} {other}")
+  expect found
+    == if model.can_hold(low, high, sign, :number(other)) {
+      "none"
+    } else {
+      "2: n {sign} {other} can never hold, since n is a number from {low} to {high}"
+    }
+}
+
+test "a comparison that can never hold is refused wherever it stands" {
+  refusal = "4: age > 120 can never hold, since age is a number from 0 to 120"
+  text = each("not age > 120", "age = 1 or age > 120", "age > 120 and age = 1", "anyone(age > 120)")
+  expect condition(text) == refusal
+  expect last_condition("section if {text}\nend") == refusal
 }
 
 test "a question has the conditions of the sections that it's in" {
