@@ -249,3 +249,12 @@ test "a comparison that can never hold is refused, and each is judged alone" wit
     }
   })
 }
+
+test "a sync that names a crashed tablet is refused, and a bare one leaves it out" with scenarios {
+  with_tool(() => {
+    expect play_ages("ivy adds Ana\nsam crashes\nsync\nsync ivy sam") == CommandResult {
+      exit_code: 1,
+      stderr: "survey: story:7: sam has crashed, and hasn't restarted\n",
+    }
+  })
+}
