@@ -184,3 +184,32 @@ test "text that differs only in how it was typed is the same address, name or an
   jobs = "ivy answers job = {one} for Ana\nsam answers job = {other} for Ana\nsync\n"
   expect has_row(played("{working}{jobs}sam reports"), "Ana job {one}")
 }
+
+type Owner = ivy | ian | sam
+type Owners = List<Owner> where it.size <= 4
+
+test "a sync either catches up every tablet that it names, or is refused with the reason" (
+  named: Owners,
+  crashed: Owners,
+) {
+  adds = Owner.all.map(owner => "{owner.name} adds by-{owner.name}\n").join("")
+  down = Owner.all.filter(owner => crashed.has(owner))
+  crashes = down.map(owner => "{owner.name} crashes\n").join("")
+  synced = "{adds}{crashes}sync {named.map(owner => owner.name).join(" ")}\n"
+  if named.first_where(owner => down.has(owner)) is some(owner) {
+    expect played(synced) == "{owner.name} has crashed, and hasn't restarted"
+  } else if Set.of(named).size == 1 {
+    expect played(synced) == "a sync needs two tablets, or none to mean all of them"
+  } else {
+    group = Owner.all.filter(owner => if named.is_empty() {
+      not down.has(owner)
+    } else {
+      named.has(owner)
+    })
+
+    for owner in group {
+      output = played("{synced}{owner.name} reports")
+      expect Owner.all.filter(other => output.contains("by-{other.name}")) == group
+    }
+  }
+}
