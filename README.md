@@ -83,7 +83,7 @@ Any other `#` has to be in quotes, as in `"Flat #4"`.
 | `household "4 Mill Lane"` | The lines that follow are about this household. |
 | `ivy adds Ana`, `ivy removes Ana`, `ivy restores Ana`, `ivy renames Ana to Anna` | The list changes, on that tablet. |
 | `ivy answers tenure = owned`, `ivy answers age = 17 for Ana` | An answer is given or corrected. |
-| `sync`, `sync ivy sam` | The network runs until all the running tablets, or those named, have caught up. Nothing travels otherwise. |
+| `sync`, `sync ivy sam` | The network runs until all the running tablets, or those named, have caught up. Nothing travels otherwise. It's refused if it names a tablet that has crashed. |
 | `ivy crashes`, `ivy restarts` | The tablet loses its memory, or starts again from its disk. |
 | `ivy reports` | Its copy is printed. |
 

@@ -51,10 +51,17 @@ fn Stage.position_of(self, input: Scanner, name: Str) -> Size {
     else fail input.error("no interviewer or supervisor is named {name}")
 }
 
+fn has_crashed(input: Scanner, name: Str) -> scan.ParseError {
+  input.error("{name} has crashed, and hasn't restarted")
+}
+
 fn Stage.sync(edit self, edit input: Scanner) {
   var group = List<Size>()
   while input.skip_to_token() is not none {
-    group.push_unique(@position_of(input, read_word(edit input, "a tablet's name")))
+    name = read_word(edit input, "a tablet's name")
+    position = @position_of(input, name)
+    if not @fleet.devices[position].is_running() { fail has_crashed(input, name) }
+    group.push_unique(position)
   }
 
   if group.size == 1 {
@@ -69,10 +76,7 @@ fn Stage.run_verb(edit self, edit input: Scanner, position: Size, edit output: T
   verb = Verb.from_name(read_word(edit input, verbs)) else fail input.error("expected {verbs}")
   edit actor = @fleet.devices[position]
   running = actor.memory else {
-    if verb != :restarts {
-      fail input.error("{actor.name} has crashed, and hasn't restarted")
-    }
-
+    if verb != :restarts { fail has_crashed(input, actor.name) }
     return actor.restart()
   }
 
