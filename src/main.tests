@@ -258,3 +258,26 @@ test "a sync that names a crashed tablet is refused, and a bare one leaves it ou
     }
   })
 }
+
+test "a refused line prints nothing, and earlier lines' reports are still printed" with scenarios {
+  with_tool(() => {
+    result = play_ages("ivy adds Ana\nivy answers age = 40 for Ana\nivy reports\nivy reports now")
+    expect result == CommandResult {
+      exit_code: 1,
+      stdout: """
+        == ivy's copy ==
+        Household H: complete
+          Members: Ana
+          Usable answers:
+            Ana  age  40
+          Shelved answers: none
+          Return visit: none
+
+        Totals of usable answers: 1 interview, 1 complete
+          age  1 answer  sum 40
+
+        """,
+      stderr: "survey: story:7: unexpected `now`\n",
+    }
+  })
+}
