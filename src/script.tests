@@ -3,16 +3,21 @@ import ./questionnaire_file
 
 const labour: Str = embed "../examples/labour.survey"
 
-// Plays these lines after a common start, and returns the reports and then any problem.
-fn played(lines: Str, seed: Int = 1) -> Text {
+// Plays these lines after a common start, and returns the reports and any problem.
+fn outcome(lines: Str, seed: Int = 1) -> (Text, Text?) {
   start = "interviewer ivy\ninterviewer ian\nsupervisor sam\nhousehold home\nivy adds Ana\nsync\n"
   tablets = Fleet.new(Faults { loss: 50, repeats: 30, max_delay: 20 }, seed)
   var output = ""
   play(questionnaire_file.parse(labour), tablets, start + lines, edit output) catch e {
-    output.add(e.message)
+    return (output, e.message)
   }
 
-  output
+  (output, none)
+}
+
+fn played(lines: Str, seed: Int = 1) -> Text {
+  (output, problem) = outcome(lines, seed)
+  output + (problem else "")
 }
 
 // Says whether the report has this row, however its columns are padded.
@@ -212,4 +217,25 @@ test "a sync either catches up every tablet that it names, or is refused with th
       expect Owner.all.filter(other => output.contains("by-{other.name}")) == group
     }
   }
+}
+
+test "whatever is wrong with a line, only the lines before it print anything" {
+  line = each(
+    "supervisor sue",
+    "household other",
+    "sync ivy sam",
+    "ivy adds Ben",
+    "ivy removes Ana",
+    "ivy restores Ana",
+    "ivy renames Ana to Bo",
+    "ivy answers age = 3 for Ana",
+    "ivy crashes",
+    "ian restarts",
+    "ivy reports",
+    "ian reports",
+  )
+  wrong = line + each(" now", " 2", ` "now"`, "!", " #now", " reports")
+  earlier = "ian crashes\n" + each("", "sam reports\n")
+  (output, problem) = outcome("{earlier}{wrong}\nsam reports")
+  expect problem is not none and output == played(earlier)
 }
