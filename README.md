@@ -90,6 +90,8 @@ Any other `#` has to be in quotes, as in `"Flat #4"`.
 Quote a name or an answer that isn't one word. If two members share a name, add the id that the
 report shows, as in `Ana@ivy.1` or `"Ana Paz"@ivy.1`.
 
+A script stops at a line that's refused. That line prints nothing, and earlier reports are printed.
+
 ## What's proved, and what's tested
 The proofs leave out reading a questionnaire's file, and stop short of the printed
 text. They cover the calls that return, and don't rule out a panic. "The rules" are those above, as

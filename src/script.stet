@@ -17,10 +17,17 @@ type Stage { form: read Questionnaire, fleet: Fleet, address: Text? = none }
 // Adds each report to `output`, and stops at the first line that's wrong or refused.
 pub fn play(form: Questionnaire, take tablets: Fleet, text: Str, edit output: Text) {
   var stage = Stage { form, fleet: tablets }
-  syntax.each_statement(text, (_, edit input) => stage.run_line(edit input, edit output))
+  syntax.each_statement(text, (_, edit input) => {
+    if stage.run_line(edit input) is some(printed) {
+      syntax.expect_end(edit input)  // A line that's refused prints nothing.
+      if not output.is_empty() { output.add("\n") }
+      output.add(printed)
+    }
+  })
 }
 
-fn Stage.run_line(edit self, edit input: Scanner, edit output: Text) {
+// Returns the report, if the line asks for one.
+fn Stage.run_line(edit self, edit input: Scanner) -> Text? {
   first = read_word(edit input, "a tablet's name")
   if Role.from_name(first) is some(role) {
     @add_tablet(edit input, role)
@@ -29,8 +36,10 @@ fn Stage.run_line(edit self, edit input: Scanner, edit output: Text) {
   } else if first == "sync" {
     @sync(edit input)
   } else {
-    @run_verb(edit input, @position_of(input, first), edit output)
+    return @run_verb(edit input, @position_of(input, first))
   }
+
+  none
 }
 
 fn Stage.add_tablet(edit self, edit input: Scanner, role: Role) {
@@ -71,22 +80,20 @@ fn Stage.sync(edit self, edit input: Scanner) {
   @fleet.sync(if group.is_empty() { @fleet.everyone() } else { group })
 }
 
-fn Stage.run_verb(edit self, edit input: Scanner, position: Size, edit output: Text) {
+fn Stage.run_verb(edit self, edit input: Scanner, position: Size) -> Text? {
   verbs = "one of {Verb.all.map(verb => verb.name).join(", ")}"
   verb = Verb.from_name(read_word(edit input, verbs)) else fail input.error("expected {verbs}")
   edit actor = @fleet.devices[position]
   running = actor.memory else {
     if verb != :restarts { fail has_crashed(input, actor.name) }
-    return actor.restart()
+    actor.restart()
+    return none
   }
 
   match verb {
     :restarts => fail input.error("{actor.name} hasn't crashed")
     :crashes => actor.crash(written: 0)
-    :reports => {
-      if not output.is_empty() { output.add("\n") }
-      output.add("== {actor.name}'s copy ==\n{report.of_survey(@form, running.households)}")
-    }
+    :reports => return "== {actor.name}'s copy ==\n{report.of_survey(@form, running.households)}"
     :adds | :removes | :restores | :renames | :answers => {
       address = @address else fail input.error("a `household` line has to come first")
       action = read_action(edit input, verb, View { form: @form, running, address })
@@ -98,6 +105,8 @@ fn Stage.run_verb(edit self, edit input: Scanner, position: Size, edit output: T
       }
     }
   }
+
+  none
 }
 
 // What the person at a tablet has in front of them.

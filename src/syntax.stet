@@ -14,14 +14,17 @@ pub fn each_statement(text: Str, read_statement: fn(Int, edit Scanner) fails sca
   for index, line in text.trim_prefix("\u{feff}").lines() {
     var input = scan.new(statement_in(line.trim(), index + 1))
     if input.skip_to_token() is none { continue }
-    read_statement(index + 1, edit input) catch e {
+    {
+      read_statement(index + 1, edit input)
+      expect_end(edit input)
+    } catch e {
       fail BadLine { number: index + 1, message: e.message }
     }
-
-    if input.skip_to_token() is not none {
-      fail BadLine { number: index + 1, message: "unexpected `{input.rest}`" }
-    }
   }
+}
+
+pub fn expect_end(edit input: Scanner) {
+  if input.skip_to_token() is not none { fail input.error("unexpected `{input.rest}`") }
 }
 
 // Returns the line without its comment. After a statement the # has to stand alone, or `Flat #4`
