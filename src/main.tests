@@ -281,3 +281,37 @@ test "a refused line prints nothing, and earlier lines' reports are still printe
     }
   })
 }
+
+test "a name that could be misread is printed in quotes" with scenarios {
+  with_tool(() => {
+    result = play_ages("""
+      ivy adds "A/B"
+      ivy adds "(household)"
+      ivy adds Kim
+      ivy answers age = 5 for "A/B"
+      sync
+      ivy renames Kim to "Lee, Kim"
+      sam renames Kim to "Kim Lee"
+      sync
+      ivy reports
+      """)
+    expect result == CommandResult {
+      stdout: """
+        == ivy's copy ==
+        Household H: incomplete
+          Members: "A/B", "(household)", "Lee, Kim"/Kim Lee
+          Usable answers:
+            "A/B"  age  5
+          Shelved answers: none
+          Return visit:
+            "Lee, Kim"/Kim Lee  (name)  disputed    "Lee, Kim" (ivy) or Kim Lee (sam)
+            "(household)"       age     unanswered  How old?
+            "Lee, Kim"/Kim Lee  age     unanswered  How old?
+
+        Totals of usable answers: 1 interview, 0 complete
+          age  1 answer  sum 5
+
+        """,
+    }
+  })
+}
