@@ -133,7 +133,7 @@ test "interviewers can dispute what a supervisor last did, but never overrule it
 
 // Entries from tablets that never saw each other's, so all of them stand. They take no notice of
 // the path, which reaches mixes of shelved and disputed answers that fieldwork seldom does.
-type Jumble { rng: Rng, entries: List<Entry> = [] }
+type Jumble { rng: Rng, odd_name: Text, entries: List<Entry> = [] }
 
 fn Jumble.next_id(self, tablet: Str) -> EntryId {
   EntryId { tablet, number: @entries.count(entry => entry.stamp.id.tablet == tablet) + 1 }
@@ -147,7 +147,7 @@ fn Jumble.enter(edit self, tablet: Str, address: Str, take change: Change) {
 }
 
 fn Jumble.add_person(edit self, address: Str) -> PersonId {
-  names: List<Text> = ["Ana", "Ben", "Cy", "Di", "Eli"]
+  names: List<Text> = ["Ana", "Ben", "Cy", "Di O'Neil #2", @odd_name]
   author = if @rng.below(2) == 0 { "ivy" } else { "ian" }
   id = PersonId { added_by: @next_id(author) }
   @enter(author, address, :name(id, pick(edit @rng, names)))
@@ -174,7 +174,8 @@ fn Jumble.add_household(edit self, form: Form, address: Str) {
 }
 
 fn jumbled_survey(edit rng: Rng, form: Form) -> List<Entry> {
-  var jumble = Jumble { rng: random.new(rng.below(1 << 40)) }
+  odd_names: List<Text> = ["Ana/Ben", "Ana, Ben", "(household)", "Ana@ivy.1", `"Ana"`, "Ben :)"]
+  var jumble = Jumble { rng: random.new(rng.below(1 << 40)), odd_name: pick(edit rng, odd_names) }
   for address in ["c", "a", "d", "b"] { jumble.add_household(form, address) }
   jumble.entries
 }
@@ -211,6 +212,8 @@ test "jumbles reach every mix of a branch and an answer, and every remark in a r
     "(namesake)",
     "(members)",
     "@ivy",
+    `"@ivy`,
+    `"/`,
     "skipped: needs",
     "skipped: not on the list",
     "whether on the list, and",

@@ -81,7 +81,9 @@ fn list_rows(home: Home) -> List<Text> {
     }
 
     if listed > 0 and home.names(id).size > 1 {
-      found.push("{who} (name) disputed {sides(home, change => name_in(change, id))}")
+      found.push(
+        "{who} (name) disputed {sides(home, change => printed_name(try name_in(change, id)))}"
+      )
     }
 
     others = home.namesakes_to_check(id).map(other => label(home, :person(other)))
@@ -105,11 +107,17 @@ fn presence_in(change: Change, person: PersonId) -> Text? {
   if change is :presence(id, presence) and id == person { presence.name } else { none }
 }
 
+fn printed_name(name: Str) -> Text {
+  if not name.chars.any(c => c is '/' | ',' | '(' | '@' | '"') { return name }
+  ["", name.split('"').list().join(`""`), ""].join(`"`)
+}
+
 fn label(home: Home, subject: Subject) -> Text {
   :person(id) = subject else return "(household)"
   own = home.names(id)
   is_shared = home.people().any(other => other != id and home.share_a_name(id, other))
-  own.join("/") + if is_shared { "@{id.added_by.tablet}.{id.added_by.number}" } else { "" }
+  own.map(name => printed_name(name)).join("/")
+    + if is_shared { "@{id.added_by.tablet}.{id.added_by.number}" } else { "" }
 }
 
 fn sides(home: Home, side: fn(Change) -> Text?) -> Text {

@@ -1,6 +1,8 @@
+import scan
 import ./household { Change, PersonId, Place }
 import ./questionnaire { Value }
 import ./questionnaire_file
+import ./syntax
 import ./tablet { Tablet }
 
 fn small_form() -> Questionnaire {
@@ -98,4 +100,57 @@ test "a shelved answer that's also disputed is listed with both its sides" {
         Ana  works  yes (ivy) or no (sam)  skipped: needs age >= 15
       Return visit:
     """)
+}
+
+// Reads a list of members as a person would, and returns each one's names. A name that isn't in
+// quotes ends at any mark that has a meaning in a report.
+fn names_read_from(list: Str) -> List<List<Text>> {
+  var input = scan.new(list), members: List<List<Text>> = [[]]
+  loop {
+    name: Text = if input.rest.starts_with(`"`) {
+      syntax.read_quoted(edit input, "a name")
+    } else {
+      input.eat_until_one_of(ascii_set(`/,(@"`))
+    }
+
+    members[members.size - 1].push(name)
+    if input.eat("/") { continue }
+    if input.eat("@") { _ = input.eat_until(',') }
+    if input.is_at_end() { return members }
+    expect input.eat(", ")
+    members.push([])
+  }
+}
+
+table Mark | written: Str {
+  letter   | "a"
+  space    | " a"
+  slash    | "/"
+  comma    | ", a"
+  removed  | " (removed)"
+  id       | "@ivy.1"
+  quote    | `"`
+  dot      | "."
+}
+
+type Marks = List<Mark> where it.size <= 3
+type Renamings = List<(Marks, Marks)> where 1 <= it.size <= 4
+
+fn name_with(marks: Marks) -> Text { "B" + marks.map(mark => mark.written).join("") }
+
+// This needs no model, so it can't share a model's mistakes.
+test "whatever members are called, a reader can tell who is on the list" (renamings: Renamings) {
+  var ivy = Tablet.new("ivy", :interviewer), sam = Tablet.new("sam", :supervisor)
+  var meant = List<List<Text>>()
+  for (ivys, sams) in renamings {
+    person = ivy.add("Ana")
+    sam.hear_from(edit ivy)
+    ivy.change(:name(person, name_with(ivys)))
+    sam.change(:name(person, name_with(sams)))
+    meant.push(Set.of([name_with(ivys), name_with(sams)]).keys())
+  }
+
+  ivy.hear_from(edit sam)
+  members = of_survey(small_form(), ivy.households).lines()[1].trim_prefix("  Members: ")
+  expect names_read_from(members) == meant
 }
