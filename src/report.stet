@@ -7,6 +7,7 @@ import ./namesakes
 import ./path { Truth }
 import ./questionnaire { Questionnaire }
 import ./register { Reading }
+import ./syntax
 import ./totals { Totals }
 
 type Row = List<Text>
@@ -87,6 +88,13 @@ fn of_interview(form: Questionnaire, address: Str, visit: Interview) -> Text {
 
 const household_label = "(household)"
 
+// These have a meaning of their own beside a name.
+const report_marks = ascii_set(`/,(@"`)
+
+fn printed_name(name: Str) -> Text {
+  if name.find_in(report_marks) is none { name } else { syntax.write_text(name) }
+}
+
 // Members who share a name are told apart by their ids, as a script would write them.
 fn headings_of(members: [Member]) -> Map<Subject, Heading> {
   var bearers = Map<Text, Int>()
@@ -98,7 +106,7 @@ fn headings_of(members: [Member]) -> Map<Subject, Heading> {
   headings[:household] = Heading { line: 0, label: household_label, is_listed: :yes }
   for index, member in members {
     names = member.names()
-    var label = names.join("/")
+    var label = names.map(name => printed_name(name)).join("/")
     if names.any(name => bearers[name] > 1) { label.add("@{member.id.describe()}") }
     headings[:person(member.id)] = Heading {
       line: index + 1,
@@ -117,7 +125,12 @@ fn Sections.add_member(edit self, label: Str, member: Member, namesake_labels: [
   }
 
   if member.name is :disputed(_) and interview.is_listed(member) != :no {
-    @return_visit.push([label, "(name)", "disputed", describe(member.name, name => name)])
+    @return_visit.push([
+      label,
+      "(name)",
+      "disputed",
+      describe(member.name, name => printed_name(name)),
+    ])
   }
 
   if not namesake_labels.is_empty() {
