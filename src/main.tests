@@ -315,3 +315,13 @@ test "a name that could be misread is printed in quotes" with scenarios {
     }
   })
 }
+
+test "choices that no comma separates are refused" with scenarios {
+  with_tool(() => {
+    write_file("slip", `person works "Any work?" choice はい、いいえ`)
+    expect run_command("check slip") == CommandResult {
+      exit_code: 1,
+      stderr: "survey: slip:1: a question needs two or more choices, with a comma (,) between them\n",
+    }
+  })
+}
