@@ -5,7 +5,7 @@ import ./rules
 pub type Scope = household | person
 
 pub data Bounds { low: Int, high: Int } where low <= high
-pub type Choices = List<Text> where it.size > 0
+pub type Choices = List<Text> where it.size >= 2
 pub type Kind = number(Bounds) | choice(Choices) | text
 
 // An answer. A choice is held as its text.
