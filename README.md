@@ -55,7 +55,8 @@ NOTES.md has the open questions and the smaller rules.
 
 ## A questionnaire
 Each line is a question for the `household` or for each `person`, with a name, its wording, a kind
-and perhaps a condition. Sections give many questions one condition, and may nest.
+and perhaps a condition. Sections give many questions one condition, and may nest. A question with
+choices needs two or more, and only `,` separates them.
 
     household tenure "Is this home owned or rented?" choice owned, rented
     person age "How old is this person?" number 0..99

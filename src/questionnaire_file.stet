@@ -75,6 +75,12 @@ fn read_kind(edit input: Scanner) -> Kind {
     choice = read_word(edit input, "a choice")
     if choices.has(choice) { fail input.error("{choice} is listed twice") }
     choices.push(choice)
-    if not input.eat_token(",") { return :choice(choices) }
+    if not input.eat_token(",") { break }
   }
+
+  if choices.size < 2 {
+    fail input.error("a question needs two or more choices, with a comma (,) between them")
+  }
+
+  :choice(choices)
 }

@@ -54,7 +54,9 @@ test problem {
   `person a "A?" number 5..4`   => "1: no number is in 5..4"
   `person a "A?" number 0..99999999999999999999` => "1: expected a whole number"
   `person a "A?" choice x, x`   => "1: x is listed twice"
-  `person a "A?" choice x y`    => "1: unexpected `y`"
+  `person a "A?" choice x, y z` => "1: unexpected `z`"
+  `person a "A?" choice x`      => "1: a question needs two or more choices, with a comma (,) between them"
+  `person a "A?" choice x y`    => "1: a question needs two or more choices, with a comma (,) between them"
   "person a \"A?\" text\nhousehold a \"B?\" text" => "2: there's already a question named a"
 }
 
@@ -172,5 +174,5 @@ test "a comment doesn't swallow choices, or lines that end in a lone CR" {
 
 test "a choice or a question's name is the same however its accents were typed" {
   expect problem("person a \"A?\" choice s\u{ed}, si\u{301}") == "1: s\u{ed} is listed twice"
-  expect problem("person \u{e9} \"A?\" choice x\nperson b \"B?\" text if e\u{301} = x") == "none"
+  expect problem("person \u{e9} \"A?\" choice x, y\nperson b \"B?\" text if e\u{301} = x") == "none"
 }
