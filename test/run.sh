@@ -34,3 +34,13 @@ awk '
   section == "Totals" && $1 == "hours" { total = $5 }
   END { exit !(shelved > 0 && usable > 0 && usable == total) }
 ' out
+
+# Looking for namesakes doesn't try every pair, even among those whom one tablet added.
+echo 'person age "How old?" number 0..99' > ages
+awk 'BEGIN {
+  print "interviewer ivy\nsupervisor sam\nhousehold H"
+  for (i = 0; i < 50000; i++) print "ivy adds Ana\nivy adds B" i "\nsam adds B" i
+  print "sync\nsam reports"
+}' > crowd
+"$PROGRAM" play ages crowd > out
+[ "$(grep -c '(namesake)' out)" = 100000 ]
