@@ -1,7 +1,10 @@
 # Notes
 
 ## Open questions about the spec
-None.
+- **Should a choice with another script's comma in it be refused?** Here `choice はい、いいえ, 不明` is
+  accepted as two choices, since only a question with one choice is refused.
+- **Should supervisors in `simulate` settle namesakes?** Here they don't look for them, so those
+  interviews usually stay incomplete.
 
 ## What must always hold
 1. An answer on a skipped branch never enters the totals, and never decides what else is asked.
@@ -35,6 +38,7 @@ None.
   question that's undecided.
 - A member whose place on the list is disputed has all their questions undecided, unless a
   condition skips them anyway.
+- A report quotes only members' names, and prints addresses and answers as they are.
 - A disputed name needs a return visit. It makes the interview incomplete only if one of its sides
   makes namesakes to check.
 - A member with namesakes to check has one `(namesake)` row, just after where their `(name)` row would
@@ -45,6 +49,7 @@ None.
   was typed as one character or two. Text is printed in Unicode's composed form (NFC).
 - Quoted text can't be blank, or have control characters or marks that change its direction.
 - A file's lines end in LF or CR LF.
+- A condition that names a choice which its question doesn't list is refused.
 - Free text is counted in the totals but not listed there, and a condition can't test it.
 - A condition can be nested 500 deep, and `anyone` can't be inside another.
 - All tablets have the same questionnaire, which doesn't change during the fieldwork.

@@ -95,9 +95,9 @@ report shows, as in `Ana@ivy.1` or `"Ana Paz"@ivy.1`. A report quotes a name onl
 A script stops at a line that's refused. That line prints nothing, and earlier reports are printed.
 
 ## What's proved, and what's tested
-The proofs leave out reading a questionnaire's file, and stop short of the printed
-text. They cover the calls that return, and don't rule out a panic. "The rules" are those above, as
-src/rules.stet restates them.
+The proofs leave out reading a questionnaire's file, and stop short of the printed text. They cover
+the calls that return, and don't rule out a panic. "The rules" are those above, as src/rules.stet
+restates them.
 
 Proved, of the path:
 - An interview has each question once for the household, or once for each person who was ever added.
@@ -151,7 +151,7 @@ Only tested:
   `sync` reaches just its own tablets.
 - That the simulation passes those messages on, so that tablets do catch up and print the same
   report, with no confirmed entry lost, and that replies don't pile up on a slow network.
-- Reading scripts, including whom a name means, and the command line.
+- Reading scripts, including whom a name means and which lines are refused, and the command line.
 
 Checked as it runs:
 - A tablet panics if an entry would leave a gap in its author's numbers.
