@@ -1,10 +1,7 @@
 # Notes
 
 ## Open questions about the spec
-- **Should a choice with another script's comma in it be refused?** Here `choice はい、いいえ, 不明` is
-  accepted as two choices, since only a question with one choice is refused.
-- **Should supervisors in `simulate` settle namesakes?** Here they don't look for them, so those
-  interviews usually stay incomplete.
+None.
 
 ## What must always hold
 1. An answer on a skipped branch never enters the totals, and never decides what else is asked.
@@ -16,12 +13,20 @@
 7. An interviewer can dispute what a supervisor entered, including a member, but never undo it.
 8. An interview is never called complete while it has namesakes to check: two members whom different
    tablets added, who share a name, and neither of whom is removed.
+9. A gap, `(refused)` or `(unknown)`, is never taken for a value. It enters no sum and no choice's
+   count, and comparing one that counts with an ordinary value is never true or false.
+10. A blocked question's answers never enter the totals or steer the path, and return unchanged when
+    its branch reopens.
+11. An interview is never called complete while a required question that applies has neither a usable
+    answer nor a supervisor's undisputed gap.
 
 ## Other rules
-- A dispute over an answer that controls nothing doesn't hold up an interview, but the answer stays
-  out of the totals and is listed for a return visit.
-- Nor does a dispute on a skipped branch, even if a condition tests that answer. It's a dispute again
-  if the branch reopens.
+- A dispute over an answer that controls nothing doesn't hold up an interview, unless its question is
+  required, but the answer stays out of the totals and is listed for a return visit.
+- Nor does a dispute on a skipped or blocked branch, even if a condition tests that answer, since there
+  it controls nothing. It's a dispute again if the branch reopens.
+- A supervisor's gap settles a required question for as long as it stands undisputed, even if an
+  interviewer gives the same gap before or after.
 - A supervisor outranks only what they had seen. Different answers given without sight of each other
   are a dispute, whoever gave them. An interviewer who contradicts a supervisor opens a dispute, which
   lasts until any interviewer agrees or a supervisor answers again.
@@ -31,14 +36,19 @@
 - Case and inner spaces count in addresses, names and answers, so `4 mill lane` and `4 Mill Lane` are
   two households. One that nobody visited isn't reported.
 - Every comparison with a skipped question is false, so `works != yes` is false and
-  `not works = yes` is true.
+  `not works = yes` is true. That goes for `works != (refused)` too, and whatever is shelved there.
 - A section with no questions in it is ignored, so its condition doesn't make an answer control the
   path. That condition is still refused if it has a comparison that can never hold.
 - A tablet refuses an answer to a question that's skipped on its own copy. It accepts one to a
-  question that's undecided.
+  question that's undecided or blocked.
 - A member whose place on the list is disputed has all their questions undecided, unless a
   condition skips them anyway.
-- A report quotes only members' names, and prints addresses and answers as they are.
+- A report quotes only members' names and the free-text answers `"(refused)"` and `"(unknown)"`. It
+  prints addresses and other answers as they are.
+- In the totals, the counts of gaps and blocked questions have commas, like the number of answers:
+  `2,000 answers, 1,200 refused`.
+- A gap is written in lower case, and may have spaces inside its parentheses. Without them, `refused`
+  and `unknown` are ordinary words.
 - A disputed name needs a return visit. It makes the interview incomplete only if one of its sides
   makes namesakes to check.
 - A member with namesakes to check has one `(namesake)` row, just after where their `(name)` row would
@@ -50,11 +60,15 @@
 - Quoted text can't be blank, or have control characters or marks that change its direction.
 - A file's lines end in LF or CR LF.
 - A condition that names a choice which its question doesn't list is refused.
-- Free text is counted in the totals but not listed there, and a condition can't test it.
+- Only `,` separates choices, so `choice はい、いいえ, 不明` has two.
+- Free text is counted in the totals but not listed there, and a condition can only compare it with a
+  gap.
 - A condition can be nested 500 deep, and `anyone` can't be inside another.
 - All tablets have the same questionnaire, which doesn't change during the fieldwork.
 - What a tablet hears from others is saved only now and then, so a crash may lose some until it asks
   again. A script's `sync` ends with everything saved, so its reports don't depend on the faults.
 - In `simulate`, there's at most one crash in a tick. Its count of lost messages leaves out those
   that reach a tablet which is down or out of reach.
+- Supervisors in `simulate` don't settle namesakes or look for required gaps, so those interviews
+  usually stay incomplete. They correct a gap as they would any answer.
 - A tablet stops asking for news while 16 of its requests, or the replies to them, are on their way.
