@@ -8,13 +8,14 @@ import ./model { Home }
 import ./model_form { Form, pick }
 import ./model_report
 import ./network { Faults }
+import ./path { Truth }
 import ./questionnaire_file
 import ./register { EntryId, Stamp }
 import ./report
 import ./tablet { Action, Entry, Tablet }
 
 fn check_slot(slot: Slot, home: Home) {
-  expect Int(slot.applies) == home.applies[slot.place]
+  expect slot.applies == home.applies[slot.place]
   expect slot.controls_path == home.form.controls(slot.place.question)
 
   values = match slot.reading {
@@ -192,7 +193,7 @@ test "any mix of answers matches the model, on made-up questionnaires" (seed: In
 
 // Without this, the test above could pass on jumbles that never reach the harder rows.
 test "jumbles reach every mix of a branch and an answer, and every remark in a report" {
-  var rng = random.new(1), mixes = Set<(Int, Int)>(), printed = ""
+  var rng = random.new(1), mixes = Set<(Truth, Int)>(), printed = ""
   for _ in 0..30 {
     form = Form.made_up(edit rng)
     homes = model.homes(form, jumbled_survey(edit rng, form))

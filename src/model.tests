@@ -4,6 +4,7 @@
 import ./device { Device }
 import ./household { PersonId, Place, Subject }
 import ./model_form { Form, Test }
+import ./path { Truth }
 import ./questionnaire { Value }
 import ./tablet { Entry }
 
@@ -39,9 +40,21 @@ pub fn standing(log: [Entry], devices: [Device]) -> List<Entry> {
   said.filter(entry => not said.any(other => overrules(other, entry, devices)))
 }
 
-// Truth is a number here: 0 for no, 1 for undecided and 2 for yes. So `and` is min, `or` is max,
-// and `not` is subtraction from 2.
-pub data Home { form: Form, address: Text, entries: List<Entry>, applies: Map<Place, Int> = Map() }
+// Returns the first in `order` that any part is, or the last if there are no parts.
+fn first_of(order: [Truth], parts: [Truth]) -> Truth {
+  order.first_where(truth => parts.has(truth)) else order[order.size - 1]
+}
+
+fn all_of(parts: [Truth]) -> Truth { first_of([:no, :undecided, :yes], parts) }
+
+fn any_of(parts: [Truth]) -> Truth { first_of([:yes, :undecided, :no], parts) }
+
+pub data Home {
+  form: Form,
+  address: Text,
+  entries: List<Entry>,
+  applies: Map<Place, Truth> = Map(),
+}
 
 // Returns the households that these standing entries are about, in order of address.
 pub fn homes(form: Form, entries: [Entry]) -> List<Home> {
@@ -50,8 +63,8 @@ pub fn homes(form: Form, entries: [Entry]) -> List<Home> {
     var home = Home { form, address, entries: own }
     for question, ask in form.asks {
       for subject in home.subjects(question) {
-        condition = ask.tests.map(test => home.truth(test, subject)).min() else 2
-        home.applies[Place { subject, question }] = min(home.listed(subject), condition)
+        condition = all_of(ask.tests.map(test => home.truth(test, subject)))
+        home.applies[Place { subject, question }] = all_of([home.listed(subject), condition])
       }
     }
 
@@ -81,7 +94,8 @@ pub fn Home.namesakes_to_check(self, id: PersonId) -> List<PersonId> {
   @people().filter(other => {
     other.added_by.tablet != id.added_by.tablet
       and @share_a_name(id, other)
-      and min(@listed(:person(id)), @listed(:person(other))) > 0
+      and @listed(:person(id)) != :no
+      and @listed(:person(other)) != :no
   })
 }
 
@@ -98,25 +112,28 @@ pub fn Home.values(self, place: Place) -> List<Value> {
   values
 }
 
-pub fn Home.listed(self, subject: Subject) -> Int {
-  :person(id) = subject else return 2
-  if not @entries.any(entry => entry.change == :presence(id, :removed)) { return 2 }
-  if @entries.any(entry => entry.change == :presence(id, :listed)) { 1 } else { 0 }
+pub fn Home.listed(self, subject: Subject) -> Truth {
+  :person(id) = subject else return :yes
+  if not @entries.any(entry => entry.change == :presence(id, :removed)) { return :yes }
+  if @entries.any(entry => entry.change == :presence(id, :listed)) { :undecided } else { :no }
 }
 
-fn Home.truth(self, test: Test, subject: Subject) -> Int {
+fn Home.truth(self, test: Test, subject: Subject) -> Truth {
   match test {
-    :negated(inner) => 2 - @truth(inner, subject)
-    :both(a, b) => min(@truth(a, subject), @truth(b, subject))
-    :either(a, b) => max(@truth(a, subject), @truth(b, subject))
+    :negated(inner) => {
+      inside = @truth(inner, subject)
+      if inside == :yes { :no } else if inside == :no { :yes } else { inside }
+    }
+    :both(a, b) => all_of([@truth(a, subject), @truth(b, subject)])
+    :either(a, b) => any_of([@truth(a, subject), @truth(b, subject)])
     :anyone(inner) =>
-      @people().map(id => min(@listed(:person(id)), @truth(inner, :person(id)))).max() else 0
+      any_of(@people().map(id => all_of([@listed(:person(id)), @truth(inner, :person(id))])))
     :compare(question, sign, other) => {
       is_personal = @form.asks[question].is_personal
       place = Place { subject: if is_personal { subject } else { :household }, question }
-      if @applies[place] < 2 { return @applies[place] }
-      [value] = @values(place) else return 1
-      if is_so(value, sign, other) { 2 } else { 0 }
+      if @applies[place] != :yes { return @applies[place] }
+      [value] = @values(place) else return :undecided
+      if is_so(value, sign, other) { :yes } else { :no }
     }
   }
 }
@@ -140,7 +157,7 @@ pub fn can_hold(low: Int, high: Int, sign: Str, other: Value) -> Bool {
 fn Home.usable(self, question: Size) -> List<Value> {
   @subjects(question)
     .map(subject => Place { subject, question })
-    .filter(place => @applies[place] == 2 and @values(place).size == 1)
+    .filter(place => @applies[place] == :yes and @values(place).size == 1)
     .map(place => @values(place)[0])
 }
 
@@ -148,12 +165,12 @@ pub fn Home.is_complete(self) -> Bool {
   for place, applies in @applies {
     answers = @values(place).size
     is_open = answers == 0 or (answers > 1 and @form.controls(place.question))
-    if applies == 1 or (applies == 2 and is_open) { return false }
+    if applies == :undecided or (applies == :yes and is_open) { return false }
   }
 
   if @people().any(id => not @namesakes_to_check(id).is_empty()) { return false }
   listed = @people().map(id => @listed(:person(id)))
-  listed.has(2) and not listed.has(1)
+  listed.has(:yes) and not listed.has(:undecided)
 }
 
 // The report's totals, with one space between columns.

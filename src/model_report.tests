@@ -9,7 +9,11 @@ pub fn lines(form: Form, homes: [Home]) -> List<Text> {
 
 fn household_lines(home: Home) -> List<Text> {
   members = home.people().map(id => {
-    label(home, :person(id)) + [" (removed)", " (disputed)", ""][home.listed(:person(id))]
+    label(home, :person(id)) + match home.listed(:person(id)) {
+      :no => " (removed)"
+      :undecided => " (disputed)"
+      else => ""
+    }
   })
 
   heading: List<Text> = [
@@ -41,14 +45,18 @@ fn rows(home: Home, rest_of_row: fn(Place) -> Text?) -> List<Text> {
 }
 
 fn usable_row(home: Home, place: Place) -> Text? {
-  if home.applies[place] == 2 and home.values(place).size == 1 { answer(home, place) } else { none }
+  if home.applies[place] == :yes and home.values(place).size == 1 {
+    answer(home, place)
+  } else {
+    none
+  }
 }
 
 fn shelved_row(home: Home, place: Place) -> Text? {
-  if home.applies[place] == 2 or home.values(place).is_empty() { return none }
-  why: Text = if home.applies[place] == 1 {
+  if home.applies[place] == :yes or home.values(place).is_empty() { return none }
+  why: Text = if home.applies[place] == :undecided {
     "held until it's known whether {open_issue(home, place)}"
-  } else if home.listed(place.subject) == 0 {
+  } else if home.listed(place.subject) == :no {
     "skipped: not on the list"
   } else {
     "skipped: needs {conditions(home.form, place.question)}"
@@ -58,14 +66,14 @@ fn shelved_row(home: Home, place: Place) -> Text? {
 }
 
 fn return_row(home: Home, place: Place) -> Text? {
-  if home.applies[place] != 2 or home.values(place).size == 1 { return none }
+  if home.applies[place] != :yes or home.values(place).size == 1 { return none }
   if home.values(place).is_empty() { return "unanswered {home.form.asks[place.question].name}?" }
   controls = if home.form.controls(place.question) { ", controls the path" } else { "" }
   "disputed{controls} {answer(home, place)}"
 }
 
 fn possible_row(home: Home, place: Place) -> Text? {
-  if home.applies[place] != 1 or home.values(place).size == 1 { return none }
+  if home.applies[place] != :undecided or home.values(place).size == 1 { return none }
   "if {open_issue(home, place)}"
 }
 
@@ -74,13 +82,13 @@ fn list_rows(home: Home) -> List<Text> {
   var found = List<Text>()
   for id in home.people() {
     (who, listed) = (label(home, :person(id)), home.listed(:person(id)))
-    if listed == 1 {
+    if listed == :undecided {
       found.push(
         "{who} (on the list) disputed, controls the path {sides(home, one => presence_in(one, id))}"
       )
     }
 
-    if listed > 0 and home.names(id).size > 1 {
+    if listed != :no and home.names(id).size > 1 {
       found.push(
         "{who} (name) disputed {sides(home, change => printed_name(try name_in(change, id)))}"
       )
@@ -92,7 +100,7 @@ fn list_rows(home: Home) -> List<Text> {
     }
   }
 
-  if home.people().all(id => home.listed(:person(id)) < 2) {
+  if home.people().all(id => home.listed(:person(id)) != :yes) {
     found.push("(household) (members) unanswered Who lives here?")
   }
 
@@ -137,7 +145,7 @@ fn answer(home: Home, place: Place) -> Text {
 
 fn open_issue(home: Home, place: Place) -> Text {
   needs = conditions(home.form, place.question)
-  if home.listed(place.subject) == 2 { return needs }
+  if home.listed(place.subject) == :yes { return needs }
   if needs.is_empty() { "on the list" } else { "on the list, and {needs}" }
 }
 
