@@ -58,7 +58,7 @@ fn any_action(edit rng: Rng, form: Form, home: Household) -> Action {
     0 => :name(person, pick(edit rng, names))
     1 => :presence(person, :removed)
     2 => :presence(person, :listed)
-    else => :answer(Place { subject, question }, ask.made_up_value(edit rng))
+    else => :answer(Place { subject, question }, ask.made_up_answer(edit rng))
   })
 }
 
@@ -168,7 +168,7 @@ fn Jumble.add_household(edit self, form: Form, address: Str) {
     for subject in subjects {
       for (tablet, percent) in [("ivy", answered_percent), ("ian", 20), ("sam", 10)] {
         if @rng.below(100) >= percent { continue }
-        @enter(tablet, address, :answer(Place { subject, question }, ask.made_up_value(edit @rng)))
+        @enter(tablet, address, :answer(Place { subject, question }, ask.made_up_answer(edit @rng)))
       }
     }
   }
@@ -204,7 +204,7 @@ test "jumbles reach every mix of a branch and an answer, and every remark in a r
     printed.add(model_report.lines(form, homes).join("\n"))
   }
 
-  expect mixes.size == 3 * 3
+  expect mixes.size == 4 * 3
   remarks = [
     ": complete",
     "(removed)",
@@ -218,6 +218,11 @@ test "jumbles reach every mix of a branch and an answer, and every remark in a r
     "skipped: needs",
     "skipped: not on the list",
     "whether on the list, and",
+    "Gaps:",
+    "blocked: can't tell whether",
+    "(refused) skipped",
+    "(unknown) held",
+    "or (refused) (",
     "anyone(",
     "not (",
     "and (",

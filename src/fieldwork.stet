@@ -21,6 +21,7 @@ pub data Plan {
   crashes: Size,
   offline: Percent,
   faults: Faults,
+  gaps: Percent,
 }
 
 // Which tablets are in reach is drawn again after this many ticks.
@@ -89,7 +90,7 @@ fn Fieldwork.work(edit self, position: Size, crash_after: Size?) {
   running = actor.memory else panic("only a running tablet is worked on")
   unvisited = Household.new()
   visit = Interview.of(@form, running.households.get(address) else unvisited)
-  action = made_up.action(edit @rng, @form, actor.role, visit) else return
+  action = made_up.action(edit @rng, @form, actor.role, visit, @plan.gaps) else return
   {
     if crash_after is some(written) {
       return actor.enter_and_crash(@form, address, action, written)

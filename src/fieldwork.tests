@@ -5,7 +5,7 @@ import ./questionnaire_file
 import ./tablet { Tablet }
 
 // Five tablets crowd into two households, so that they often edit the same answer at once.
-fn busy_plan(seed: Int, offline: Percent, faults: Faults) -> Plan {
+fn busy_plan(seed: Int, offline: Percent, faults: Faults, gaps: Percent = 0) -> Plan {
   Plan {
     seed,
     interviewers: 3,
@@ -15,6 +15,7 @@ fn busy_plan(seed: Int, offline: Percent, faults: Faults) -> Plan {
     crashes: 20,
     offline,
     faults,
+    gaps,
   }
 }
 
@@ -24,8 +25,8 @@ fn check_copy(form: Form, running: Tablet, devices: [Device]) {
 
 fn check_fieldwork(model_form: Form, seed: Int, offline: Percent) {
   form = questionnaire_file.parse(model_form.text)
-  var work =
-    Fieldwork.new(form, busy_plan(seed, offline, Faults { loss: 30, repeats: 30, max_delay: 12 }))
+  faults = Faults { loss: 30, repeats: 30, max_delay: 12 }
+  var work = Fieldwork.new(form, busy_plan(seed, offline, faults, gaps: each(0, 25)))
   while work.now < work.plan.ticks {
     for _ in 0..10 { work.tick() }
     devices = work.tablets.devices
@@ -68,7 +69,8 @@ test "whatever the faults, every tablet ends with every confirmed entry, and the
 ) {
   set_time_limit(120s)
   form = questionnaire_file.parse(Form.sample().text)
-  var work = Fieldwork.new(form, busy_plan(seed, offline, Faults { loss, repeats, max_delay }))
+  var work =
+    Fieldwork.new(form, busy_plan(seed, offline, Faults { loss, repeats, max_delay }, gaps: 10))
   work.finish()
   expect work.confirmed.size > 0 and work.crashes > 0
 
@@ -89,7 +91,7 @@ test "made-up fieldwork reaches every status, and disputes over the list" {
   form = questionnaire_file.parse(Form.sample().text)
   var seen = Set<Text>()
   for seed in 0..30 {
-    var work = Fieldwork.new(form, busy_plan(seed, 60, Faults {}))
+    var work = Fieldwork.new(form, busy_plan(seed, 60, Faults {}, gaps: 10))
     work.finish()
     running = work.tablets.devices[0].memory else panic("it's running")
     for _, home in running.households {

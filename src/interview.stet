@@ -12,24 +12,28 @@ pub data Slot { place: Place, applies: Truth, controls_path: Bool, reading: Read
 
 pub type Status =
   | usable
+  | gap  // It has a gap that counts.
   | unanswered
   | disputed
   | shelved  // It has an answer, on a skipped branch.
   | skipped
   | held      // It has an answer, on a branch that's undecided.
   | possible  // It has no answer, and may need one when its branch is decided.
+  | blocked   // A gap hides whether it applies. Any answer that it has is shelved.
 
 // The slots are in the questionnaire's order.
 pub data Interview { members: List<Member>, slots: List<Slot> }
 
 table status_of(applies: Truth, reading: Reading<Value>) -> Status {
-  :yes       | :agreed(_)   => :usable
-  :yes       | :blank       => :unanswered
-  :yes       | :disputed(_) => :disputed
-  :no        | :blank       => :skipped
-  :no        | _            => :shelved
-  :undecided | :blank       => :possible
-  :undecided | _            => :held
+  :yes       | :agreed(:gap(_)) => :gap
+  :yes       | :agreed(_)       => :usable
+  :yes       | :blank           => :unanswered
+  :yes       | :disputed(_)     => :disputed
+  :no        | :blank           => :skipped
+  :no        | _                => :shelved
+  :undecided | :blank           => :possible
+  :undecided | _                => :held
+  :blocked   | _                => :blocked
 }
 
 pub fn Slot.status(self) -> Status { status_of(@applies, @reading) }
@@ -40,8 +44,16 @@ pub fn Slot.fact(self) -> Fact {
   claim if result is :known(value) { @applies == :yes and @reading == :agreed(value) }
   claim (result is :skipped) == (@applies == :no)
 
-  if @applies == :no { return :skipped }
-  if @applies == :yes and @reading is :agreed(value) { :known(value) } else { :unknown }
+  match @applies {
+    :no => :skipped
+    :undecided => :pending
+    :blocked => :blocked
+    :yes => match @reading {
+      :agreed(:gap(gap)) => :gap(gap)
+      :agreed(value) => :known(value)
+      :blank | :disputed(_) => :pending
+    }
+  }
 }
 
 pub fn is_listed(member: Member) -> Truth {
@@ -166,10 +178,10 @@ fn Interview.has_namesakes_to_check(self) -> Bool {
 }
 
 pub fn Interview.is_complete(self) -> Bool {
-  // A dispute over the path holds the interview up, unless it's on a skipped branch.
+  // A dispute over the path holds the interview up, unless it's on a skipped or blocked branch.
   claim if result {
     every slot in @slots {
-      slot.applies == :no or not (slot.controls_path and slot.reading is :disputed(_))
+      slot.applies is :no | :blocked or not (slot.controls_path and slot.reading is :disputed(_))
     }
   }
 
@@ -178,16 +190,18 @@ pub fn Interview.is_complete(self) -> Bool {
   }
 
   claim if result {
-    every slot in @slots { slot.applies == :no or slot.reading is not :blank }
+    every slot in @slots { slot.applies is :no | :blocked or slot.reading is not :blank }
   }
 
   claim if result { not @has_namesakes_to_check() }
 
-  // Nothing on a skipped branch does.
+  // Nothing on a skipped or blocked branch does, and nor does a gap that counts.
   claim if @has_members()
       and not @has_namesakes_to_check()
       and (every member in @members { member.presence is not :disputed(_) })
-      and (every slot in @slots { slot.applies == :no or slot.status() == :usable }) {
+      and (every slot in @slots {
+        slot.applies is :no | :blocked or slot.status() is :usable | :gap
+      }) {
     result
   }
 
@@ -226,7 +240,7 @@ pub proof fn never_complete_over_a_dispute(
   a: Version<Value>,
   b: Version<Value>,
 ) {
-  require rules.is_asked(form, home, place), rules.applies(form, home, place) != :no
+  require rules.is_asked(form, home, place), rules.applies(form, home, place) is :yes | :undecided
   require any later in form.questions { depends_on(later, place.question) }
   require home.stands(a.stamp, :answer(place, a.value)),
     home.stands(b.stamp, :answer(place, b.value))
@@ -265,7 +279,7 @@ pub proof fn never_complete_with_somebody_counted_twice(
 
 fn is_settled(slot: Slot) -> Bool {
   match slot.status() {
-    :usable | :shelved | :skipped => true
+    :usable | :gap | :shelved | :skipped | :blocked => true
     :disputed => not slot.controls_path
     :unanswered | :held | :possible => false
   }

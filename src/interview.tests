@@ -68,6 +68,27 @@ test "a correction shelves a whole branch, and another brings it back" {
   expect desk.interview() == before
 }
 
+test "a gap blocks a whole branch, and an answer brings it back" {
+  var (desk, ana) = with_worker()
+  before = desk.interview()
+  desk.answer(ana, "age", :gap(each(:refused, :unknown)))
+  expect desk.statuses() == "gap blocked blocked blocked blocked" and desk.interview().is_complete()
+
+  desk.answer(ana, "age", :number(17))
+  expect desk.interview() == before
+}
+
+test "a dispute on a blocked branch holds up the interview only once the branch reopens" {
+  var (desk, ana) = with_worker()
+  desk.answer(ana, "works", :text("no"), is_unseen: true)
+  desk.answer(ana, "age", :gap(:refused))
+  expect desk.interview().is_complete()
+
+  desk.answer(ana, "age", :number(17))
+  expect desk.statuses() == "usable disputed held possible skipped"
+  expect not desk.interview().is_complete()
+}
+
 test "a dispute over the path holds its branches, even if both sides lead the same way" {
   var (desk, ana) = with_worker()
   desk.answer(ana, "age", :number(each(14, 18)), is_unseen: true)

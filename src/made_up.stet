@@ -2,8 +2,8 @@
 import random { Rng }
 import ./household { Change, Member }
 import ./interview { Interview, Slot }
-import ./network { happens }
-import ./questionnaire { Kind, Questionnaire, Value }
+import ./network { Percent, happens }
+import ./questionnaire { Gap, Kind, Questionnaire, Value }
 import ./register { Role }
 import ./tablet { Action }
 
@@ -15,16 +15,28 @@ const names: List<Text> = [
 
 const texts: List<Text> = ["alder", "birch", "cedar", "elm", "hazel", "maple", "oak", "willow"]
 
-// Returns none if there's nothing that they'd do in this household now.
-pub fn action(edit rng: Rng, form: Questionnaire, role: Role, visit: Interview) -> Action? {
+// Returns none if there's nothing that they'd do in this household now. About `gaps` percent of
+// new answers are gaps.
+pub fn action(
+  edit rng: Rng,
+  form: Questionnaire,
+  role: Role,
+  visit: Interview,
+  gaps: Percent,
+) -> Action? {
   match role {
-    :interviewer => interviewer_action(edit rng, form, visit)
-    :supervisor => :change(try supervisor_change(edit rng, form, visit))
+    :interviewer => interviewer_action(edit rng, form, visit, gaps)
+    :supervisor => :change(try supervisor_change(edit rng, form, visit, gaps))
   }
 }
 
 // An interviewer lists the household, and then asks the first open question.
-fn interviewer_action(edit rng: Rng, form: Questionnaire, visit: Interview) -> Action? {
+fn interviewer_action(
+  edit rng: Rng,
+  form: Questionnaire,
+  visit: Interview,
+  gaps: Percent,
+) -> Action? {
   listed = visit.members.count(member => interview.is_listed(member) != :no)
   if listed == 0 or (listed < 4 and happens(edit rng, 8)) {
     return :add_member(pick(edit rng, names))
@@ -35,11 +47,16 @@ fn interviewer_action(edit rng: Rng, form: Questionnaire, visit: Interview) -> A
   }
 
   slot = try visit.slots.first_where(slot => slot.status() == :unanswered)
-  :change(new_answer(edit rng, form, slot))
+  :change(new_answer(edit rng, form, slot, gaps))
 }
 
 // A supervisor settles disputes, and corrects answers, most often those that control the path.
-fn supervisor_change(edit rng: Rng, form: Questionnaire, visit: Interview) -> Change? {
+fn supervisor_change(
+  edit rng: Rng,
+  form: Questionnaire,
+  visit: Interview,
+  gaps: Percent,
+) -> Change? {
   if visit.members.first_where(member => member.presence is :disputed(_)) is some(member) {
     return :presence(member.id, if happens(edit rng, 50) { :listed } else { :removed })
   }
@@ -53,9 +70,9 @@ fn supervisor_change(edit rng: Rng, form: Questionnaire, visit: Interview) -> Ch
   if happens(edit rng, 15) { return list_change(edit rng, try rng.choice(visit.members)) }
   needs_control = happens(edit rng, 70)
   candidates = visit.slots.filter(
-    slot => slot.status() == :usable and (slot.controls_path or not needs_control)
+    slot => slot.status() is :usable | :gap and (slot.controls_path or not needs_control)
   )
-  new_answer(edit rng, form, try rng.choice(candidates))
+  new_answer(edit rng, form, try rng.choice(candidates), gaps)
 }
 
 fn list_change(edit rng: Rng, member: Member) -> Change {
@@ -67,7 +84,12 @@ fn list_change(edit rng: Rng, member: Member) -> Change {
   }
 }
 
-fn new_answer(edit rng: Rng, form: Questionnaire, slot: Slot) -> Change {
+fn new_answer(edit rng: Rng, form: Questionnaire, slot: Slot, gaps: Percent) -> Change {
+  // With no gaps nothing is drawn for them, so a seed gives the run that it always has.
+  if gaps > 0 and happens(edit rng, gaps) {
+    return :answer(slot.place, :gap(pick(edit rng, Gap.all)))
+  }
+
   :answer(slot.place, value(edit rng, form.questions[slot.place.question].kind))
 }
 

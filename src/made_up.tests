@@ -18,14 +18,29 @@ test "the widest range of numbers can be drawn from" (seed: Int) {
 
 test "an interviewer runs out of things to do only when the interview is complete" (seed: Int) {
   form = questionnaire_file.parse(labour)
+  gaps: Percent = each(0, 30, 100)
   var rng = random.new(seed), ivy = Tablet.new("ivy", :interviewer)
   loop {
     visit = Interview.of(form, ivy.households.get("home") else Household.new())
-    next = action(edit rng, form, :interviewer, visit) else {
+    next = action(edit rng, form, :interviewer, visit, gaps) else {
       expect visit.is_complete()
       return
     }
 
     _ = ivy.enter(form, "home", next)
   }
+}
+
+test "about as many new answers as are asked for are gaps, half of each kind" {
+  form = questionnaire_file.parse(labour)
+  slot = Interview.of(form, Household.new()).slots[0]
+  gaps: Percent = each(0, 3, 50, 100)
+  var rng = random.new(1)
+  answers = List.filled_by(10_000, _ => new_answer(edit rng, form, slot, gaps))
+  for gap in Gap.all {
+    found = answers.count(answer => answer == :answer(slot.place, :gap(gap)))
+    expect 40 * gaps <= found <= 60 * gaps
+  }
+
+  if gaps == 100 { expect answers.all(answer => answer is :answer(_, :gap(_))) }
 }

@@ -28,6 +28,7 @@ data Simulate {
   loss: LossPercent = 20,   // the percentage of messages that are lost
   repeats: Percent = 10,    // the percentage of messages that arrive twice
   max_delay: u16 = 5,       // how many ticks late a message may be
+  gaps: Percent = 0,        // the percentage of new answers that are refused or not known
 }
 
 Command is cli.Cli
@@ -42,6 +43,7 @@ fn Simulate.plan(self) -> Plan {
     crashes: @crashes,
     offline: @offline,
     faults: Faults { loss: @loss, repeats: @repeats, max_delay: @max_delay },
+    gaps: @gaps,
   }
 }
 

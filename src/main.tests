@@ -77,6 +77,22 @@ test "a simulation repeats for its seed, and differs for another" with scenarios
   })
 }
 
+test "a simulation has gaps only if they're asked for" with scenarios {
+  with_tool(() => {
+    plain = run_command("simulate form")
+    expect run_command("simulate form --gaps 0") == plain and not plain.stdout.contains("Gaps:")
+
+    // This is how it began before there were gaps.
+    expect plain.stdout.starts_with("""
+      Fieldwork: 46 entries on 3 tablets, 5 crashes
+      Messages: 53 sent, 13 lost, 1 repeated
+      """)
+
+    with_gaps = run_command("simulate form --gaps 40").stdout
+    for row in ["(refused)\n", "(unknown)\n", "blocked\n"] { expect with_gaps.contains(row) }
+  })
+}
+
 test "a simulation runs at the ends of its options' ranges" with scenarios {
   with_tool(() => {
     options = each(
@@ -85,6 +101,7 @@ test "a simulation runs at the ends of its options' ranges" with scenarios {
       "--interviewers 5 --households 1",
       "--crashes 100000",
       "--offline 100 --repeats 100 --max-delay 0",
+      "--gaps 100",
     )
     expect run_command("simulate form {options}").stdout.contains("Totals of usable answers")
   })
@@ -92,7 +109,15 @@ test "a simulation runs at the ends of its options' ranges" with scenarios {
 
 test "an option that's out of range exits with 2" with scenarios {
   with_tool(() => {
-    option = each("--loss 100", "--offline 101", "--households 0", "--interviewers 0", "--ticks -1")
+    option = each(
+      "--loss 100",
+      "--offline 101",
+      "--households 0",
+      "--interviewers 0",
+      "--ticks -1",
+      "--gaps -1",
+      "--gaps 101",
+    )
     expect run_command("simulate form {option}").exit_code == 2
   })
 }

@@ -45,9 +45,9 @@ fn first_of(order: [Truth], parts: [Truth]) -> Truth {
   order.first_where(truth => parts.has(truth)) else order[order.size - 1]
 }
 
-fn all_of(parts: [Truth]) -> Truth { first_of([:no, :undecided, :yes], parts) }
+fn all_of(parts: [Truth]) -> Truth { first_of([:no, :undecided, :blocked, :yes], parts) }
 
-fn any_of(parts: [Truth]) -> Truth { first_of([:yes, :undecided, :no], parts) }
+fn any_of(parts: [Truth]) -> Truth { first_of([:yes, :undecided, :blocked, :no], parts) }
 
 pub data Home {
   form: Form,
@@ -133,6 +133,7 @@ fn Home.truth(self, test: Test, subject: Subject) -> Truth {
       place = Place { subject: if is_personal { subject } else { :household }, question }
       if @applies[place] != :yes { return @applies[place] }
       [value] = @values(place) else return :undecided
+      if value is :gap(_) { return :blocked }
       if is_so(value, sign, other) { :yes } else { :no }
     }
   }
@@ -154,11 +155,15 @@ pub fn can_hold(low: Int, high: Int, sign: Str, other: Value) -> Bool {
   false
 }
 
+// Returns the usable answer or the gap that counts, if there's one.
+pub fn Home.counting(self, place: Place) -> Value? {
+  if @applies[place] == :yes and @values(place) is [value] { value } else { none }
+}
+
 fn Home.usable(self, question: Size) -> List<Value> {
   @subjects(question)
-    .map(subject => Place { subject, question })
-    .filter(place => @applies[place] == :yes and @values(place).size == 1)
-    .map(place => @values(place)[0])
+    .filter_map(subject => @counting(Place { subject, question }))
+    .filter(value => value is not :gap(_))
 }
 
 pub fn Home.is_complete(self) -> Bool {

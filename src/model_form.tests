@@ -67,6 +67,8 @@ pub fn show(value: Value) -> Text {
   match value {
     :number(n) => "{n}"
     :text(text) => text
+    :gap(:refused) => "(refused)"
+    :gap(:unknown) => "(unknown)"
   }
 }
 
@@ -173,7 +175,15 @@ fn Form.made_up_test(
   if ask.is_personal and not has_person { :anyone(test) } else { test }
 }
 
-pub fn Ask.made_up_value(self, edit rng: Rng) -> Value {
+pub fn Ask.made_up_answer(self, edit rng: Rng) -> Value {
+  if rng.below(5) == 0 { made_up_gap(edit rng) } else { @made_up_value(edit rng) }
+}
+
+fn made_up_gap(edit rng: Rng) -> Value {
+  :gap(if rng.below(2) == 0 { :refused } else { :unknown })
+}
+
+fn Ask.made_up_value(self, edit rng: Rng) -> Value {
   match @answers {
     :up_to(high) => :number(rng.between(0, high))
     :yes_or_no => :text(if rng.below(2) == 0 { "yes" } else { "no" })

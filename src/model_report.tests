@@ -20,9 +20,11 @@ fn household_lines(home: Home) -> List<Text> {
     "Household {home.address}: {if home.is_complete() { "complete" } else { "incomplete" }}",
     "Members: {if members.is_empty() { "none" } else { members.join(", ") }}",
   ]
+  gaps = rows(home, place => gap_row(home, place))
   possible = rows(home, place => possible_row(home, place))
   heading
     + section("Usable answers", rows(home, place => usable_row(home, place)))
+    + (if gaps.is_empty() { [] } else { section("Gaps", gaps) })
     + section("Shelved answers", rows(home, place => shelved_row(home, place)))
     + section("Return visit", list_rows(home) + rows(home, place => return_row(home, place)))
     + if possible.is_empty() { [] } else { section("May also be needed", possible) }
@@ -45,17 +47,22 @@ fn rows(home: Home, rest_of_row: fn(Place) -> Text?) -> List<Text> {
 }
 
 fn usable_row(home: Home, place: Place) -> Text? {
-  if home.applies[place] == :yes and home.values(place).size == 1 {
-    answer(home, place)
-  } else {
-    none
-  }
+  value = try home.counting(place)
+  if value is :gap(_) { none } else { show(value) }
+}
+
+fn gap_row(home: Home, place: Place) -> Text? {
+  if home.applies[place] == :blocked { return "blocked" }
+  value = try home.counting(place)
+  if value is :gap(_) { show(value) } else { none }
 }
 
 fn shelved_row(home: Home, place: Place) -> Text? {
   if home.applies[place] == :yes or home.values(place).is_empty() { return none }
   why: Text = if home.applies[place] == :undecided {
     "held until it's known whether {open_issue(home, place)}"
+  } else if home.applies[place] == :blocked {
+    "blocked: can't tell whether {conditions(home.form, place.question)}"
   } else if home.listed(place.subject) == :no {
     "skipped: not on the list"
   } else {

@@ -1,13 +1,15 @@
 // Evaluates branching conditions. It's given only facts, and a fact holds no answer unless that
-// answer is usable, so a shelved or disputed one can't steer the path.
+// answer is usable or a gap that counts, so a shelved or disputed one can't steer the path.
 import ./household { Household, PersonId, Place }
-import ./questionnaire { Comparison, Condition, Operator, Questionnaire, Value }
+import ./questionnaire { Comparison, Condition, Gap, Operator, Questionnaire, Value }
 import ./rules
 
-// A condition is undecided if it turns on an answer that's missing or disputed.
-pub type Truth = no | undecided | yes
+// A condition is undecided if it turns on an answer that's missing or disputed, and blocked if it
+// turns on the value that a gap withholds.
+pub type Truth = no | undecided | blocked | yes
 
-pub type Fact = known(Value) | skipped | unknown
+// Only a usable answer is `known`. A fact is `pending` until an answer is given or settled.
+pub type Fact = known(Value) | gap(Gap) | skipped | blocked | pending
 
 // The facts about one question: one for the household, or one for each member.
 pub type Facts = household(Fact) | members(List<Fact>)
@@ -44,9 +46,11 @@ pub spec fn is_right_fact(fact: Fact, source: Source, place: Place) -> Bool {
   applies = rules.applies(source.form, source.home, place)
   answer = rules.agreed_answer(source.home, place)
   match fact {
-    :known(value) => applies == :yes and answer == value
+    :known(value) => applies == :yes and answer == value and value is not :gap(_)
+    :gap(gap) => applies == :yes and answer == Value.gap(gap)
     :skipped => applies == :no
-    :unknown => applies == :undecided or (applies == :yes and answer is none)
+    :blocked => applies == :blocked
+    :pending => applies == :undecided or (applies == :yes and answer is none)
   }
 }
 
@@ -62,15 +66,18 @@ pub spec fn Walk.by_rules(self, condition: Condition, member: Size?) -> Truth {
 }
 
 pub table both(a: Truth, b: Truth) -> Truth {
-  :no  | _    => :no
-  _    | :no  => :no
-  :yes | :yes => :yes
-  _    | _    => :undecided
+  :no        | _          => :no
+  _          | :no        => :no
+  :undecided | _          => :undecided
+  _          | :undecided => :undecided
+  :yes       | :yes       => :yes
+  _          | _          => :blocked
 }
 
 table opposite(truth: Truth) -> Truth {
   :no        => :yes
   :undecided => :undecided
+  :blocked   => :blocked
   :yes       => :no
 }
 
@@ -81,6 +88,9 @@ pub fn Walk.all_hold(self, conditions: [Condition], member: Size?) -> Truth {
   proved require @is_right()
   claim (result == :yes) == every part in conditions { @by_rules(part, member) == :yes }
   claim (result == :no) == any part in conditions { @by_rules(part, member) == :no }
+  claim if result != :no {
+    (result == :undecided) == any part in conditions { @by_rules(part, member) == :undecided }
+  }
 
   var truth = Truth.yes
   for condition in conditions { truth = both(truth, @holds(condition, member)) }
@@ -107,6 +117,8 @@ fn Walk.holds(self, condition: Condition, member: Size?) -> Truth {
         invariant every line in 0..other { @listed[line] != :yes or @by_rules(inner, line) != :yes }
         invariant (truth == :no)
           == every line in 0..other { @listed[line] == :no or @by_rules(inner, line) == :no }
+        invariant (truth == :undecided)
+          == any line in 0..other { rules.waits_for(@listed[line], @by_rules(inner, line)) }
 
         truth = either(truth, both(is_listed, @holds(inner, other)))
         if truth == :yes { break }
@@ -128,7 +140,8 @@ fn Walk.fact(self, question: Size, member: Size?) -> read Fact {
 fn compare(fact: Fact, comparison: Comparison) -> Truth {
   match fact {
     :skipped => :no
-    :unknown => :undecided
+    :pending => :undecided
+    :blocked | :gap(_) => :blocked
     :known(value) => if passes(value, comparison.operator, comparison.value) { :yes } else { :no }
   }
 }

@@ -8,8 +8,11 @@ pub data Bounds { low: Int, high: Int } where low <= high
 pub type Choices = List<Text> where it.size >= 2
 pub type Kind = number(Bounds) | choice(Choices) | text
 
+// Why somebody who was asked gave no ordinary answer.
+pub type Gap = refused | unknown
+
 // An answer. A choice is held as its text.
-pub type Value = number(Int) | text(Text)
+pub type Value = number(Int) | text(Text) | gap(Gap)
 
 // A symbol comes before any other that it starts with, since they're tried in order.
 pub table Operator | symbol: Str {
@@ -112,7 +115,7 @@ pub fn Questionnaire.find(self, name: Str) -> Size? {
 }
 
 pub fn Kind.allows(self, value: Value) -> Bool {
-  match self {
+  value is :gap(_) or match self {
     :number(bounds) => value is :number(n) and bounds.low <= n <= bounds.high
     :choice(choices) => value is :text(text) and choices.has(text)
     :text => value is :text(_)
@@ -180,5 +183,6 @@ pub fn Value.describe(self) -> Text {
   match self {
     :number(n) => "{n}"
     :text(text) => text
+    :gap(gap) => "({gap.name})"
   }
 }

@@ -13,3 +13,7 @@ test "a question allows only values of its own kind, and within its limits" {
   expect values.filter(value => Kind.choice(["yes", "no"]).allows(value)) == values[4..5]
   expect values.filter(value => Kind.text.allows(value)) == values[4..]
 }
+
+test "every kind of question allows both gaps" (kind: Kind, gap: Gap) {
+  expect kind.allows(:gap(gap))
+}

@@ -1,5 +1,5 @@
-// Prints a copy of the survey: each household's usable answers, its shelved ones and what a return
-// visit has to ask, and then the totals.
+// Prints a copy of the survey: each household's usable answers, its gaps, its shelved answers and
+// what a return visit has to ask, and then the totals.
 import unicode
 import ./household { Household, Member, Subject }
 import ./interview { Interview, Slot }
@@ -17,6 +17,7 @@ data Heading { line: Size, label: Text, is_listed: Truth }
 
 data Sections {
   usable: List<Row> = [],
+  gaps: List<Row> = [],
   shelved: List<Row> = [],
   return_visit: List<Row> = [],
   possible: List<Row> = [],
@@ -63,6 +64,7 @@ fn of_interview(form: Questionnaire, address: Str, visit: Interview) -> Text {
       :yes => heading.label
       :no => "{heading.label} (removed)"
       :undecided => "{heading.label} (disputed)"
+      :blocked => panic("no gap hides whether somebody is on the list")
     })
   }
 
@@ -77,13 +79,10 @@ fn of_interview(form: Questionnaire, address: Str, visit: Interview) -> Text {
   "Household {address}: {if visit.is_complete() { "complete" } else { "incomplete" }}\n"
     + "  Members: {if names.is_empty() { "none" } else { names.join(", ") }}\n"
     + section("Usable answers", sections.usable)
+    + optional_section("Gaps", sections.gaps)
     + section("Shelved answers", sections.shelved)
     + section("Return visit", sections.return_visit)
-    + if sections.possible.is_empty() {
-      ""
-    } else {
-      section("May also be needed", sections.possible)
-    }
+    + optional_section("May also be needed", sections.possible)
 }
 
 const household_label = "(household)"
@@ -140,9 +139,19 @@ fn Sections.add_member(edit self, label: Str, member: Member, namesake_labels: [
 }
 
 fn Sections.add_slot(edit self, form: Questionnaire, heading: Heading, slot: Slot) {
-  // Every answer is in one of the first three lists, whether or not it's disputed.
+  // Every answer is in one of the first four lists, whether or not it's disputed.
   spec is_agreed = slot.reading is :agreed(_)
-  claim gains_row(old @usable, @usable, slot.applies == :yes and is_agreed, form, heading, slot)
+  spec counts = slot.applies == :yes and is_agreed
+  spec is_gap = slot.reading is :agreed(:gap(_))
+  claim gains_row(old @usable, @usable, counts and not is_gap, form, heading, slot)
+  claim gains_row(
+    old @gaps,
+    @gaps,
+    (counts and is_gap) or slot.applies == :blocked,
+    form,
+    heading,
+    slot,
+  )
   claim gains_row(
     old @return_visit,
     @return_visit,
@@ -173,6 +182,7 @@ fn Sections.add_slot(edit self, form: Questionnaire, heading: Heading, slot: Slo
   answer = describe(slot.reading, value => value.describe())
   match slot.status() {
     :usable => @usable.push(start + [answer])
+    :gap => @gaps.push(start + [answer])
     :unanswered => @return_visit.push(start + ["unanswered", question.prompt])
     :disputed => {
       why = if slot.controls_path { "disputed, controls the path" } else { "disputed" }
@@ -193,6 +203,13 @@ fn Sections.add_slot(edit self, form: Questionnaire, heading: Heading, slot: Slo
       if slot.reading is :disputed(_) { @possible.push(start + ["if {issue}"]) }
     }
     :possible => @possible.push(start + ["if {open_issue(form, heading, slot)}"])
+    :blocked => {
+      @gaps.push(start + ["blocked"])
+      if slot.reading is not :blank {
+        why = "can't tell whether {form.describe(question.conditions)}"
+        @shelved.push(start + [answer, "blocked: {why}"])
+      }
+    }
     :skipped => {}
   }
 }
@@ -252,6 +269,10 @@ fn of_totals(form: Questionnaire, sums: Totals) -> Text {
 
 fn section(title: Str, rows: [Row]) -> Text {
   if rows.is_empty() { "  {title}: none\n" } else { "  {title}:\n" + indented(rows, "    ") }
+}
+
+fn optional_section(title: Str, rows: [Row]) -> Text {
+  if rows.is_empty() { "" } else { section(title, rows) }
 }
 
 fn indented(rows: [Row], indent: Str) -> Text {

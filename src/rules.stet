@@ -36,6 +36,7 @@ pub spec fn is_usable(form: Questionnaire, home: Household, place: Place, value:
   is_asked(form, home, place)
     and applies(form, home, place) == :yes
     and agreed_answer(home, place) == value
+    and value is not :gap(_)
 }
 
 // How many usable answers to this question have this value.
@@ -64,6 +65,8 @@ pub spec fn applies(form: Questionnaire, home: Household, place: Place) -> Truth
       and every part in question.conditions { truth(form, home, part, place) == :yes },
     is_not: listed == :no
       or any part in question.conditions { truth(form, home, part, place) == :no },
+    waits: listed == :undecided
+      or any part in question.conditions { truth(form, home, part, place) == :undecided },
   )
 }
 
@@ -83,19 +86,22 @@ pub spec fn truth(
       branch = applies(form, home, tested)
       if branch != :yes { return branch }
       answer = agreed_answer(home, tested) else return :undecided
+      if answer is :gap(_) { return :blocked }
       if satisfies(answer, comparison) { :yes } else { :no }
     }
     :negated(inner) => {
       inside = truth(form, home, inner, place)
-      verdict(is_so: inside == :no, is_not: inside == :yes)
+      verdict(is_so: inside == :no, is_not: inside == :yes, waits: inside == :undecided)
     }
     :all_of(parts) => verdict(
       is_so: every part in parts { truth(form, home, part, place) == :yes },
       is_not: any part in parts { truth(form, home, part, place) == :no },
+      waits: any part in parts { truth(form, home, part, place) == :undecided },
     )
     :any_of(parts) => verdict(
       is_so: any part in parts { truth(form, home, part, place) == :yes },
       is_not: every part in parts { truth(form, home, part, place) == :no },
+      waits: any part in parts { truth(form, home, part, place) == :undecided },
     )
     :anyone(inner) => verdict(
       is_so: any person: PersonId {
@@ -108,12 +114,25 @@ pub spec fn truth(
           or on_list(home, :person(person)) == :no
           or truth(form, home, inner, Place { ..place, subject: :person(person) }) == :no
       },
+      waits: any person: PersonId {
+        home.has_person(person)
+          and waits_for(
+            on_list(home, :person(person)),
+            truth(form, home, inner, Place { ..place, subject: :person(person) }),
+          )
+      },
     )
   }
 }
 
-pub spec fn verdict(is_so: Bool, is_not: Bool) -> Truth {
-  if is_so { :yes } else if is_not { :no } else { :undecided }
+// What's neither true nor false is blocked, unless it waits for something that's undecided.
+pub spec fn verdict(is_so: Bool, is_not: Bool, waits: Bool) -> Truth {
+  if is_so { :yes } else if is_not { :no } else if waits { :undecided } else { :blocked }
+}
+
+// Says whether `anyone` has to wait for a member, given their place on the list and their answers.
+pub spec fn waits_for(listed: Truth, holds: Truth) -> Bool {
+  listed != :no and holds != :no and (listed == :undecided or holds == :undecided)
 }
 
 // A person's condition tests that person's own answer, or else the household's.
@@ -166,7 +185,7 @@ pub spec fn is_complete(form: Questionnaire, home: Household) -> Bool {
 
 pub spec fn is_settled(form: Questionnaire, home: Household, place: Place) -> Bool {
   match applies(form, home, place) {
-    :no => true
+    :no | :blocked => true
     :undecided => false
     :yes => agreed_answer(home, place) is not none
       or (is_disputed(home, place) and not is_tested(form, place.question))

@@ -78,7 +78,7 @@ pub fn Totals.add_household(edit self, form: Questionnaire, home: Household) -> 
 }
 
 fn Totals.add(edit self, visit: Interview) {
-  // Each agreed answer to a question that applies is counted once, and nothing else is counted.
+  // Each usable answer is counted once, and nothing else is counted.
   claim every question: Size {
     every value: Value {
       @count(question, value)
@@ -113,7 +113,10 @@ fn Totals.count_one(edit self, question: Size, value: Value) {
 }
 
 spec fn gives(slot: Slot, question: Size, value: Value) -> Bool {
-  slot.place.question == question and slot.applies == :yes and slot.reading == :agreed(value)
+  slot.place.question == question
+    and slot.applies == :yes
+    and slot.reading == :agreed(value)
+    and value is not :gap(_)
 }
 
 // What `add` counts of a household's interview is its usable answers, each once.

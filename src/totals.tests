@@ -21,10 +21,12 @@ test "only usable answers are counted" {
     slot(:undecided, :agreed(:number(1000))),
     slot(:yes, :disputed([])),
     slot(:yes, :blank),
+    slot(:blocked, :agreed(:number(10_000))),
+    slot(:yes, :agreed(:gap(:refused))),
   ])
   expect totals.answers(0) == 3 and totals.sum(0) == 5 and totals.count(0, :number(3)) == 2
   expect totals.answers(1) == 0 and totals.sum(1) == 0
-  expect totals.interviews == 7 and totals.complete_interviews == 0
+  expect totals.interviews == 9 and totals.complete_interviews == 0
 }
 
 test "a sum may be larger than any answer can be" {
