@@ -219,6 +219,8 @@ test "jumbles reach every mix of a branch and an answer, and every remark in a r
     "skipped: not on the list",
     "whether on the list, and",
     "Gaps:",
+    "refused, 1 unknown",
+    "unknown, 1 blocked",
     "blocked: can't tell whether",
     "(refused) skipped",
     "(unknown) held",

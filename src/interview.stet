@@ -3,7 +3,7 @@
 import ./household { Household, Member, PersonId, Place }
 import ./namesakes
 import ./path { Fact, Source, Truth, Walk }
-import ./questionnaire { Questionnaire, Value, depends_on }
+import ./questionnaire { Gap, Questionnaire, Value, depends_on }
 import ./register { Reading, Version }
 import ./rules
 
@@ -20,6 +20,9 @@ pub type Status =
   | held      // It has an answer, on a branch that's undecided.
   | possible  // It has no answer, and may need one when its branch is decided.
   | blocked   // A gap hides whether it applies. Any answer that it has is shelved.
+
+// Why a slot has a row under Gaps.
+pub type Omission = gap(Gap) | blocked
 
 // The slots are in the questionnaire's order.
 pub data Interview { members: List<Member>, slots: List<Slot> }
@@ -54,6 +57,11 @@ pub fn Slot.fact(self) -> Fact {
       :blank | :disputed(_) => :pending
     }
   }
+}
+
+pub fn Slot.omission(self) -> Omission? {
+  if @applies == :blocked { return :blocked }
+  if @applies == :yes and @reading is :agreed(:gap(gap)) { :gap(gap) } else { none }
 }
 
 pub fn is_listed(member: Member) -> Truth {

@@ -166,6 +166,15 @@ fn Home.usable(self, question: Size) -> List<Value> {
     .filter(value => value is not :gap(_))
 }
 
+// Returns a word for each of the question's rows under Gaps.
+fn Home.omissions(self, question: Size) -> List<Text> {
+  @subjects(question).filter_map(subject => {
+    place = Place { subject, question }
+    if @applies[place] == :blocked { return "blocked" }
+    if @counting(place) is some(:gap(gap)) { gap.name } else { none }
+  })
+}
+
 pub fn Home.is_complete(self) -> Bool {
   for place, applies in @applies {
     answers = @values(place).size
@@ -192,7 +201,13 @@ pub fn totals(form: Form, all: [Home]) -> List<Text> {
       :words => ""
     }
 
-    lines.push("{ask.name} {values.size.with_noun("answer", "answers")}{total}")
+    var counts = values.size.with_noun("answer", "answers")
+    omissions = all.flat_map(home => home.omissions(question))
+    for word in ["refused", "unknown", "blocked"] {
+      if omissions.has(word) { counts.add(", {omissions.count(one => one == word)} {word}") }
+    }
+
+    lines.push("{ask.name} {counts}{total}")
   }
 
   lines

@@ -5,7 +5,7 @@ import ./household { Household, Member, Subject }
 import ./interview { Interview, Slot }
 import ./namesakes
 import ./path { Truth }
-import ./questionnaire { Questionnaire }
+import ./questionnaire { Gap, Questionnaire }
 import ./register { Reading }
 import ./syntax
 import ./totals { Totals }
@@ -250,7 +250,7 @@ fn describe<T>(reading: Reading<T>, show: fn(T) -> Text) -> Text {
 fn of_totals(form: Questionnaire, sums: Totals) -> Text {
   var rows = List<Row>()
   for position, question in form.questions {
-    var row: Row = [question.name, sums.answers(position).with_noun("answer", "answers")]
+    var row: Row = [question.name, counts_of(sums, position)]
     match question.kind {
       :number(_) => row.push("sum {sums.sum(position)}")
       :choice(choices) => {
@@ -265,6 +265,18 @@ fn of_totals(form: Questionnaire, sums: Totals) -> Text {
   interviews = sums.interviews.with_noun("interview", "interviews")
   "Totals of usable answers: {interviews}, {sums.complete_interviews} complete\n"
     + indented(rows, "  ")
+}
+
+// For example, "2 answers, 1 refused, 3 blocked".
+fn counts_of(sums: Totals, question: Size) -> Text {
+  omissions = Gap.all.map(gap => (gap.name, sums.omitted(question, :gap(gap))))
+    + [("blocked", sums.omitted(question, :blocked))]
+  var text = sums.answers(question).with_noun("answer", "answers")
+  for (name, count) in omissions {
+    if count > 0 { text.add(", {count.with_commas()} {name}") }
+  }
+
+  text
 }
 
 fn section(title: Str, rows: [Row]) -> Text {

@@ -154,3 +154,11 @@ test "whatever members are called, a reader can tell who is on the list" (renami
   members = of_survey(small_form(), ivy.households).lines()[1].trim_prefix("  Members: ")
   expect names_read_from(members) == meant
 }
+
+test "large counts of gaps have commas, like the number of answers beside them" {
+  var ivy = Tablet.new("ivy", :interviewer)
+  form = small_form()
+  refusal = Change.answer(Place { subject: :household, question: 2 }, :gap(:refused))
+  for number in 0..1000 { _ = ivy.enter(form, "{number}", :change(refusal)) }
+  expect of_survey(form, ivy.households).ends_with("street  0 answers, 1,000 refused\n")
+}

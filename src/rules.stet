@@ -2,6 +2,7 @@
 // be judged by. None of this runs. It goes straight from the answers that stand, and has to stay
 // apart from the code in path and interview, or one slip would change both.
 import ./household { Change, Household, PersonId, Place, Subject }
+import ./interview { Omission }
 import ./path { Truth }
 import ./questionnaire { Comparison, Condition, Questionnaire, Value, depends_on }
 import ./register { Stamp }
@@ -42,6 +43,23 @@ pub spec fn is_usable(form: Questionnaire, home: Household, place: Place, value:
 // How many usable answers to this question have this value.
 pub spec fn times_given(form: Questionnaire, home: Household, question: Size, value: Value) -> Int {
   subjects(home).count(subject => is_usable(form, home, Place { subject, question }, value))
+}
+
+// Says whether the question is blocked, or has this gap and it counts.
+pub spec fn is_omitted(form: Questionnaire, home: Household, place: Place, why: Omission) -> Bool {
+  is_asked(form, home, place) and match why {
+    :gap(gap) => applies(form, home, place) == :yes and agreed_answer(home, place) == Value.gap(gap)
+    :blocked => applies(form, home, place) == :blocked
+  }
+}
+
+pub spec fn times_omitted(
+  form: Questionnaire,
+  home: Household,
+  question: Size,
+  why: Omission,
+) -> Int {
+  subjects(home).count(subject => is_omitted(form, home, Place { subject, question }, why))
 }
 
 pub spec fn subjects(home: Household) -> [Subject] {

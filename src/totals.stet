@@ -1,16 +1,20 @@
-// Counts the usable answers of many interviews.
+// Counts the usable answers of many interviews, and apart from them the gaps and blocked questions.
 import ./household { Household, Place }
-import ./interview { Interview, Slot }
+import ./interview { Interview, Omission, Slot }
 import ./questionnaire { Questionnaire, Value }
 import ./rules
 
 pub type Totals {
   // For each question that has usable answers, how often each was given.
   counts: Map<Size, Map<Value, Int>> = Map(),
+  omissions: Map<(Size, Omission), Int> = Map(),  // How often each question had each.
   pub readonly interviews: Int = 0,
   pub readonly complete_interviews: Int = 0,
   pub readonly counted: ProofOnly<List<(Size, Value)>> = proof_only([]),
 }
+  // No gap is among the answers that are counted and summed.
+  claim every answer in @counted { answer.1 is not :gap(_) }
+
   // All three figures for a question come from the same answers.
   claim every question: Size {
     every value: Value {
@@ -36,13 +40,19 @@ pub spec fn amount(value: Value) -> Int {
   if value is :number(n) { n } else { 0 }
 }
 
-// Says whether these are the totals of every usable answer in these households, and of no other.
+// Says whether these are the totals of every usable answer, gap that counts and blocked question
+// in these households, and of no other.
 pub spec fn Totals.are_for(self, form: Questionnaire, homes: [Household]) -> Bool {
   @interviews == homes.size
     and @complete_interviews == homes.count(home => rules.is_complete(form, home))
-    and every question: Size {
+    and (every question: Size {
       every value: Value {
         @count(question, value) == homes.sum(home => rules.times_given(form, home, question, value))
+      }
+    })
+    and every question: Size {
+      every why: Omission {
+        @omitted(question, why) == homes.sum(home => rules.times_omitted(form, home, question, why))
       }
     }
 }
@@ -51,6 +61,10 @@ pub fn Totals.new() -> Totals {
   claim result.interviews == 0 and result.complete_interviews == 0
   claim every question: Size {
     every value: Value { result.count(question, value) == 0 }
+  }
+
+  claim every question: Size {
+    every why: Omission { result.omitted(question, why) == 0 }
   }
 
   Totals {}
@@ -87,6 +101,13 @@ fn Totals.add(edit self, visit: Interview) {
     }
   }
 
+  claim every question: Size {
+    every why: Omission {
+      @omitted(question, why)
+        == (old self).omitted(question, why) + visit.slots.count(slot => omits(slot, question, why))
+    }
+  }
+
   claim @interviews == old @interviews + 1
   claim @complete_interviews == old @complete_interviews + Int(visit.is_complete())
 
@@ -102,10 +123,12 @@ fn Totals.add(edit self, visit: Interview) {
     }
 
     if slot.fact() is :known(value) { @count_one(slot.place.question, value) }
+    if slot.omission() is some(why) { @omissions.increment((slot.place.question, why)) }
   }
 }
 
 fn Totals.count_one(edit self, question: Size, value: Value) {
+  proved require value is not :gap(_)
   claim @counted == old @counted + [(question, value)]
 
   @counts.get_or_insert(question, Map()).get_or_insert(value, 0) += 1
@@ -117,6 +140,10 @@ spec fn gives(slot: Slot, question: Size, value: Value) -> Bool {
     and slot.applies == :yes
     and slot.reading == :agreed(value)
     and value is not :gap(_)
+}
+
+spec fn omits(slot: Slot, question: Size, why: Omission) -> Bool {
+  slot.place.question == question and slot.omission() == why
 }
 
 // What `add` counts of a household's interview is its usable answers, each once.
@@ -148,6 +175,10 @@ proof fn counts_usable_answers(form: Questionnaire, home: Household, question: S
 
 pub fn Totals.count(self, question: Size, value: Value) -> Int {
   @counts.get(question)?.get(value) else 0
+}
+
+pub fn Totals.omitted(self, question: Size, why: Omission) -> Int {
+  @omissions.get((question, why)) else 0
 }
 
 pub fn Totals.answers(self, question: Size) -> Int {

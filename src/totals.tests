@@ -33,3 +33,20 @@ test "a sum may be larger than any answer can be" {
   largest = slot(:yes, :agreed(:number(Int.max_value())))
   expect totals_of([largest, largest]).sum(0) == i128(Int.max_value()) * 2
 }
+
+test "gaps that count and blocked questions are counted apart from the answers" {
+  refused = Reading.agreed(Value.gap(:refused))
+  totals = totals_of([
+    slot(:yes, refused),
+    slot(:yes, refused),
+    slot(:yes, :agreed(:gap(:unknown))),
+    slot(:no, refused),
+    slot(:undecided, refused),
+    slot(:blocked, refused),
+    slot(:blocked, :blank),
+    slot(:blocked, :disputed([])),
+  ])
+  expect totals.omitted(0, :gap(:refused)) == 2 and totals.omitted(0, :gap(:unknown)) == 1
+  expect totals.omitted(0, :blocked) == 3 and totals.omitted(1, :blocked) == 0
+  expect totals.answers(0) == 0
+}
