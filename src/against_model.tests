@@ -224,6 +224,7 @@ test "jumbles reach every mix of a branch and an answer, and every remark in a r
     "blocked: can't tell whether",
     "(refused) skipped",
     "(unknown) held",
+    `"(unknown)"`,
     "or (refused) (",
     "anyone(",
     "not (",

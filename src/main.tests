@@ -350,3 +350,163 @@ test "choices that no comma separates are refused" with scenarios {
     }
   })
 }
+
+test "any kind of question takes a gap, and free text that looks like one stays an answer"
+    with scenarios {
+  with_tool(() => {
+    write_file(
+      "form",
+      """
+        household rent "Monthly rent?" number 0..5000
+        person job "What job?" text
+        person union "In a union?" choice yes, no
+        """,
+    )
+    write_file(
+      "script",
+      """
+        interviewer ivy
+        household A
+        ivy answers rent = (refused)
+        ivy adds Ana
+        ivy answers job = (unknown) for Ana
+        ivy answers union = (refused) for Ana
+        ivy adds Bo
+        ivy answers job = "(refused)" for Bo
+        ivy answers union = (unknown) for Bo
+        household B
+        ivy answers rent = (unknown)
+        ivy answers rent = 700
+        ivy adds Cy
+        ivy answers job = cook for Cy
+        ivy answers union = yes for Cy
+        ivy crashes
+        ivy restarts
+        ivy reports
+        """,
+    )
+    expect run_command("play form script") == CommandResult {
+      stdout: """
+        == ivy's copy ==
+        Household A: complete
+          Members: Ana, Bo
+          Usable answers:
+            Bo  job  "(refused)"
+          Gaps:
+            (household)  rent   (refused)
+            Ana          job    (unknown)
+            Ana          union  (refused)
+            Bo           union  (unknown)
+          Shelved answers: none
+          Return visit: none
+
+        Household B: complete
+          Members: Cy
+          Usable answers:
+            (household)  rent   700
+            Cy           job    cook
+            Cy           union  yes
+          Shelved answers: none
+          Return visit: none
+
+        Totals of usable answers: 2 interviews, 2 complete
+          rent   1 answer, 1 refused             sum 700
+          job    2 answers, 1 unknown
+          union  1 answer, 1 refused, 1 unknown  yes 1, no 0
+
+        """,
+    }
+  })
+}
+
+test "anyone is blocked by a gap only if no other member makes it true or undecided"
+    with scenarios {
+  with_tool(() => {
+    write_file(
+      "form",
+      """
+        person age "How old?" number 0..99
+        household care "Any childcare?" choice yes, no if anyone(age < 5)
+        """,
+    )
+    write_file(
+      "script",
+      """
+        interviewer ivy
+        household H
+        ivy adds Ana
+        ivy answers age = (refused) for Ana
+        ivy reports
+        ivy adds Bo
+        ivy reports
+        ivy answers age = 3 for Bo
+        ivy reports
+        ivy answers age = 30 for Bo
+        ivy removes Ana
+        ivy reports
+        """,
+    )
+    expect run_command("play form script") == CommandResult {
+      stdout: """
+        == ivy's copy ==
+        Household H: complete
+          Members: Ana
+          Usable answers: none
+          Gaps:
+            (household)  care  blocked
+            Ana          age   (refused)
+          Shelved answers: none
+          Return visit: none
+
+        Totals of usable answers: 1 interview, 1 complete
+          age   0 answers, 1 refused  sum 0
+          care  0 answers, 1 blocked  yes 0, no 0
+
+        == ivy's copy ==
+        Household H: incomplete
+          Members: Ana, Bo
+          Usable answers: none
+          Gaps:
+            Ana  age  (refused)
+          Shelved answers: none
+          Return visit:
+            Bo  age  unanswered  How old?
+          May also be needed:
+            (household)  care  if anyone(age < 5)
+
+        Totals of usable answers: 1 interview, 0 complete
+          age   0 answers, 1 refused  sum 0
+          care  0 answers             yes 0, no 0
+
+        == ivy's copy ==
+        Household H: incomplete
+          Members: Ana, Bo
+          Usable answers:
+            Bo  age  3
+          Gaps:
+            Ana  age  (refused)
+          Shelved answers: none
+          Return visit:
+            (household)  care  unanswered  Any childcare?
+
+        Totals of usable answers: 1 interview, 0 complete
+          age   1 answer, 1 refused  sum 3
+          care  0 answers            yes 0, no 0
+
+        == ivy's copy ==
+        Household H: complete
+          Members: Ana (removed), Bo
+          Usable answers:
+            Bo  age  30
+          Shelved answers:
+            Ana  age  (refused)  skipped: not on the list
+          Return visit: none
+
+        Totals of usable answers: 1 interview, 1 complete
+          age   1 answer   sum 30
+          care  0 answers  yes 0, no 0
+
+        """,
+    }
+  })
+}

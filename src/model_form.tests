@@ -66,6 +66,8 @@ fn Form.write(self, test: Test, binding: Int = 0) -> Text {
 pub fn show(value: Value) -> Text {
   match value {
     :number(n) => "{n}"
+    :text("(refused)") => `"(refused)"`
+    :text("(unknown)") => `"(unknown)"`
     :text(text) => text
     :gap(:refused) => "(refused)"
     :gap(:unknown) => "(unknown)"
@@ -187,7 +189,7 @@ fn Ask.made_up_value(self, edit rng: Rng) -> Value {
   match @answers {
     :up_to(high) => :number(rng.between(0, high))
     :yes_or_no => :text(if rng.below(2) == 0 { "yes" } else { "no" })
-    :words => :text(if rng.below(2) == 0 { "oak" } else { "elm" })
+    :words => :text(pick<Text>(edit rng, ["oak", "elm", "(refused)", "(unknown)"]))
   }
 }
 

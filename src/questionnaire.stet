@@ -182,6 +182,7 @@ fn Questionnaire.describe_one(self, condition: Condition) -> Text {
 pub fn Value.describe(self) -> Text {
   match self {
     :number(n) => "{n}"
+    :text(text) if text is "(refused)" | "(unknown)" => "\"{text}\""  // It isn't a gap.
     :text(text) => text
     :gap(gap) => "({gap.name})"
   }

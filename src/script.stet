@@ -6,7 +6,7 @@ import ./household { Change, PersonId, Place, Subject }
 import ./questionnaire { Questionnaire, Value }
 import ./register { Role }
 import ./report
-import ./syntax { eat_keyword, read_number, read_text, read_word, write_text }
+import ./syntax { eat_keyword, read_gap, read_number, read_text, read_word, write_text }
 import ./tablet { Action, Refusal, Tablet }
 
 type Verb = adds | removes | restores | renames | answers | crashes | restarts | reports
@@ -132,7 +132,9 @@ fn read_answer(edit input: Scanner, view: View) -> Change {
   position = view.form.find(name) else fail input.error("no question is named {name}")
   question = view.form.questions[position]
   input.expect_token("=")
-  value: Value = if question.kind is :number(_) {
+  value: Value = if read_gap(edit input) is some(gap) {
+    :gap(gap)
+  } else if question.kind is :number(_) {
     :number(read_number(edit input))
   } else {
     :text(read_text(edit input, "an answer"))

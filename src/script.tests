@@ -84,6 +84,15 @@ test "a dispute on an undecided branch may need the return visit too" {
   expect has_row(output, "Ana works if age >= 15")
 }
 
+test "a gap differs from the other gap, and from free text that looks like it" {
+  working = "ivy answers age = 30 for Ana\nivy answers works = yes for Ana\nsync\n"
+  other = each("(unknown)", `"(refused)"`, "refused")
+  jobs = "ian answers job = ( refused ) for Ana\nivy answers job = {other} for Ana\nsync\n"
+  output = played("{working}{jobs}sam reports")
+  expect has_row(output, "Ana job disputed (refused) (ian) or {other} (ivy)")
+  expect has_row(output, "job 0 answers")
+}
+
 test "people who share a name are told apart by their ids" {
   twice = "sam adds Ana\nsync\n"
   expect played("{twice}sam removes Ana") == "Ana could be Ana@ivy.1 or Ana@sam.1"
@@ -164,6 +173,12 @@ test played {
   "ivy renames Ana Anna"                             => "expected `to`"
   "ivy answers height = 2"                           => "no question is named height"
   "ivy answers age = 100 for Ana"                    => "age is a number from 0 to 99"
+  "ivy answers age = (declined) for Ana"             => "expected (refused) or (unknown)"
+  "ivy answers age = () for Ana"                     => "expected (refused) or (unknown)"
+  "ivy answers age = refused for Ana"                => "expected a whole number"
+  `ivy answers tenure = "(refused)"`                 => "tenure is one of owned, rented"
+  "ivy answers tenure = (refused"                    => "expected `)`"
+  "ivy answers tenure = owned\nivy answers rent = (refused)" => "that question is skipped on this tablet"
   "ivy answers age = 1"                              => "expected `for` and a person's name"
   "ivy answers tenure = owned for Ana"               => "tenure is about the whole household"
   "ivy answers tenure = owned\nivy answers rent = 5" => "that question is skipped on this tablet"

@@ -3,6 +3,7 @@
 // their accents were typed, so that the rest of the program can compare them with ==.
 import scan { Scanner }
 import unicode
+import ./questionnaire { Gap }
 
 // A mistake in a file, or a line of a script that a tablet refused.
 pub data BadLine { number: Int, message: Text }
@@ -73,6 +74,15 @@ pub fn read_word(edit input: Scanner, expected: Str) -> Text {
 
 pub fn read_number(edit input: Scanner) -> Int {
   input.eat_word(number_bytes).to_int() else fail input.error("expected a whole number")
+}
+
+// Reads (refused) or (unknown). Returns none, and reads nothing, unless a parenthesis comes next.
+pub fn read_gap(edit input: Scanner) -> Gap? {
+  if not input.eat_token("(") { return none }
+  gaps = "(refused) or (unknown)"
+  gap = Gap.from_name(read_word(edit input, gaps)) else fail input.error("expected {gaps}")
+  input.expect_token(")")
+  gap
 }
 
 // Reads text in double quotes, in which a quote is written twice.
