@@ -225,6 +225,8 @@ test "jumbles reach every mix of a branch and an answer, and every remark in a r
     "(refused) skipped",
     "(unknown) held",
     `"(unknown)"`,
+    " = (refused)",
+    "!= (unknown)",
     "or (refused) (",
     "anyone(",
     "not (",

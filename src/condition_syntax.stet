@@ -1,7 +1,7 @@
 // Reads a branching condition. `not` binds most tightly, then `and`, and then `or`.
 import scan { Scanner }
 import ./questionnaire { Comparison, Condition, Operator, Questionnaire, Value }
-import ./syntax { eat_keyword, read_number, read_word }
+import ./syntax { eat_keyword, read_gap, read_number, read_word }
 
 // A condition can only name the `earlier` questions, so a path never depends on itself.
 pub fn read_condition(edit input: Scanner, earlier: Questionnaire) -> Condition {
@@ -53,6 +53,14 @@ fn read_comparison(edit input: Scanner, earlier: Questionnaire) -> Comparison {
   name = read_word(edit input, "a question's name")
   question = earlier.find(name) else fail input.error("no earlier question is named {name}")
   operator = read_operator(edit input)
+  if read_gap(edit input) is some(gap) {
+    if operator is not :equals | :differs {
+      fail input.error("a gap has no order, so test it with = or !=")
+    }
+
+    return Comparison { question, operator, value: :gap(gap) }
+  }
+
   kind = earlier.questions[question].kind
   value: Value = match kind {
     :number(bounds) => {
@@ -74,7 +82,7 @@ fn read_comparison(edit input: Scanner, earlier: Questionnaire) -> Comparison {
       if not choices.has(choice) { fail input.error("{name} is {kind.describe()}") }
       :text(choice)
     }
-    :text => fail input.error("{name} is free text, which a condition can't test")
+    :text => fail input.error("{name} is free text, which can only be compared with a gap")
   }
 
   Comparison { question, operator, value }

@@ -510,3 +510,73 @@ test "anyone is blocked by a gap only if no other member makes it true or undeci
     }
   })
 }
+
+test "a condition can test for a gap, and a true part of an or outweighs a blocked one"
+    with scenarios {
+  with_tool(() => {
+    write_file(
+      "form",
+      """
+        household rent "Monthly rent?" number 0..5000
+        household band "Which band?" choice low, high if rent = (refused)
+        household help "Any help with it?" choice yes, no if rent > 900 or band = high
+        """,
+    )
+    write_file(
+      "script",
+      """
+        interviewer ivy
+        household A
+        ivy adds Ana
+        ivy answers rent = (refused)
+        ivy answers band = high
+        household B
+        ivy adds Bo
+        ivy answers rent = (unknown)
+        household C
+        ivy adds Cy
+        ivy answers rent = (refused)
+        ivy answers band = (refused)
+        ivy answers rent = 500
+        ivy reports
+        """,
+    )
+    expect run_command("play form script") == CommandResult {
+      stdout: """
+        == ivy's copy ==
+        Household A: incomplete
+          Members: Ana
+          Usable answers:
+            (household)  band  high
+          Gaps:
+            (household)  rent  (refused)
+          Shelved answers: none
+          Return visit:
+            (household)  help  unanswered  Any help with it?
+
+        Household B: complete
+          Members: Bo
+          Usable answers: none
+          Gaps:
+            (household)  rent  (unknown)
+            (household)  help  blocked
+          Shelved answers: none
+          Return visit: none
+
+        Household C: complete
+          Members: Cy
+          Usable answers:
+            (household)  rent  500
+          Shelved answers:
+            (household)  band  (refused)  skipped: needs rent = (refused)
+          Return visit: none
+
+        Totals of usable answers: 3 interviews, 2 complete
+          rent  1 answer, 1 refused, 1 unknown  sum 500
+          band  1 answer                        low 0, high 1
+          help  0 answers, 1 blocked            yes 0, no 0
+
+        """,
+    }
+  })
+}

@@ -133,7 +133,7 @@ fn Home.truth(self, test: Test, subject: Subject) -> Truth {
       place = Place { subject: if is_personal { subject } else { :household }, question }
       if @applies[place] != :yes { return @applies[place] }
       [value] = @values(place) else return :undecided
-      if value is :gap(_) { return :blocked }
+      if value is :gap(_) and other is not :gap(_) { return :blocked }
       if is_so(value, sign, other) { :yes } else { :no }
     }
   }

@@ -163,18 +163,26 @@ fn Form.made_up_test(
 
   if shape == 3 and not is_in_anyone { return :anyone(@made_up_test(edit rng, depth, true, true)) }
 
-  var question = Size(rng.below(@asks.size))
-  if @asks[question].answers == :words { question = 0 }
+  question = Size(rng.below(@asks.size))
   ask = @asks[question]
-  signs: List<Text> = ["=", "!=", "<", "<=", ">", ">="]
-  sign = pick(edit rng, if ask.answers == :yes_or_no { signs[..2] } else { signs[..] })
-  var value = ask.made_up_value(edit rng)
-  while ask.answers is :up_to(high) and not model.can_hold(0, high, sign, value) {
-    value = ask.made_up_value(edit rng)
-  }
-
+  (sign, value) = ask.made_up_comparison(edit rng)
   test = Test.compare(question, sign, value)
   if ask.is_personal and not has_person { :anyone(test) } else { test }
+}
+
+fn Ask.made_up_comparison(self, edit rng: Rng) -> (Text, Value) {
+  signs: List<Text> = ["=", "!=", "<", "<=", ">", ">="]
+  if @answers == :words or rng.below(6) == 0 {
+    return (pick(edit rng, signs[..2]), made_up_gap(edit rng))
+  }
+
+  sign = pick(edit rng, if @answers == :yes_or_no { signs[..2] } else { signs[..] })
+  var value = @made_up_value(edit rng)
+  while @answers is :up_to(high) and not model.can_hold(0, high, sign, value) {
+    value = @made_up_value(edit rng)
+  }
+
+  (sign, value)
 }
 
 pub fn Ask.made_up_answer(self, edit rng: Rng) -> Value {

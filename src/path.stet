@@ -138,12 +138,16 @@ fn Walk.fact(self, question: Size, member: Size?) -> read Fact {
 
 // Every test of a skipped question is false, even `!=`.
 fn compare(fact: Fact, comparison: Comparison) -> Truth {
-  match fact {
-    :skipped => :no
-    :pending => :undecided
-    :blocked | :gap(_) => :blocked
-    :known(value) => if passes(value, comparison.operator, comparison.value) { :yes } else { :no }
+  answer: Value = match fact {
+    :skipped => return :no
+    :pending => return :undecided
+    :blocked => return :blocked
+    :gap(_) if comparison.value is not :gap(_) => return :blocked
+    :gap(gap) => :gap(gap)
+    :known(value) => value
   }
+
+  if passes(answer, comparison.operator, comparison.value) { :yes } else { :no }
 }
 
 fn passes(answer: Value, operator: Operator, other: Value) -> Bool {

@@ -86,7 +86,11 @@ test condition {
   "age = yes"                              => "4: expected a whole number"
   "works = maybe"                          => "4: works is one of yes, no"
   "works < yes"                            => "4: works is a choice, so test it with = or !="
-  "job = cook"                             => "4: job is free text, which a condition can't test"
+  "job = cook"                             => "4: job is free text, which can only be compared with a gap"
+  `job = "(refused)"`                      => "4: job is free text, which can only be compared with a gap"
+  "job != (unknown) or (age=(refused))"    => "job != (unknown) or age = (refused)"
+  "not anyone(works = (refused))"          => "not (anyone(works = (refused)))"
+  "age = (5)"                              => "4: expected (refused) or (unknown)"
   "anyone(anyone(age = 1))"                => "4: anyone(...) can't be inside another"
 }
 
@@ -134,6 +138,12 @@ test "a comparison that can never hold is refused wherever it stands" {
   text = each("not age > 120", "age = 1 or age > 120", "age > 120 and age = 1", "anyone(age > 120)")
   expect condition(text) == refusal
   expect last_condition("section if {text}\nend") == refusal
+}
+
+test "no kind of question is tested for its order against a gap" {
+  text =
+    "{each("age", "works", "job")} {each("<", "<=", ">", ">=")} {each("(refused)", "(unknown)")}"
+  expect condition(text) == "4: a gap has no order, so test it with = or !="
 }
 
 test "a question has the conditions of the sections that it's in" {

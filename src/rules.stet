@@ -104,7 +104,7 @@ pub spec fn truth(
       branch = applies(form, home, tested)
       if branch != :yes { return branch }
       answer = agreed_answer(home, tested) else return :undecided
-      if answer is :gap(_) { return :blocked }
+      if answer is :gap(_) and comparison.value is not :gap(_) { return :blocked }
       if satisfies(answer, comparison) { :yes } else { :no }
     }
     :negated(inner) => {
