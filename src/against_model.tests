@@ -10,7 +10,7 @@ import ./model_report
 import ./network { Faults }
 import ./path { Truth }
 import ./questionnaire_file
-import ./register { EntryId, Stamp }
+import ./register { EntryId, Role, Stamp }
 import ./report
 import ./tablet { Action, Entry, Tablet }
 
@@ -143,7 +143,8 @@ fn Jumble.next_id(self, tablet: Str) -> EntryId {
 fn Jumble.enter(edit self, tablet: Str, address: Str, take change: Change) {
   // Nobody can remove or restore a person without having seen them added.
   replaces: List<EntryId> = if change is :presence(person, _) { [person.added_by] } else { [] }
-  stamp = Stamp { id: @next_id(tablet), role: :interviewer, replaces }
+  role: Role = if tablet == "sam" { :supervisor } else { :interviewer }
+  stamp = Stamp { id: @next_id(tablet), role, replaces }
   @entries.push(Entry { stamp, address, change })
 }
 
@@ -219,6 +220,7 @@ test "jumbles reach every mix of a branch and an answer, and every remark in a r
     "skipped: not on the list",
     "whether on the list, and",
     "Gaps:",
+    " required q",
     "refused, 1 unknown",
     "unknown, 1 blocked",
     "blocked: can't tell whether",

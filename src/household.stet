@@ -228,6 +228,13 @@ pub fn Household.answer(self, place: Place) -> Reading<Value> {
   @answers.get(place)?.reading() else :blank
 }
 
+// Says whether a supervisor gave any of the answers that stand here.
+pub fn Household.has_supervisors_answer(self, place: Place) -> Bool {
+  claim result == any version in @standing_answers(place) { version.stamp.role == :supervisor }
+
+  @answers.get(place)?.standing.any(version => version.stamp.role == :supervisor) else false
+}
+
 pub fn Household.has_person(self, person: PersonId) -> Bool {
   claim result == any stamp: Stamp {
     any name: Text { @has_heard(stamp, :name(person, name)) }

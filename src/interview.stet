@@ -8,7 +8,14 @@ import ./register { Reading, Version }
 import ./rules
 
 // One question, as put to the household or to one member.
-pub data Slot { place: Place, applies: Truth, controls_path: Bool, reading: Reading<Value> }
+pub data Slot {
+  place: Place,
+  applies: Truth,
+  controls_path: Bool,
+  reading: Reading<Value>,
+  is_required: Bool = false,
+  needs_supervisor: Bool = false,  // It's required, and has a gap that only interviewers gave.
+}
 
 pub type Status =
   | usable
@@ -77,6 +84,11 @@ pub fn Interview.of(form: Questionnaire, home: Household) -> Interview {
   claim every slot in result.slots { identical(slot.reading, home.answer(slot.place)) }
   claim every slot in result.slots {
     form.questions.get(slot.place.question)?.controls_path == slot.controls_path
+  }
+
+  claim every slot in result.slots {
+    slot.is_required == rules.is_required(form, slot.place.question)
+      and slot.needs_supervisor == rules.needs_supervisor(form, home, slot.place)
   }
 
   // There's one slot for each question that's put to the household or to a member, and no other.
@@ -166,8 +178,18 @@ pub spec fn are_distinct(slots: [Slot]) -> Bool {
 
 fn slot_for(form: Questionnaire, home: Household, take place: Place, applies: Truth) -> Slot {
   reading = home.answer(place)
-  controls_path = form.questions[place.question].controls_path
-  Slot { place, applies, controls_path, reading }
+  question = form.questions[place.question]
+  is_required = question.is_required
+  needs_supervisor =
+    is_required and reading is :agreed(:gap(_)) and not home.has_supervisors_answer(place)
+  Slot {
+    place,
+    applies,
+    controls_path: question.controls_path,
+    reading,
+    is_required,
+    needs_supervisor,
+  }
 }
 
 // Returns none if the question isn't put to this subject.
@@ -203,12 +225,14 @@ pub fn Interview.is_complete(self) -> Bool {
 
   claim if result { not @has_namesakes_to_check() }
 
-  // Nothing on a skipped or blocked branch does, and nor does a gap that counts.
+  // Nothing on a skipped or blocked branch does, and nor does a gap that needs no supervisor.
   claim if @has_members()
       and not @has_namesakes_to_check()
       and (every member in @members { member.presence is not :disputed(_) })
       and (every slot in @slots {
-        slot.applies is :no | :blocked or slot.status() is :usable | :gap
+        slot.applies is :no | :blocked
+          or slot.status() == :usable
+          or (slot.status() == :gap and not slot.needs_supervisor)
       }) {
     result
   }
@@ -287,8 +311,9 @@ pub proof fn never_complete_with_somebody_counted_twice(
 
 fn is_settled(slot: Slot) -> Bool {
   match slot.status() {
-    :usable | :gap | :shelved | :skipped | :blocked => true
-    :disputed => not slot.controls_path
+    :usable | :shelved | :skipped | :blocked => true
+    :gap => not slot.needs_supervisor
+    :disputed => not slot.controls_path and not slot.is_required
     :unanswered | :held | :possible => false
   }
 }

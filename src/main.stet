@@ -71,7 +71,8 @@ fn print(text: Str) {
 
 fn list_questions(form: Questionnaire) -> Text {
   rows = form.questions.map(question => {
-    var row: List<Text> = [question.name, question.scope.name, question.kind.describe()]
+    scope = "{if question.is_required { "required " } else { "" }}{question.scope.name}"
+    var row: List<Text> = [question.name, scope, question.kind.describe()]
     if not question.conditions.is_empty() { row.push("if {form.describe(question.conditions)}") }
     row
   })

@@ -580,3 +580,244 @@ test "a condition can test for a gap, and a true part of an or outweighs a block
     }
   })
 }
+
+test "check says which questions are required, and prints gaps in conditions" with scenarios {
+  with_tool(() => {
+    write_file(
+      "form",
+      """
+        required household rent "Monthly rent?" number 0..5000
+        required person job "What job?" text
+        person hours "How many hours?" number 1..80 if job != (unknown) and rent = (refused)
+        """,
+    )
+    expect run_command("check form") == CommandResult {
+      stdout: """
+        rent   required household  a number from 0 to 5000
+        job    required person     any text
+        hours  person              a number from 1 to 80    if job != (unknown) and rent = (refused)
+
+        """,
+    }
+  })
+}
+
+test "a gap can't be tested for its order" with scenarios {
+  with_tool(() => {
+    write_file(
+      "form",
+      """
+        required person age "How old?" number 0..99
+        person works "Any work?" choice yes, no if age >= (unknown)
+        """,
+    )
+    expect run_command("check form") == CommandResult {
+      exit_code: 1,
+      stderr: "survey: form:2: a gap has no order, so test it with = or !=\n",
+    }
+  })
+}
+
+test "a supervisor's gap blocks a section, even a required question, until it's corrected"
+    with scenarios {
+  with_tool(() => {
+    write_file(
+      "form",
+      """
+        person age "How old?" number 0..99
+        section if age >= 15
+          required person works "Any work?" choice yes, no
+          person hours "How many hours?" number 1..80 if works = yes
+        end
+        person school "At school?" choice yes, no if not age >= 15
+        """,
+    )
+    write_file(
+      "script",
+      """
+        interviewer ivy
+        supervisor sam
+        household H
+        ivy adds Ana
+        ivy answers age = 17 for Ana
+        ivy answers works = yes for Ana
+        sync
+        sam answers age = (unknown) for Ana
+        sync
+        ivy answers hours = 20 for Ana
+        ivy reports
+        sam answers age = 18 for Ana
+        sync
+        sam reports
+        """,
+    )
+    expect run_command("play form script") == CommandResult {
+      stdout: """
+        == ivy's copy ==
+        Household H: complete
+          Members: Ana
+          Usable answers: none
+          Gaps:
+            Ana  age     (unknown)
+            Ana  works   blocked
+            Ana  hours   blocked
+            Ana  school  blocked
+          Shelved answers:
+            Ana  works  yes  blocked: can't tell whether age >= 15
+            Ana  hours  20   blocked: can't tell whether age >= 15 and works = yes
+          Return visit: none
+
+        Totals of usable answers: 1 interview, 1 complete
+          age     0 answers, 1 unknown  sum 0
+          works   0 answers, 1 blocked  yes 0, no 0
+          hours   0 answers, 1 blocked  sum 0
+          school  0 answers, 1 blocked  yes 0, no 0
+
+        == sam's copy ==
+        Household H: complete
+          Members: Ana
+          Usable answers:
+            Ana  age    18
+            Ana  works  yes
+            Ana  hours  20
+          Shelved answers: none
+          Return visit: none
+
+        Totals of usable answers: 1 interview, 1 complete
+          age     1 answer   sum 18
+          works   1 answer   yes 1, no 0
+          hours   1 answer   sum 20
+          school  0 answers  yes 0, no 0
+
+        """,
+    }
+  })
+}
+
+test "a required question's gap holds up the interview until a supervisor gives it" with scenarios {
+  with_tool(() => {
+    write_file(
+      "form",
+      """
+        required person age "How old?" number 0..99
+        person works "Any work?" choice yes, no if age >= 15
+        """,
+    )
+    write_file(
+      "script",
+      """
+        interviewer ivy
+        supervisor sam
+        household H
+        ivy adds Ana
+        ivy answers age = (refused) for Ana
+        sync
+        sam reports
+        sam answers age = (refused) for Ana
+        sync
+        ivy answers age = (refused) for Ana
+        ivy reports
+        """,
+    )
+    expect run_command("play form script") == CommandResult {
+      stdout: """
+        == sam's copy ==
+        Household H: incomplete
+          Members: Ana
+          Usable answers: none
+          Gaps:
+            Ana  age    (refused)
+            Ana  works  blocked
+          Shelved answers: none
+          Return visit:
+            Ana  age  required  How old?
+
+        Totals of usable answers: 1 interview, 0 complete
+          age    0 answers, 1 refused  sum 0
+          works  0 answers, 1 blocked  yes 0, no 0
+
+        == ivy's copy ==
+        Household H: complete
+          Members: Ana
+          Usable answers: none
+          Gaps:
+            Ana  age    (refused)
+            Ana  works  blocked
+          Shelved answers: none
+          Return visit: none
+
+        Totals of usable answers: 1 interview, 1 complete
+          age    0 answers, 1 refused  sum 0
+          works  0 answers, 1 blocked  yes 0, no 0
+
+        """,
+    }
+  })
+}
+
+test "gaps are disputed like any answer, and a required question's dispute holds up the interview"
+    with scenarios {
+  with_tool(() => {
+    write_file(
+      "form",
+      """
+        required household rent "Monthly rent?" number 0..5000
+        person age "How old?" number 0..99
+        person works "Any work?" choice yes, no if age >= 15
+        """,
+    )
+    write_file(
+      "script",
+      """
+        interviewer ivy
+        interviewer joe
+        household H
+        ivy adds Ana
+        sync
+        ivy answers rent = (refused)
+        joe answers rent = (unknown)
+        ivy answers age = (refused) for Ana
+        joe answers age = 30 for Ana
+        joe answers works = no for Ana
+        sync
+        ivy reports
+        ivy answers age = 30 for Ana
+        ivy reports
+        """,
+    )
+    expect run_command("play form script") == CommandResult {
+      stdout: """
+        == ivy's copy ==
+        Household H: incomplete
+          Members: Ana
+          Usable answers: none
+          Shelved answers:
+            Ana  works  no  held until it's known whether age >= 15
+          Return visit:
+            (household)  rent  disputed                     (refused) (ivy) or (unknown) (joe)
+            Ana          age   disputed, controls the path  (refused) (ivy) or 30 (joe)
+
+        Totals of usable answers: 1 interview, 0 complete
+          rent   0 answers  sum 0
+          age    0 answers  sum 0
+          works  0 answers  yes 0, no 0
+
+        == ivy's copy ==
+        Household H: incomplete
+          Members: Ana
+          Usable answers:
+            Ana  age    30
+            Ana  works  no
+          Shelved answers: none
+          Return visit:
+            (household)  rent  disputed  (refused) (ivy) or (unknown) (joe)
+
+        Totals of usable answers: 1 interview, 0 complete
+          rent   0 answers  sum 0
+          age    1 answer   sum 30
+          works  1 answer   yes 0, no 1
+
+        """,
+    }
+  })
+}

@@ -175,11 +175,22 @@ fn Home.omissions(self, question: Size) -> List<Text> {
   })
 }
 
+// Says whether it's a required question that applies, with no usable answer or supervisor's gap.
+pub fn Home.is_still_required(self, place: Place) -> Bool {
+  if not @form.asks[place.question].is_required or @applies[place] != :yes { return false }
+  value = @counting(place) else return true
+  value is :gap(_)
+    and not @entries.any(
+      entry => entry.stamp.role == :supervisor and entry.change == :answer(place, value)
+    )
+}
+
 pub fn Home.is_complete(self) -> Bool {
   for place, applies in @applies {
     answers = @values(place).size
     is_open = answers == 0 or (answers > 1 and @form.controls(place.question))
     if applies == :undecided or (applies == :yes and is_open) { return false }
+    if @is_still_required(place) { return false }
   }
 
   if @people().any(id => not @namesakes_to_check(id).is_empty()) { return false }

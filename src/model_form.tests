@@ -14,7 +14,13 @@ pub type Test =
 pub type Answers = up_to(Int) | yes_or_no | words
 
 // `tests` has those of the sections that the question is in, and then its own.
-pub data Ask { name: Text, is_personal: Bool, answers: Answers, tests: List<Test> }
+pub data Ask {
+  name: Text,
+  is_personal: Bool,
+  answers: Answers,
+  tests: List<Test>,
+  is_required: Bool,
+}
 
 pub type Form {
   pub readonly text: Text = "",
@@ -32,13 +38,21 @@ fn Form.close(edit self) {
   _ = @sections.pop()
 }
 
-fn Form.ask(edit self, scope: Str, name: Str, answers: Answers, test: Test? = none) {
+fn Form.ask(
+  edit self,
+  scope: Str,
+  name: Str,
+  answers: Answers,
+  test: Test? = none,
+  is_required: Bool = false,
+) {
   kind = match answers {
     :up_to(high) => "number 0..{high}"
     :yes_or_no => "choice yes, no"
     :words => "text"
   }
 
+  if is_required { @text.add("required ") }
   @text.add("{scope} {name} \"{name}?\" {kind}")
   var tests = copy @sections
   if test is some(own) {
@@ -47,7 +61,7 @@ fn Form.ask(edit self, scope: Str, name: Str, answers: Answers, test: Test? = no
   }
 
   @text.add("\n")
-  @asks.push(Ask { name, is_personal: scope == "person", answers, tests })
+  @asks.push(Ask { name, is_personal: scope == "person", answers, tests, is_required })
 }
 
 // This uses as few parentheses as it can. `binding` is 1 inside `and`, and 2 inside `not`.
@@ -100,7 +114,7 @@ pub fn Form.sample() -> Form {
   form.ask("household", "rent", :up_to(3), form.test("rents", "=", "yes"))
   form.ask("person", "age", :up_to(5))
   form.open(form.test("age", ">=", "2"))
-  form.ask("person", "works", :yes_or_no)
+  form.ask("person", "works", :yes_or_no, is_required: true)
   young_or_dear = Test.either(form.test("age", "<", "5"), form.test("rent", ">", "1"))
   form.ask("person", "hours", :up_to(3), :both(form.test("works", "!=", "no"), young_or_dear))
   form.close()
@@ -118,7 +132,7 @@ expect Form.sample().text == """
   household rent "rent?" number 0..3 if rents = yes
   person age "age?" number 0..5
   section if age >= 2
-  person works "works?" choice yes, no
+  required person works "works?" choice yes, no
   person hours "hours?" number 0..3 if works != no and (age < 5 or rent > 1)
   end
   person idle "idle?" choice yes, no if not works = yes
@@ -130,7 +144,12 @@ expect Form.sample().text == """
 // Makes up 2 to 8 questions, in sections that may nest or be empty.
 pub fn Form.made_up(edit rng: Rng) -> Form {
   var form = Form {}
-  form.ask(if rng.below(3) == 0 { "household" } else { "person" }, "q0", :up_to(2))
+  form.ask(
+    if rng.below(3) == 0 { "household" } else { "person" },
+    "q0",
+    :up_to(2),
+    is_required: rng.below(4) == 0,
+  )
   for number in 1..rng.between(2, 8) {
     while rng.below(4) == 0 { form.open(form.made_up_test(edit rng, 1, rng.below(2) == 0)) }
     while not form.sections.is_empty() and rng.below(4) == 0 { form.close() }
@@ -138,7 +157,8 @@ pub fn Form.made_up(edit rng: Rng) -> Form {
     is_personal = tested.any(question => form.asks[question].is_personal) or rng.below(3) > 0
     answers = pick<Answers>(edit rng, [:up_to(2), :up_to(2), :yes_or_no, :yes_or_no, :words])
     test: Test? = if rng.below(3) > 0 { form.made_up_test(edit rng, 2, is_personal) } else { none }
-    form.ask(if is_personal { "person" } else { "household" }, "q{number}", answers, test)
+    scope = if is_personal { "person" } else { "household" }
+    form.ask(scope, "q{number}", answers, test, is_required: rng.below(4) == 0)
   }
 
   while not form.sections.is_empty() { form.close() }

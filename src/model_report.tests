@@ -73,6 +73,10 @@ fn shelved_row(home: Home, place: Place) -> Text? {
 }
 
 fn return_row(home: Home, place: Place) -> Text? {
+  if home.counting(place) is not none and home.is_still_required(place) {
+    return "required {home.form.asks[place.question].name}?"
+  }
+
   if home.applies[place] != :yes or home.values(place).size == 1 { return none }
   if home.values(place).is_empty() { return "unanswered {home.form.asks[place.question].name}?" }
   controls = if home.form.controls(place.question) { ", controls the path" } else { "" }

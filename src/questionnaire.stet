@@ -63,6 +63,7 @@ pub data Question {
   scope: Scope,
   kind: Kind,
   conditions: List<Condition> = [],  // It applies if all of them hold: its sections', then its own.
+  is_required: Bool = false,         // Only a supervisor's gap will do in place of a usable answer.
   controls_path: Bool = false,       // Some condition tests its answer.
 }
 

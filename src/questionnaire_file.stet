@@ -32,7 +32,13 @@ pub fn parse(text: Str) -> Questionnaire {
 }
 
 fn read_question(edit input: Scanner, earlier: Questionnaire, sections: [Section]) -> Question {
-  starts = "`household`, `person`, `section` or `end`"
+  is_required = eat_keyword(edit input, "required")
+  starts = if is_required {
+    "`household` or `person`"
+  } else {
+    "`household`, `person`, `required`, `section` or `end`"
+  }
+
   scope = Scope.from_name(read_word(edit input, starts)) else fail input.error("expected {starts}")
   name = read_word(edit input, "the question's name")
   if name is "not" | "anyone" { fail input.error("a question can't be named {name}") }
@@ -53,7 +59,7 @@ fn read_question(edit input: Scanner, earlier: Questionnaire, sections: [Section
     }
   }
 
-  Question { name, prompt, scope, kind, conditions }
+  Question { name, prompt, scope, kind, conditions, is_required }
 }
 
 fn read_kind(edit input: Scanner) -> Kind {

@@ -41,22 +41,25 @@ test "names and choices may be in any alphabet" {
 }
 
 test problem {
-  `people a "A?" text`          => "1: expected `household`, `person`, `section` or `end`"
-  `person "A?" text`            => "1: expected the question's name"
-  `person not "A?" text`        => "1: a question can't be named not"
-  "section a = 1"               => "1: expected `if`"
-  ""                            => "1: there are no questions"
-  `person a A? text`            => "1: expected the question's wording, in quotes"
-  `person a "A? text`           => "1: a quote isn't closed"
-  `person a " " text`           => "1: expected the question's wording between the quotes"
-  "person a \"\u{1b}[2J\" text" => "1: quoted text can't have control characters"
-  `person a "A?" date`          => "1: expected `number`, `choice` or `text`"
-  `person a "A?" number 5..4`   => "1: no number is in 5..4"
+  `people a "A?" text`                   => "1: expected `household`, `person`, `required`, `section` or `end`"
+  "required section if a = 1"            => "1: expected `household` or `person`"
+  `required required person a "A?" text` => "1: expected `household` or `person`"
+  `required person required "A?" text`   => "none"
+  `person "A?" text`                     => "1: expected the question's name"
+  `person not "A?" text`                 => "1: a question can't be named not"
+  "section a = 1"                        => "1: expected `if`"
+  ""                                     => "1: there are no questions"
+  `person a A? text`                     => "1: expected the question's wording, in quotes"
+  `person a "A? text`                    => "1: a quote isn't closed"
+  `person a " " text`                    => "1: expected the question's wording between the quotes"
+  "person a \"\u{1b}[2J\" text"          => "1: quoted text can't have control characters"
+  `person a "A?" date`                   => "1: expected `number`, `choice` or `text`"
+  `person a "A?" number 5..4`            => "1: no number is in 5..4"
   `person a "A?" number 0..99999999999999999999` => "1: expected a whole number"
-  `person a "A?" choice x, x`   => "1: x is listed twice"
-  `person a "A?" choice x, y z` => "1: unexpected `z`"
-  `person a "A?" choice x`      => "1: a question needs two or more choices, with a comma (,) between them"
-  `person a "A?" choice x y`    => "1: a question needs two or more choices, with a comma (,) between them"
+  `person a "A?" choice x, x`            => "1: x is listed twice"
+  `person a "A?" choice x, y z`          => "1: unexpected `z`"
+  `person a "A?" choice x`               => "1: a question needs two or more choices, with a comma (,) between them"
+  `person a "A?" choice x y`             => "1: a question needs two or more choices, with a comma (,) between them"
   "person a \"A?\" text\nhousehold a \"B?\" text" => "2: there's already a question named a"
 }
 

@@ -155,7 +155,7 @@ fn Sections.add_slot(edit self, form: Questionnaire, heading: Heading, slot: Slo
   claim gains_row(
     old @return_visit,
     @return_visit,
-    slot.applies == :yes and not is_agreed,
+    slot.applies == :yes and (not is_agreed or (is_gap and slot.needs_supervisor)),
     form,
     heading,
     slot,
@@ -182,7 +182,10 @@ fn Sections.add_slot(edit self, form: Questionnaire, heading: Heading, slot: Slo
   answer = describe(slot.reading, value => value.describe())
   match slot.status() {
     :usable => @usable.push(start + [answer])
-    :gap => @gaps.push(start + [answer])
+    :gap => {
+      @gaps.push(start + [answer])
+      if slot.needs_supervisor { @return_visit.push(start + ["required", question.prompt]) }
+    }
     :unanswered => @return_visit.push(start + ["unanswered", question.prompt])
     :disputed => {
       why = if slot.controls_path { "disputed, controls the path" } else { "disputed" }

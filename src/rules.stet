@@ -205,9 +205,23 @@ pub spec fn is_settled(form: Questionnaire, home: Household, place: Place) -> Bo
   match applies(form, home, place) {
     :no | :blocked => true
     :undecided => false
-    :yes => agreed_answer(home, place) is not none
-      or (is_disputed(home, place) and not is_tested(form, place.question))
+    :yes => if is_disputed(home, place) {
+      not is_tested(form, place.question) and not is_required(form, place.question)
+    } else {
+      agreed_answer(home, place) is not none and not needs_supervisor(form, home, place)
+    }
   }
+}
+
+pub spec fn is_required(form: Questionnaire, question: Size) -> Bool {
+  form.questions.get(question)?.is_required == true
+}
+
+// Says whether the question is required, and has a gap that only interviewers gave.
+pub spec fn needs_supervisor(form: Questionnaire, home: Household, place: Place) -> Bool {
+  is_required(form, place.question)
+    and agreed_answer(home, place) is some(:gap(_))
+    and every version in home.standing_answers(place) { version.stamp.role == :interviewer }
 }
 
 pub spec fn is_tested(form: Questionnaire, question: Size) -> Bool {

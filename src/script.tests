@@ -254,3 +254,26 @@ test "whatever is wrong with a line, only the lines before it print anything" {
   (output, problem) = outcome("{earlier}{wrong}\nsam reports")
   expect problem is not none and output == played(earlier)
 }
+
+// Plays these lines on a required question, and returns sam's verdict once all have caught up.
+fn required_verdict(lines: Str) -> Text {
+  form = questionnaire_file.parse(`required household rent "Rent?" number 0..9`)
+  start = "interviewer ivy\nsupervisor sam\nsupervisor sue\nhousehold H\nivy adds Ana\n"
+  var output = ""
+  steps = lines.replace("; ", "\n").replace(":", " answers rent =")
+  play(form, Fleet.new(Faults {}, 1), "{start}{steps}\nsync\nsam reports", edit output)
+  output.lines()[1].trim_prefix("Household H: ")
+}
+
+test required_verdict {
+  "ivy: 5"                                       => "complete"
+  "ivy: (refused)"                               => "incomplete"
+  "ivy: (refused); sam: (refused)"               => "complete"
+  "ivy: (refused); sam: (unknown)"               => "incomplete"
+  "ivy: (refused); sync; sam: (unknown)"         => "complete"
+  "sam: (refused); sue: (unknown)"               => "incomplete"
+  "sam: (refused); sync; ivy: 5"                 => "incomplete"
+  "sam: (refused); sync; ivy: 5; ivy: (refused)" => "complete"
+  "sam: 5; sync; ivy: (refused)"                 => "incomplete"
+  "sam: (refused); sync; sue: 5; sync; ivy: (refused)" => "incomplete"
+}
