@@ -3,7 +3,7 @@
 import ./household { Household, Member, PersonId, Place }
 import ./namesakes
 import ./path { Fact, Source, Truth, Walk }
-import ./questionnaire { Gap, Questionnaire, Value, depends_on }
+import ./questionnaire { Comparison, Gap, Questionnaire, Value, depends_on }
 import ./register { Reading, Version }
 import ./rules
 
@@ -307,6 +307,58 @@ pub proof fn never_complete_with_somebody_counted_twice(
 
   complete_just_when_rules_say(form, home)
   prove rules.are_namesakes_to_check(home, a, b)
+}
+
+// The harm: an interview is signed off without an answer that the office requires, and no
+// supervisor has agreed to that.
+pub proof fn never_complete_without_what_is_required(
+  form: Questionnaire,
+  home: Household,
+  place: Place,
+) {
+  require rules.is_asked(form, home, place), rules.applies(form, home, place) == :yes
+  require form.questions[place.question].is_required
+  claim if Interview.of(form, home) returns visit
+      and visit.is_complete() returns verdict
+      and verdict {
+    any given in home.standing_answers(place) {
+      (given.value is not :gap(_) or given.stamp.role == :supervisor)
+        and every other in home.standing_answers(place) { other.value == given.value }
+    }
+  }
+
+  complete_just_when_rules_say(form, home)
+}
+
+// The harm: a refusal is read as an answer, so that somebody is asked a question or let off it.
+pub proof fn a_gap_is_never_taken_for_a_value(
+  form: Questionnaire,
+  home: Household,
+  place: Place,
+  comparison: Comparison,
+) {
+  require rules.is_asked(form, home, place), rules.on_list(home, place.subject) == :yes
+  require comparison.value is not :gap(_)
+  require form.questions[place.question].conditions == [:compare(comparison)]
+    or form.questions[place.question].conditions == [:negated(:compare(comparison))]
+  claim if Interview.of(form, home) returns visit {
+    every tested in visit.slots {
+      if tested.place == rules.tested_place(form, comparison.question, place.subject)
+          and tested.status() == :gap {
+        every slot in visit.slots { slot.place != place or slot.applies == :blocked }
+      }
+    }
+  }
+
+  source = rules.tested_place(form, comparison.question, place.subject)
+  if rules.applies(form, home, source) == :yes
+      and rules.agreed_answer(home, source) is some(:gap(_)) {
+    prove depends_on(form.questions[place.question], comparison.question)
+    prove comparison.question < place.question
+    prove rules.truth(form, home, :compare(comparison), place) == :blocked
+    prove rules.truth(form, home, :negated(:compare(comparison)), place) == :blocked
+    prove rules.applies(form, home, place) == :blocked
+  }
 }
 
 fn is_settled(slot: Slot) -> Bool {

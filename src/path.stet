@@ -99,7 +99,7 @@ pub fn Walk.all_hold(self, conditions: [Condition], member: Size?) -> Truth {
 
 fn Walk.holds(self, condition: Condition, member: Size?) -> Truth {
   proved require @is_right()
-  claim result == @by_rules(condition, member)
+  claim result == @by_rules(condition, member) by { cases condition }
 
   match condition {
     :compare(comparison) => compare(@fact(comparison.question, member), comparison)
@@ -107,7 +107,16 @@ fn Walk.holds(self, condition: Condition, member: Size?) -> Truth {
     :all_of(parts) => @all_hold(parts, member)
     :any_of(parts) => {
       var truth = Truth.no
-      for part in parts { truth = either(truth, @holds(part, member)) }
+      for at, part in parts {
+        invariant (truth == :yes) == any done in parts[..at] { @by_rules(done, member) == :yes }
+        invariant (truth == :no) == every done in parts[..at] { @by_rules(done, member) == :no }
+        invariant truth == :yes
+          or (truth == :undecided)
+            == any done in parts[..at] { @by_rules(done, member) == :undecided }
+
+        truth = either(truth, @holds(part, member))
+      }
+
       truth
     }
     :anyone(inner) => {
@@ -124,6 +133,29 @@ fn Walk.holds(self, condition: Condition, member: Size?) -> Truth {
         if truth == :yes { break }
       }
 
+      spec (form, home) = (@source.form, @source.home)
+      prove every line, person in @source.people {
+        @by_rules(inner, line) == rules.truth(form, home, inner, Place {
+          subject: :person(person),
+          question: @facts.size,
+        })
+      }
+
+      prove truth == :yes
+        or (truth == :undecided) == any person: PersonId {
+          home.has_person(person)
+            and rules.waits_for(
+              rules.on_list(home, :person(person)),
+              rules.truth(form, home, inner, Place {
+                subject: :person(person),
+                question: @facts.size,
+              }),
+            )
+        }
+
+      prove (truth == :yes) == (@by_rules(condition, member) == :yes)
+      prove (truth == :no) == (@by_rules(condition, member) == :no)
+      prove (truth == :undecided) == (@by_rules(condition, member) == :undecided)
       truth
     }
   }

@@ -363,6 +363,7 @@ pub proof fn same_changes_agree(form: Questionnaire, a: Household, b: Household)
   prove every place: Place {
     agreed_answer(a, place) == agreed_answer(b, place)
       and is_disputed(a, place) == is_disputed(b, place)
+      and needs_supervisor(form, a, place) == needs_supervisor(form, b, place)
   } by {
     prove every one in a.standing_answers(place) {
       b.stands(one.stamp, :answer(place, one.value)) and b.standing_answers(place).has(one)

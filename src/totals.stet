@@ -87,6 +87,15 @@ pub fn Totals.add_household(edit self, form: Questionnaire, home: Household) -> 
     counts_usable_answers(form, home, question, value)
   }
 
+  prove every question: Size {
+    every why: Omission {
+      visit.slots.count(slot => omits(slot, question, why))
+        == rules.times_omitted(form, home, question, why)
+    }
+  } by {
+    counts_omissions(form, home, question, why)
+  }
+
   @add(visit)
   visit
 }
@@ -122,8 +131,16 @@ fn Totals.add(edit self, visit: Interview) {
       }
     }
 
+    invariant every question: Size {
+      every why: Omission {
+        @omitted(question, why)
+          == (old self).omitted(question, why)
+            + visit.slots[..at].count(done => omits(done, question, why))
+      }
+    }
+
     if slot.fact() is :known(value) { @count_one(slot.place.question, value) }
-    if slot.omission() is some(why) { @omissions.increment((slot.place.question, why)) }
+    if slot.omission() is some(why) { @omissions.get_or_insert((slot.place.question, why), 0) += 1 }
   }
 }
 
@@ -162,6 +179,33 @@ proof fn counts_usable_answers(form: Questionnaire, home: Household, question: S
     slots = visit.slots.filter(slot => gives(slot, question, value))
     subjects = rules.subjects(home)
       .filter(subject => rules.is_usable(form, home, Place { subject, question }, value))
+    prove visit.slots.all_distinct(slot => slot.place)
+    prove slots.all_distinct(slot => slot.place)
+    pigeonhole(slots, slot => slot.place.subject, subjects)
+    prove every subject in subjects {
+      any slot in slots { slot.place == Place { subject, question } }
+    }
+
+    pigeonhole(subjects, subject => subject, slots.map(slot => slot.place.subject))
+  }
+}
+
+// And likewise its gaps that count, and its blocked questions.
+proof fn counts_omissions(form: Questionnaire, home: Household, question: Size, why: Omission) {
+  claim if Interview.of(form, home) returns visit {
+    visit.slots.count(slot => omits(slot, question, why))
+      == rules.times_omitted(form, home, question, why)
+  }
+
+  if Interview.of(form, home) returns visit {
+    prove every slot in visit.slots {
+      omits(slot, question, why)
+        == (slot.place.question == question and rules.is_omitted(form, home, slot.place, why))
+    }
+
+    slots = visit.slots.filter(slot => omits(slot, question, why))
+    subjects = rules.subjects(home)
+      .filter(subject => rules.is_omitted(form, home, Place { subject, question }, why))
     prove visit.slots.all_distinct(slot => slot.place)
     prove slots.all_distinct(slot => slot.place)
     pigeonhole(slots, slot => slot.place.subject, subjects)
