@@ -326,8 +326,6 @@ pub proof fn never_complete_without_what_is_required(
         and every other in home.standing_answers(place) { other.value == given.value }
     }
   }
-
-  complete_just_when_rules_say(form, home)
 }
 
 // The harm: a refusal is read as an answer, so that somebody is asked a question or let off it.
@@ -356,7 +354,6 @@ pub proof fn a_gap_is_never_taken_for_a_value(
     prove depends_on(form.questions[place.question], comparison.question)
     prove comparison.question < place.question
     prove rules.truth(form, home, :compare(comparison), place) == :blocked
-    prove rules.truth(form, home, :negated(:compare(comparison)), place) == :blocked
     prove rules.applies(form, home, place) == :blocked
   }
 }

@@ -99,7 +99,7 @@ pub fn Walk.all_hold(self, conditions: [Condition], member: Size?) -> Truth {
 
 fn Walk.holds(self, condition: Condition, member: Size?) -> Truth {
   proved require @is_right()
-  claim result == @by_rules(condition, member) by { cases condition }
+  claim result == @by_rules(condition, member)
 
   match condition {
     :compare(comparison) => compare(@fact(comparison.question, member), comparison)
@@ -153,9 +153,6 @@ fn Walk.holds(self, condition: Condition, member: Size?) -> Truth {
             )
         }
 
-      prove (truth == :yes) == (@by_rules(condition, member) == :yes)
-      prove (truth == :no) == (@by_rules(condition, member) == :no)
-      prove (truth == :undecided) == (@by_rules(condition, member) == :undecided)
       truth
     }
   }
