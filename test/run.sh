@@ -35,6 +35,21 @@ awk '
   END { exit !(shelved > 0 && usable > 0 && usable == total) }
 ' out
 
+# With gaps, they have to match its rows under Gaps too, and no gap may be among the usable answers.
+"$PROGRAM" simulate "$examples/labour.survey" --households 2000 --interviewers 10 --supervisors 2 \
+  --ticks 10000 --crashes 50 --gaps 20 > out
+awk '
+  /^(Household|Totals)/ || /^  [A-Z]/ { section = $1 }
+  section == "Usable" && $2 == "hours" { answers += 1; sum += $3 }
+  section == "Usable" && $3 ~ /^\(/ { misfiled += 1 }
+  section == "Gaps:" && $2 == "hours" { rows[$3] += 1 }
+  section == "Totals" && $1 == "hours" { gsub(/,/, ""); $1 = $1; total = $0 }
+  END {
+    gaps = rows["(refused)"] " refused " rows["(unknown)"] " unknown " rows["blocked"] " blocked"
+    exit !(misfiled == 0 && total == "hours " answers " answers " gaps " sum " sum)
+  }
+' out
+
 # Looking for namesakes doesn't try every pair, even among those whom one tablet added.
 echo 'person age "How old?" number 0..99' > ages
 awk 'BEGIN {
