@@ -2,8 +2,8 @@
 
 Interviewers' and supervisors' tablets each keep a copy of a household survey. They merge answers and
 household members over a simulated network that loses, repeats and reorders messages, while tablets
-crash. Each then works out again which questions apply, and reports the usable answers, the shelved
-ones, the questions that need a return visit, and the totals.
+crash. Each then works out again which questions apply, and reports the usable answers, the gaps,
+the shelved answers, the questions that need a return visit, and the totals.
 
 Build it with `stet release -o out/survey`. Then:
 
@@ -12,8 +12,9 @@ Build it with `stet release -o out/survey`. Then:
     out/survey simulate examples/labour.survey --seed 7 --loss 50 --crashes 20
 
 `check` lists a questionnaire's questions, `play` acts out a script, and `simulate` makes up the
-fieldwork (see `simulate --help`). Here a supervisor has corrected Ana's age from 17 to 14, while
-the interviewer was asking about her job:
+fieldwork (see `simulate --help`). With `--gaps 3`, about 3% of its new answers are refused or not
+known. Here a supervisor has corrected Ana's age from 17 to 14, while the interviewer was asking
+about her job:
 
     Household 4 Mill Lane: incomplete
       Members: Ana
@@ -37,29 +38,38 @@ took 30.
 - A new answer replaces those that its author had seen, but an interviewer's never replaces a
   supervisor's. If the answers that are left differ, they're *disputed*. A member's name, and whether
   they're on the list, merge in the same way. Whoever adds a member gives both.
-- A question applies, is skipped, or is *undecided* because its condition turns on an answer that's
-  missing or disputed. A removed member's questions are all skipped.
-- An answer is *usable* if its question applies and it isn't disputed. It's *shelved* if its question
-  is skipped or undecided. Only usable answers are totalled, or seen by conditions.
-- A question that applies needs a *return visit* if it's unanswered or disputed.
+- Any question may be answered with a *gap*, `(refused)` or `(unknown)`. A gap is replaced, disputed
+  and shelved like any answer, and the two differ.
+- A question applies, is skipped, is *undecided* because its condition turns on an answer that's
+  missing or disputed, or is *blocked* because it turns on the value that a gap withholds. A removed
+  member's questions are all skipped.
+- If a question applies and isn't disputed, its ordinary answer is *usable*, or its gap *counts*. An
+  answer is *shelved* if its question is skipped, undecided or blocked. Only usable answers are
+  totalled, and conditions see only those and the gaps that count.
+- A question that applies needs a *return visit* if it's unanswered or disputed, or if it's *required*
+  and has a gap that only interviewers gave.
+- A report's `Gaps:` list has each gap that counts and each blocked question, and is left out if it's
+  empty. The totals count those rows apart, as in `2 answers, 1 refused, 1 unknown, 3 blocked`.
 - Two members are *namesakes to check* if different tablets added them, they share a name, and neither
   is removed. Either side of a disputed name counts, and so does a member whose place on the list is
   disputed. They may be one person, so each is listed for a return visit until removing or renaming
   leaves no such pair. Meanwhile their answers count as usual, and they're never combined. Namesakes
   added on one tablet are different people. One person under two spellings isn't noticed.
 - An interview is *complete* if it has a member, nobody's place on the list is disputed, there are no
-  namesakes to check, no question is undecided, and each that applies has an answer, which is
-  undisputed if any condition tests it.
+  namesakes to check, no question is undecided, and each that applies has an answer or a gap,
+  which is undisputed if any condition tests it. A required one that applies needs a usable answer, or
+  a gap that counts and that a supervisor gave. A blocked question never holds up an interview.
 
 NOTES.md has the open questions and the smaller rules.
 
 ## A questionnaire
 Each line is a question for the `household` or for each `person`, with a name, its wording, a kind
-and perhaps a condition. Sections give many questions one condition, and may nest. A question with
-choices needs two or more, and only `,` separates them.
+and perhaps a condition. It may begin with `required`. Sections give many questions one condition, and
+may nest. A question with choices needs two or more, and only `,` separates them.
 
     household tenure "Is this home owned or rented?" choice owned, rented
-    person age "How old is this person?" number 0..99
+    required person age "How old is this person?" number 0..99
+    person adult "Are they an adult?" choice yes, no if age = (unknown)
     section if age >= 15
       person works "Did they work last week?" choice yes, no
       person job "What is their job?" text if works = yes  # A comment.
@@ -69,6 +79,15 @@ choices needs two or more, and only `,` separates them.
 A condition compares earlier questions with values, by `=`, `!=`, `<`, `<=`, `>` and `>=`, and joins
 those by `not`, `and`, `or` and parentheses. A person's question tests that person's answers and the
 household's. `anyone(...)` tests each member's. In quotes, write a quote twice.
+
+Any question, even free text, may be compared with a gap, by `=` or `!=` alone. Against a usable answer
+or a gap that counts, that's true or false. Comparing a gap that counts with an ordinary value is
+blocked, and so is every comparison with a blocked question. `not` leaves blocked as it is.
+
+| | Gives the first of these that any part is |
+|-|-|
+| `and`, which also joins a question's sections and its person's place on the list | false, undecided, blocked, true |
+| `or`, `anyone` | true, undecided, blocked, false |
 
 A comparison is refused if no number that its question allows makes it true, wherever it stands, even
 under `not`. For `0..99`, that refuses `= 150`, `> 99` and `< 0`, and accepts `>= 99` and `!= 150`.
@@ -84,6 +103,7 @@ Any other `#` has to be in quotes, as in `"Flat #4"`.
 | `household "4 Mill Lane"` | The lines that follow are about this household. |
 | `ivy adds Ana`, `ivy removes Ana`, `ivy restores Ana`, `ivy renames Ana to Anna` | The list changes, on that tablet. |
 | `ivy answers tenure = owned`, `ivy answers age = 17 for Ana` | An answer is given or corrected. |
+| `ivy answers tenure = (refused)`, `ivy answers age = (unknown) for Ana` | A gap is recorded. In quotes, `"(refused)"` is ordinary free text, and prints with its quotes. |
 | `sync`, `sync ivy sam` | The network runs until all the running tablets, or those named, have caught up. Nothing travels otherwise. It's refused if it names a tablet that has crashed. |
 | `ivy crashes`, `ivy restarts` | The tablet loses its memory, or starts again from its disk. |
 | `ivy reports` | Its copy is printed. |
@@ -101,14 +121,19 @@ restates them.
 
 Proved, of the path:
 - An interview has each question once for the household, or once for each person who was ever added.
-  Each applies, is skipped or is undecided just as the rules say, and shows the answer that's stored
-  for that person and question. So shelving alters nothing.
-- Shelved answers decide nothing: whatever they are, the same questions apply.
+  Each applies, is skipped, is undecided or is blocked just as the rules say, and shows the answer
+  that's stored for that person and question. So shelving alters nothing.
+- Shelved answers, including a blocked question's, decide nothing: whatever they are, the same
+  questions apply.
+- A gap that counts is never taken for a value. If a question's whole condition compares one with an
+  ordinary value, with or without `not`, it's blocked for anybody who is on the list.
 - A question is marked as controlling the path exactly when a later question's condition tests it,
   including the conditions of the sections that the later one is in.
 - An interview is complete exactly when the rules say so. It never is while an answer that a
-  condition tests is disputed, unless that answer is on a skipped branch. Nor is it while the totals
-  count an answer to one question from each of two namesakes whom different tablets added.
+  condition tests is disputed, unless that answer is on a skipped or blocked branch. Nor is it while
+  the totals count an answer to one question from each of two namesakes whom different tablets added.
+  Nor while a required question that applies has neither a usable answer nor a supervisor's undisputed
+  gap.
 - Each member's namesakes to check are all found, once each and in the list's order, and nobody else
   is. Their rows in the report are only tested.
 
@@ -118,8 +143,8 @@ Of a questionnaire:
 
 Of the report:
 - The counts and sums behind the totals include every usable answer of every household once, and no
-  other. So they leave out a removed member's, a shelved one and a disputed one. The numbers of
-  interviews and of complete ones are right too.
+  other. So they leave out a removed member's, a shelved one, a disputed one and a gap. The numbers
+  of interviews, of complete ones, and of each question's gaps that count and blocked rows are right too.
 - The step that files a question adds one row to each list that it's due in, and none to the others.
   That every question goes through that step, and what's printed, are only tested.
 
@@ -138,23 +163,24 @@ Of merging:
   The tablet keeps each entry of the reply whose id is new to it, unless it has lost an entry since it
   asked. Then it ignores the reply. No message removes or changes an entry.
 - Tablets with the same entries, in any order, have the same households, people on the list, namesakes
-  to check, paths, usable answers and disputed ones, and call the same interviews complete.
+  to check, paths, usable answers, gaps and disputed answers, and call the same interviews complete.
 - A confirmed action is on the tablet's disk with all the rest of its log, nothing takes an entry off
   the disk, and a restart reads them all back.
 
 Only tested:
 - Reading a questionnaire, and the report as it's printed. On made-up questionnaires, the whole report
   is compared with a plain model's (src/model*.tests), during and after fieldwork with crashes and
-  network faults, after any actions by either role, and on jumbles of missing and disputed answers.
-  The model doesn't use src/rules.stet, so it's also a check on that.
+  network faults, after any actions by either role, and on jumbles of gaps and of missing and
+  disputed answers. The model doesn't use src/rules.stet, so it's also a check on that.
 - That news comes in an order that makes sense, that an id isn't used again after a crash, and that a
   `sync` reaches just its own tablets.
 - That the simulation passes those messages on, so that tablets do catch up and print the same
   report, with no confirmed entry lost, and that replies don't pile up on a slow network.
 - Reading scripts, including whom a name means and which lines are refused, and the command line.
+- That `simulate` makes up about as many gaps as it's asked for.
 
 Checked as it runs:
-- A tablet panics if an entry would leave a gap in its author's numbers.
+- A tablet panics if an entry would skip one of its author's numbers.
 - `simulate` checks on every run that the tablets' reports agree and that no confirmed entry is lost.
 
 The simulated disk writes an entry whole or not at all. Messages aren't corrupted or forged.
