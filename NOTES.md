@@ -1,7 +1,12 @@
 # Notes
 
 ## Open questions about the spec
-None.
+- Should a supervisor's gap give way to an interviewer's ordinary answer? The ticket "A gap gives way to
+  a real answer" makes no exception for it, but rule 7 forbids it: sam corrects a wrong 700 to
+  `(unknown)`, ivy enters 700 again, and the 700 would be totalled with no sign of sam's correction.
+  So rule 7 is kept. A supervisor's gap gives way only to a supervisor's ordinary answer. Against
+  interviewers' answers it's still a side of a dispute, whether or not they had seen it, and whether or
+  not they agree with each other. To change that, rule 7 needs an exception for gaps.
 
 ## What must always hold
 1. An answer on a skipped branch never enters the totals, and never decides what else is asked.
@@ -19,6 +24,8 @@ None.
     its branch reopens.
 11. An interview is never called complete while a required question that applies has neither a usable
     answer nor a supervisor's undisputed gap.
+12. A gap that has given way never steers the path or enters the totals.
+13. Ordinary answers that differ are always a dispute, whatever gaps stand beside them.
 
 ## Other rules
 - A dispute over an answer that controls nothing doesn't hold up an interview, unless its question is
@@ -28,8 +35,12 @@ None.
 - A supervisor's gap settles a required question for as long as it stands undisputed, even if an
   interviewer gives the same gap before or after.
 - A supervisor outranks only what they had seen. Different answers given without sight of each other
-  are a dispute, whoever gave them. An interviewer who contradicts a supervisor opens a dispute, which
-  lasts until any interviewer agrees or a supervisor answers again.
+  are a dispute, whoever gave them, unless one is a gap that gives way. An interviewer who contradicts
+  a supervisor opens a dispute, which lasts until any interviewer agrees or a supervisor answers again.
+- An interviewer's gap gives way to a supervisor's ordinary answer even if they had seen it. So only a
+  supervisor can correct a supervisor's number to a gap, and the interviewer's attempt doesn't show.
+- A new answer replaces a gap that has given way if its author's tablet had it, though no report
+  showed it.
 - A branch waits even if both sides of a dispute lead down it, as ages of 34 and 35 do.
 - Incomplete interviews' usable answers count. The totals say how many interviews are complete.
 - An empty household's interview is incomplete.
