@@ -1,7 +1,8 @@
 // One copy of what's known about a household. It knows nothing of branches: an answer is kept in
 // the same way whether or not its question applies, which is why a shelved one can come back.
 import ./questionnaire { Value }
-import ./register { EntryId, Reading, Register, Role, Stamp, Version, is_reading_of }
+import ./register { EntryId, Reading, Register, Role, Stamp, Version, is_reading_of, reading_of }
+import ./rules
 
 // A person is known by the entry that added them, and never by a name or a line on the list.
 pub data PersonId { added_by: EntryId }
@@ -222,10 +223,26 @@ pub fn Household.replaced_by(self, change: Change, role: Role) -> List<EntryId> 
   }
 }
 
+// A gap that gives way is left out of the reading, but it still stands until it's replaced.
 pub fn Household.answer(self, place: Place) -> Reading<Value> {
-  claim is_reading_of(result, @standing_answers(place))
+  claim is_reading_of(result, rules.judged_answers(self, place))
 
-  @answers.get(place)?.reading() else :blank
+  fact = @answers.get(place) else return :blank
+  if fact.standing.all(version => version.value is not :gap(_)) { return fact.reading() }
+  reading_of(without_gaps_that_give_way(fact.standing))
+}
+
+// A supervisor's gap gives way only to a supervisor's answer, or an interviewer could undo it.
+fn without_gaps_that_give_way(standing: [Version<Value>]) -> List<Version<Value>> {
+  has_ordinary = standing.any(version => version.value is not :gap(_))
+  has_supervisors =
+    standing.any(version => version.value is not :gap(_) and version.stamp.role == :supervisor)
+  standing.filter(
+    version => version.value is not :gap(_) or match version.stamp.role {
+      :interviewer => not has_ordinary
+      :supervisor => not has_supervisors
+    }
+  )
 }
 
 // Says whether a supervisor gave any of the answers that stand here.

@@ -755,7 +755,7 @@ test "a required question's gap holds up the interview until a supervisor gives 
   })
 }
 
-test "gaps are disputed like any answer, and a required question's dispute holds up the interview"
+test "gaps that differ are disputed, and a required question's dispute holds up the interview"
     with scenarios {
   with_tool(() => {
     write_file(
@@ -790,17 +790,17 @@ test "gaps are disputed like any answer, and a required question's dispute holds
         == ivy's copy ==
         Household H: incomplete
           Members: Ana
-          Usable answers: none
-          Shelved answers:
-            Ana  works  no  held until it's known whether age >= 15
+          Usable answers:
+            Ana  age    30
+            Ana  works  no
+          Shelved answers: none
           Return visit:
-            (household)  rent  disputed                     (refused) (ivy) or (unknown) (joe)
-            Ana          age   disputed, controls the path  (refused) (ivy) or 30 (joe)
+            (household)  rent  disputed  (refused) (ivy) or (unknown) (joe)
 
         Totals of usable answers: 1 interview, 0 complete
           rent   0 answers  sum 0
-          age    0 answers  sum 0
-          works  0 answers  yes 0, no 0
+          age    1 answer   sum 30
+          works  1 answer   yes 0, no 1
 
         == ivy's copy ==
         Household H: incomplete

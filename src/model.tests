@@ -49,6 +49,18 @@ fn all_of(parts: [Truth]) -> Truth { first_of([:no, :undecided, :blocked, :yes],
 
 fn any_of(parts: [Truth]) -> Truth { first_of([:yes, :undecided, :blocked, :no], parts) }
 
+// Says whether the entry is a gap that gives way to one of these. A supervisor's never does to an
+// interviewer's, since that would undo it.
+fn gives_way(entry: Entry, entries: [Entry]) -> Bool {
+  :answer(place, :gap(_)) = entry.change else return false
+  entries.any(other => {
+    other.change is :answer(at, :number(_) | :text(_))
+      and at == place
+      and (entry.stamp.role == :interviewer or other.stamp.role == :supervisor)
+  })
+}
+
+// `entries` leaves out the gaps that give way, so all else goes as if they weren't there.
 pub data Home {
   form: Form,
   address: Text,
@@ -60,7 +72,7 @@ pub data Home {
 pub fn homes(form: Form, entries: [Entry]) -> List<Home> {
   Set.of(entries.map(entry => entry.address)).keys().sorted().map(address => {
     own = entries.filter(entry => entry.address == address).sorted_by(entry => entry.stamp.id)
-    var home = Home { form, address, entries: own }
+    var home = Home { form, address, entries: own.filter(entry => not gives_way(entry, own)) }
     for question, ask in form.asks {
       for subject in home.subjects(question) {
         condition = all_of(ask.tests.map(test => home.truth(test, subject)))

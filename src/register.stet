@@ -88,9 +88,15 @@ pub fn Register.reading(self) -> Reading<T> {
 
   claim if result is :disputed(versions) { is_permutation(versions, @standing) }
 
-  first = @standing.first() else return :blank
-  if @standing.all(version => version.value == first.value) { return :agreed(first.value) }
-  :disputed(@standing.sorted_by(version => version.stamp.id))
+  reading_of(@standing)
+}
+
+pub fn reading_of<T: Key + Copy + Owned>(versions: [Version<T>]) -> Reading<T> {
+  claim is_reading_of(result, versions)
+
+  first = versions.first() else return :blank
+  if versions.all(version => version.value == first.value) { return :agreed(first.value) }
+  :disputed(versions.sorted_by(version => version.stamp.id))
 }
 
 // Copies that have heard the same versions keep the same ones, whatever the order and the repeats.

@@ -5,7 +5,7 @@ import ./household { Change, Household, PersonId, Place, Subject }
 import ./interview { Omission }
 import ./path { Truth }
 import ./questionnaire { Comparison, Condition, Questionnaire, Value, depends_on }
-import ./register { Stamp }
+import ./register { Stamp, Version }
 
 // Says whether the place's question is put to its subject.
 pub spec fn is_asked(form: Questionnaire, home: Household, place: Place) -> Bool {
@@ -22,11 +22,25 @@ pub spec fn on_list(home: Household, subject: Subject) -> Truth {
   if every version in standing { version.value == :removed } { :no } else { :undecided }
 }
 
+// A gap gives way to an ordinary answer beside it, but a supervisor's doesn't to an interviewer's.
+pub spec fn gives_way(version: Version<Value>, standing: [Version<Value>]) -> Bool {
+  version.value is :gap(_) and any other in standing {
+    other.value is not :gap(_)
+      and not (version.stamp.role == :supervisor and other.stamp.role == :interviewer)
+  }
+}
+
+// The answers that a question is judged by.
+pub spec fn judged_answers(home: Household, place: Place) -> [Version<Value>] {
+  standing = home.standing_answers(place)
+  standing.filter(version => not gives_way(version, standing))
+}
+
 // Returns none if there's no answer, or a dispute.
 pub spec fn agreed_answer(home: Household, place: Place) -> Value? {
-  standing = home.standing_answers(place)
-  first = standing.first() else return none
-  if every version in standing { version.value == first.value } { first.value } else { none }
+  judged = judged_answers(home, place)
+  first = judged.first() else return none
+  if every version in judged { version.value == first.value } { first.value } else { none }
 }
 
 pub spec fn is_disputed(home: Household, place: Place) -> Bool {

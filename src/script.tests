@@ -84,13 +84,17 @@ test "a dispute on an undecided branch may need the return visit too" {
   expect has_row(output, "Ana works if age >= 15")
 }
 
-test "a gap differs from the other gap, and from free text that looks like it" {
+test "a gap differs from the other gap, and gives way to free text that looks like it" {
   working = "ivy answers age = 30 for Ana\nivy answers works = yes for Ana\nsync\n"
   other = each("(unknown)", `"(refused)"`, "refused")
   jobs = "ian answers job = ( refused ) for Ana\nivy answers job = {other} for Ana\nsync\n"
   output = played("{working}{jobs}sam reports")
-  expect has_row(output, "Ana job disputed (refused) (ian) or {other} (ivy)")
-  expect has_row(output, "job 0 answers")
+  if other == "(unknown)" {
+    expect has_row(output, "Ana job disputed (refused) (ian) or (unknown) (ivy)")
+    expect has_row(output, "job 0 answers")
+  } else {
+    expect has_row(output, "Ana job {other}") and has_row(output, "job 1 answer")
+  }
 }
 
 test "people who share a name are told apart by their ids" {
@@ -255,14 +259,19 @@ test "whatever is wrong with a line, only the lines before it print anything" {
   expect problem is not none and output == played(earlier)
 }
 
-// Plays these lines on a required question, and returns sam's verdict once all have caught up.
-fn required_verdict(lines: Str) -> Text {
+// Plays these lines on a required question, and returns sam's report once all have caught up.
+fn rent_report(lines: Str) -> Text {
   form = questionnaire_file.parse(`required household rent "Rent?" number 0..9`)
-  start = "interviewer ivy\nsupervisor sam\nsupervisor sue\nhousehold H\nivy adds Ana\n"
+  start =
+    "interviewer ivy\ninterviewer joe\nsupervisor sam\nsupervisor sue\nhousehold H\nivy adds Ana\n"
   var output = ""
   steps = lines.replace("; ", "\n").replace(":", " answers rent =")
   play(form, Fleet.new(Faults {}, 1), "{start}{steps}\nsync\nsam reports", edit output)
-  output.lines()[1].trim_prefix("Household H: ")
+  output
+}
+
+fn required_verdict(lines: Str) -> Text {
+  rent_report(lines).lines()[1].trim_prefix("Household H: ")
 }
 
 test required_verdict {
@@ -274,6 +283,42 @@ test required_verdict {
   "sam: (refused); sue: (unknown)"               => "incomplete"
   "sam: (refused); sync; ivy: 5"                 => "incomplete"
   "sam: (refused); sync; ivy: 5; ivy: (refused)" => "complete"
-  "sam: 5; sync; ivy: (refused)"                 => "incomplete"
-  "sam: (refused); sync; sue: 5; sync; ivy: (refused)" => "incomplete"
+  "sam: 5; sync; ivy: 6"                         => "incomplete"
+  "sam: 5; sync; ivy: (refused)"                 => "complete"
+  "sam: (refused); sync; sue: 5; sync; ivy: (refused)" => "complete"
+  "sam: (refused); sync; sue: (unknown); sync; ivy: (refused)" => "incomplete"
+}
+
+// Returns what the report's lists say of the rent.
+fn rent_rows(lines: Str) -> Text {
+  rent_report(lines)
+    .lines()
+    .map(line => line.words().list().join(" "))
+    .filter_map(row => copy try row.strip_prefix("(household) rent "))
+    .join("; ")
+}
+
+test rent_rows {
+  "ivy: (refused); joe: 5"                       => "5"
+  "ivy: (refused); joe: (unknown); sam: 5"       => "5"
+  "ivy: 5; joe: (unknown); sam: 5"               => "5"
+  "ivy: 5; joe: (unknown); sam: 6"               => "disputed 5 (ivy) or 6 (sam)"
+  "sam: 5; sync; ivy: (unknown)"                 => "5"
+  "sam: (unknown); sue: 5"                       => "5"
+  "sam: (unknown); sue: 5; ivy: 6"               => "disputed 6 (ivy) or 5 (sue)"
+
+  // A gap still replaces what its author saw, and is replaced though it had given way.
+  "ivy: 5; sync; joe: (unknown)"                 => "(unknown); required Rent?"
+  "ivy: (refused); joe: 5; sync; sam: (unknown)" => "(unknown)"
+
+  // It's judged afresh when the answer is replaced by somebody who hadn't seen the gap.
+  "ivy: (refused); joe: 5; sync joe sam; sync joe ivy; sam: (refused)" => "(refused)"
+  "ivy: (refused); joe: 5; sync joe sam; sync joe ivy; sam: (unknown)" => "disputed (refused) (ivy) or (unknown) (sam)"
+
+  // No interviewer undoes a supervisor's gap.
+  "ivy: 5; sync; sam: (unknown); sync; ivy: 5"   => "disputed 5 (ivy) or (unknown) (sam)"
+  "ivy: 5; sam: (unknown)"                       => "disputed 5 (ivy) or (unknown) (sam)"
+  "ivy: 5; joe: (refused); sam: (unknown)"       => "disputed 5 (ivy) or (unknown) (sam)"
+  "ivy: 5; joe: 6; sam: (unknown)"               => "disputed 5 (ivy) or 6 (joe) or (unknown) (sam)"
+  "ivy: 5; sam: (unknown); sync; sam: 5"         => "5"
 }
