@@ -277,6 +277,8 @@ pub proof fn never_complete_over_a_dispute(
   require home.stands(a.stamp, :answer(place, a.value)),
     home.stands(b.stamp, :answer(place, b.value))
   require a.value != b.value
+  require not rules.gives_way(a, home.standing_answers(place)),
+    not rules.gives_way(b, home.standing_answers(place))
   claim if Interview.of(form, home) returns visit { not visit.is_complete() }
 }
 
@@ -323,7 +325,9 @@ pub proof fn never_complete_without_what_is_required(
       and verdict {
     any given in home.standing_answers(place) {
       (given.value is not :gap(_) or given.stamp.role == :supervisor)
-        and every other in home.standing_answers(place) { other.value == given.value }
+        and every other in home.standing_answers(place) {
+          other.value == given.value or rules.gives_way(other, [given])
+        }
     }
   }
 }
@@ -355,6 +359,41 @@ pub proof fn a_gap_is_never_taken_for_a_value(
     prove comparison.question < place.question
     prove rules.truth(form, home, :compare(comparison), place) == :blocked
     prove rules.applies(form, home, place) == :blocked
+  }
+}
+
+// The harm: somebody did answer, and yet a refusal picks their branch or is counted in the totals.
+pub proof fn no_gap_counts_beside_an_answer(form: Questionnaire, home: Household) {
+  claim if Interview.of(form, home) returns visit {
+    every slot in visit.slots {
+      if any given in home.standing_answers(slot.place) { given.value is not :gap(_) } {
+        slot.fact() is not :gap(_) and slot.omission() is not some(:gap(_))
+      }
+    }
+  }
+}
+
+// The harm: a gap hides that two visits got different answers, and one of them is totalled.
+pub proof fn answers_that_differ_are_disputed(
+  home: Household,
+  place: Place,
+  a: Version<Value>,
+  b: Version<Value>,
+) {
+  require home.standing_answers(place).has(a), home.standing_answers(place).has(b)
+  require a.value is not :gap(_), b.value is not :gap(_), a.value != b.value
+  claim home.answer(place) is :disputed(sides) and sides.has(a) and sides.has(b)
+}
+
+// The harm: a supervisor has spoken, and the report goes by what only interviewers say.
+pub proof fn interviewers_never_overrule_a_supervisor(home: Household, place: Place) {
+  require any said in home.standing_answers(place) { said.stamp.role == :supervisor }
+  claim match home.answer(place) {
+    :blank => false
+    :agreed(value) => any said in home.standing_answers(place) {
+      said.stamp.role == :supervisor and said.value == value
+    }
+    :disputed(sides) => any side in sides { side.stamp.role == :supervisor }
   }
 }
 

@@ -32,6 +32,14 @@ pub spec fn gives_way(version: Version<Value>, standing: [Version<Value>]) -> Bo
 
 // The answers that a question is judged by.
 pub spec fn judged_answers(home: Household, place: Place) -> [Version<Value>] {
+  claim every version: Version<Value> {
+    result.has(version)
+      == (home.standing_answers(place).has(version)
+        and not gives_way(version, home.standing_answers(place)))
+  }
+
+  claim result.is_empty() == home.standing_answers(place).is_empty()
+
   standing = home.standing_answers(place)
   standing.filter(version => not gives_way(version, standing))
 }
@@ -386,6 +394,32 @@ pub proof fn same_changes_agree(form: Questionnaire, a: Household, b: Household)
     prove every one in b.standing_answers(place) {
       a.stands(one.stamp, :answer(place, one.value)) and a.standing_answers(place).has(one)
     }
+  }
+
+  prove every place: Place { applies(form, a, place) == applies(form, b, place) } by {
+    shelved_answers_decide_nothing(form, a, b, place)
+  }
+
+  prove every place: Place {
+    is_asked(form, a, place) == is_asked(form, b, place)
+      and is_settled(form, a, place) == is_settled(form, b, place)
+  }
+}
+
+// Take away the gaps that give way, and the path, the answers that count and the verdict are the
+// same.
+pub proof fn gaps_that_give_way_decide_nothing(form: Questionnaire, a: Household, b: Household) {
+  require have_same_list(a, b), have_same_namesakes(a, b)
+  require every place: Place { b.standing_answers(place) == judged_answers(a, place) }
+  claim agree(form, a, b)
+
+  prove every place: Place {
+    agreed_answer(a, place) == agreed_answer(b, place)
+      and is_disputed(a, place) == is_disputed(b, place)
+      and needs_supervisor(form, a, place) == needs_supervisor(form, b, place)
+  } by {
+    prove every one in b.standing_answers(place) { not gives_way(one, b.standing_answers(place)) }
+    prove judged_answers(b, place) == judged_answers(a, place)
   }
 
   prove every place: Place { applies(form, a, place) == applies(form, b, place) } by {
