@@ -419,7 +419,6 @@ pub proof fn gaps_that_give_way_decide_nothing(form: Questionnaire, a: Household
       and needs_supervisor(form, a, place) == needs_supervisor(form, b, place)
   } by {
     prove every one in b.standing_answers(place) { not gives_way(one, b.standing_answers(place)) }
-    prove judged_answers(b, place) == judged_answers(a, place)
   }
 
   prove every place: Place { applies(form, a, place) == applies(form, b, place) } by {

@@ -171,6 +171,7 @@ proof fn counts_usable_answers(form: Questionnaire, home: Household, question: S
   }
 
   if Interview.of(form, home) returns visit {
+    // A slot is counted just when the rules call its answer usable.
     prove every slot in visit.slots {
       gives(slot, question, value)
         == (slot.place.question == question and rules.is_usable(form, home, slot.place, value))
@@ -179,7 +180,6 @@ proof fn counts_usable_answers(form: Questionnaire, home: Household, question: S
     slots = visit.slots.filter(slot => gives(slot, question, value))
     subjects = rules.subjects(home)
       .filter(subject => rules.is_usable(form, home, Place { subject, question }, value))
-    prove visit.slots.all_distinct(slot => slot.place)
     prove slots.all_distinct(slot => slot.place)
     pigeonhole(slots, slot => slot.place.subject, subjects)
     prove every subject in subjects {
