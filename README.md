@@ -38,8 +38,12 @@ took 30.
 - A new answer replaces those that its author had seen, but an interviewer's never replaces a
   supervisor's. If the answers that are left differ, they're *disputed*. A member's name, and whether
   they're on the list, merge in the same way. Whoever adds a member gives both.
-- Any question may be answered with a *gap*, `(refused)` or `(unknown)`. A gap is replaced, disputed
-  and shelved like any answer, and the two differ.
+- Any question may be answered with a *gap*, `(refused)` or `(unknown)`. A gap replaces, is replaced
+  and is shelved like any answer. The two differ, so together they're a dispute.
+- But if an ordinary answer is left too, a gap *gives way*: the question is judged and printed as if
+  that gap weren't there. It's only set aside, and is judged afresh whenever the answers left change.
+  A supervisor's gap gives way only to a supervisor's answer, so an interviewer can dispute it but not
+  undo it.
 - A question applies, is skipped, is *undecided* because its condition turns on an answer that's
   missing or disputed, or is *blocked* because it turns on the value that a gap withholds. A removed
   member's questions are all skipped.
@@ -89,6 +93,10 @@ blocked, and so is every comparison with a blocked question. `not` leaves blocke
 | `and`, which also joins a question's sections and its person's place on the list | false, undecided, blocked, true |
 | `or`, `anyone` | true, undecided, blocked, false |
 
+A blocked question never holds up an interview, even if it's required. If that matters to you, make
+the questions that it turns on required too. If `works` is required and turns on `age`, then an
+interviewer's gap on `age` needs a supervisor only if `age` is required.
+
 A comparison is refused if no number that its question allows makes it true, wherever it stands, even
 under `not`. For `0..99`, that refuses `= 150`, `> 99` and `< 0`, and accepts `>= 99` and `!= 150`.
 Each comparison is judged alone, so `age < 5 and age > 15` is accepted, though it never holds.
@@ -121,12 +129,18 @@ restates them.
 
 Proved, of the path:
 - An interview has each question once for the household, or once for each person who was ever added.
-  Each applies, is skipped, is undecided or is blocked just as the rules say, and shows the answer
-  that's stored for that person and question. So shelving alters nothing.
+  Each applies, is skipped, is undecided or is blocked just as the rules say, and shows the answers
+  that are stored for that person and question, less the gaps that give way. So shelving alters nothing.
 - Shelved answers, including a blocked question's, decide nothing: whatever they are, the same
   questions apply.
 - A gap that counts is never taken for a value. If a question's whole condition compares one with an
   ordinary value, with or without `not`, it's blocked for anybody who is on the list.
+- Gaps that give way decide nothing: without them, the same questions apply, the same answers and gaps
+  count, and the interview is complete or not just the same. No gap steers the path or is counted in
+  the totals while an ordinary answer stands beside it.
+- Ordinary answers that stand together and differ are always sides of a dispute, whatever gaps there are.
+- While a supervisor's answer or gap stands, the question reads as a supervisor said, or is a dispute
+  with a supervisor on one side.
 - A question is marked as controlling the path exactly when a later question's condition tests it,
   including the conditions of the sections that the later one is in.
 - An interview is complete exactly when the rules say so. It never is while an answer that a
