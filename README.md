@@ -123,9 +123,10 @@ report shows, as in `Ana@ivy.1` or `"Ana Paz"@ivy.1`. A report quotes a name onl
 A script stops at a line that's refused. That line prints nothing, and earlier reports are printed.
 
 ## What's proved, and what's tested
-The proofs leave out reading a questionnaire's file, and stop short of the printed text. They cover
+The proofs leave out reading questionnaires and scripts, and stop short of the printed text. They cover
 the calls that return, and don't rule out a panic. "The rules" are those above, as src/rules.stet
-restates them.
+restates them. An *entry* records one answer or one change to the list, and a tablet's *log* is all the
+entries that it has. An entry *stands* until it's replaced, even if it's shelved or has given way.
 
 Proved, of the path:
 - An interview has each question once for the household, or once for each person who was ever added.
@@ -133,37 +134,36 @@ Proved, of the path:
   that are stored for that person and question, less the gaps that give way. So shelving alters nothing.
 - Shelved answers, including a blocked question's, decide nothing: whatever they are, the same
   questions apply.
-- A gap that counts is never taken for a value. If a question's whole condition compares one with an
-  ordinary value, with or without `not`, it's blocked for anybody who is on the list.
+- A gap that counts is never taken for a value. If a question's only condition compares one with an
+  ordinary value, with or without `not`, the question is blocked for anybody who is on the list.
 - Gaps that give way decide nothing: without them, the same questions apply, the same answers and gaps
-  count, and the interview is complete or not just the same. No gap steers the path or is counted in
-  the totals while an ordinary answer stands beside it.
+  count, and the interview is complete or not just the same.
+- No gap counts while an ordinary answer stands beside it. But a supervisor's gap can still dispute an
+  interviewer's answer, and so keep it out of the totals and leave its branch undecided.
 - Ordinary answers that stand together and differ are always sides of a dispute, whatever gaps there are.
 - While a supervisor's answer or gap stands, the question reads as a supervisor said, or is a dispute
   with a supervisor on one side.
-- A question is marked as controlling the path exactly when a later question's condition tests it,
-  including the conditions of the sections that the later one is in.
-- An interview is complete exactly when the rules say so. It never is while an answer that a
-  condition tests is disputed, unless that answer is on a skipped or blocked branch. Nor is it while
-  the totals count an answer to one question from each of two namesakes whom different tablets added.
-  Nor while a required question that applies has neither a usable answer nor a supervisor's undisputed
-  gap.
+- A question is marked as controlling the path exactly when a later question's condition tests it.
+- An interview is complete exactly when the rules say so. It's never complete while:
+  - an answer that a condition tests is disputed, unless that answer is on a skipped or blocked branch
+  - it has namesakes to check
+  - a required question that applies has neither a usable answer nor a supervisor's undisputed gap.
 - Each member's namesakes to check are all found, once each and in the list's order, and nobody else
   is. Their rows in the report are only tested.
 
 Of a questionnaire:
-- The test for a comparison that can never hold passes exactly those that some allowed number makes
-  true. That every comparison in a file is put to it is only tested.
+- The check on a comparison with a number refuses it exactly when no number that its question allows
+  makes it true. That every such comparison in a file is checked is only tested.
 
 Of the report:
 - The counts and sums behind the totals include every usable answer of every household once, and no
   other. So they leave out a removed member's, a shelved one, a disputed one and a gap. The numbers
   of interviews, of complete ones, and of each question's gaps that count and blocked rows are right too.
-- The step that files a question adds one row to each list that it's due in, and none to the others.
-  That every question goes through that step, and what's printed, are only tested.
+- A question that's put in the report gets one row in each list that it belongs in, and none in the
+  others. That every question is put in, and the answers and reasons in its rows, are only tested.
 
 Of merging:
-- A tablet's households have heard exactly the entries in its log, and no two of those share an id.
+- A tablet's copy is made from exactly the entries in its log, and no two of those share an id.
   An answer, a name or a place on the list stands until an entry about the same fact replaces it.
 - Merging a change to the list, or one answer, leaves every other answer as it was. Only an entry
   about a person adds, renames, removes or restores them.
@@ -173,21 +173,22 @@ Of merging:
   on its own copy, less a supervisor's entries if it's an interviewer's.
 - After an interviewer's action, all that a supervisor had said still stands on that tablet, including
   that a person whom they added is on the list. That it does on the others is only tested.
-- A tablet's summary says which entries it has, and the reply to it has exactly those that it lacks.
-  The tablet keeps each entry of the reply whose id is new to it, unless it has lost an entry since it
-  asked. Then it ignores the reply. No message removes or changes an entry.
+- When a tablet asks another for news, the reply has exactly those of the other's entries that it
+  lacked. It keeps each one whose id is new to it, but ignores the whole reply if a crash has lost it an
+  entry that it had when it asked. No message removes or changes an entry.
 - Tablets with the same entries, in any order, have the same households, people on the list, namesakes
   to check, paths, usable answers, gaps and disputed answers, and call the same interviews complete.
 - A confirmed action is on the tablet's disk with all the rest of its log, nothing takes an entry off
   the disk, and a restart reads them all back.
 
 Only tested:
-- Reading a questionnaire, and the report as it's printed. On made-up questionnaires, the whole report
-  is compared with a plain model's (src/model*.tests), during and after fieldwork with crashes and
-  network faults, after any actions by either role, and on jumbles of gaps and of missing and
-  disputed answers. The model doesn't use src/rules.stet, so it's also a check on that.
-- That news comes in an order that makes sense, that an id isn't used again after a crash, and that a
-  `sync` reaches just its own tablets.
+- Reading a questionnaire, including giving each question the conditions of the sections that it's in.
+- The report as it's printed. On made-up questionnaires, the whole report is compared with a plain
+  model's (src/model*.tests), during and after fieldwork with crashes and network faults, after any
+  actions by either role, and on jumbles of gaps and of missing and disputed answers. The model doesn't
+  use src/rules.stet, so it's also a check on that.
+- That an entry never reaches a tablet before those that its author had seen, that an id isn't used
+  again after a crash, and that a `sync` reaches just its own tablets.
 - That the simulation passes those messages on, so that tablets do catch up and print the same
   report, with no confirmed entry lost, and that replies don't pile up on a slow network.
 - Reading scripts, including whom a name means and which lines are refused, and the command line.
