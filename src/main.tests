@@ -1169,3 +1169,131 @@ test "a gap that gave way is judged afresh when the answer is replaced without s
     }
   })
 }
+
+test "namesakes who were each removed in favour of the other hold up the interview" with scenarios {
+  with_tool(() => {
+    write_file(
+      "form",
+      """
+        person age "How old?" number 0..99
+        """,
+    )
+    write_file(
+      "script",
+      """
+        interviewer ivy
+        interviewer kim
+        supervisor sam
+        household H
+        ivy adds Ana
+        ivy answers age = 40 for Ana
+        ivy adds Ben
+        ivy answers age = 9 for Ben
+        kim adds Ana
+        kim answers age = 40 for Ana
+        sync
+        ivy removes Ana@kim.1
+        kim removes Ana@ivy.1
+        sync
+        sam reports
+        ivy restores Ana@ivy.1
+        sync
+        sam reports
+        """,
+    )
+    expect run_command("play form script") == CommandResult {
+      stdout: """
+        == sam's copy ==
+        Household H: incomplete
+          Members: Ana@ivy.1 (removed), Ben, Ana@kim.1 (removed)
+          Usable answers:
+            Ben  age  9
+          Shelved answers:
+            Ana@ivy.1  age  40  skipped: not on the list
+            Ana@kim.1  age  40  skipped: not on the list
+          Return visit:
+            Ana@ivy.1  (namesake)  may still live here  same name as Ana@kim.1
+            Ana@kim.1  (namesake)  may still live here  same name as Ana@ivy.1
+
+        Totals of usable answers: 1 interview, 0 complete
+          age  1 answer  sum 9
+
+        == sam's copy ==
+        Household H: complete
+          Members: Ana@ivy.1, Ben, Ana@kim.1 (removed)
+          Usable answers:
+            Ana@ivy.1  age  40
+            Ben        age  9
+          Shelved answers:
+            Ana@kim.1  age  40  skipped: not on the list
+          Return visit: none
+
+        Totals of usable answers: 1 interview, 1 complete
+          age  2 answers  sum 49
+
+        """,
+    }
+  })
+}
+
+test "a removal on a tablet that lists no namesake is meant, and settles them all" with scenarios {
+  with_tool(() => {
+    write_file(
+      "form",
+      """
+        person age "How old?" number 0..99
+        """,
+    )
+    write_file(
+      "script",
+      """
+        interviewer ivy
+        interviewer kim
+        supervisor sam
+        household A
+        ivy adds Ana
+        ivy adds Ben
+        ivy answers age = 9 for Ben
+        kim adds Ana
+        sync
+        ivy removes Ana@kim.1
+        sam removes Ana@ivy.1
+        sync
+        kim removes Ana@ivy.1
+        household B
+        ivy adds Cy
+        ivy adds Di
+        ivy answers age = 7 for Di
+        kim adds Cy
+        sync
+        ivy removes Cy@kim.3
+        sync
+        kim removes Cy@ivy.5
+        sync
+        sam reports
+        """,
+    )
+    expect run_command("play form script") == CommandResult {
+      stdout: """
+        == sam's copy ==
+        Household A: complete
+          Members: Ana@ivy.1 (removed), Ben, Ana@kim.1 (removed)
+          Usable answers:
+            Ben  age  9
+          Shelved answers: none
+          Return visit: none
+
+        Household B: complete
+          Members: Cy@ivy.5 (removed), Di, Cy@kim.3 (removed)
+          Usable answers:
+            Di  age  7
+          Shelved answers: none
+          Return visit: none
+
+        Totals of usable answers: 2 interviews, 2 complete
+          age  2 answers  sum 16
+
+        """,
+    }
+  })
+}
