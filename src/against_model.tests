@@ -2,13 +2,14 @@
 import random { Rng }
 import ./device { Device }
 import ./fleet { Fleet }
-import ./household { Change, Household, PersonId, Place, Subject }
+import ./household { Change, Household, Member, PersonId, Place, Subject }
 import ./interview { Interview, Slot }
 import ./model { Home }
 import ./model_form { Form, pick }
 import ./model_report
 import ./network { Faults }
 import ./path { Truth }
+import ./questionnaire { Questionnaire }
 import ./questionnaire_file
 import ./register { EntryId, Role, Stamp }
 import ./report
@@ -29,9 +30,9 @@ fn check_slot(slot: Slot, home: Home) {
 }
 
 // `standing` has the entries of the tablet's log that the model says still stand.
-pub fn check(model_form: Form, running: Tablet, standing: [Entry]) {
+pub fn check(model_form: Form, running: Tablet, standing: [Entry], devices: [Device] = []) {
   form = questionnaire_file.parse(model_form.text)
-  homes = model.homes(model_form, standing)
+  homes = model.homes(model_form, standing, devices)
   for home in homes {
     visit = Interview.of(form, running.households[home.address])
     expect visit.members.map(member => member.id) == home.people()
@@ -113,7 +114,7 @@ test "each copy matches the model, whoever does what" (seed: Int) {
     if other != actor { tablets.sync([actor, other]) }
     _ = tablets.devices[actor].act(edit rng, form)
     running = tablets.devices[actor].running()
-    check(form, running, model.standing(running.log, tablets.devices))
+    check(form, running, model.standing(running.log, tablets.devices), tablets.devices)
   }
 }
 
@@ -128,6 +129,105 @@ test "interviewers can dispute what a supervisor last did, but never overrule it
       _ = tablets.devices[rng.below(2)].act(edit rng, form)
       tablets.sync(tablets.everyone())
       expect not is_overruled(tablets.devices[2].home(), action, id)
+    }
+  }
+}
+
+// All four tablets start from a complete interview with Cy. Then `extra` more people are added,
+// anywhere and under either of two names.
+fn team_with_namesakes(edit rng: Rng, extra: Int) -> Fleet {
+  var tablets = team(rng.below(1 << 40))
+  tablets.devices[0].record(:add_member("Cy"))
+  tablets.devices[0].record(
+    :change(:answer(Place { subject: :household, question: 0 }, :number(1)))
+  )
+  for _ in 0..extra {
+    tablets.devices[rng.below(4)].record(:add_member(either_name(edit rng)))
+  }
+
+  tablets.sync(tablets.everyone())
+  tablets
+}
+
+fn either_name(edit rng: Rng) -> Text { pick<Text>(edit rng, ["Ana", "Ana", "Anna"]) }
+
+fn shortest_form() -> Questionnaire { questionnaire_file.parse(Form.shortest().text) }
+
+fn Device.record(edit self, action: Action) { _ = @enter(shortest_form(), "home", action) }
+
+fn Device.all_but_cy(self) -> List<Member> {
+  @home().members().filter(member => not member.names().has("Cy"))
+}
+
+// This mostly removes, since namesakes are lost only once all of them are removed.
+fn any_list_change(edit rng: Rng, person: PersonId) -> Change {
+  match rng.below(8) {
+    0 | 1 => :name(person, either_name(edit rng))
+    2 => :presence(person, :listed)
+    else => :presence(person, :removed)
+  }
+}
+
+// Returns the last tablet's report after each round.
+fn check_list_changes(seed: Int) -> Text {
+  var rng = random.new(seed), printed = ""
+  var tablets = team_with_namesakes(edit rng, extra: rng.between(2, 4))
+  for _ in 0..6 {
+    for _ in 0..4 {
+      edit actor = tablets.devices[rng.below(4)]
+      person = pick(edit rng, actor.all_but_cy()).id
+      actor.record(:change(any_list_change(edit rng, person)))
+    }
+
+    tablets.sync(tablets.everyone().filter(at => at == 3 or rng.below(3) > 0))
+    running = tablets.devices[3].running()
+    standing = model.standing(running.log, tablets.devices)
+    check(Form.shortest(), running, standing, tablets.devices)
+    printed.add(report.of_survey(shortest_form(), running.households))
+  }
+
+  printed
+}
+
+test "however namesakes are removed, restored and renamed, the report matches the model" (
+  seed: Int,
+) {
+  _ = check_list_changes(seed)
+}
+
+// Without this, the test above could pass on runs in which nobody is lost.
+test "changes to the list reach lost namesakes, even three of them or under a disputed name" {
+  rows = List
+    .filled_by(100, seed => check_list_changes(seed))
+    .join("")
+    .lines()
+    .filter(row => row.contains("may still live here"))
+  expect rows.any(row => row.contains("/")) and rows.any(row => row.contains(", "))
+}
+
+// This needs no model. Everybody but Cy is the same person, whom no remover means to drop.
+test "however a duplicate is settled, an interview is never complete without the person" (
+  seed: Int,
+) {
+  var rng = random.new(seed)
+  var tablets = team_with_namesakes(edit rng, extra: rng.between(2, 3))
+  for _ in 0..8 {
+    for _ in 0..4 {
+      edit actor = tablets.devices[rng.below(4)]
+      copies = actor.all_but_cy()
+      person = pick(edit rng, copies).id
+      change = any_list_change(edit rng, person)
+      keeps_one = copies.any(other => other.id != person and interview.is_listed(other) != :no)
+      if keeps_one or change is not :presence(_, :removed) { actor.record(:change(change)) }
+    }
+
+    tablets.sync(tablets.everyone().filter(_ => rng.below(4) > 0))
+    for one in tablets.devices {
+      copies = one.all_but_cy()
+      is_one_name = copies[0].names().any(name => copies.all(other => other.names().has(name)))
+      if is_one_name and Interview.of(shortest_form(), one.home()).is_complete() {
+        expect copies.any(member => interview.is_listed(member) == :yes)
+      }
     }
   }
 }

@@ -20,7 +20,7 @@ fn busy_plan(seed: Int, offline: Percent, faults: Faults, gaps: Percent = 0) -> 
 }
 
 fn check_copy(form: Form, running: Tablet, devices: [Device]) {
-  against_model.check(form, running, model.standing(running.log, devices))
+  against_model.check(form, running, model.standing(running.log, devices), devices)
 }
 
 fn check_fieldwork(model_form: Form, seed: Int, offline: Percent) {

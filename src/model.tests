@@ -6,6 +6,7 @@ import ./household { PersonId, Place, Subject }
 import ./model_form { Form, Test }
 import ./path { Truth }
 import ./questionnaire { Value }
+import ./register { EntryId }
 import ./tablet { Entry }
 
 fn is_same_fact(a: Entry, b: Entry) -> Bool {
@@ -16,13 +17,18 @@ fn is_same_fact(a: Entry, b: Entry) -> Bool {
   }
 }
 
+// Returns what was on its author's disk when this entry was made.
+fn seen_before(made: Entry, devices: [Device]) -> [Entry] {
+  author = devices.first_where(one => one.name == made.stamp.id.tablet) else return []
+  at = author.disk.find_where(entry => entry.stamp.id == made.stamp.id)
+    else panic("an entry is saved before it's sent")
+  author.disk[..at]
+}
+
 fn overrules(later: Entry, earlier: Entry, devices: [Device]) -> Bool {
   if not is_same_fact(later, earlier) { return false }
   if later.stamp.role == :interviewer and earlier.stamp.role == :supervisor { return false }
-  author = devices.first_where(one => one.name == later.stamp.id.tablet) else panic("it has one")
-  at = author.disk.find_where(entry => entry.stamp.id == later.stamp.id)
-    else panic("an entry is saved before it's sent")
-  author.disk[..at].any(entry => entry.stamp.id == earlier.stamp.id)
+  seen_before(later, devices).any(entry => entry.stamp.id == earlier.stamp.id)
 }
 
 // Whoever adds a person says two things: what they're called, and that they're on the list.
@@ -66,13 +72,21 @@ pub data Home {
   address: Text,
   entries: List<Entry>,
   applies: Map<Place, Truth> = Map(),
+  before_removal: Map<EntryId, Home> = Map(),  // The copy that each removal was made on.
 }
 
-// Returns the households that these standing entries are about, in order of address.
-pub fn homes(form: Form, entries: [Entry]) -> List<Home> {
+// Returns the households that these standing entries are about, in order of address. An entry
+// whose author isn't among the devices was made without sight of any other.
+pub fn homes(form: Form, entries: [Entry], devices: [Device] = []) -> List<Home> {
   Set.of(entries.map(entry => entry.address)).keys().sorted().map(address => {
     own = entries.filter(entry => entry.address == address).sorted_by(entry => entry.stamp.id)
     var home = Home { form, address, entries: own.filter(entry => not gives_way(entry, own)) }
+    for entry in own {
+      if entry.change is not :presence(_, :removed) { continue }
+      seen = seen_before(entry, devices).filter(other => other.address == address)
+      home.before_removal[entry.stamp.id] = Home { form, address, entries: standing(seen, devices) }
+    }
+
     for question, ask in form.asks {
       for subject in home.subjects(question) {
         condition = all_of(ask.tests.map(test => home.truth(test, subject)))
@@ -109,6 +123,28 @@ pub fn Home.namesakes_to_check(self, id: PersonId) -> List<PersonId> {
       and @listed(:person(id)) != :no
       and @listed(:person(other)) != :no
   })
+}
+
+// Says whether two or more have this name, and each was removed only by tablets that listed
+// another.
+fn Home.is_lost(self, name: Text) -> Bool {
+  bearers = @people().filter(id => @names(id).has(name))
+  bearers.size >= 2 and bearers.all(id => {
+    @listed(:person(id)) == :no and @entries.all(entry => {
+      if entry.change != :presence(id, :removed) { return true }
+      before = @before_removal[entry.stamp.id]
+      before.people().any(other => {
+        other != id
+          and before.listed(:person(other)) != :no
+          and (before.names(other).has(name) or bearers.has(other))
+      })
+    })
+  })
+}
+
+pub fn Home.lost_namesakes(self, id: PersonId) -> List<PersonId> {
+  lost = @names(id).filter(name => @is_lost(name))
+  @people().filter(other => other != id and @names(other).any(name => lost.has(name)))
 }
 
 fn Home.subjects(self, question: Size) -> List<Subject> {
@@ -206,6 +242,7 @@ pub fn Home.is_complete(self) -> Bool {
   }
 
   if @people().any(id => not @namesakes_to_check(id).is_empty()) { return false }
+  if @people().any(id => not @lost_namesakes(id).is_empty()) { return false }
   listed = @people().map(id => @listed(:person(id)))
   listed.has(:yes) and not listed.has(:undecided)
 }

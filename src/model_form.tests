@@ -107,6 +107,13 @@ fn Form.test(self, name: Str, sign: Str, value: Str) -> Test {
   :compare(question, sign, if value.to_int() is some(n) { :number(n) } else { :text(value) })
 }
 
+// Once its one question is answered, only the list can hold up an interview.
+pub fn Form.shortest() -> Form {
+  var form = Form {}
+  form.ask("household", "rooms", :up_to(3))
+  form
+}
+
 // This uses every operator and every way of combining them.
 pub fn Form.sample() -> Form {
   var form = Form {}

@@ -109,6 +109,11 @@ fn list_rows(home: Home) -> List<Text> {
     if not others.is_empty() {
       found.push("{who} (namesake) may be listed twice same name as {others.join(", ")}")
     }
+
+    lost = home.lost_namesakes(id).map(other => label(home, :person(other)))
+    if not lost.is_empty() {
+      found.push("{who} (namesake) may still live here same name as {lost.join(", ")}")
+    }
   }
 
   if home.people().all(id => home.listed(:person(id)) != :yes) {
