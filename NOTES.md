@@ -7,6 +7,10 @@
   So rule 7 is kept. A supervisor's gap gives way only to a supervisor's ordinary answer. Against
   interviewers' answers it's still a side of a dispute, whether or not they had seen it, and whether or
   not they agree with each other. To change that, rule 7 needs an exception for gaps.
+- If people are renamed after a removal, who was "somebody else of that name" on the remover's tablet?
+  Both readings count, so that renaming can't hide a loss: anybody listed there who shared the name with
+  the removed member then, and anybody listed there who has it now. The price is a needless return visit
+  if two of three Anas are removed and the third is then renamed. Removing either again settles that.
 
 ## What must always hold
 1. An answer on a skipped branch never enters the totals, and never decides what else is asked.
@@ -26,6 +30,8 @@
     answer nor a supervisor's undisputed gap.
 12. A gap that has given way never steers the path or enters the totals.
 13. Ordinary answers that differ are always a dispute, whatever gaps stand beside them.
+14. An interview is never called complete while namesakes are all removed, and each remover had kept one
+    of them.
 
 ## Other rules
 - A dispute over an answer that controls nothing doesn't hold up an interview, unless its question is
@@ -62,8 +68,8 @@
   and `unknown` are ordinary words.
 - A disputed name needs a return visit. It makes the interview incomplete only if one of its sides
   makes namesakes to check.
-- A member with namesakes to check has one `(namesake)` row, just after where their `(name)` row would
-  go. It gives them all, in the list's order.
+- A member with namesakes to check, or with lost ones, has one `(namesake)` row, just after where their
+  `(name)` row would go. It gives them all, in the list's order.
 - Members are listed by the name of the tablet that added them, and then in the order it did.
 - An answer can be replaced but not erased, and a household can't be removed.
 - Spaces at either end of quoted text are dropped, and it doesn't matter whether an accented letter

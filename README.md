@@ -59,8 +59,13 @@ took 30.
   disputed. They may be one person, so each is listed for a return visit until removing or renaming
   leaves no such pair. Meanwhile their answers count as usual, and they're never combined. Namesakes
   added on one tablet are different people. One person under two spellings isn't noticed.
-- An interview is *complete* if it has a member, nobody's place on the list is disputed, there are no
-  namesakes to check, no question is undecided, and each that applies has an answer or a gap,
+- Two or more members are *lost namesakes* if they share a name, all of that name are removed, and every
+  removal that stands for them was made on a tablet that still listed somebody else of that name. It
+  doesn't matter who added them, and disputed names and places count as above. Each gets a return visit,
+  as somebody who `may still live here`, and their answers stay shelved. Restoring one settles it, and
+  so does removing one again on a tablet that lists none of them.
+- An interview is *complete* if it has a member, nobody's place on the list is disputed, no namesakes
+  are lost or to be checked, no question is undecided, and each that applies has an answer or a gap,
   which is undisputed if any condition tests it. A required one that applies needs a usable answer, or
   a gap that counts and that a supervisor gave. A blocked question never holds up an interview.
 
@@ -201,6 +206,6 @@ Checked as it runs:
 The simulated disk writes an entry whole or not at all. Messages aren't corrupted or forged.
 
 ## The code
-The rules that a tablet follows are in src/register, household, path, namesakes, interview, totals and
-tablet, and use no files, clock or network. src/device, network and fleet simulate what's around them,
-and src/script and fieldwork drive that. src/rules is only for the proofs, and never runs.
+The rules that a tablet follows are in src/register, household, path, namesakes, lost, interview, totals
+and tablet, and use no files, clock or network. src/device, network and fleet simulate what's around
+them, and src/script and fieldwork drive that. src/rules is only for the proofs, and never runs.

@@ -30,8 +30,20 @@ pub spec fn says(stamp: Stamp, made: Change, change: Change) -> Bool {
       and change == :presence(person, :listed))
 }
 
-// Somebody who is on the list, or once was.
-pub data Member { id: PersonId, name: Reading<Text>, presence: Reading<Presence> }
+// Who else was on the list when somebody was removed. `names` has those of the removed person's
+// names that one of them shared.
+pub data Kept { names: List<Text>, people: List<AddedBy> }
+
+// Several people's ids. These take far less memory than a whole id for each.
+pub data AddedBy { tablet: Text, numbers: List<Size> }
+
+// Somebody who is on the list, or once was. `removals` has what each removal that stands had kept.
+pub data Member {
+  id: PersonId,
+  name: Reading<Text>,
+  presence: Reading<Presence>,
+  removals: List<Frozen<Kept>?> = [],
+}
 
 pub spec fn Member.goes_by(self, name: Text) -> Bool {
   @name == :agreed(name)
@@ -223,6 +235,18 @@ pub fn Household.replaced_by(self, change: Change, role: Role) -> List<EntryId> 
   }
 }
 
+// Returns whom this change keeps on this copy's list, if it's a removal.
+pub fn Household.kept_by(self, change: Change) -> Frozen<Kept>? {
+  :presence(person, :removed) = change else return none
+  others = @members().filter(member => member.id != person and member.presence != :agreed(:removed))
+  own = @names[person].standing.map(version => version.value)
+  people = others.map(other => other.id.added_by).group_by(id => id.tablet)
+  Frozen.of(Kept {
+    names: own.filter(name => others.any(other => other.names().has(name))),
+    people: people.map((tablet, ids) => AddedBy { tablet, numbers: ids.map(id => id.number) }),
+  })
+}
+
 // A gap that gives way is left out of the reading, but it still stands until it's replaced.
 pub fn Household.answer(self, place: Place) -> Reading<Value> {
   claim is_reading_of(result, rules.judged_answers(self, place))
@@ -289,7 +313,14 @@ pub fn Household.members(self) -> List<Member> {
   }
 
   var members = @names.map((id, name) => {
-    Member { id, name: name.reading(), presence: @presences.get(id)?.reading() else :blank }
+    presence = @presences.get(id) else return Member { id, name: name.reading(), presence: :blank }
+    removals = presence.standing.filter(version => version.value == :removed)
+    Member {
+      id,
+      name: name.reading(),
+      presence: presence.reading(),
+      removals: removals.map(version => version.stamp.kept),
+    }
   })
 
   members.sort_by(member => member.id.added_by)

@@ -22,7 +22,8 @@ test "a removed person keeps their answers" {
   home.merge(stamp("ivy", 1), :name(ana, "Ana"))
   home.merge(stamp("ivy", 2), :answer(age_of(ana), :number(17)))
   home.merge(Stamp { ..stamp("ivy", 3), replaces: [ana.added_by] }, :presence(ana, :removed))
-  expect home.members() == [Member { id: ana, name: :agreed("Ana"), presence: :agreed(:removed) }]
+  expect home.members()
+    == [Member { id: ana, name: :agreed("Ana"), presence: :agreed(:removed), removals: [none] }]
   expect home.answer(age_of(ana)) == :agreed(:number(17))
 }
 

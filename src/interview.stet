@@ -1,6 +1,7 @@
 // Works out which questions apply to a household, from its answers alone. Nothing here is stored or
 // sent: each tablet works it out again from what it has merged.
 import ./household { Household, Member, PersonId, Place }
+import ./lost
 import ./namesakes
 import ./path { Fact, Source, Truth, Walk }
 import ./questionnaire { Comparison, Gap, Questionnaire, Value, depends_on }
@@ -207,6 +208,10 @@ fn Interview.has_namesakes_to_check(self) -> Bool {
   namesakes.to_check(@members).any(others => not others.is_empty())
 }
 
+fn Interview.has_lost_namesakes(self) -> Bool {
+  lost.namesakes(@members).any(others => not others.is_empty())
+}
+
 pub fn Interview.is_complete(self) -> Bool {
   // A dispute over the path holds the interview up, unless it's on a skipped or blocked branch.
   claim if result {
@@ -223,11 +228,12 @@ pub fn Interview.is_complete(self) -> Bool {
     every slot in @slots { slot.applies is :no | :blocked or slot.reading is not :blank }
   }
 
-  claim if result { not @has_namesakes_to_check() }
+  claim if result { not @has_namesakes_to_check() and not @has_lost_namesakes() }
 
   // Nothing on a skipped or blocked branch does, and nor does a gap that needs no supervisor.
   claim if @has_members()
       and not @has_namesakes_to_check()
+      and not @has_lost_namesakes()
       and (every member in @members { member.presence is not :disputed(_) })
       and (every slot in @slots {
         slot.applies is :no | :blocked
@@ -241,6 +247,7 @@ pub fn Interview.is_complete(self) -> Bool {
     and @members.all(member => is_listed(member) != :undecided)
     and @slots.all(slot => is_settled(slot))
     and not @has_namesakes_to_check()
+    and not @has_lost_namesakes()
 }
 
 // From the stored answers to the verdict, with nothing taken on trust from the slots.

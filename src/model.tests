@@ -134,9 +134,8 @@ fn Home.is_lost(self, name: Text) -> Bool {
       if entry.change != :presence(id, :removed) { return true }
       before = @before_removal[entry.stamp.id]
       before.people().any(other => {
-        other != id
-          and before.listed(:person(other)) != :no
-          and (before.names(other).has(name) or bearers.has(other))
+        shared_it = before.names(id).has(name) and before.names(other).has(name)
+        other != id and before.listed(:person(other)) != :no and (shared_it or bearers.has(other))
       })
     })
   })

@@ -3,6 +3,7 @@
 import unicode
 import ./household { Household, Member, Subject }
 import ./interview { Interview, Slot }
+import ./lost
 import ./namesakes
 import ./path { Truth }
 import ./questionnaire { Gap, Questionnaire }
@@ -56,10 +57,13 @@ fn of_interview(form: Questionnaire, address: Str, visit: Interview) -> Text {
   headings = headings_of(visit.members)
   var sections = Sections {}, names = List<Text>()
   to_check = namesakes.to_check(visit.members)
+  lost_with = lost.namesakes(visit.members)
+  labels = visit.members.map(member => headings[:person(member.id)].label)
   for line, member in visit.members {
     heading = headings[:person(member.id)]
-    others = to_check[line].map(other => headings[:person(visit.members[other].id)].label)
-    sections.add_member(heading.label, member, others)
+    sections.add_member(heading.label, member)
+    sections.add_namesakes(labels, line, "may be listed twice", to_check[line])
+    sections.add_namesakes(labels, line, "may still live here", lost_with[line])
     names.push(match heading.is_listed {
       :yes => heading.label
       :no => "{heading.label} (removed)"
@@ -117,7 +121,7 @@ fn headings_of(members: [Member]) -> Map<Subject, Heading> {
   headings
 }
 
-fn Sections.add_member(edit self, label: Str, member: Member, namesake_labels: [Text]) {
+fn Sections.add_member(edit self, label: Str, member: Member) {
   if member.presence is :disputed(_) {
     sides = describe(member.presence, presence => presence.name)
     @return_visit.push([label, "(on the list)", "disputed, controls the path", sides])
@@ -131,11 +135,12 @@ fn Sections.add_member(edit self, label: Str, member: Member, namesake_labels: [
       describe(member.name, name => printed_name(name)),
     ])
   }
+}
 
-  if not namesake_labels.is_empty() {
-    others = namesake_labels.join(", ")
-    @return_visit.push([label, "(namesake)", "may be listed twice", "same name as {others}"])
-  }
+fn Sections.add_namesakes(edit self, labels: [Text], line: Size, why: Str, others: [Size]) {
+  if others.is_empty() { return }
+  names = others.map(other => labels[other]).join(", ")
+  @return_visit.push([labels[line], "(namesake)", why, "same name as {names}"])
 }
 
 fn Sections.add_slot(edit self, form: Questionnaire, heading: Heading, slot: Slot) {

@@ -188,7 +188,13 @@ pub fn Tablet.enter(edit self, form: Questionnaire, address: Str, action: Action
     }
   }
 
-  stamp = Stamp { id, role: @role, replaces: home.replaced_by(change, @role) }
+  stamp = Stamp {
+    id,
+    role: @role,
+    replaces: home.replaced_by(change, @role),
+    kept: home.kept_by(change),
+  }
+
   prove every seen: Stamp {
     every other: Change {
       home.stands(seen, other) == @stands(Entry { stamp: seen, address, change: other })
