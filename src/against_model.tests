@@ -63,7 +63,8 @@ fn any_action(edit rng: Rng, form: Form, home: Household) -> Action {
   })
 }
 
-// Says whether this copy now says something other than the action did, with no dispute.
+// Says whether this copy now says something other than the action did, or has dropped the person
+// whom it answered for, with no dispute.
 fn is_overruled(home: Household, action: Action, id: EntryId) -> Bool {
   match action {
     :add_member(name) => {
@@ -79,7 +80,11 @@ fn contradicts(home: Household, change: Change) -> Bool {
   match change {
     :name(person, name) => members[person].name is :agreed(now) and now != name
     :presence(person, presence) => members[person].presence is :agreed(now) and now != presence
-    :answer(place, value) => home.answer(place) is :agreed(now) and now != value
+    :answer(place, value) => {
+      is_struck_off =
+        place.subject is :person(person) and contradicts(home, :presence(person, :listed))
+      is_struck_off or (home.answer(place) is :agreed(now) and now != value)
+    }
   }
 }
 

@@ -31,9 +31,13 @@ fn overrules(later: Entry, earlier: Entry, devices: [Device]) -> Bool {
   seen_before(later, devices).any(entry => entry.stamp.id == earlier.stamp.id)
 }
 
-// Whoever adds a person says two things: what they're called, and that they're on the list.
+// Whoever adds a person also says that they're on the list, and so does a supervisor who answers
+// for them.
 fn one_for_each_fact(entry: Entry) -> List<Entry> {
   if entry.change is :name(id, _) and id.added_by == entry.stamp.id {
+    [entry, Entry { ..entry, change: :presence(id, :listed) }]
+  } else if entry.change is :answer(Place { subject: :person(id), .. }, _)
+      and entry.stamp.role == :supervisor {
     [entry, Entry { ..entry, change: :presence(id, :listed) }]
   } else {
     [entry]
