@@ -32,6 +32,7 @@
 13. Ordinary answers that differ are always a dispute, whatever gaps stand beside them.
 14. An interview is never called complete while namesakes are all removed, and each remover had kept one
     of them.
+15. Interviewers alone can dispute a member whom a supervisor answered for, but never remove them.
 
 ## Other rules
 - A dispute over an answer that controls nothing doesn't hold up an interview, unless its question is

@@ -37,7 +37,8 @@ took 30.
 ## The rules
 - A new answer replaces those that its author had seen, but an interviewer's never replaces a
   supervisor's. If the answers that are left differ, they're *disputed*. A member's name, and whether
-  they're on the list, merge in the same way. Whoever adds a member gives both.
+  they're on the list, merge in the same way. Whoever adds a member gives both. A supervisor's answer
+  or gap for a member also says that they're on the list, just as restoring them would.
 - Any question may be answered with a *gap*, `(refused)` or `(unknown)`. A gap replaces, is replaced
   and is shelved like any answer. The two differ, so together they're a dispute.
 - But if an ordinary answer is left too, a gap *gives way*: the question is judged and printed as if

@@ -287,13 +287,23 @@ fn jumbled_survey(edit rng: Rng, form: Form) -> List<Entry> {
   jumble.entries
 }
 
+// A jumble's additions count only as names, since any word on that person's place replaces the
+// rest.
+fn standing_in(jumble: [Entry]) -> List<Entry> {
+  jumble.flat_map(entry => if entry.change is :name(_, _) {
+    [entry]
+  } else {
+    model.one_for_each_fact(entry)
+  })
+}
+
 test "any mix of answers matches the model, on made-up questionnaires" (seed: Int) {
   set_time_limit(120s)
   var rng = random.new(seed)
   for _ in 0..10 {
     form = Form.made_up(edit rng)
     entries = jumbled_survey(edit rng, form)
-    check(form, Tablet.new("ivy", :interviewer, entries), entries)
+    check(form, Tablet.new("ivy", :interviewer, entries), standing_in(entries))
   }
 }
 
@@ -302,7 +312,7 @@ test "jumbles reach every mix of a branch and an answer, and every remark in a r
   var rng = random.new(1), mixes = Set<(Truth, Int)>(), printed = ""
   for _ in 0..30 {
     form = Form.made_up(edit rng)
-    homes = model.homes(form, jumbled_survey(edit rng, form))
+    homes = model.homes(form, standing_in(jumbled_survey(edit rng, form)))
     for home in homes {
       for place, applies in home.applies { mixes.add((applies, min(home.values(place).size, 2))) }
     }

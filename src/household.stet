@@ -23,11 +23,21 @@ pub type Change =
 
 // Says whether whoever made the change `made` has thereby said `change`. To add a person is to name
 // them and also to say that they're on the list, so a removal has to overrule that like any other.
+// A supervisor who answers for a person says so too.
 pub spec fn says(stamp: Stamp, made: Change, change: Change) -> Bool {
   change == made
     or (made is :name(person, _)
       and person.added_by == stamp.id
       and change == :presence(person, :listed))
+    or (made is :answer(place, _)
+      and place.subject is :person(answered_for)
+      and stamp.role == :supervisor
+      and change == :presence(answered_for, :listed))
+}
+
+// Returns the person whom an answer puts on the list, if somebody in this role gives it.
+fn vouched_for(place: Place, role: Role) -> PersonId? {
+  if role == :supervisor and place.subject is :person(person) { person } else { none }
 }
 
 // Who else was on the list when somebody was removed. `names` has those of the removed person's
@@ -163,8 +173,8 @@ pub fn Household.merge(edit self, stamp: Stamp, change: Change) {
     }
   }
 
-  // Only adding a person, or a change to their own presence, puts them on the list or takes them
-  // off.
+  // Only adding a person, a supervisor's answer for them or a change to their own presence puts
+  // them on the list or takes them off.
   claim every person: PersonId {
     says(stamp, change, :presence(person, :listed))
       or change == :presence(person, :removed)
@@ -195,6 +205,7 @@ pub fn Household.merge(edit self, stamp: Stamp, change: Change) {
     :presence(person, presence) => @merge_presence(stamp, person, presence)
     :answer(place, value) => {
       @answers.get_or_insert(place, Register.new()).merge(Version { stamp, value })
+      if vouched_for(place, stamp.role) is some(person) { @merge_presence(stamp, person, :listed) }
     }
   }
 }
@@ -231,7 +242,11 @@ pub fn Household.replaced_by(self, change: Change, role: Role) -> List<EntryId> 
   match change {
     :name(person, _) => @names.get(person)?.replaced_by(role) else []
     :presence(person, _) => @presences.get(person)?.replaced_by(role) else []
-    :answer(place, _) => @answers.get(place)?.replaced_by(role) else []
+    :answer(place, _) => {
+      answers = @answers.get(place)?.replaced_by(role) else []
+      person = vouched_for(place, role) else return answers
+      answers + (@presences.get(person)?.replaced_by(role) else [])
+    }
   }
 }
 

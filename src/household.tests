@@ -27,11 +27,13 @@ test "a removed person keeps their answers" {
   expect home.answer(age_of(ana)) == :agreed(:number(17))
 }
 
-test "a change replaces only entries about the same fact" {
+test "a change replaces only entries about the facts that it speaks of" {
   var home = Household.new()
   home.merge(stamp("ivy", 1), :name(ana, "Ana"))
   home.merge(stamp("ivy", 2), :answer(age_of(ana), :number(17)))
-  expect home.replaced_by(:answer(age_of(ana), :number(14)), :supervisor) == [stamp("ivy", 2).id]
+  correction = Change.answer(age_of(ana), :number(14))
+  expect home.replaced_by(correction, :interviewer) == [stamp("ivy", 2).id]
+  expect home.replaced_by(correction, :supervisor) == [stamp("ivy", 2).id, ana.added_by]
   expect home.replaced_by(:answer(age_of(ben), :number(14)), :supervisor) == []
   expect home.replaced_by(:name(ana, "Anna"), :supervisor) == [stamp("ivy", 1).id]
   expect home.replaced_by(:presence(ana, :removed), :supervisor) == [stamp("ivy", 1).id]

@@ -33,7 +33,7 @@ fn overrules(later: Entry, earlier: Entry, devices: [Device]) -> Bool {
 
 // Whoever adds a person also says that they're on the list, and so does a supervisor who answers
 // for them.
-fn one_for_each_fact(entry: Entry) -> List<Entry> {
+pub fn one_for_each_fact(entry: Entry) -> List<Entry> {
   if entry.change is :name(id, _) and id.added_by == entry.stamp.id {
     [entry, Entry { ..entry, change: :presence(id, :listed) }]
   } else if entry.change is :answer(Place { subject: :person(id), .. }, _)

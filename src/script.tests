@@ -68,6 +68,15 @@ test "an interviewer who removes somebody whom a supervisor added opens a disput
   expect has_row(played("{removed}sam removes Ben\nsam reports"), "Members: Ana, Ben (removed)")
 }
 
+test "a supervisor's answer can't bring back a removed member, and disputes a removal it hadn't seen" {
+  answer = "sam answers age = {each("30", "(refused)")} for Ana\n"
+  expect played("ivy removes Ana\nsync\n{answer}") == "that question is skipped on this tablet"
+  expect has_row(
+    played("supervisor sue\nsync\nsue removes Ana\n{answer}sync\nsam reports"),
+    "Ana (on the list) disputed, controls the path listed (sam) or removed (sue)",
+  )
+}
+
 test "an interviewer settles a dispute between interviewers, or by agreeing with a supervisor" {
   other = each("ian", "sam")
   disputed = "ivy answers age = 30 for Ana\n{other} answers age = 31 for Ana\nsync\n"
