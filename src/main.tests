@@ -1433,3 +1433,114 @@ test "a supervisor's answer or gap says that its person is on the list, and take
     }
   })
 }
+
+test "an interviewer's gap leaves a dispute with a supervisor as it was" with scenarios {
+  with_tool(() => {
+    write_file(
+      "form",
+      """
+        person age "How old?" number 0..99
+        person works "Any work?" choice yes, no if age >= 15
+        """,
+    )
+    write_file(
+      "script",
+      """
+        interviewer ivy
+        interviewer kim
+        supervisor sam
+        household H
+        ivy adds Ana
+        sync
+        sam answers age = 14 for Ana
+        sync
+        ivy answers age = 17 for Ana
+        sync
+        kim answers age = (unknown) for Ana
+        sync
+        ivy answers age = (refused) for Ana
+        sync
+        sam reports
+        kim answers age = 14 for Ana
+        sync
+        sam reports
+        """,
+    )
+    expect run_command("play form script") == CommandResult {
+      stdout: """
+        == sam's copy ==
+        Household H: incomplete
+          Members: Ana
+          Usable answers: none
+          Shelved answers: none
+          Return visit:
+            Ana  age  disputed, controls the path  17 (ivy) or 14 (sam)
+          May also be needed:
+            Ana  works  if age >= 15
+
+        Totals of usable answers: 1 interview, 0 complete
+          age    0 answers  sum 0
+          works  0 answers  yes 0, no 0
+
+        == sam's copy ==
+        Household H: complete
+          Members: Ana
+          Usable answers:
+            Ana  age  14
+          Shelved answers: none
+          Return visit: none
+
+        Totals of usable answers: 1 interview, 1 complete
+          age    1 answer   sum 14
+          works  0 answers  yes 0, no 0
+
+        """,
+    }
+  })
+}
+
+test "a gap still replaces an answer if its tablet hadn't heard from the supervisor"
+    with scenarios {
+  with_tool(() => {
+    write_file(
+      "form",
+      """
+        person age "How old?" number 0..99
+        person works "Any work?" choice yes, no if age >= 15
+        """,
+    )
+    write_file(
+      "script",
+      """
+        interviewer ivy
+        interviewer kim
+        supervisor sam
+        household H
+        ivy adds Ana
+        sync
+        sam answers age = 14 for Ana
+        ivy answers age = 17 for Ana
+        sync ivy kim
+        kim answers age = (unknown) for Ana
+        sync
+        sam reports
+        """,
+    )
+    expect run_command("play form script") == CommandResult {
+      stdout: """
+        == sam's copy ==
+        Household H: complete
+          Members: Ana
+          Usable answers:
+            Ana  age  14
+          Shelved answers: none
+          Return visit: none
+
+        Totals of usable answers: 1 interview, 1 complete
+          age    1 answer   sum 14
+          works  0 answers  yes 0, no 0
+
+        """,
+    }
+  })
+}
