@@ -9,7 +9,7 @@ import ./model_form { Form, pick }
 import ./model_report
 import ./network { Faults }
 import ./path { Truth }
-import ./questionnaire { Questionnaire }
+import ./questionnaire { Questionnaire, Value }
 import ./questionnaire_file
 import ./register { EntryId, Role, Stamp }
 import ./report
@@ -135,6 +135,31 @@ test "interviewers can dispute what a supervisor last did, but never overrule it
       tablets.sync(tablets.everyone())
       expect not is_overruled(tablets.devices[2].home(), action, id)
     }
+  }
+}
+
+// The `expect` here needs no model, so it can't share a model's mistakes.
+test "whoever has answered what, an interviewer's gap never ends a dispute with a supervisor's answer" (
+  seed: Int,
+) {
+  var rng = random.new(seed), tablets = team(seed)
+  rooms = Place { subject: :household, question: 0 }
+  values: List<Value> = [:number(1), :number(2), :number(3), :gap(:refused), :gap(:unknown)]
+  for _ in 0..20 {
+    (at, other) = (Size(rng.below(4)), Size(rng.below(4)))
+    if other != at { tablets.sync([at, other]) }
+    (before, value) = (tablets.devices[at].home().answer(rooms), pick(edit rng, values))
+    tablets.devices[at].record(:change(:answer(rooms, value)))
+    actor = tablets.devices[at]
+    if actor.role == :interviewer
+        and value is :gap(_)
+        and before is :disputed(sides)
+        and sides.any(side => side.stamp.role == :supervisor and side.value is not :gap(_)) {
+      expect actor.home().answer(rooms) == before
+    }
+
+    standing = model.standing(actor.running().log, tablets.devices)
+    check(Form.shortest(), actor.running(), standing, tablets.devices)
   }
 }
 

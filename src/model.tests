@@ -28,8 +28,20 @@ fn seen_before(made: Entry, devices: [Device]) -> [Entry] {
 fn overrules(later: Entry, earlier: Entry, devices: [Device]) -> Bool {
   if not is_same_fact(later, earlier) { return false }
   if later.stamp.role == :interviewer and earlier.stamp.role == :supervisor { return false }
-  seen_before(later, devices).any(entry => entry.stamp.id == earlier.stamp.id)
+  seen = seen_before(later, devices)
+  if not seen.any(entry => entry.stamp.id == earlier.stamp.id) { return false }
+  if later.stamp.role == :supervisor or later.change is not :answer(_, :gap(_)) { return true }
+
+  // An interviewer's gap spares ordinary answers, if a supervisor's stood on their tablet.
+  not is_ordinary(earlier) or not seen.any(entry => {
+    entry.stamp.role == :supervisor
+      and is_ordinary(entry)
+      and is_same_fact(entry, later)
+      and not seen.any(other => overrules(other, entry, devices))
+  })
 }
+
+fn is_ordinary(entry: Entry) -> Bool { entry.change is :answer(_, :number(_) | :text(_)) }
 
 // Whoever adds a person also says that they're on the list, and so does a supervisor who answers
 // for them.
