@@ -1,12 +1,6 @@
 # Notes
 
 ## Open questions about the spec
-- Should a supervisor's gap give way to an interviewer's ordinary answer? The ticket "A gap gives way to
-  a real answer" makes no exception for it, but rule 7 forbids it: sam corrects a wrong 700 to
-  `(unknown)`, ivy enters 700 again, and the 700 would be totalled with no sign of sam's correction.
-  So rule 7 is kept. A supervisor's gap gives way only to a supervisor's ordinary answer. Against
-  interviewers' answers it's still a side of a dispute, whether or not they had seen it, and whether or
-  not they agree with each other. To change that, rule 7 needs an exception for gaps.
 - If people are renamed after a removal, who was "somebody else of that name" on the remover's tablet?
   Both readings count, so that renaming can't hide a loss: anybody listed there who shared the name with
   the removed member then, and anybody listed there who has it now. The price is a needless return visit
@@ -33,6 +27,8 @@
 14. An interview is never called complete while namesakes are all removed, and each remover had kept one
     of them.
 15. Interviewers alone can dispute a member whom a supervisor answered for, but never remove them.
+16. An interviewer's gap never ends a dispute, on their own tablet, with a supervisor's ordinary answer
+    on one side.
 
 ## Other rules
 - A dispute over an answer that controls nothing doesn't hold up an interview, unless its question is
@@ -44,6 +40,10 @@
 - A supervisor outranks only what they had seen. Different answers given without sight of each other
   are a dispute, whoever gave them, unless one is a gap that gives way. An interviewer who contradicts
   a supervisor opens a dispute, which lasts until any interviewer agrees or a supervisor answers again.
+  A gap given on a tablet that hadn't heard the supervisor's answer can also end it, by replacing the
+  interviewer's side.
+- A supervisor's gap is a side of a dispute with interviewers' ordinary answers whether or not they had
+  seen it, and whether or not they agree with each other.
 - An interviewer's gap gives way to a supervisor's ordinary answer even if they had seen it. So only a
   supervisor can correct a supervisor's number to a gap, and the interviewer's attempt doesn't show.
 - A new answer replaces a gap that has given way if its author's tablet had it, though no report

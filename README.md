@@ -45,6 +45,8 @@ took 30.
   that gap weren't there. It's only set aside, and is judged afresh whenever the answers left change.
   A supervisor's gap gives way only to a supervisor's answer, so an interviewer can dispute it but not
   undo it.
+- While a supervisor's ordinary answer stands on an interviewer's tablet, their gap for that question
+  replaces no ordinary answer, not even their own. It's accepted, and gives way.
 - A question applies, is skipped, is *undecided* because its condition turns on an answer that's
   missing or disputed, or is *blocked* because it turns on the value that a gap withholds. A removed
   member's questions are all skipped.

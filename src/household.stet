@@ -242,12 +242,29 @@ pub fn Household.replaced_by(self, change: Change, role: Role) -> List<EntryId> 
   match change {
     :name(person, _) => @names.get(person)?.replaced_by(role) else []
     :presence(person, _) => @presences.get(person)?.replaced_by(role) else []
-    :answer(place, _) => {
-      answers = @answers.get(place)?.replaced_by(role) else []
+    :answer(place, value) => {
+      answers = @answers_replaced_by(place, value, role)
       person = vouched_for(place, role) else return answers
       answers + (@presences.get(person)?.replaced_by(role) else [])
     }
   }
+}
+
+// Beside a supervisor's ordinary answer, an interviewer's gap only gives way. If it replaced the
+// other ordinary answers too, it would end a dispute with nobody agreeing.
+fn Household.answers_replaced_by(self, place: Place, value: Value, role: Role) -> List<EntryId> {
+  fact = @answers.get(place) else return []
+  if role == :interviewer and value is :gap(_) and has_supervisors_ordinary(fact.standing) {
+    return fact.standing
+      .filter(version => version.value is :gap(_) and version.stamp.role == :interviewer)
+      .map(version => version.stamp.id)
+  }
+
+  fact.replaced_by(role)
+}
+
+fn has_supervisors_ordinary(standing: [Version<Value>]) -> Bool {
+  standing.any(version => version.value is not :gap(_) and version.stamp.role == :supervisor)
 }
 
 // Returns whom this change keeps on this copy's list, if it's a removal.
@@ -274,8 +291,7 @@ pub fn Household.answer(self, place: Place) -> Reading<Value> {
 // A supervisor's gap gives way only to a supervisor's answer, or an interviewer could undo it.
 fn without_gaps_that_give_way(standing: [Version<Value>]) -> List<Version<Value>> {
   has_ordinary = standing.any(version => version.value is not :gap(_))
-  has_supervisors =
-    standing.any(version => version.value is not :gap(_) and version.stamp.role == :supervisor)
+  has_supervisors = has_supervisors_ordinary(standing)
   standing.filter(
     version => version.value is not :gap(_) or match version.stamp.role {
       :interviewer => not has_ordinary

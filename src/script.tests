@@ -346,6 +346,12 @@ test rent_rows {
   "ivy: 5; sync; joe: (unknown)"                 => "(unknown); required Rent?"
   "ivy: (refused); joe: 5; sync; sam: (unknown)" => "(unknown)"
 
+  // But beside a supervisor's ordinary answer, an interviewer's gap replaces only gaps.
+  "sam: 5; ivy: 6; sync; ivy: (unknown)"         => "disputed 6 (ivy) or 5 (sam)"
+  "sam: 5; ivy: (refused); sync ivy sam; ivy: (unknown); sam: (unknown)" => "(unknown)"
+  "sam: (refused); ivy: 6; sync; ivy: (refused)" => "(refused)"
+  "sam: 5; ivy: 6; sync; sue: (unknown)"         => "(unknown)"
+
   // It's judged afresh when the answer is replaced by somebody who hadn't seen the gap.
   "ivy: (refused); joe: 5; sync joe sam; sync joe ivy; sam: (refused)" => "(refused)"
   "ivy: (refused); joe: 5; sync joe sam; sync joe ivy; sam: (unknown)" => "disputed (refused) (ivy) or (unknown) (sam)"
