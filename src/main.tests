@@ -1544,3 +1544,30 @@ test "a gap still replaces an answer if its tablet hadn't heard from the supervi
     }
   })
 }
+
+test "an unquoted address can't have a comment, which may be the rest of the address"
+    with scenarios {
+  with_tool(() => {
+    write_file(
+      "form",
+      """
+        household rent "Monthly rent?" number 0..5000
+        """,
+    )
+    write_file(
+      "script",
+      """
+        interviewer ivy
+        household Flat # 4
+        ivy answers rent = 400
+        household Flat # 5
+        ivy answers rent = 500
+        ivy reports
+        """,
+    )
+    expect run_command("play form script") == CommandResult {
+      exit_code: 1,
+      stderr: "survey: script:2: put the address in quotes, since a comment follows it\n",
+    }
+  })
+}
