@@ -230,6 +230,31 @@ test "a # in an address or an answer isn't taken for a comment" {
   expect has_row(played("ivy adds \"Ben #2\" # The son.\nivy reports"), "Members: Ana, Ben #2")
 }
 
+table AddressPart | written: Str {
+  digit           | "4"
+  space           | " "
+  hash            | "#"
+  spaced_hash     | " # "
+  word            | " Lane"
+}
+
+type AddressParts = List<AddressPart> where it.size <= 4
+
+test "an address is read in full or refused, and in quotes it's always read" (parts: AddressParts) {
+  address = "Flat{parts.map(part => part.written).join("")}"
+  heading = "Household {address.trim()}: incomplete\n"
+  visit = "\nivy adds Ben  # A comment.\nivy reports"
+  expect played("household \"{address}\"{each("", " # Upstairs.")}{visit}").contains(heading)
+
+  (output, problem) = outcome("household {address}{visit}")
+  if problem is some(message) {
+    expect address.trim().has(' ') or address.has('#')
+    expect message.contains("quotes") == address.has('#')
+  } else {
+    expect output.contains(heading)
+  }
+}
+
 // Each pair prints alike. The first has its accent as one character, and as two.
 test "text that differs only in how it was typed is the same address, name or answer" {
   (one, other) = each(("Jos\u{e9}", "Jose\u{301}"), ("Bo", `" Bo "`), ("Bo", "\"Bo\u{a0}\""))
