@@ -110,7 +110,9 @@ under `not`. For `0..99`, that refuses `= 150`, `> 99` and `< 0`, and accepts `>
 Each comparison is judged alone, so `age < 5 and age > 15` is accepted, though it never holds.
 
 Here and in a script, a comment begins with a `#` that starts its line or has a space on each side.
-Any other `#` has to be in quotes, as in `"Flat #4"`.
+Any other `#` has to be in quotes, as in `"Flat #4"`. A script's `household` line is refused if a comment
+follows an unquoted address, so write `household "Flat # 4"`. Elsewhere an unquoted ` # ` still starts a
+comment, so `ivy adds Ben # 2` adds Ben.
 
 ## A script
 | Line | What happens |

@@ -9,10 +9,13 @@ data Section { line_number: Int, condition: Condition }
 
 pub fn parse(text: Str) -> Questionnaire {
   var form = Questionnaire.new(), sections = List<Section>()
-  syntax.each_statement(text, (line_number, edit input) => {
+  syntax.each_statement(text, (line, edit input) => {
     if eat_keyword(edit input, "section") {
       if not eat_keyword(edit input, "if") { fail input.error("expected `if`") }
-      sections.push(Section { line_number, condition: read_condition(edit input, form) })
+      sections.push(Section {
+        line_number: line.number,
+        condition: read_condition(edit input, form),
+      })
     } else if eat_keyword(edit input, "end") {
       if sections.pop() is none { fail input.error("there's no section to end") }
     } else {

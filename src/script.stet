@@ -6,7 +6,7 @@ import ./household { Change, PersonId, Place, Subject }
 import ./questionnaire { Questionnaire, Value }
 import ./register { Role }
 import ./report
-import ./syntax { eat_keyword, read_gap, read_number, read_text, read_word, write_text }
+import ./syntax { Line, eat_keyword, read_gap, read_number, read_text, read_word, write_text }
 import ./tablet { Action, Refusal, Tablet }
 
 type Verb = adds | removes | restores | renames | answers | crashes | restarts | reports
@@ -17,8 +17,8 @@ type Stage { form: read Questionnaire, fleet: Fleet, address: Text? = none }
 // Adds each report to `output`, and stops at the first line that's wrong or refused.
 pub fn play(form: Questionnaire, take tablets: Fleet, text: Str, edit output: Text) {
   var stage = Stage { form, fleet: tablets }
-  syntax.each_statement(text, (_, edit input) => {
-    if stage.run_line(edit input) is some(printed) {
+  syntax.each_statement(text, (line, edit input) => {
+    if stage.run_line(edit input, line) is some(printed) {
       syntax.expect_end(edit input)  // A line that's refused prints nothing.
       if not output.is_empty() { output.add("\n") }
       output.add(printed)
@@ -27,12 +27,12 @@ pub fn play(form: Questionnaire, take tablets: Fleet, text: Str, edit output: Te
 }
 
 // Returns the report, if the line asks for one.
-fn Stage.run_line(edit self, edit input: Scanner) -> Text? {
+fn Stage.run_line(edit self, edit input: Scanner, line: Line) -> Text? {
   first = read_word(edit input, "a tablet's name")
   if Role.from_name(first) is some(role) {
     @add_tablet(edit input, role)
   } else if first == "household" {
-    @address = read_text(edit input, "the household's address")
+    @address = read_address(edit input, line)
   } else if first == "sync" {
     @sync(edit input)
   } else {
@@ -40,6 +40,17 @@ fn Stage.run_line(edit self, edit input: Scanner) -> Text? {
   }
 
   none
+}
+
+// A comment can't follow an unquoted address, or `Flat # 4` and `Flat # 5` would be one household.
+fn read_address(edit input: Scanner, line: Line) -> Text {
+  is_quoted = input.skip_to_token() == '"'
+  address = read_text(edit input, "the household's address")
+  if line.has_comment and not is_quoted {
+    fail input.error("put the address in quotes, since a comment follows it")
+  }
+
+  address
 }
 
 fn Stage.add_tablet(edit self, edit input: Scanner, role: Role) {

@@ -8,15 +8,19 @@ import ./questionnaire { Gap }
 // A mistake in a file, or a line of a script that a tablet refused.
 pub data BadLine { number: Int, message: Text }
 
+// The line that a statement is on.
+pub data Line { number: Int, has_comment: Bool }
+
 const number_bytes = ascii_set("-0123456789")
 
 // Calls `read_statement` on each line that has one. It has to read the whole line.
-pub fn each_statement(text: Str, read_statement: fn(Int, edit Scanner) fails scan.ParseError) {
+pub fn each_statement(text: Str, read_statement: fn(Line, edit Scanner) fails scan.ParseError) {
   for index, line in text.trim_prefix("\u{feff}").lines() {
-    var input = scan.new(statement_in(line.trim(), index + 1))
+    statement = statement_in(line.trim(), index + 1)
+    var input = scan.new(statement)
     if input.skip_to_token() is none { continue }
     {
-      read_statement(index + 1, edit input)
+      read_statement(Line { number: index + 1, has_comment: statement != line.trim() }, edit input)
       expect_end(edit input)
     } catch e {
       fail BadLine { number: index + 1, message: e.message }
