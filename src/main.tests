@@ -93,6 +93,13 @@ test "a simulation has gaps only if they're asked for" with scenarios {
   })
 }
 
+test "a simulation's counts of messages have commas" with scenarios {
+  with_tool(() => {
+    output = run_command("simulate form --ticks 4000 --offline 0 --loss 50 --repeats 100").stdout
+    expect output.lines()[1] == "Messages: 4,423 sent, 2,297 lost, 2,126 repeated"
+  })
+}
+
 test "a simulation runs at the ends of its options' ranges" with scenarios {
   with_tool(() => {
     options = each(
@@ -1568,6 +1575,62 @@ test "an unquoted address can't have a comment, which may be the rest of the add
     expect run_command("play form script") == CommandResult {
       exit_code: 1,
       stderr: "survey: script:2: put the address in quotes, since a comment follows it\n",
+    }
+  })
+}
+
+test "a sum has commas, a member named none is quoted, and a quoted address keeps its #"
+    with scenarios {
+  with_tool(() => {
+    write_file(
+      "form",
+      """
+        household rent "Monthly rent?" number 0..5000
+        household savings "Savings, less debts?" number -9000..9000
+        person age "How old?" number 0..99
+        """,
+    )
+    write_file(
+      "script",
+      """
+        interviewer ivy
+        household "Flat # 4"  # At the top.
+        ivy adds none  # As written on the form.
+        ivy answers rent = 1200
+        ivy answers savings = -1200
+        ivy answers age = 30 for none
+        household "Flat # 5"
+        ivy answers rent = 500
+        ivy reports
+        """,
+    )
+    expect run_command("play form script") == CommandResult {
+      stdout: """
+        == ivy's copy ==
+        Household Flat # 4: complete
+          Members: "none"
+          Usable answers:
+            (household)  rent     1200
+            (household)  savings  -1200
+            "none"       age      30
+          Shelved answers: none
+          Return visit: none
+
+        Household Flat # 5: incomplete
+          Members: none
+          Usable answers:
+            (household)  rent  500
+          Shelved answers: none
+          Return visit:
+            (household)  (members)  unanswered  Who lives here?
+            (household)  savings    unanswered  Savings, less debts?
+
+        Totals of usable answers: 2 interviews, 1 complete
+          rent     2 answers  sum 1,700
+          savings  1 answer   sum -1,200
+          age      1 answer   sum 30
+
+        """,
     }
   })
 }
