@@ -306,7 +306,15 @@ fn Jumble.add_household(edit self, form: Form, address: Str) {
 }
 
 fn jumbled_survey(edit rng: Rng, form: Form) -> List<Entry> {
-  odd_names: List<Text> = ["Ana/Ben", "Ana, Ben", "(household)", "Ana@ivy.1", `"Ana"`, "Ben :)"]
+  odd_names: List<Text> = [
+    "Ana/Ben",
+    "Ana, Ben",
+    "(household)",
+    "Ana@ivy.1",
+    `"Ana"`,
+    "Ben :)",
+    "none",
+  ]
   var jumble = Jumble { rng: random.new(rng.below(1 << 40)), odd_name: pick(edit rng, odd_names) }
   for address in ["c", "a", "d", "b"] { jumble.add_household(form, address) }
   jumble.entries

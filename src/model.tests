@@ -266,20 +266,25 @@ pub fn Home.is_complete(self) -> Bool {
 pub fn totals(form: Form, all: [Home]) -> List<Text> {
   complete = all.count(home => home.is_complete())
   interviews = all.size.with_noun("interview", "interviews")
-  var lines: List<Text> = ["Totals of usable answers: {interviews}, {complete} complete"]
+  var lines: List<Text> = [
+    "Totals of usable answers: {interviews}, {complete.with_commas()} complete",
+  ]
   for question, ask in form.asks {
     values = all.flat_map(home => home.usable(question))
     (yes, no) = (values.count(one => one == :text("yes")), values.count(one => one == :text("no")))
     total = match ask.answers {
-      :up_to(_) => " sum {values.sum(value => if value is :number(n) { n } else { 0 })}"
-      :yes_or_no => " yes {yes}, no {no}"
+      :up_to(_) =>
+        " sum {values.sum(value => if value is :number(n) { n } else { 0 }).with_commas()}"
+      :yes_or_no => " yes {yes.with_commas()}, no {no.with_commas()}"
       :words => ""
     }
 
     var counts = values.size.with_noun("answer", "answers")
     omissions = all.flat_map(home => home.omissions(question))
     for word in ["refused", "unknown", "blocked"] {
-      if omissions.has(word) { counts.add(", {omissions.count(one => one == word)} {word}") }
+      if omissions.has(word) {
+        counts.add(", {omissions.count(one => one == word).with_commas()} {word}")
+      }
     }
 
     lines.push("{ask.name} {counts}{total}")

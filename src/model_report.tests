@@ -132,7 +132,7 @@ fn presence_in(change: Change, person: PersonId) -> Text? {
 }
 
 fn printed_name(name: Str) -> Text {
-  if not name.chars.any(c => c is '/' | ',' | '(' | '@' | '"') { return name }
+  if name != "none" and not name.chars.any(c => c is '/' | ',' | '(' | '@' | '"') { return name }
   ["", name.split('"').list().join(`""`), ""].join(`"`)
 }
 

@@ -105,6 +105,7 @@ test "a shelved answer that's also disputed is listed with both its sides" {
 // Reads a list of members as a person would, and returns each one's names. A name that isn't in
 // quotes ends at any mark that has a meaning in a report.
 fn names_read_from(list: Str) -> List<List<Text>> {
+  if list == "none" { return [] }
   var input = scan.new(list), members: List<List<Text>> = [[]]
   loop {
     name: Text = if input.rest.starts_with(`"`) {
@@ -136,18 +137,19 @@ table Mark | written: Str {
 type Marks = List<Mark> where it.size <= 3
 type Renamings = List<(Marks, Marks)> where 1 <= it.size <= 4
 
-fn name_with(marks: Marks) -> Text { "B" + marks.map(mark => mark.written).join("") }
+fn name_with(start: Text, marks: Marks) -> Text { start + marks.map(mark => mark.written).join("") }
 
 // This needs no model, so it can't share a model's mistakes.
 test "whatever members are called, a reader can tell who is on the list" (renamings: Renamings) {
   var ivy = Tablet.new("ivy", :interviewer), sam = Tablet.new("sam", :supervisor)
   var meant = List<List<Text>>()
+  start: Text = each("B", "none")
   for (ivys, sams) in renamings {
     person = ivy.add("Ana")
     sam.hear_from(edit ivy)
-    ivy.change(:name(person, name_with(ivys)))
-    sam.change(:name(person, name_with(sams)))
-    meant.push(Set.of([name_with(ivys), name_with(sams)]).keys())
+    ivy.change(:name(person, name_with(start, ivys)))
+    sam.change(:name(person, name_with(start, sams)))
+    meant.push(Set.of([name_with(start, ivys), name_with(start, sams)]).keys())
   }
 
   ivy.hear_from(edit sam)
@@ -161,4 +163,36 @@ test "large counts of gaps have commas, like the number of answers beside them" 
   refusal = Change.answer(Place { subject: :household, question: 2 }, :gap(:refused))
   for number in 0..1000 { _ = ivy.enter(form, "{number}", :change(refusal)) }
   expect of_survey(form, ivy.households).ends_with("street  0 answers, 1,000 refused\n")
+}
+
+test "every kind of count and sum in the totals has commas, and an answer has none" {
+  form = questionnaire_file.parse("""
+    household debt "Debt?" number -9223372036854775807..0
+    household year "Built in?" choice 1900, 2000
+    household gas "Gas?" text
+    household bill "Bill?" number 0..9
+    """)
+  answers: List<Value> = [:number(-Int.max_value()), :text("1900"), :gap(:unknown), :number(1)]
+  var ivy = Tablet.new("ivy", :interviewer)
+  for number in 0..1000 {
+    _ = ivy.enter(form, "{number}", :add_member("Ana"))
+    for question, value in answers {
+      _ = ivy.enter(
+        form,
+        "{number}",
+        :change(:answer(Place { subject: :household, question }, value)),
+      )
+    }
+  }
+
+  printed = of_survey(form, ivy.households)
+  expect printed.contains("debt  -9223372036854775807\n")
+  expect printed.ends_with("""
+    Totals of usable answers: 1,000 interviews, 1,000 complete
+      debt  1,000 answers             sum -9,223,372,036,854,775,807,000
+      year  1,000 answers             1900 1,000, 2000 0
+      gas   0 answers, 1,000 unknown
+      bill  1,000 answers             sum 1,000
+
+    """)
 }

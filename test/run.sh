@@ -31,9 +31,12 @@ awk '
   /^(Household|Totals)/ || /^  [A-Z]/ { section = $1 }
   section == "Usable" && $2 == "hours" { usable += $3 }
   section == "Shelved" && $2 == "hours" { shelved += 1 }
-  section == "Totals" && $1 == "hours" { total = $5 }
+  section == "Totals" && $1 == "hours" { gsub(/,/, ""); total = $5 + 0 }
   END { exit !(shelved > 0 && usable > 0 && usable == total) }
 ' out
+
+# No number in its opening lines or its totals has four digits in a row.
+[ "$(sed -n '1,2p; /^Totals/,$p' out | grep -c '[0-9]\{4\}')" = 0 ]
 
 # With gaps, they have to match its rows under Gaps too, and no gap may be among the usable answers.
 "$PROGRAM" simulate "$examples/labour.survey" --households 2000 --interviewers 10 --supervisors 2 \
