@@ -63,8 +63,8 @@
   condition skips them anyway.
 - A report quotes only members' names and the free-text answers `"(refused)"` and `"(unknown)"`. It
   prints addresses and other answers as they are.
-- In the totals, the counts of gaps and blocked questions have commas, like the number of answers:
-  `2,000 answers, 1,200 refused`.
+- Every count and sum in the totals has commas, as in `sum -1,200`, and so does every count in
+  `simulate`'s opening lines. Answers, ranges and ids have none.
 - A gap is written in lower case, and may have spaces inside its parentheses. Without them, `refused`
   and `unknown` are ordinary words.
 - A disputed name needs a return visit. It makes the interview incomplete only if one of its sides

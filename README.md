@@ -127,8 +127,8 @@ comment, so `ivy adds Ben # 2` adds Ben.
 | `ivy reports` | Its copy is printed. |
 
 Quote a name or an answer that isn't one word. If two members share a name, add the id that the
-report shows, as in `Ana@ivy.1` or `"Ana Paz"@ivy.1`. A report quotes a name only if it has any of
-`/ , ( @ "`, and quotes each side of a disputed name by itself, as in `"Lee, Kim"/Kim Lee`.
+report shows, as in `Ana@ivy.1` or `"Ana Paz"@ivy.1`. A report quotes a name only if it's `none` or has
+any of `/ , ( @ "`, and quotes each side of a disputed name by itself, as in `"Lee, Kim"/Kim Lee`.
 
 A script stops at a line that's refused. That line prints nothing, and earlier reports are printed.
 

@@ -145,7 +145,8 @@ pub fn run(form: Questionnaire, plan: Plan) -> Text {
   entries = first.disk.size.with_noun("entry", "entries")
   tablets = reports.size.with_noun("tablet", "tablets")
   "Fieldwork: {entries} on {tablets}, {work.crashes.with_noun("crash", "crashes")}\n"
-    + "Messages: {net.sent} sent, {net.lost} lost, {net.repeated} repeated\n"
+    + "Messages: {net.sent.with_commas()} sent, {net.lost.with_commas()} lost, "
+    + "{net.repeated.with_commas()} repeated\n"
     + "After catching up, every tablet gives this report.\n\n"
     + reports[0]
 }

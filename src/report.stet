@@ -81,7 +81,7 @@ fn of_interview(form: Questionnaire, address: Str, visit: Interview) -> Text {
   }
 
   "Household {address}: {if visit.is_complete() { "complete" } else { "incomplete" }}\n"
-    + "  Members: {if names.is_empty() { "none" } else { names.join(", ") }}\n"
+    + "  Members: {if names.is_empty() { no_members } else { names.join(", ") }}\n"
     + section("Usable answers", sections.usable)
     + optional_section("Gaps", sections.gaps)
     + section("Shelved answers", sections.shelved)
@@ -90,11 +90,13 @@ fn of_interview(form: Questionnaire, address: Str, visit: Interview) -> Text {
 }
 
 const household_label = "(household)"
+const no_members = "none"
 
 // These have a meaning of their own beside a name.
 const report_marks = ascii_set(`/,(@"`)
 
 fn printed_name(name: Str) -> Text {
+  if name == no_members { return "\"{name}\"" }
   if name.find_in(report_marks) is none { name } else { syntax.write_text(name) }
 }
 
@@ -260,9 +262,13 @@ fn of_totals(form: Questionnaire, sums: Totals) -> Text {
   for position, question in form.questions {
     var row: Row = [question.name, counts_of(sums, position)]
     match question.kind {
-      :number(_) => row.push("sum {sums.sum(position)}")
+      :number(_) => row.push("sum {sums.sum(position).text().with_commas()}")
       :choice(choices) => {
-        row.push(choices.map(choice => "{choice} {sums.count(position, :text(choice))}").join(", "))
+        row.push(
+          choices
+            .map(choice => "{choice} {sums.count(position, :text(choice)).with_commas()}")
+            .join(", ")
+        )
       }
       :text => {}
     }
@@ -271,7 +277,7 @@ fn of_totals(form: Questionnaire, sums: Totals) -> Text {
   }
 
   interviews = sums.interviews.with_noun("interview", "interviews")
-  "Totals of usable answers: {interviews}, {sums.complete_interviews} complete\n"
+  "Totals of usable answers: {interviews}, {sums.complete_interviews.with_commas()} complete\n"
     + indented(rows, "  ")
 }
 
