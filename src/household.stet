@@ -120,6 +120,23 @@ pub spec fn is_same_fact(a: Change, b: Change) -> Bool {
   }
 }
 
+// Says whether the change `made`, by somebody in this role, replaces `other` if that stands on this
+// copy and their role may replace its author's.
+pub spec fn Household.supersedes(self, role: Role, made: Change, other: Change) -> Bool {
+  :answer(place, value) = made else return is_same_fact(other, made)
+  match other {
+    :name(_, _) => false
+    :presence(person, _) => role == :supervisor and place.subject == :person(person)
+    :answer(at, earlier) => at == place
+      and not (role == :interviewer
+        and value is :gap(_)
+        and earlier is not :gap(_)
+        and any said in @standing_answers(place) {
+          said.stamp.role == :supervisor and said.value is not :gap(_)
+        })
+  }
+}
+
 // A change stands from when it's heard until one is heard that's about the same fact and names it
 // as replaced.
 pub proof fn stands_until_replaced(home: Household, stamp: Stamp, change: Change) {
@@ -220,7 +237,7 @@ pub fn Household.replaced_by(self, change: Change, role: Role) -> List<EntryId> 
     result.has(id) == any seen: Stamp {
       any other: Change {
         @stands(seen, other)
-          and is_same_fact(other, change)
+          and @supersedes(role, change, other)
           and seen.id == id
           and (role == :supervisor or seen.role == :interviewer)
       }
@@ -237,6 +254,10 @@ pub fn Household.replaced_by(self, change: Change, role: Role) -> List<EntryId> 
     :answer(place, _) => every one in @standing_answers(place) {
       @stands(one.stamp, :answer(place, one.value))
     }
+  }
+
+  prove if change is :answer(place, _) and place.subject is :person(person) {
+    every one in @standing_presences(person) { @stands(one.stamp, :presence(person, one.value)) }
   }
 
   match change {

@@ -70,7 +70,7 @@ pub spec fn has_id(log: [Entry], id: EntryId) -> Bool {
   any entry in log { entry.stamp.id == id }
 }
 
-// Says whether the entry is in the log, or is the other half of one there that adds a person.
+// Says whether the entry is in the log, or is the other half of one there that lists a person.
 pub spec fn is_said(log: [Entry], entry: Entry) -> Bool {
   any made in log {
     made.stamp == entry.stamp
@@ -93,10 +93,11 @@ pub spec fn records(entry: Entry, address: Str, action: Action) -> Bool {
   }
 }
 
-// Says whether `later` may replace `earlier`, if its author has seen that.
-pub spec fn may_replace(later: Entry, earlier: Entry) -> Bool {
+// Says whether `later`, if it's made on this tablet, may replace `earlier`.
+pub spec fn Tablet.may_replace(self, later: Entry, earlier: Entry) -> Bool {
   later.address == earlier.address
-    and is_same_fact(earlier.change, later.change)
+    and @households.get(later.address) is some(home)
+    and home.supersedes(later.stamp.role, later.change, earlier.change)
     and (later.stamp.role == :supervisor or earlier.stamp.role == :interviewer)
 }
 
@@ -113,6 +114,18 @@ pub proof fn stands_until_replaced(tablet: Tablet, entry: Entry) {
   if tablet.households.get(entry.address) is some(home) {
     household.stands_until_replaced(home, entry.stamp, entry.change)
   }
+}
+
+// The harm: a supervisor has answered for somebody, who is then dropped with nobody asked. That
+// takes an entry which names the answer as replaced, and `enter` makes none for an interviewer.
+pub proof fn answered_for_until_replaced(tablet: Tablet, answer: Entry, person: PersonId) {
+  require tablet.log.has(answer), answer.stamp.role == :supervisor
+  require answer.change is :answer(place, _) and place.subject == :person(person)
+  require every later in tablet.log { not later.stamp.replaces.has(answer.stamp.id) }
+  claim tablet.households.get(answer.address) is some(home)
+    and rules.on_list(home, :person(person)) != :no
+
+  stands_until_replaced(tablet, Entry { ..answer, change: :presence(person, :listed) })
 }
 
 // Tablets with the same entries, in any order, reach the same conclusions about every household.
@@ -165,7 +178,7 @@ pub fn Tablet.enter(edit self, form: Questionnaire, address: Str, action: Action
   claim if succeeds and @log.last() is some(entry) {
     every id: EntryId {
       entry.stamp.replaces.has(id) == any seen: Entry {
-        seen.stamp.id == id and (old self).stands(seen) and may_replace(entry, seen)
+        seen.stamp.id == id and (old self).stands(seen) and (old self).may_replace(entry, seen)
       }
     }
   }
@@ -174,6 +187,17 @@ pub fn Tablet.enter(edit self, form: Questionnaire, address: Str, action: Action
   claim if @role == :interviewer {
     every said: Entry {
       if said.stamp.role == :supervisor and (old self).stands(said) { @stands(said) }
+    }
+  }
+
+  // Nor does their gap take a side out of a dispute with a supervisor's ordinary answer.
+  claim if @role == :interviewer
+      and action is :change(:answer(place, :gap(_)))
+      and (old @households).get(address) is some(home)
+      and home.answer(place) is :disputed(sides)
+      and any side in sides { side.stamp.role == :supervisor and side.value is not :gap(_) } {
+    every side in sides {
+      @stands(Entry { stamp: side.stamp, address, change: :answer(place, side.value) })
     }
   }
 
@@ -204,17 +228,18 @@ pub fn Tablet.enter(edit self, form: Questionnaire, address: Str, action: Action
   added = Entry { stamp, address, change }
   spec before = self
   @record(added)
-  proof supervisors_word_stands(before, self, added)
+  proof the_rest_stands(before, self, added)
   id
 }
 
-// An id belongs to one entry, so an interviewer can't name a supervisor's by naming another.
-proof fn supervisors_word_stands(before: Tablet, after: Tablet, added: Entry) {
+// An id belongs to one entry, so an interviewer can't name a supervisor's by naming another, or an
+// ordinary answer by naming a gap.
+proof fn the_rest_stands(before: Tablet, after: Tablet, added: Entry) {
   require after.log == before.log + [added]
   require every other: EntryId {
     if added.stamp.replaces.has(other) {
       any seen: Entry {
-        seen.stamp.id == other and before.stands(seen) and may_replace(added, seen)
+        seen.stamp.id == other and before.stands(seen) and before.may_replace(added, seen)
       }
     }
   }
@@ -228,6 +253,25 @@ proof fn supervisors_word_stands(before: Tablet, after: Tablet, added: Entry) {
     stands_until_replaced(after, said)
     prove every seen: Entry {
       if before.stands(seen) and seen.stamp.id == said.stamp.id { seen.stamp.role == :supervisor }
+    } by {
+      stands_until_replaced(before, seen)
+    }
+  }
+
+  claim every said: Entry {
+    if added.stamp.role == :interviewer
+        and said.change is :answer(_, _)
+        and before.stands(said)
+        and not before.may_replace(added, said) {
+      after.stands(said)
+    }
+  } by {
+    stands_until_replaced(before, said)
+    stands_until_replaced(after, said)
+    prove every seen: Entry {
+      if before.stands(seen) and seen.stamp.id == said.stamp.id and seen.change is :answer(_, _) {
+        seen == said
+      }
     } by {
       stands_until_replaced(before, seen)
     }
