@@ -46,6 +46,8 @@
   seen it, and whether or not they agree with each other.
 - An interviewer's gap gives way to a supervisor's ordinary answer even if they had seen it. So only a
   supervisor can correct a supervisor's number to a gap, and the interviewer's attempt doesn't show.
+- A supervisor's answer or gap says that its person is on the list even if it's shelved or has given
+  way. It also settles a dispute over their place that the supervisor had seen.
 - A new answer replaces a gap that has given way if its author's tablet had it, though no report
   showed it.
 - A branch waits even if both sides of a dispute lead down it, as ages of 34 and 35 do.

@@ -142,12 +142,13 @@ Proved, of the path:
 - An interview has each question once for the household, or once for each person who was ever added.
   Each applies, is skipped, is undecided or is blocked just as the rules say, and shows the answers
   that are stored for that person and question, less the gaps that give way. So shelving alters nothing.
-- Shelved answers, including a blocked question's, decide nothing: whatever they are, the same
-  questions apply.
+- Shelved answers, including a blocked question's, decide nothing about the path: whatever they are, the
+  same questions apply to the same list of members.
 - A gap that counts is never taken for a value. If a question's only condition compares one with an
   ordinary value, with or without `not`, the question is blocked for anybody who is on the list.
-- Gaps that give way decide nothing: without them, the same questions apply, the same answers and gaps
-  count, and the interview is complete or not just the same.
+- Gaps that give way decide nothing about the answers: without them, and with the same list of members,
+  the same questions apply, the same answers and gaps count, and the interview is complete or not just
+  the same.
 - No gap counts while an ordinary answer stands beside it. But a supervisor's gap can still dispute an
   interviewer's answer, and so keep it out of the totals and leave its branch undecided.
 - Ordinary answers that stand together and differ are always sides of a dispute, whatever gaps there are.
@@ -156,10 +157,10 @@ Proved, of the path:
 - A question is marked as controlling the path exactly when a later question's condition tests it.
 - An interview is complete exactly when the rules say so. It's never complete while:
   - an answer that a condition tests is disputed, unless that answer is on a skipped or blocked branch
-  - it has namesakes to check
+  - it has namesakes to check, or lost ones
   - a required question that applies has neither a usable answer nor a supervisor's undisputed gap.
-- Each member's namesakes to check are all found, once each and in the list's order, and nobody else
-  is. Their rows in the report are only tested.
+- Each member's namesakes, lost or to check, are all found, once each and in the list's order, and
+  nobody else is. Their rows in the report are only tested.
 
 Of a questionnaire:
 - The check on a comparison with a number refuses it exactly when no number that its question allows
@@ -176,18 +177,28 @@ Of merging:
 - A tablet's copy is made from exactly the entries in its log, and no two of those share an id.
   An answer, a name or a place on the list stands until an entry about the same fact replaces it.
 - Merging a change to the list, or one answer, leaves every other answer as it was. Only an entry
-  about a person adds, renames, removes or restores them.
+  about a person adds, renames, removes or restores them. The only answers that touch the list are a
+  supervisor's, which say that their own person is on it.
 - A tablet refuses an action exactly when the person is unknown, the question isn't put to them or
   is skipped, or the question doesn't allow the value. Which values it allows is only tested.
 - Otherwise it records the action that it was given. The entry replaces just what stood for that fact
-  on its own copy, less a supervisor's entries if it's an interviewer's.
+  on its own copy, less a supervisor's entries if it's an interviewer's. There are two exceptions, as the
+  rules say: a supervisor's answer also replaces what stood for its person's place on the list, and an
+  interviewer's gap spares the ordinary answers if one is a supervisor's.
+- A removal records exactly who else its tablet still listed, and which names they shared with the
+  removed member.
 - After an interviewer's action, all that a supervisor had said still stands on that tablet, including
-  that a person whom they added is on the list. That it does on the others is only tested.
+  that a person whom they added or answered for is on the list. That it does on the others is only tested.
+- Somebody whom a supervisor answered for is listed or disputed, and never removed, on any tablet that
+  has that answer and no entry which replaces it.
+- After an interviewer's gap, every side of a dispute with a supervisor's ordinary answer still stands
+  on that tablet.
 - When a tablet asks another for news, the reply has exactly those of the other's entries that it
   lacked. It keeps each one whose id is new to it, but ignores the whole reply if a crash has lost it an
   entry that it had when it asked. No message removes or changes an entry.
 - Tablets with the same entries, in any order, have the same households, people on the list, namesakes
-  to check, paths, usable answers, gaps and disputed answers, and call the same interviews complete.
+  lost or to check, paths, usable answers, gaps and disputed answers, and call the same interviews
+  complete.
 - A confirmed action is on the tablet's disk with all the rest of its log, nothing takes an entry off
   the disk, and a restart reads them all back.
 

@@ -44,6 +44,12 @@ fn vouched_for(place: Place, role: Role) -> PersonId? {
 // names that one of them shared.
 pub data Kept { names: List<Text>, people: List<AddedBy> }
 
+pub spec fn Kept.has(self, person: PersonId) -> Bool {
+  any added in @people {
+    added.tablet == person.added_by.tablet and added.numbers.has(person.added_by.number)
+  }
+}
+
 // Several people's ids. These take far less memory than a whole id for each.
 pub data AddedBy { tablet: Text, numbers: List<Size> }
 
@@ -288,16 +294,57 @@ fn has_supervisors_ordinary(standing: [Version<Value>]) -> Bool {
   standing.any(version => version.value is not :gap(_) and version.stamp.role == :supervisor)
 }
 
+// A removal keeps everybody else who is on this copy's list, even if their place is disputed.
+pub spec fn Household.is_kept_by(self, change: Change, recorded: Frozen<Kept>?) -> Bool {
+  :presence(person, :removed) = change else return recorded is none
+  kept = recorded else return false
+  (every other: PersonId {
+    kept.value.has(other)
+      == (other != person and @has_person(other) and rules.on_list(self, :person(other)) != :no)
+  })
+    and every name: Text {
+      kept.value.names.has(name)
+        == (rules.goes_by(self, person, name)
+          and any other: PersonId { kept.value.has(other) and rules.goes_by(self, other, name) })
+    }
+}
+
 // Returns whom this change keeps on this copy's list, if it's a removal.
 pub fn Household.kept_by(self, change: Change) -> Frozen<Kept>? {
+  claim @is_kept_by(change, result)
+
   :presence(person, :removed) = change else return none
   others = @members().filter(member => member.id != person and member.presence != :agreed(:removed))
   own = @names[person].standing.map(version => version.value)
-  people = others.map(other => other.id.added_by).group_by(id => id.tablet)
+  prove every id: PersonId {
+    (any other in others { other.id == id })
+      == (id != person and @has_person(id) and rules.on_list(self, :person(id)) != :no)
+  }
+
+  prove every name: Text { own.has(name) == rules.goes_by(self, person, name) }
+  prove every name: Text {
+    (any other in others { other.goes_by(name) }) == any id: PersonId {
+      id != person
+        and @has_person(id)
+        and rules.on_list(self, :person(id)) != :no
+        and rules.goes_by(self, id, name)
+    }
+  }
+
   Frozen.of(Kept {
     names: own.filter(name => others.any(other => other.names().has(name))),
-    people: people.map((tablet, ids) => AddedBy { tablet, numbers: ids.map(id => id.number) }),
+    people: by_tablet(others.map(other => other.id.added_by)),
   })
+}
+
+fn by_tablet(ids: [EntryId]) -> List<AddedBy> {
+  claim every id: EntryId {
+    ids.has(id)
+      == any added in result { added.tablet == id.tablet and added.numbers.has(id.number) }
+  }
+
+  groups = ids.group_by(id => id.tablet)
+  groups.map((tablet, group) => AddedBy { tablet, numbers: group.map(id => id.number) })
 }
 
 // A gap that gives way is left out of the reading, but it still stands until it's replaced.
@@ -348,6 +395,15 @@ pub spec fn Household.people(self) -> [PersonId] {
   @names.entry_list().map(entry => entry.key)
 }
 
+// Says whether the member has what each of their removals that stand had kept, and nothing else.
+pub spec fn Household.has_removals_of(self, member: Member) -> Bool {
+  every kept: Frozen<Kept>? {
+    member.removals.has(kept) == any version in @standing_presences(member.id) {
+      version.value == :removed and version.stamp.kept == kept
+    }
+  }
+}
+
 // The order doesn't depend on when this copy heard of each person.
 pub fn Household.members(self) -> List<Member> {
   // Everybody who was ever added is here once, with their own name and presence.
@@ -363,6 +419,12 @@ pub fn Household.members(self) -> List<Member> {
     is_reading_of(member.name, @standing_names(member.id))
       and is_reading_of(member.presence, @standing_presences(member.id))
   }
+
+  claim every member in result {
+    every name: Text { member.goes_by(name) == rules.goes_by(self, member.id, name) }
+  }
+
+  claim every member in result { @has_removals_of(member) }
 
   var members = @names.map((id, name) => {
     presence = @presences.get(id) else return Member { id, name: name.reading(), presence: :blank }

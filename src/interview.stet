@@ -1,6 +1,6 @@
 // Works out which questions apply to a household, from its answers alone. Nothing here is stored or
 // sent: each tablet works it out again from what it has merged.
-import ./household { Household, Member, PersonId, Place }
+import ./household { Household, Kept, Member, PersonId, Place }
 import ./lost
 import ./namesakes
 import ./path { Fact, Source, Truth, Walk }
@@ -112,6 +112,9 @@ pub fn Interview.of(form: Questionnaire, home: Household) -> Interview {
     every name: Text { member.goes_by(name) == rules.goes_by(home, member.id, name) }
   }
 
+  claim every member in result.members { home.has_removals_of(member) }
+  claim result.members.all_distinct(member => member.id)
+
   // A slot applies, is skipped or is undecided just as the rules say.
   claim every slot in result.slots { slot.applies == rules.applies(form, home, slot.place) }
 
@@ -209,6 +212,10 @@ fn Interview.has_namesakes_to_check(self) -> Bool {
 }
 
 fn Interview.has_lost_namesakes(self) -> Bool {
+  claim result == any a in 0..@members.size {
+    any b in 0..@members.size { lost.are_lost(@members, a, b) }
+  }
+
   lost.namesakes(@members).any(others => not others.is_empty())
 }
 
@@ -267,7 +274,43 @@ pub proof fn complete_just_when_rules_say(form: Questionnaire, home: Household) 
       }
     }
 
+    lost_just_when_rules_say(home, visit.members)
     prove every slot in visit.slots { is_settled(slot) == rules.is_settled(form, home, slot.place) }
+  }
+}
+
+proof fn lost_just_when_rules_say(home: Household, members: [Member]) {
+  require every person: PersonId {
+    home.has_person(person) == any member in members { member.id == person }
+  }
+
+  require members.all_distinct(member => member.id)
+  require every member in members {
+    is_listed(member) == rules.on_list(home, :person(member.id))
+      and home.has_removals_of(member)
+      and every name: Text { member.goes_by(name) == rules.goes_by(home, member.id, name) }
+  }
+
+  claim every i, a in members {
+    every j, b in members {
+      lost.are_lost(members, i, j) == rules.are_lost_namesakes(home, a.id, b.id)
+    }
+  }
+
+  claim every a: PersonId {
+    every b: PersonId {
+      if rules.are_lost_namesakes(home, a, b) { home.has_person(a) and home.has_person(b) }
+    }
+  }
+
+  prove every name: Text {
+    every kept: Kept {
+      lost.keeps_one(members, kept, name) == rules.keeps_one(home, kept, name)
+    }
+  }
+
+  prove every name: Text {
+    lost.are_all_gone(members, name) == rules.are_all_gone(home, name)
   }
 }
 
@@ -318,6 +361,36 @@ pub proof fn never_complete_with_somebody_counted_twice(
   prove rules.are_namesakes_to_check(home, a, b)
 }
 
+// The harm: somebody was listed more than once, each was removed in favour of another, and the
+// interview is signed off without them.
+pub proof fn never_complete_with_somebody_lost(
+  form: Questionnaire,
+  home: Household,
+  name: Text,
+  a: PersonId,
+  b: PersonId,
+) {
+  require a != b, rules.goes_by(home, a, name), rules.goes_by(home, b, name)
+  require every person: PersonId {
+    every removal in home.standing_presences(person) {
+      if rules.goes_by(home, person, name) and removal.value == :removed {
+        removal.stamp.kept is some(kept) and kept.value.names.has(name)
+      }
+    }
+  }
+
+  claim if Interview.of(form, home) returns visit
+      and visit.is_complete() returns verdict
+      and verdict {
+    any person: PersonId {
+      rules.goes_by(home, person, name) and rules.on_list(home, :person(person)) == :yes
+    }
+  }
+
+  complete_just_when_rules_say(form, home)
+  prove if rules.are_all_gone(home, name) { rules.are_lost_namesakes(home, a, b) }
+}
+
 // The harm: an interview is signed off without an answer that the office requires, and no
 // supervisor has agreed to that.
 pub proof fn never_complete_without_what_is_required(
@@ -335,6 +408,21 @@ pub proof fn never_complete_without_what_is_required(
         and every other in home.standing_answers(place) {
           other.value == given.value or rules.gives_way(other, [given])
         }
+    }
+  }
+
+  complete_just_when_rules_say(form, home)
+  prove if rules.is_complete(form, home) { rules.is_settled(form, home, place) }
+  if rules.is_settled(form, home, place) {
+    judged = rules.judged_answers(home, place)
+    prove every one in judged { rules.agreed_answer(home, place) == one.value }
+
+    // A supervisor's gap gives way only to a supervisor's answer, so take one if there is one.
+    given = judged.first_where(one => one.stamp.role == :supervisor) else judged[0]
+    prove home.standing_answers(place).has(given)
+    prove given.value is not :gap(_) or given.stamp.role == :supervisor
+    prove every other in home.standing_answers(place) {
+      other.value == given.value or rules.gives_way(other, [given])
     }
   }
 }

@@ -1,7 +1,7 @@
 // README.md's rules for which questions apply and which answers are usable, written for claims to
 // be judged by. None of this runs. It goes straight from the answers that stand, and has to stay
 // apart from the code in path and interview, or one slip would change both.
-import ./household { Change, Household, PersonId, Place, Subject }
+import ./household { Change, Household, Kept, PersonId, Place, Subject }
 import ./interview { Omission }
 import ./path { Truth }
 import ./questionnaire { Comparison, Condition, Questionnaire, Value, depends_on }
@@ -208,6 +208,28 @@ pub spec fn are_namesakes_to_check(home: Household, a: PersonId, b: PersonId) ->
     and any name: Text { goes_by(home, a, name) and goes_by(home, b, name) }
 }
 
+// Somebody who was kept counts if they shared the name then, or have it now.
+pub spec fn keeps_one(home: Household, kept: Kept, name: Text) -> Bool {
+  kept.names.has(name) or any other: PersonId { kept.has(other) and goes_by(home, other, name) }
+}
+
+// Says whether all who go by this name are removed, each time in favour of another of them.
+pub spec fn are_all_gone(home: Household, name: Text) -> Bool {
+  every person: PersonId {
+    if goes_by(home, person, name) {
+      on_list(home, :person(person)) == :no and every removal in home.standing_presences(person) {
+        removal.stamp.kept is some(kept) and keeps_one(home, kept.value, name)
+      }
+    }
+  }
+}
+
+pub spec fn are_lost_namesakes(home: Household, a: PersonId, b: PersonId) -> Bool {
+  a != b and any name: Text {
+    goes_by(home, a, name) and goes_by(home, b, name) and are_all_gone(home, name)
+  }
+}
+
 pub spec fn is_complete(form: Questionnaire, home: Household) -> Bool {
   (any person: PersonId {
     home.has_person(person) and on_list(home, :person(person)) == :yes
@@ -216,7 +238,9 @@ pub spec fn is_complete(form: Questionnaire, home: Household) -> Bool {
       not home.has_person(person) or on_list(home, :person(person)) != :undecided
     })
     and (every a: PersonId {
-      every b: PersonId { not are_namesakes_to_check(home, a, b) }
+      every b: PersonId {
+        not are_namesakes_to_check(home, a, b) and not are_lost_namesakes(home, a, b)
+      }
     })
     and every place: Place {
       not is_asked(form, home, place) or is_settled(form, home, place)
@@ -326,6 +350,7 @@ spec fn have_same_namesakes(a: Household, b: Household) -> Bool {
   every one: PersonId {
     every other: PersonId {
       are_namesakes_to_check(a, one, other) == are_namesakes_to_check(b, one, other)
+        and are_lost_namesakes(a, one, other) == are_lost_namesakes(b, one, other)
     }
   }
 }
@@ -359,7 +384,11 @@ pub proof fn same_changes_agree(form: Questionnaire, a: Household, b: Household)
   }
 
   prove every person: PersonId { a.has_person(person) == b.has_person(person) }
-  prove every person: PersonId { on_list(a, :person(person)) == on_list(b, :person(person)) } by {
+  prove every person: PersonId {
+    on_list(a, :person(person)) == on_list(b, :person(person))
+      and (every one in a.standing_presences(person) { b.standing_presences(person).has(one) })
+      and every one in b.standing_presences(person) { a.standing_presences(person).has(one) }
+  } by {
     prove every one in a.standing_presences(person) {
       b.stands(one.stamp, :presence(person, one.value)) and b.standing_presences(person).has(one)
     }
@@ -381,6 +410,11 @@ pub proof fn same_changes_agree(form: Questionnaire, a: Household, b: Household)
     }
   }
 
+  prove every name: Text {
+    every kept: Kept { keeps_one(a, kept, name) == keeps_one(b, kept, name) }
+  }
+
+  prove every name: Text { are_all_gone(a, name) == are_all_gone(b, name) }
   prove have_same_namesakes(a, b)
   prove every place: Place {
     agreed_answer(a, place) == agreed_answer(b, place)

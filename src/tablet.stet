@@ -183,6 +183,13 @@ pub fn Tablet.enter(edit self, form: Questionnaire, address: Str, action: Action
     }
   }
 
+  // A removal says whom it left on this copy's list.
+  claim if succeeds
+      and @log.last() is some(entry)
+      and (old @households).get(address) is some(home) {
+    home.is_kept_by(entry.change, entry.stamp.kept)
+  }
+
   // An interviewer never undoes what a supervisor said, such as that somebody is on the list.
   claim if @role == :interviewer {
     every said: Entry {
