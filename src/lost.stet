@@ -85,6 +85,7 @@ fn lines_by_name(members: [Member]) -> Map<Text, List<Size>> {
 
   var found = Map<Text, List<Size>>()
   for line, member in members {
+    // The members so far are filed under each of their names.
     invariant every name: Text {
       every at: Size {
         is_filed(found, name, at) == (at < line and is_at(members, name, at))

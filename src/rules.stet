@@ -410,10 +410,6 @@ pub proof fn same_changes_agree(form: Questionnaire, a: Household, b: Household)
     }
   }
 
-  prove every name: Text {
-    every kept: Kept { keeps_one(a, kept, name) == keeps_one(b, kept, name) }
-  }
-
   prove every name: Text { are_all_gone(a, name) == are_all_gone(b, name) }
   prove have_same_namesakes(a, b)
   prove every place: Place {
@@ -432,11 +428,6 @@ pub proof fn same_changes_agree(form: Questionnaire, a: Household, b: Household)
 
   prove every place: Place { applies(form, a, place) == applies(form, b, place) } by {
     shelved_answers_decide_nothing(form, a, b, place)
-  }
-
-  prove every place: Place {
-    is_asked(form, a, place) == is_asked(form, b, place)
-      and is_settled(form, a, place) == is_settled(form, b, place)
   }
 }
 
