@@ -32,7 +32,8 @@ The exit code is 1 for a bad or refused line in a file, 2 for a bad option or an
 and 3 if output was lost. Every tablet is held in memory with a full copy: 10,000 households on 24
 tablets took 18 seconds and 2.6 GB. Each answer works out its household's whole path again, so
 filling in one household of 8 with 500 questions each took a second, and one of 10 with 2,000 each
-took 30.
+took 30. Each removal records who else was on the list, so removing all of a household of 3,000 took
+under 2 seconds and about 50 MB.
 
 ## The rules
 - A new answer replaces those that its author had seen, but an interviewer's never replaces a

@@ -62,3 +62,14 @@ awk 'BEGIN {
 }' > crowd
 "$PROGRAM" play ages crowd > out
 [ "$(grep -c '(namesake)' out)" = 100000 ]
+
+# Two tablets add the same 1,000 people, and each removes all of the other's.
+awk 'BEGIN {
+  print "interviewer ivy\ninterviewer kim\nhousehold H"
+  for (i = 1; i <= 1000; i++) print "ivy adds B" i "\nkim adds B" i
+  print "sync"
+  for (i = 1; i <= 1000; i++) print "ivy removes B" i "@kim." i "\nkim removes B" i "@ivy." i
+  print "sync\nivy reports"
+}' > twice
+"$PROGRAM" play ages twice > out
+[ "$(grep -c '(namesake) *may still live here' out)" = 2000 ]
