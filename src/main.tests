@@ -1,5 +1,6 @@
 // These tests run the real main on a simulated machine.
 import server/scenarios { CommandResult, run_command, write_file }
+import ./story
 
 const small_form = """
   household tenure "Owned or rented?" choice owned, rented
@@ -43,11 +44,7 @@ const correction_output: Str = embed "../examples/correction.out"
 
 test "the example script shelves a section, disputes an age and brings the section back"
     with scenarios {
-  with_tool(() => {
-    write_file("labour", labour)
-    write_file("story", correction)
-    expect run_command("play labour story") == CommandResult { stdout: correction_output }
-  })
+  expect story.printed(labour, correction) == correction_output
 }
 
 test "a script stops at a bad line, after printing its earlier reports" with scenarios {
@@ -129,1508 +126,1271 @@ test "an option that's out of range exits with 2" with scenarios {
   })
 }
 
-// Plays these lines from line 4 of a script, on a questionnaire that only asks for ages.
-fn play_ages(lines: Str) -> CommandResult {
-  write_file("ages", `person age "How old?" number 0..99`)
-  write_file("story", "interviewer ivy\nsupervisor sam\nhousehold H\n{lines}\n")
-  run_command("play ages story")
-}
-
 test "a person added on two tablets holds up the interview until one is removed" with scenarios {
-  with_tool(() => {
-    result = play_ages("""
-      ivy adds Ana
-      ivy answers age = 40 for Ana
-      sam adds Ana
-      sam answers age = 40 for Ana
-      sync
-      ivy reports
-      sam removes Ana@sam.1
-      sync
-      ivy reports
-      """)
-    expect result == CommandResult {
-      stdout: """
-        == ivy's copy ==
-        Household H: incomplete
-          Members: Ana@ivy.1, Ana@sam.1
-          Usable answers:
-            Ana@ivy.1  age  40
-            Ana@sam.1  age  40
-          Shelved answers: none
-          Return visit:
-            Ana@ivy.1  (namesake)  may be listed twice  same name as Ana@sam.1
-            Ana@sam.1  (namesake)  may be listed twice  same name as Ana@ivy.1
+  script = """
+    interviewer ivy
+    supervisor sam
+    household H
+    ivy adds Ana
+    ivy answers age = 40 for Ana
+    sam adds Ana
+    sam answers age = 40 for Ana
+    sync
+    ivy reports
+    sam removes Ana@sam.1
+    sync
+    ivy reports
+    """
+  expect story.printed(story.ages, script) == """
+    == ivy's copy ==
+    Household H: incomplete
+      Members: Ana@ivy.1, Ana@sam.1
+      Usable answers:
+        Ana@ivy.1  age  40
+        Ana@sam.1  age  40
+      Shelved answers: none
+      Return visit:
+        Ana@ivy.1  (namesake)  may be listed twice  same name as Ana@sam.1
+        Ana@sam.1  (namesake)  may be listed twice  same name as Ana@ivy.1
 
-        Totals of usable answers: 1 interview, 0 complete
-          age  2 answers  sum 80
+    Totals of usable answers: 1 interview, 0 complete
+      age  2 answers  sum 80
 
-        == ivy's copy ==
-        Household H: complete
-          Members: Ana@ivy.1, Ana@sam.1 (removed)
-          Usable answers:
-            Ana@ivy.1  age  40
-          Shelved answers:
-            Ana@sam.1  age  40  skipped: not on the list
-          Return visit: none
+    == ivy's copy ==
+    Household H: complete
+      Members: Ana@ivy.1, Ana@sam.1 (removed)
+      Usable answers:
+        Ana@ivy.1  age  40
+      Shelved answers:
+        Ana@sam.1  age  40  skipped: not on the list
+      Return visit: none
 
-        Totals of usable answers: 1 interview, 1 complete
-          age  1 answer  sum 40
+    Totals of usable answers: 1 interview, 1 complete
+      age  1 answer  sum 40
 
-        """,
-    }
-  })
+    """
 }
 
 test "namesakes from one tablet are different people, and renaming settles the others"
     with scenarios {
-  with_tool(() => {
-    result = play_ages("""
-      ivy adds Ana
-      ivy answers age = 40 for Ana
-      ivy adds Ana
-      ivy answers age = 9 for Ana@ivy.3
-      ivy reports
-      sam adds Ana
-      sync
-      sam reports
-      sam renames Ana@sam.1 to "Ana senior"
-      sam answers age = 70 for "Ana senior"
-      sam reports
-      """)
-    expect result == CommandResult {
-      stdout: """
-        == ivy's copy ==
-        Household H: complete
-          Members: Ana@ivy.1, Ana@ivy.3
-          Usable answers:
-            Ana@ivy.1  age  40
-            Ana@ivy.3  age  9
-          Shelved answers: none
-          Return visit: none
+  script = """
+    interviewer ivy
+    supervisor sam
+    household H
+    ivy adds Ana
+    ivy answers age = 40 for Ana
+    ivy adds Ana
+    ivy answers age = 9 for Ana@ivy.3
+    ivy reports
+    sam adds Ana
+    sync
+    sam reports
+    sam renames Ana@sam.1 to "Ana senior"
+    sam answers age = 70 for "Ana senior"
+    sam reports
+    """
+  expect story.printed(story.ages, script) == """
+    == ivy's copy ==
+    Household H: complete
+      Members: Ana@ivy.1, Ana@ivy.3
+      Usable answers:
+        Ana@ivy.1  age  40
+        Ana@ivy.3  age  9
+      Shelved answers: none
+      Return visit: none
 
-        Totals of usable answers: 1 interview, 1 complete
-          age  2 answers  sum 49
+    Totals of usable answers: 1 interview, 1 complete
+      age  2 answers  sum 49
 
-        == sam's copy ==
-        Household H: incomplete
-          Members: Ana@ivy.1, Ana@ivy.3, Ana@sam.1
-          Usable answers:
-            Ana@ivy.1  age  40
-            Ana@ivy.3  age  9
-          Shelved answers: none
-          Return visit:
-            Ana@ivy.1  (namesake)  may be listed twice  same name as Ana@sam.1
-            Ana@ivy.3  (namesake)  may be listed twice  same name as Ana@sam.1
-            Ana@sam.1  (namesake)  may be listed twice  same name as Ana@ivy.1, Ana@ivy.3
-            Ana@sam.1  age         unanswered           How old?
+    == sam's copy ==
+    Household H: incomplete
+      Members: Ana@ivy.1, Ana@ivy.3, Ana@sam.1
+      Usable answers:
+        Ana@ivy.1  age  40
+        Ana@ivy.3  age  9
+      Shelved answers: none
+      Return visit:
+        Ana@ivy.1  (namesake)  may be listed twice  same name as Ana@sam.1
+        Ana@ivy.3  (namesake)  may be listed twice  same name as Ana@sam.1
+        Ana@sam.1  (namesake)  may be listed twice  same name as Ana@ivy.1, Ana@ivy.3
+        Ana@sam.1  age         unanswered           How old?
 
-        Totals of usable answers: 1 interview, 0 complete
-          age  2 answers  sum 49
+    Totals of usable answers: 1 interview, 0 complete
+      age  2 answers  sum 49
 
-        == sam's copy ==
-        Household H: complete
-          Members: Ana@ivy.1, Ana@ivy.3, Ana senior
-          Usable answers:
-            Ana@ivy.1   age  40
-            Ana@ivy.3   age  9
-            Ana senior  age  70
-          Shelved answers: none
-          Return visit: none
+    == sam's copy ==
+    Household H: complete
+      Members: Ana@ivy.1, Ana@ivy.3, Ana senior
+      Usable answers:
+        Ana@ivy.1   age  40
+        Ana@ivy.3   age  9
+        Ana senior  age  70
+      Shelved answers: none
+      Return visit: none
 
-        Totals of usable answers: 1 interview, 1 complete
-          age  3 answers  sum 119
+    Totals of usable answers: 1 interview, 1 complete
+      age  3 answers  sum 119
 
-        """,
-    }
-  })
+    """
 }
 
-test "a comparison that can never hold is refused, and each is judged alone" with scenarios {
-  with_tool(() => {
-    age = "person age \"How old?\" number 0..99\n"
-    write_file(
-      "slip",
-      age + """
-        section if age >= 150
-          person works "Any work?" choice yes, no
-        end
-        """,
-    )
-    expect run_command(each("check slip", "simulate slip")) == CommandResult {
-      exit_code: 1,
-      stderr: "survey: slip:2: age >= 150 can never hold, since age is a number from 0 to 99\n",
-    }
+test "a comparison that can never hold is refused by each command that reads it" with scenarios {
+  form = """
+    person age "How old?" number 0..99
+    section if age >= 150
+      person works "Any work?" choice yes, no
+    end
+    """
+  expect story.command(each("check form", "simulate form"), form) == CommandResult {
+    exit_code: 1,
+    stderr: "survey: form:2: age >= 150 can never hold, since age is a number from 0 to 99\n",
+  }
+}
 
-    write_file(
-      "odd",
-      age + """
-        person a "A?" text if age >= 99
-        person b "B?" text if age != 150
-        person c "C?" text if age < 5 and age > 15
-        """,
-    )
-    expect run_command("check odd") == CommandResult {
-      stdout: """
-        age  person  a number from 0 to 99
-        a    person  any text               if age >= 99
-        b    person  any text               if age != 150
-        c    person  any text               if age < 5 and age > 15
+test "each comparison is judged alone, for whether it can hold" with scenarios {
+  form = """
+    person age "How old?" number 0..99
+    person a "A?" text if age >= 99
+    person b "B?" text if age != 150
+    person c "C?" text if age < 5 and age > 15
+    """
+  expect story.command("check form", form) == CommandResult {
+    stdout: """
+      age  person  a number from 0 to 99
+      a    person  any text               if age >= 99
+      b    person  any text               if age != 150
+      c    person  any text               if age < 5 and age > 15
 
-        """,
-    }
-  })
+      """,
+  }
 }
 
 test "a sync that names a crashed tablet is refused, and a bare one leaves it out" with scenarios {
-  with_tool(() => {
-    expect play_ages("ivy adds Ana\nsam crashes\nsync\nsync ivy sam") == CommandResult {
-      exit_code: 1,
-      stderr: "survey: story:7: sam has crashed, and hasn't restarted\n",
-    }
-  })
+  script = """
+    interviewer ivy
+    supervisor sam
+    household H
+    ivy adds Ana
+    sam crashes
+    sync
+    sync ivy sam
+    """
+  expect story.command("play form script", story.ages, script) == CommandResult {
+    exit_code: 1,
+    stderr: "survey: script:7: sam has crashed, and hasn't restarted\n",
+  }
 }
 
 test "a refused line prints nothing, and earlier lines' reports are still printed" with scenarios {
-  with_tool(() => {
-    result = play_ages("ivy adds Ana\nivy answers age = 40 for Ana\nivy reports\nivy reports now")
-    expect result == CommandResult {
-      exit_code: 1,
-      stdout: """
-        == ivy's copy ==
-        Household H: complete
-          Members: Ana
-          Usable answers:
-            Ana  age  40
-          Shelved answers: none
-          Return visit: none
+  script = """
+    interviewer ivy
+    supervisor sam
+    household H
+    ivy adds Ana
+    ivy answers age = 40 for Ana
+    ivy reports
+    ivy reports now
+    """
+  expect story.command("play form script", story.ages, script) == CommandResult {
+    exit_code: 1,
+    stdout: """
+      == ivy's copy ==
+      Household H: complete
+        Members: Ana
+        Usable answers:
+          Ana  age  40
+        Shelved answers: none
+        Return visit: none
 
-        Totals of usable answers: 1 interview, 1 complete
-          age  1 answer  sum 40
+      Totals of usable answers: 1 interview, 1 complete
+        age  1 answer  sum 40
 
-        """,
-      stderr: "survey: story:7: unexpected `now`\n",
-    }
-  })
+      """,
+    stderr: "survey: script:7: unexpected `now`\n",
+  }
 }
 
 test "a name that could be misread is printed in quotes" with scenarios {
-  with_tool(() => {
-    result = play_ages("""
-      ivy adds "A/B"
-      ivy adds "(household)"
-      ivy adds Kim
-      ivy answers age = 5 for "A/B"
-      sync
-      ivy renames Kim to "Lee, Kim"
-      sam renames Kim to "Kim Lee"
-      sync
-      ivy reports
-      """)
-    expect result == CommandResult {
-      stdout: """
-        == ivy's copy ==
-        Household H: incomplete
-          Members: "A/B", "(household)", "Lee, Kim"/Kim Lee
-          Usable answers:
-            "A/B"  age  5
-          Shelved answers: none
-          Return visit:
-            "Lee, Kim"/Kim Lee  (name)  disputed    "Lee, Kim" (ivy) or Kim Lee (sam)
-            "(household)"       age     unanswered  How old?
-            "Lee, Kim"/Kim Lee  age     unanswered  How old?
+  script = """
+    interviewer ivy
+    supervisor sam
+    household H
+    ivy adds "A/B"
+    ivy adds "(household)"
+    ivy adds Kim
+    ivy answers age = 5 for "A/B"
+    sync
+    ivy renames Kim to "Lee, Kim"
+    sam renames Kim to "Kim Lee"
+    sync
+    ivy reports
+    """
+  expect story.printed(story.ages, script) == """
+    == ivy's copy ==
+    Household H: incomplete
+      Members: "A/B", "(household)", "Lee, Kim"/Kim Lee
+      Usable answers:
+        "A/B"  age  5
+      Shelved answers: none
+      Return visit:
+        "Lee, Kim"/Kim Lee  (name)  disputed    "Lee, Kim" (ivy) or Kim Lee (sam)
+        "(household)"       age     unanswered  How old?
+        "Lee, Kim"/Kim Lee  age     unanswered  How old?
 
-        Totals of usable answers: 1 interview, 0 complete
-          age  1 answer  sum 5
+    Totals of usable answers: 1 interview, 0 complete
+      age  1 answer  sum 5
 
-        """,
-    }
-  })
+    """
 }
 
 test "choices that no comma separates are refused" with scenarios {
-  with_tool(() => {
-    write_file("slip", `person works "Any work?" choice はい、いいえ`)
-    expect run_command("check slip") == CommandResult {
+  expect story.command("check form", `person works "Any work?" choice はい、いいえ`)
+    == CommandResult {
       exit_code: 1,
-      stderr: "survey: slip:1: a question needs two or more choices, with a comma (,) between them\n",
+      stderr: "survey: form:1: a question needs two or more choices, with a comma (,) between them\n",
     }
-  })
 }
 
 test "any kind of question takes a gap, and free text that looks like one stays an answer"
     with scenarios {
-  with_tool(() => {
-    write_file(
-      "form",
-      """
-        household rent "Monthly rent?" number 0..5000
-        person job "What job?" text
-        person union "In a union?" choice yes, no
-        """,
-    )
-    write_file(
-      "script",
-      """
-        interviewer ivy
-        household A
-        ivy answers rent = (refused)
-        ivy adds Ana
-        ivy answers job = (unknown) for Ana
-        ivy answers union = (refused) for Ana
-        ivy adds Bo
-        ivy answers job = "(refused)" for Bo
-        ivy answers union = (unknown) for Bo
-        household B
-        ivy answers rent = (unknown)
-        ivy answers rent = 700
-        ivy adds Cy
-        ivy answers job = cook for Cy
-        ivy answers union = yes for Cy
-        ivy crashes
-        ivy restarts
-        ivy reports
-        """,
-    )
-    expect run_command("play form script") == CommandResult {
-      stdout: """
-        == ivy's copy ==
-        Household A: complete
-          Members: Ana, Bo
-          Usable answers:
-            Bo  job  "(refused)"
-          Gaps:
-            (household)  rent   (refused)
-            Ana          job    (unknown)
-            Ana          union  (refused)
-            Bo           union  (unknown)
-          Shelved answers: none
-          Return visit: none
+  form = """
+    household rent "Monthly rent?" number 0..5000
+    person job "What job?" text
+    person union "In a union?" choice yes, no
+    """
+  script = """
+    interviewer ivy
+    household A
+    ivy answers rent = (refused)
+    ivy adds Ana
+    ivy answers job = (unknown) for Ana
+    ivy answers union = (refused) for Ana
+    ivy adds Bo
+    ivy answers job = "(refused)" for Bo
+    ivy answers union = (unknown) for Bo
+    household B
+    ivy answers rent = (unknown)
+    ivy answers rent = 700
+    ivy adds Cy
+    ivy answers job = cook for Cy
+    ivy answers union = yes for Cy
+    ivy crashes
+    ivy restarts
+    ivy reports
+    """
+  expect story.printed(form, script) == """
+    == ivy's copy ==
+    Household A: complete
+      Members: Ana, Bo
+      Usable answers:
+        Bo  job  "(refused)"
+      Gaps:
+        (household)  rent   (refused)
+        Ana          job    (unknown)
+        Ana          union  (refused)
+        Bo           union  (unknown)
+      Shelved answers: none
+      Return visit: none
 
-        Household B: complete
-          Members: Cy
-          Usable answers:
-            (household)  rent   700
-            Cy           job    cook
-            Cy           union  yes
-          Shelved answers: none
-          Return visit: none
+    Household B: complete
+      Members: Cy
+      Usable answers:
+        (household)  rent   700
+        Cy           job    cook
+        Cy           union  yes
+      Shelved answers: none
+      Return visit: none
 
-        Totals of usable answers: 2 interviews, 2 complete
-          rent   1 answer, 1 refused             sum 700
-          job    2 answers, 1 unknown
-          union  1 answer, 1 refused, 1 unknown  yes 1, no 0
+    Totals of usable answers: 2 interviews, 2 complete
+      rent   1 answer, 1 refused             sum 700
+      job    2 answers, 1 unknown
+      union  1 answer, 1 refused, 1 unknown  yes 1, no 0
 
-        """,
-    }
-  })
+    """
 }
 
 test "anyone is blocked by a gap only if no other member makes it true or undecided"
     with scenarios {
-  with_tool(() => {
-    write_file(
-      "form",
-      """
-        person age "How old?" number 0..99
-        household care "Any childcare?" choice yes, no if anyone(age < 5)
-        """,
-    )
-    write_file(
-      "script",
-      """
-        interviewer ivy
-        household H
-        ivy adds Ana
-        ivy answers age = (refused) for Ana
-        ivy reports
-        ivy adds Bo
-        ivy reports
-        ivy answers age = 3 for Bo
-        ivy reports
-        ivy answers age = 30 for Bo
-        ivy removes Ana
-        ivy reports
-        """,
-    )
-    expect run_command("play form script") == CommandResult {
-      stdout: """
-        == ivy's copy ==
-        Household H: complete
-          Members: Ana
-          Usable answers: none
-          Gaps:
-            (household)  care  blocked
-            Ana          age   (refused)
-          Shelved answers: none
-          Return visit: none
+  form = """
+    person age "How old?" number 0..99
+    household care "Any childcare?" choice yes, no if anyone(age < 5)
+    """
+  script = """
+    interviewer ivy
+    household H
+    ivy adds Ana
+    ivy answers age = (refused) for Ana
+    ivy reports
+    ivy adds Bo
+    ivy reports
+    ivy answers age = 3 for Bo
+    ivy reports
+    ivy answers age = 30 for Bo
+    ivy removes Ana
+    ivy reports
+    """
+  expect story.printed(form, script) == """
+    == ivy's copy ==
+    Household H: complete
+      Members: Ana
+      Usable answers: none
+      Gaps:
+        (household)  care  blocked
+        Ana          age   (refused)
+      Shelved answers: none
+      Return visit: none
 
-        Totals of usable answers: 1 interview, 1 complete
-          age   0 answers, 1 refused  sum 0
-          care  0 answers, 1 blocked  yes 0, no 0
+    Totals of usable answers: 1 interview, 1 complete
+      age   0 answers, 1 refused  sum 0
+      care  0 answers, 1 blocked  yes 0, no 0
 
-        == ivy's copy ==
-        Household H: incomplete
-          Members: Ana, Bo
-          Usable answers: none
-          Gaps:
-            Ana  age  (refused)
-          Shelved answers: none
-          Return visit:
-            Bo  age  unanswered  How old?
-          May also be needed:
-            (household)  care  if anyone(age < 5)
+    == ivy's copy ==
+    Household H: incomplete
+      Members: Ana, Bo
+      Usable answers: none
+      Gaps:
+        Ana  age  (refused)
+      Shelved answers: none
+      Return visit:
+        Bo  age  unanswered  How old?
+      May also be needed:
+        (household)  care  if anyone(age < 5)
 
-        Totals of usable answers: 1 interview, 0 complete
-          age   0 answers, 1 refused  sum 0
-          care  0 answers             yes 0, no 0
+    Totals of usable answers: 1 interview, 0 complete
+      age   0 answers, 1 refused  sum 0
+      care  0 answers             yes 0, no 0
 
-        == ivy's copy ==
-        Household H: incomplete
-          Members: Ana, Bo
-          Usable answers:
-            Bo  age  3
-          Gaps:
-            Ana  age  (refused)
-          Shelved answers: none
-          Return visit:
-            (household)  care  unanswered  Any childcare?
+    == ivy's copy ==
+    Household H: incomplete
+      Members: Ana, Bo
+      Usable answers:
+        Bo  age  3
+      Gaps:
+        Ana  age  (refused)
+      Shelved answers: none
+      Return visit:
+        (household)  care  unanswered  Any childcare?
 
-        Totals of usable answers: 1 interview, 0 complete
-          age   1 answer, 1 refused  sum 3
-          care  0 answers            yes 0, no 0
+    Totals of usable answers: 1 interview, 0 complete
+      age   1 answer, 1 refused  sum 3
+      care  0 answers            yes 0, no 0
 
-        == ivy's copy ==
-        Household H: complete
-          Members: Ana (removed), Bo
-          Usable answers:
-            Bo  age  30
-          Shelved answers:
-            Ana  age  (refused)  skipped: not on the list
-          Return visit: none
+    == ivy's copy ==
+    Household H: complete
+      Members: Ana (removed), Bo
+      Usable answers:
+        Bo  age  30
+      Shelved answers:
+        Ana  age  (refused)  skipped: not on the list
+      Return visit: none
 
-        Totals of usable answers: 1 interview, 1 complete
-          age   1 answer   sum 30
-          care  0 answers  yes 0, no 0
+    Totals of usable answers: 1 interview, 1 complete
+      age   1 answer   sum 30
+      care  0 answers  yes 0, no 0
 
-        """,
-    }
-  })
+    """
 }
 
 test "a condition can test for a gap, and a true part of an or outweighs a blocked one"
     with scenarios {
-  with_tool(() => {
-    write_file(
-      "form",
-      """
-        household rent "Monthly rent?" number 0..5000
-        household band "Which band?" choice low, high if rent = (refused)
-        household help "Any help with it?" choice yes, no if rent > 900 or band = high
-        """,
-    )
-    write_file(
-      "script",
-      """
-        interviewer ivy
-        household A
-        ivy adds Ana
-        ivy answers rent = (refused)
-        ivy answers band = high
-        household B
-        ivy adds Bo
-        ivy answers rent = (unknown)
-        household C
-        ivy adds Cy
-        ivy answers rent = (refused)
-        ivy answers band = (refused)
-        ivy answers rent = 500
-        ivy reports
-        """,
-    )
-    expect run_command("play form script") == CommandResult {
-      stdout: """
-        == ivy's copy ==
-        Household A: incomplete
-          Members: Ana
-          Usable answers:
-            (household)  band  high
-          Gaps:
-            (household)  rent  (refused)
-          Shelved answers: none
-          Return visit:
-            (household)  help  unanswered  Any help with it?
+  form = """
+    household rent "Monthly rent?" number 0..5000
+    household band "Which band?" choice low, high if rent = (refused)
+    household help "Any help with it?" choice yes, no if rent > 900 or band = high
+    """
+  script = """
+    interviewer ivy
+    household A
+    ivy adds Ana
+    ivy answers rent = (refused)
+    ivy answers band = high
+    household B
+    ivy adds Bo
+    ivy answers rent = (unknown)
+    household C
+    ivy adds Cy
+    ivy answers rent = (refused)
+    ivy answers band = (refused)
+    ivy answers rent = 500
+    ivy reports
+    """
+  expect story.printed(form, script) == """
+    == ivy's copy ==
+    Household A: incomplete
+      Members: Ana
+      Usable answers:
+        (household)  band  high
+      Gaps:
+        (household)  rent  (refused)
+      Shelved answers: none
+      Return visit:
+        (household)  help  unanswered  Any help with it?
 
-        Household B: complete
-          Members: Bo
-          Usable answers: none
-          Gaps:
-            (household)  rent  (unknown)
-            (household)  help  blocked
-          Shelved answers: none
-          Return visit: none
+    Household B: complete
+      Members: Bo
+      Usable answers: none
+      Gaps:
+        (household)  rent  (unknown)
+        (household)  help  blocked
+      Shelved answers: none
+      Return visit: none
 
-        Household C: complete
-          Members: Cy
-          Usable answers:
-            (household)  rent  500
-          Shelved answers:
-            (household)  band  (refused)  skipped: needs rent = (refused)
-          Return visit: none
+    Household C: complete
+      Members: Cy
+      Usable answers:
+        (household)  rent  500
+      Shelved answers:
+        (household)  band  (refused)  skipped: needs rent = (refused)
+      Return visit: none
 
-        Totals of usable answers: 3 interviews, 2 complete
-          rent  1 answer, 1 refused, 1 unknown  sum 500
-          band  1 answer                        low 0, high 1
-          help  0 answers, 1 blocked            yes 0, no 0
+    Totals of usable answers: 3 interviews, 2 complete
+      rent  1 answer, 1 refused, 1 unknown  sum 500
+      band  1 answer                        low 0, high 1
+      help  0 answers, 1 blocked            yes 0, no 0
 
-        """,
-    }
-  })
+    """
 }
 
 test "check says which questions are required, and prints gaps in conditions" with scenarios {
-  with_tool(() => {
-    write_file(
-      "form",
-      """
-        required household rent "Monthly rent?" number 0..5000
-        required person job "What job?" text
-        person hours "How many hours?" number 1..80 if job != (unknown) and rent = (refused)
-        """,
-    )
-    expect run_command("check form") == CommandResult {
-      stdout: """
-        rent   required household  a number from 0 to 5000
-        job    required person     any text
-        hours  person              a number from 1 to 80    if job != (unknown) and rent = (refused)
+  form = """
+    required household rent "Monthly rent?" number 0..5000
+    required person job "What job?" text
+    person hours "How many hours?" number 1..80 if job != (unknown) and rent = (refused)
+    """
+  expect story.command("check form", form) == CommandResult {
+    stdout: """
+      rent   required household  a number from 0 to 5000
+      job    required person     any text
+      hours  person              a number from 1 to 80    if job != (unknown) and rent = (refused)
 
-        """,
-    }
-  })
+      """,
+  }
 }
 
 test "a gap can't be tested for its order" with scenarios {
-  with_tool(() => {
-    write_file(
-      "form",
-      """
-        required person age "How old?" number 0..99
-        person works "Any work?" choice yes, no if age >= (unknown)
-        """,
-    )
-    expect run_command("check form") == CommandResult {
-      exit_code: 1,
-      stderr: "survey: form:2: a gap has no order, so test it with = or !=\n",
-    }
-  })
+  form = """
+    required person age "How old?" number 0..99
+    person works "Any work?" choice yes, no if age >= (unknown)
+    """
+  expect story.command("check form", form) == CommandResult {
+    exit_code: 1,
+    stderr: "survey: form:2: a gap has no order, so test it with = or !=\n",
+  }
 }
 
 test "a supervisor's gap blocks a section, even a required question, until it's corrected"
     with scenarios {
-  with_tool(() => {
-    write_file(
-      "form",
-      """
-        person age "How old?" number 0..99
-        section if age >= 15
-          required person works "Any work?" choice yes, no
-          person hours "How many hours?" number 1..80 if works = yes
-        end
-        person school "At school?" choice yes, no if not age >= 15
-        """,
-    )
-    write_file(
-      "script",
-      """
-        interviewer ivy
-        supervisor sam
-        household H
-        ivy adds Ana
-        ivy answers age = 17 for Ana
-        ivy answers works = yes for Ana
-        sync
-        sam answers age = (unknown) for Ana
-        sync
-        ivy answers hours = 20 for Ana
-        ivy reports
-        sam answers age = 18 for Ana
-        sync
-        sam reports
-        """,
-    )
-    expect run_command("play form script") == CommandResult {
-      stdout: """
-        == ivy's copy ==
-        Household H: complete
-          Members: Ana
-          Usable answers: none
-          Gaps:
-            Ana  age     (unknown)
-            Ana  works   blocked
-            Ana  hours   blocked
-            Ana  school  blocked
-          Shelved answers:
-            Ana  works  yes  blocked: can't tell whether age >= 15
-            Ana  hours  20   blocked: can't tell whether age >= 15 and works = yes
-          Return visit: none
+  form = """
+    person age "How old?" number 0..99
+    section if age >= 15
+      required person works "Any work?" choice yes, no
+      person hours "How many hours?" number 1..80 if works = yes
+    end
+    person school "At school?" choice yes, no if not age >= 15
+    """
+  script = """
+    interviewer ivy
+    supervisor sam
+    household H
+    ivy adds Ana
+    ivy answers age = 17 for Ana
+    ivy answers works = yes for Ana
+    sync
+    sam answers age = (unknown) for Ana
+    sync
+    ivy answers hours = 20 for Ana
+    ivy reports
+    sam answers age = 18 for Ana
+    sync
+    sam reports
+    """
+  expect story.printed(form, script) == """
+    == ivy's copy ==
+    Household H: complete
+      Members: Ana
+      Usable answers: none
+      Gaps:
+        Ana  age     (unknown)
+        Ana  works   blocked
+        Ana  hours   blocked
+        Ana  school  blocked
+      Shelved answers:
+        Ana  works  yes  blocked: can't tell whether age >= 15
+        Ana  hours  20   blocked: can't tell whether age >= 15 and works = yes
+      Return visit: none
 
-        Totals of usable answers: 1 interview, 1 complete
-          age     0 answers, 1 unknown  sum 0
-          works   0 answers, 1 blocked  yes 0, no 0
-          hours   0 answers, 1 blocked  sum 0
-          school  0 answers, 1 blocked  yes 0, no 0
+    Totals of usable answers: 1 interview, 1 complete
+      age     0 answers, 1 unknown  sum 0
+      works   0 answers, 1 blocked  yes 0, no 0
+      hours   0 answers, 1 blocked  sum 0
+      school  0 answers, 1 blocked  yes 0, no 0
 
-        == sam's copy ==
-        Household H: complete
-          Members: Ana
-          Usable answers:
-            Ana  age    18
-            Ana  works  yes
-            Ana  hours  20
-          Shelved answers: none
-          Return visit: none
+    == sam's copy ==
+    Household H: complete
+      Members: Ana
+      Usable answers:
+        Ana  age    18
+        Ana  works  yes
+        Ana  hours  20
+      Shelved answers: none
+      Return visit: none
 
-        Totals of usable answers: 1 interview, 1 complete
-          age     1 answer   sum 18
-          works   1 answer   yes 1, no 0
-          hours   1 answer   sum 20
-          school  0 answers  yes 0, no 0
+    Totals of usable answers: 1 interview, 1 complete
+      age     1 answer   sum 18
+      works   1 answer   yes 1, no 0
+      hours   1 answer   sum 20
+      school  0 answers  yes 0, no 0
 
-        """,
-    }
-  })
+    """
 }
 
 test "a required question's gap holds up the interview until a supervisor gives it" with scenarios {
-  with_tool(() => {
-    write_file(
-      "form",
-      """
-        required person age "How old?" number 0..99
-        person works "Any work?" choice yes, no if age >= 15
-        """,
-    )
-    write_file(
-      "script",
-      """
-        interviewer ivy
-        supervisor sam
-        household H
-        ivy adds Ana
-        ivy answers age = (refused) for Ana
-        sync
-        sam reports
-        sam answers age = (refused) for Ana
-        sync
-        ivy answers age = (refused) for Ana
-        ivy reports
-        """,
-    )
-    expect run_command("play form script") == CommandResult {
-      stdout: """
-        == sam's copy ==
-        Household H: incomplete
-          Members: Ana
-          Usable answers: none
-          Gaps:
-            Ana  age    (refused)
-            Ana  works  blocked
-          Shelved answers: none
-          Return visit:
-            Ana  age  required  How old?
+  form = """
+    required person age "How old?" number 0..99
+    person works "Any work?" choice yes, no if age >= 15
+    """
+  script = """
+    interviewer ivy
+    supervisor sam
+    household H
+    ivy adds Ana
+    ivy answers age = (refused) for Ana
+    sync
+    sam reports
+    sam answers age = (refused) for Ana
+    sync
+    ivy answers age = (refused) for Ana
+    ivy reports
+    """
+  expect story.printed(form, script) == """
+    == sam's copy ==
+    Household H: incomplete
+      Members: Ana
+      Usable answers: none
+      Gaps:
+        Ana  age    (refused)
+        Ana  works  blocked
+      Shelved answers: none
+      Return visit:
+        Ana  age  required  How old?
 
-        Totals of usable answers: 1 interview, 0 complete
-          age    0 answers, 1 refused  sum 0
-          works  0 answers, 1 blocked  yes 0, no 0
+    Totals of usable answers: 1 interview, 0 complete
+      age    0 answers, 1 refused  sum 0
+      works  0 answers, 1 blocked  yes 0, no 0
 
-        == ivy's copy ==
-        Household H: complete
-          Members: Ana
-          Usable answers: none
-          Gaps:
-            Ana  age    (refused)
-            Ana  works  blocked
-          Shelved answers: none
-          Return visit: none
+    == ivy's copy ==
+    Household H: complete
+      Members: Ana
+      Usable answers: none
+      Gaps:
+        Ana  age    (refused)
+        Ana  works  blocked
+      Shelved answers: none
+      Return visit: none
 
-        Totals of usable answers: 1 interview, 1 complete
-          age    0 answers, 1 refused  sum 0
-          works  0 answers, 1 blocked  yes 0, no 0
+    Totals of usable answers: 1 interview, 1 complete
+      age    0 answers, 1 refused  sum 0
+      works  0 answers, 1 blocked  yes 0, no 0
 
-        """,
-    }
-  })
+    """
 }
 
 test "gaps that differ are disputed, and a required question's dispute holds up the interview"
     with scenarios {
-  with_tool(() => {
-    write_file(
-      "form",
-      """
-        required household rent "Monthly rent?" number 0..5000
-        person age "How old?" number 0..99
-        person works "Any work?" choice yes, no if age >= 15
-        """,
-    )
-    write_file(
-      "script",
-      """
-        interviewer ivy
-        interviewer joe
-        household H
-        ivy adds Ana
-        sync
-        ivy answers rent = (refused)
-        joe answers rent = (unknown)
-        ivy answers age = (refused) for Ana
-        joe answers age = 30 for Ana
-        joe answers works = no for Ana
-        sync
-        ivy reports
-        ivy answers age = 30 for Ana
-        ivy reports
-        """,
-    )
-    expect run_command("play form script") == CommandResult {
-      stdout: """
-        == ivy's copy ==
-        Household H: incomplete
-          Members: Ana
-          Usable answers:
-            Ana  age    30
-            Ana  works  no
-          Shelved answers: none
-          Return visit:
-            (household)  rent  disputed  (refused) (ivy) or (unknown) (joe)
+  form = """
+    required household rent "Monthly rent?" number 0..5000
+    person age "How old?" number 0..99
+    person works "Any work?" choice yes, no if age >= 15
+    """
+  script = """
+    interviewer ivy
+    interviewer joe
+    household H
+    ivy adds Ana
+    sync
+    ivy answers rent = (refused)
+    joe answers rent = (unknown)
+    ivy answers age = (refused) for Ana
+    joe answers age = 30 for Ana
+    joe answers works = no for Ana
+    sync
+    ivy reports
+    ivy answers age = 30 for Ana
+    ivy reports
+    """
+  expect story.printed(form, script) == """
+    == ivy's copy ==
+    Household H: incomplete
+      Members: Ana
+      Usable answers:
+        Ana  age    30
+        Ana  works  no
+      Shelved answers: none
+      Return visit:
+        (household)  rent  disputed  (refused) (ivy) or (unknown) (joe)
 
-        Totals of usable answers: 1 interview, 0 complete
-          rent   0 answers  sum 0
-          age    1 answer   sum 30
-          works  1 answer   yes 0, no 1
+    Totals of usable answers: 1 interview, 0 complete
+      rent   0 answers  sum 0
+      age    1 answer   sum 30
+      works  1 answer   yes 0, no 1
 
-        == ivy's copy ==
-        Household H: incomplete
-          Members: Ana
-          Usable answers:
-            Ana  age    30
-            Ana  works  no
-          Shelved answers: none
-          Return visit:
-            (household)  rent  disputed  (refused) (ivy) or (unknown) (joe)
+    == ivy's copy ==
+    Household H: incomplete
+      Members: Ana
+      Usable answers:
+        Ana  age    30
+        Ana  works  no
+      Shelved answers: none
+      Return visit:
+        (household)  rent  disputed  (refused) (ivy) or (unknown) (joe)
 
-        Totals of usable answers: 1 interview, 0 complete
-          rent   0 answers  sum 0
-          age    1 answer   sum 30
-          works  1 answer   yes 0, no 1
+    Totals of usable answers: 1 interview, 0 complete
+      rent   0 answers  sum 0
+      age    1 answer   sum 30
+      works  1 answer   yes 0, no 1
 
-        """,
-    }
-  })
+    """
 }
 
 test "a gap gives way to an answer from another visit, on the path and in the totals"
     with scenarios {
-  with_tool(() => {
-    write_file(
-      "form",
-      """
-        household rent "Monthly rent?" number 0..5000
-        person age "How old?" number 0..99
-        person works "Any work?" choice yes, no if age >= 15
-        """,
-    )
-    write_file(
-      "script",
-      """
-        interviewer ivy
-        interviewer joe
-        household H
-        ivy adds Ana
-        sync
-        ivy answers rent = (refused)
-        joe answers rent = 700
-        ivy answers age = 30 for Ana
-        ivy answers works = no for Ana
-        joe answers age = (unknown) for Ana
-        sync
-        ivy reports
-        joe reports
-        """,
-    )
-    expect run_command("play form script") == CommandResult {
-      stdout: """
-        == ivy's copy ==
-        Household H: complete
-          Members: Ana
-          Usable answers:
-            (household)  rent   700
-            Ana          age    30
-            Ana          works  no
-          Shelved answers: none
-          Return visit: none
+  form = """
+    household rent "Monthly rent?" number 0..5000
+    person age "How old?" number 0..99
+    person works "Any work?" choice yes, no if age >= 15
+    """
+  script = """
+    interviewer ivy
+    interviewer joe
+    household H
+    ivy adds Ana
+    sync
+    ivy answers rent = (refused)
+    joe answers rent = 700
+    ivy answers age = 30 for Ana
+    ivy answers works = no for Ana
+    joe answers age = (unknown) for Ana
+    sync
+    ivy reports
+    joe reports
+    """
+  expect story.printed(form, script) == """
+    == ivy's copy ==
+    Household H: complete
+      Members: Ana
+      Usable answers:
+        (household)  rent   700
+        Ana          age    30
+        Ana          works  no
+      Shelved answers: none
+      Return visit: none
 
-        Totals of usable answers: 1 interview, 1 complete
-          rent   1 answer  sum 700
-          age    1 answer  sum 30
-          works  1 answer  yes 0, no 1
+    Totals of usable answers: 1 interview, 1 complete
+      rent   1 answer  sum 700
+      age    1 answer  sum 30
+      works  1 answer  yes 0, no 1
 
-        == joe's copy ==
-        Household H: complete
-          Members: Ana
-          Usable answers:
-            (household)  rent   700
-            Ana          age    30
-            Ana          works  no
-          Shelved answers: none
-          Return visit: none
+    == joe's copy ==
+    Household H: complete
+      Members: Ana
+      Usable answers:
+        (household)  rent   700
+        Ana          age    30
+        Ana          works  no
+      Shelved answers: none
+      Return visit: none
 
-        Totals of usable answers: 1 interview, 1 complete
-          rent   1 answer  sum 700
-          age    1 answer  sum 30
-          works  1 answer  yes 0, no 1
+    Totals of usable answers: 1 interview, 1 complete
+      rent   1 answer  sum 700
+      age    1 answer  sum 30
+      works  1 answer  yes 0, no 1
 
-        """,
-    }
-  })
+    """
 }
 
 test "a gap that gave way opens no branch, and a later gap still replaces the answer"
     with scenarios {
-  with_tool(() => {
-    write_file(
-      "form",
-      """
-        household rent "Monthly rent?" number 0..5000
-        household band "Which band?" choice low, high if rent = (refused)
-        """,
-    )
-    write_file(
-      "script",
-      """
-        interviewer ivy
-        interviewer joe
-        household H
-        ivy adds Ana
-        sync
-        ivy answers rent = (refused)
-        ivy answers band = low
-        joe answers rent = 700
-        sync
-        ivy reports
-        joe answers rent = (refused)
-        sync
-        ivy reports
-        """,
-    )
-    expect run_command("play form script") == CommandResult {
-      stdout: """
-        == ivy's copy ==
-        Household H: complete
-          Members: Ana
-          Usable answers:
-            (household)  rent  700
-          Shelved answers:
-            (household)  band  low  skipped: needs rent = (refused)
-          Return visit: none
+  form = """
+    household rent "Monthly rent?" number 0..5000
+    household band "Which band?" choice low, high if rent = (refused)
+    """
+  script = """
+    interviewer ivy
+    interviewer joe
+    household H
+    ivy adds Ana
+    sync
+    ivy answers rent = (refused)
+    ivy answers band = low
+    joe answers rent = 700
+    sync
+    ivy reports
+    joe answers rent = (refused)
+    sync
+    ivy reports
+    """
+  expect story.printed(form, script) == """
+    == ivy's copy ==
+    Household H: complete
+      Members: Ana
+      Usable answers:
+        (household)  rent  700
+      Shelved answers:
+        (household)  band  low  skipped: needs rent = (refused)
+      Return visit: none
 
-        Totals of usable answers: 1 interview, 1 complete
-          rent  1 answer   sum 700
-          band  0 answers  low 0, high 0
+    Totals of usable answers: 1 interview, 1 complete
+      rent  1 answer   sum 700
+      band  0 answers  low 0, high 0
 
-        == ivy's copy ==
-        Household H: complete
-          Members: Ana
-          Usable answers:
-            (household)  band  low
-          Gaps:
-            (household)  rent  (refused)
-          Shelved answers: none
-          Return visit: none
+    == ivy's copy ==
+    Household H: complete
+      Members: Ana
+      Usable answers:
+        (household)  band  low
+      Gaps:
+        (household)  rent  (refused)
+      Shelved answers: none
+      Return visit: none
 
-        Totals of usable answers: 1 interview, 1 complete
-          rent  0 answers, 1 refused  sum 0
-          band  1 answer              low 1, high 0
+    Totals of usable answers: 1 interview, 1 complete
+      rent  0 answers, 1 refused  sum 0
+      band  1 answer              low 1, high 0
 
-        """,
-    }
-  })
+    """
 }
 
 test "answers that differ are disputed without the gaps beside them, and free text is no gap"
     with scenarios {
-  with_tool(() => {
-    write_file(
-      "form",
-      """
-        household rent "Monthly rent?" number 0..5000
-        person age "How old?" number 0..99
-        person works "Any work?" choice yes, no if age >= 15
-        person job "What job?" text
-        """,
-    )
-    write_file(
-      "script",
-      """
-        interviewer ivy
-        interviewer joe
-        interviewer kim
-        household H
-        ivy adds Ana
-        sync
-        ivy answers rent = (refused)
-        joe answers rent = (unknown)
-        kim answers rent = 0
-        ivy answers age = 14 for Ana
-        joe answers age = (unknown) for Ana
-        kim answers age = 17 for Ana
-        ivy answers job = (refused) for Ana
-        joe answers job = "(refused)" for Ana
-        sync
-        ivy reports
-        """,
-    )
-    expect run_command("play form script") == CommandResult {
-      stdout: """
-        == ivy's copy ==
-        Household H: incomplete
-          Members: Ana
-          Usable answers:
-            (household)  rent  0
-            Ana          job   "(refused)"
-          Shelved answers: none
-          Return visit:
-            Ana  age  disputed, controls the path  14 (ivy) or 17 (kim)
-          May also be needed:
-            Ana  works  if age >= 15
+  form = """
+    household rent "Monthly rent?" number 0..5000
+    person age "How old?" number 0..99
+    person works "Any work?" choice yes, no if age >= 15
+    person job "What job?" text
+    """
+  script = """
+    interviewer ivy
+    interviewer joe
+    interviewer kim
+    household H
+    ivy adds Ana
+    sync
+    ivy answers rent = (refused)
+    joe answers rent = (unknown)
+    kim answers rent = 0
+    ivy answers age = 14 for Ana
+    joe answers age = (unknown) for Ana
+    kim answers age = 17 for Ana
+    ivy answers job = (refused) for Ana
+    joe answers job = "(refused)" for Ana
+    sync
+    ivy reports
+    """
+  expect story.printed(form, script) == """
+    == ivy's copy ==
+    Household H: incomplete
+      Members: Ana
+      Usable answers:
+        (household)  rent  0
+        Ana          job   "(refused)"
+      Shelved answers: none
+      Return visit:
+        Ana  age  disputed, controls the path  14 (ivy) or 17 (kim)
+      May also be needed:
+        Ana  works  if age >= 15
 
-        Totals of usable answers: 1 interview, 0 complete
-          rent   1 answer   sum 0
-          age    0 answers  sum 0
-          works  0 answers  yes 0, no 0
-          job    1 answer
+    Totals of usable answers: 1 interview, 0 complete
+      rent   1 answer   sum 0
+      age    0 answers  sum 0
+      works  0 answers  yes 0, no 0
+      job    1 answer
 
-        """,
-    }
-  })
+    """
 }
 
 test "a required question's gap gives way, and still does after a crash" with scenarios {
-  with_tool(() => {
-    write_file(
-      "form",
-      """
-        required person age "How old?" number 0..99
-        person works "Any work?" choice yes, no if age >= 15
-        """,
-    )
-    write_file(
-      "script",
-      """
-        interviewer ivy
-        supervisor sam
-        household H
-        ivy adds Ana
-        sync
-        ivy answers age = (refused) for Ana
-        sam answers age = 12 for Ana
-        sync
-        ivy crashes
-        ivy restarts
-        ivy reports
-        """,
-    )
-    expect run_command("play form script") == CommandResult {
-      stdout: """
-        == ivy's copy ==
-        Household H: complete
-          Members: Ana
-          Usable answers:
-            Ana  age  12
-          Shelved answers: none
-          Return visit: none
+  form = """
+    required person age "How old?" number 0..99
+    person works "Any work?" choice yes, no if age >= 15
+    """
+  script = """
+    interviewer ivy
+    supervisor sam
+    household H
+    ivy adds Ana
+    sync
+    ivy answers age = (refused) for Ana
+    sam answers age = 12 for Ana
+    sync
+    ivy crashes
+    ivy restarts
+    ivy reports
+    """
+  expect story.printed(form, script) == """
+    == ivy's copy ==
+    Household H: complete
+      Members: Ana
+      Usable answers:
+        Ana  age  12
+      Shelved answers: none
+      Return visit: none
 
-        Totals of usable answers: 1 interview, 1 complete
-          age    1 answer   sum 12
-          works  0 answers  yes 0, no 0
+    Totals of usable answers: 1 interview, 1 complete
+      age    1 answer   sum 12
+      works  0 answers  yes 0, no 0
 
-        """,
-    }
-  })
+    """
 }
 
 test "a gap gives way on a skipped branch, and when the branch reopens" with scenarios {
-  with_tool(() => {
-    write_file(
-      "form",
-      """
-        person age "How old?" number 0..99
-        person works "Any work?" choice yes, no if age >= 15
-        """,
-    )
-    write_file(
-      "script",
-      """
-        interviewer ivy
-        interviewer joe
-        household H
-        ivy adds Ana
-        sync
-        ivy answers age = 17 for Ana
-        sync
-        ivy answers works = (unknown) for Ana
-        joe answers works = yes for Ana
-        ivy answers age = 14 for Ana
-        sync
-        ivy reports
-        ivy answers age = 15 for Ana
-        ivy reports
-        """,
-    )
-    expect run_command("play form script") == CommandResult {
-      stdout: """
-        == ivy's copy ==
-        Household H: complete
-          Members: Ana
-          Usable answers:
-            Ana  age  14
-          Shelved answers:
-            Ana  works  yes  skipped: needs age >= 15
-          Return visit: none
+  script = """
+    interviewer ivy
+    interviewer joe
+    household H
+    ivy adds Ana
+    sync
+    ivy answers age = 17 for Ana
+    sync
+    ivy answers works = (unknown) for Ana
+    joe answers works = yes for Ana
+    ivy answers age = 14 for Ana
+    sync
+    ivy reports
+    ivy answers age = 15 for Ana
+    ivy reports
+    """
+  expect story.printed(story.ages_and_work, script) == """
+    == ivy's copy ==
+    Household H: complete
+      Members: Ana
+      Usable answers:
+        Ana  age  14
+      Shelved answers:
+        Ana  works  yes  skipped: needs age >= 15
+      Return visit: none
 
-        Totals of usable answers: 1 interview, 1 complete
-          age    1 answer   sum 14
-          works  0 answers  yes 0, no 0
+    Totals of usable answers: 1 interview, 1 complete
+      age    1 answer   sum 14
+      works  0 answers  yes 0, no 0
 
-        == ivy's copy ==
-        Household H: complete
-          Members: Ana
-          Usable answers:
-            Ana  age    15
-            Ana  works  yes
-          Shelved answers: none
-          Return visit: none
+    == ivy's copy ==
+    Household H: complete
+      Members: Ana
+      Usable answers:
+        Ana  age    15
+        Ana  works  yes
+      Shelved answers: none
+      Return visit: none
 
-        Totals of usable answers: 1 interview, 1 complete
-          age    1 answer  sum 15
-          works  1 answer  yes 1, no 0
+    Totals of usable answers: 1 interview, 1 complete
+      age    1 answer  sum 15
+      works  1 answer  yes 1, no 0
 
-        """,
-    }
-  })
+    """
 }
 
 test "a gap that gave way is judged afresh when the answer is replaced without sight of it"
     with scenarios {
-  with_tool(() => {
-    write_file(
-      "form",
-      """
-        household rent "Monthly rent?" number 0..5000
-        """,
-    )
-    write_file(
-      "script",
-      """
-        interviewer ivy
-        interviewer joe
-        interviewer kim
-        household H
-        ivy adds Ana
-        sync
-        ivy answers rent = (refused)
-        joe answers rent = 700
-        sync joe kim
-        sync kim ivy
-        ivy reports
-        joe answers rent = (unknown)
-        sync
-        ivy reports
-        """,
-    )
-    expect run_command("play form script") == CommandResult {
-      stdout: """
-        == ivy's copy ==
-        Household H: complete
-          Members: Ana
-          Usable answers:
-            (household)  rent  700
-          Shelved answers: none
-          Return visit: none
+  form = """
+    household rent "Monthly rent?" number 0..5000
+    """
+  script = """
+    interviewer ivy
+    interviewer joe
+    interviewer kim
+    household H
+    ivy adds Ana
+    sync
+    ivy answers rent = (refused)
+    joe answers rent = 700
+    sync joe kim
+    sync kim ivy
+    ivy reports
+    joe answers rent = (unknown)
+    sync
+    ivy reports
+    """
+  expect story.printed(form, script) == """
+    == ivy's copy ==
+    Household H: complete
+      Members: Ana
+      Usable answers:
+        (household)  rent  700
+      Shelved answers: none
+      Return visit: none
 
-        Totals of usable answers: 1 interview, 1 complete
-          rent  1 answer  sum 700
+    Totals of usable answers: 1 interview, 1 complete
+      rent  1 answer  sum 700
 
-        == ivy's copy ==
-        Household H: complete
-          Members: Ana
-          Usable answers: none
-          Shelved answers: none
-          Return visit:
-            (household)  rent  disputed  (refused) (ivy) or (unknown) (joe)
+    == ivy's copy ==
+    Household H: complete
+      Members: Ana
+      Usable answers: none
+      Shelved answers: none
+      Return visit:
+        (household)  rent  disputed  (refused) (ivy) or (unknown) (joe)
 
-        Totals of usable answers: 1 interview, 1 complete
-          rent  0 answers  sum 0
+    Totals of usable answers: 1 interview, 1 complete
+      rent  0 answers  sum 0
 
-        """,
-    }
-  })
+    """
 }
 
 test "namesakes who were each removed in favour of the other hold up the interview" with scenarios {
-  with_tool(() => {
-    write_file(
-      "form",
-      """
-        person age "How old?" number 0..99
-        """,
-    )
-    write_file(
-      "script",
-      """
-        interviewer ivy
-        interviewer kim
-        supervisor sam
-        household H
-        ivy adds Ana
-        ivy answers age = 40 for Ana
-        ivy adds Ben
-        ivy answers age = 9 for Ben
-        kim adds Ana
-        kim answers age = 40 for Ana
-        sync
-        ivy removes Ana@kim.1
-        kim removes Ana@ivy.1
-        sync
-        sam reports
-        ivy restores Ana@ivy.1
-        sync
-        sam reports
-        """,
-    )
-    expect run_command("play form script") == CommandResult {
-      stdout: """
-        == sam's copy ==
-        Household H: incomplete
-          Members: Ana@ivy.1 (removed), Ben, Ana@kim.1 (removed)
-          Usable answers:
-            Ben  age  9
-          Shelved answers:
-            Ana@ivy.1  age  40  skipped: not on the list
-            Ana@kim.1  age  40  skipped: not on the list
-          Return visit:
-            Ana@ivy.1  (namesake)  may still live here  same name as Ana@kim.1
-            Ana@kim.1  (namesake)  may still live here  same name as Ana@ivy.1
+  script = """
+    interviewer ivy
+    interviewer kim
+    supervisor sam
+    household H
+    ivy adds Ana
+    ivy answers age = 40 for Ana
+    ivy adds Ben
+    ivy answers age = 9 for Ben
+    kim adds Ana
+    kim answers age = 40 for Ana
+    sync
+    ivy removes Ana@kim.1
+    kim removes Ana@ivy.1
+    sync
+    sam reports
+    ivy restores Ana@ivy.1
+    sync
+    sam reports
+    """
+  expect story.printed(story.ages, script) == """
+    == sam's copy ==
+    Household H: incomplete
+      Members: Ana@ivy.1 (removed), Ben, Ana@kim.1 (removed)
+      Usable answers:
+        Ben  age  9
+      Shelved answers:
+        Ana@ivy.1  age  40  skipped: not on the list
+        Ana@kim.1  age  40  skipped: not on the list
+      Return visit:
+        Ana@ivy.1  (namesake)  may still live here  same name as Ana@kim.1
+        Ana@kim.1  (namesake)  may still live here  same name as Ana@ivy.1
 
-        Totals of usable answers: 1 interview, 0 complete
-          age  1 answer  sum 9
+    Totals of usable answers: 1 interview, 0 complete
+      age  1 answer  sum 9
 
-        == sam's copy ==
-        Household H: complete
-          Members: Ana@ivy.1, Ben, Ana@kim.1 (removed)
-          Usable answers:
-            Ana@ivy.1  age  40
-            Ben        age  9
-          Shelved answers:
-            Ana@kim.1  age  40  skipped: not on the list
-          Return visit: none
+    == sam's copy ==
+    Household H: complete
+      Members: Ana@ivy.1, Ben, Ana@kim.1 (removed)
+      Usable answers:
+        Ana@ivy.1  age  40
+        Ben        age  9
+      Shelved answers:
+        Ana@kim.1  age  40  skipped: not on the list
+      Return visit: none
 
-        Totals of usable answers: 1 interview, 1 complete
-          age  2 answers  sum 49
+    Totals of usable answers: 1 interview, 1 complete
+      age  2 answers  sum 49
 
-        """,
-    }
-  })
+    """
 }
 
 test "a removal on a tablet that lists no namesake is meant, and settles them all" with scenarios {
-  with_tool(() => {
-    write_file(
-      "form",
-      """
-        person age "How old?" number 0..99
-        """,
-    )
-    write_file(
-      "script",
-      """
-        interviewer ivy
-        interviewer kim
-        supervisor sam
-        household A
-        ivy adds Ana
-        ivy adds Ben
-        ivy answers age = 9 for Ben
-        kim adds Ana
-        sync
-        ivy removes Ana@kim.1
-        sam removes Ana@ivy.1
-        sync
-        kim removes Ana@ivy.1
-        household B
-        ivy adds Cy
-        ivy adds Di
-        ivy answers age = 7 for Di
-        kim adds Cy
-        sync
-        ivy removes Cy@kim.3
-        sync
-        kim removes Cy@ivy.5
-        sync
-        sam reports
-        """,
-    )
-    expect run_command("play form script") == CommandResult {
-      stdout: """
-        == sam's copy ==
-        Household A: complete
-          Members: Ana@ivy.1 (removed), Ben, Ana@kim.1 (removed)
-          Usable answers:
-            Ben  age  9
-          Shelved answers: none
-          Return visit: none
+  script = """
+    interviewer ivy
+    interviewer kim
+    supervisor sam
+    household A
+    ivy adds Ana
+    ivy adds Ben
+    ivy answers age = 9 for Ben
+    kim adds Ana
+    sync
+    ivy removes Ana@kim.1
+    sam removes Ana@ivy.1
+    sync
+    kim removes Ana@ivy.1
+    household B
+    ivy adds Cy
+    ivy adds Di
+    ivy answers age = 7 for Di
+    kim adds Cy
+    sync
+    ivy removes Cy@kim.3
+    sync
+    kim removes Cy@ivy.5
+    sync
+    sam reports
+    """
+  expect story.printed(story.ages, script) == """
+    == sam's copy ==
+    Household A: complete
+      Members: Ana@ivy.1 (removed), Ben, Ana@kim.1 (removed)
+      Usable answers:
+        Ben  age  9
+      Shelved answers: none
+      Return visit: none
 
-        Household B: complete
-          Members: Cy@ivy.5 (removed), Di, Cy@kim.3 (removed)
-          Usable answers:
-            Di  age  7
-          Shelved answers: none
-          Return visit: none
+    Household B: complete
+      Members: Cy@ivy.5 (removed), Di, Cy@kim.3 (removed)
+      Usable answers:
+        Di  age  7
+      Shelved answers: none
+      Return visit: none
 
-        Totals of usable answers: 2 interviews, 2 complete
-          age  2 answers  sum 16
+    Totals of usable answers: 2 interviews, 2 complete
+      age  2 answers  sum 16
 
-        """,
-    }
-  })
+    """
 }
 
 test "removing somebody whose age a supervisor corrected opens a dispute" with scenarios {
-  with_tool(() => {
-    write_file(
-      "form",
-      """
-        person age "How old?" number 0..99
-        person works "Any work?" choice yes, no if age >= 15
-        """,
-    )
-    write_file(
-      "script",
-      """
-        interviewer ivy
-        interviewer kim
-        supervisor sam
-        household H
-        ivy adds Ana
-        ivy answers age = 17 for Ana
-        kim adds Ana
-        kim answers age = 17 for Ana
-        kim answers works = yes for Ana
-        sync ivy sam
-        sam answers age = 14 for Ana
-        sync
-        kim removes Ana@ivy.1
-        sync
-        sam reports
-        sam removes Ana@ivy.1
-        sam reports
-        """,
-    )
-    expect run_command("play form script") == CommandResult {
-      stdout: """
-        == sam's copy ==
-        Household H: incomplete
-          Members: Ana@ivy.1 (disputed), Ana@kim.1
-          Usable answers:
-            Ana@kim.1  age    17
-            Ana@kim.1  works  yes
-          Shelved answers:
-            Ana@ivy.1  age  14  held until it's known whether on the list
-          Return visit:
-            Ana@ivy.1  (on the list)  disputed, controls the path  removed (kim) or listed (sam)
-            Ana@ivy.1  (namesake)     may be listed twice          same name as Ana@kim.1
-            Ana@kim.1  (namesake)     may be listed twice          same name as Ana@ivy.1
-          May also be needed:
-            Ana@ivy.1  works  if on the list, and age >= 15
+  script = """
+    interviewer ivy
+    interviewer kim
+    supervisor sam
+    household H
+    ivy adds Ana
+    ivy answers age = 17 for Ana
+    kim adds Ana
+    kim answers age = 17 for Ana
+    kim answers works = yes for Ana
+    sync ivy sam
+    sam answers age = 14 for Ana
+    sync
+    kim removes Ana@ivy.1
+    sync
+    sam reports
+    sam removes Ana@ivy.1
+    sam reports
+    """
+  expect story.printed(story.ages_and_work, script) == """
+    == sam's copy ==
+    Household H: incomplete
+      Members: Ana@ivy.1 (disputed), Ana@kim.1
+      Usable answers:
+        Ana@kim.1  age    17
+        Ana@kim.1  works  yes
+      Shelved answers:
+        Ana@ivy.1  age  14  held until it's known whether on the list
+      Return visit:
+        Ana@ivy.1  (on the list)  disputed, controls the path  removed (kim) or listed (sam)
+        Ana@ivy.1  (namesake)     may be listed twice          same name as Ana@kim.1
+        Ana@kim.1  (namesake)     may be listed twice          same name as Ana@ivy.1
+      May also be needed:
+        Ana@ivy.1  works  if on the list, and age >= 15
 
-        Totals of usable answers: 1 interview, 0 complete
-          age    1 answer  sum 17
-          works  1 answer  yes 1, no 0
+    Totals of usable answers: 1 interview, 0 complete
+      age    1 answer  sum 17
+      works  1 answer  yes 1, no 0
 
-        == sam's copy ==
-        Household H: complete
-          Members: Ana@ivy.1 (removed), Ana@kim.1
-          Usable answers:
-            Ana@kim.1  age    17
-            Ana@kim.1  works  yes
-          Shelved answers:
-            Ana@ivy.1  age  14  skipped: not on the list
-          Return visit: none
+    == sam's copy ==
+    Household H: complete
+      Members: Ana@ivy.1 (removed), Ana@kim.1
+      Usable answers:
+        Ana@kim.1  age    17
+        Ana@kim.1  works  yes
+      Shelved answers:
+        Ana@ivy.1  age  14  skipped: not on the list
+      Return visit: none
 
-        Totals of usable answers: 1 interview, 1 complete
-          age    1 answer  sum 17
-          works  1 answer  yes 1, no 0
+    Totals of usable answers: 1 interview, 1 complete
+      age    1 answer  sum 17
+      works  1 answer  yes 1, no 0
 
-        """,
-    }
-  })
+    """
 }
 
 test "a supervisor's answer or gap says that its person is on the list, and takes no extra id"
     with scenarios {
-  with_tool(() => {
-    write_file(
-      "form",
-      """
-        person age "How old?" number 0..99
-        """,
-    )
-    write_file(
-      "script",
-      """
-        interviewer ivy
-        interviewer kim
-        supervisor sam
-        household H
-        ivy adds Ana
-        sync
-        sam answers age = (unknown) for Ana
-        sam adds Ben
-        sam answers age = 40 for Ben
-        sam adds Ben
-        sam answers age = 9 for Ben@sam.4
-        ivy removes Ana
-        sync
-        ivy reports
-        sam answers age = 14 for Ana
-        sync
-        ivy reports
-        """,
-    )
-    expect run_command("play form script") == CommandResult {
-      stdout: """
-        == ivy's copy ==
-        Household H: incomplete
-          Members: Ana (disputed), Ben@sam.2, Ben@sam.4
-          Usable answers:
-            Ben@sam.2  age  40
-            Ben@sam.4  age  9
-          Shelved answers:
-            Ana  age  (unknown)  held until it's known whether on the list
-          Return visit:
-            Ana  (on the list)  disputed, controls the path  removed (ivy) or listed (sam)
+  script = """
+    interviewer ivy
+    interviewer kim
+    supervisor sam
+    household H
+    ivy adds Ana
+    sync
+    sam answers age = (unknown) for Ana
+    sam adds Ben
+    sam answers age = 40 for Ben
+    sam adds Ben
+    sam answers age = 9 for Ben@sam.4
+    ivy removes Ana
+    sync
+    ivy reports
+    sam answers age = 14 for Ana
+    sync
+    ivy reports
+    """
+  expect story.printed(story.ages, script) == """
+    == ivy's copy ==
+    Household H: incomplete
+      Members: Ana (disputed), Ben@sam.2, Ben@sam.4
+      Usable answers:
+        Ben@sam.2  age  40
+        Ben@sam.4  age  9
+      Shelved answers:
+        Ana  age  (unknown)  held until it's known whether on the list
+      Return visit:
+        Ana  (on the list)  disputed, controls the path  removed (ivy) or listed (sam)
 
-        Totals of usable answers: 1 interview, 0 complete
-          age  2 answers  sum 49
+    Totals of usable answers: 1 interview, 0 complete
+      age  2 answers  sum 49
 
-        == ivy's copy ==
-        Household H: complete
-          Members: Ana, Ben@sam.2, Ben@sam.4
-          Usable answers:
-            Ana        age  14
-            Ben@sam.2  age  40
-            Ben@sam.4  age  9
-          Shelved answers: none
-          Return visit: none
+    == ivy's copy ==
+    Household H: complete
+      Members: Ana, Ben@sam.2, Ben@sam.4
+      Usable answers:
+        Ana        age  14
+        Ben@sam.2  age  40
+        Ben@sam.4  age  9
+      Shelved answers: none
+      Return visit: none
 
-        Totals of usable answers: 1 interview, 1 complete
-          age  3 answers  sum 63
+    Totals of usable answers: 1 interview, 1 complete
+      age  3 answers  sum 63
 
-        """,
-    }
-  })
+    """
 }
 
 test "an interviewer's gap leaves a dispute with a supervisor as it was" with scenarios {
-  with_tool(() => {
-    write_file(
-      "form",
-      """
-        person age "How old?" number 0..99
-        person works "Any work?" choice yes, no if age >= 15
-        """,
-    )
-    write_file(
-      "script",
-      """
-        interviewer ivy
-        interviewer kim
-        supervisor sam
-        household H
-        ivy adds Ana
-        sync
-        sam answers age = 14 for Ana
-        sync
-        ivy answers age = 17 for Ana
-        sync
-        kim answers age = (unknown) for Ana
-        sync
-        ivy answers age = (refused) for Ana
-        sync
-        sam reports
-        kim answers age = 14 for Ana
-        sync
-        sam reports
-        """,
-    )
-    expect run_command("play form script") == CommandResult {
-      stdout: """
-        == sam's copy ==
-        Household H: incomplete
-          Members: Ana
-          Usable answers: none
-          Shelved answers: none
-          Return visit:
-            Ana  age  disputed, controls the path  17 (ivy) or 14 (sam)
-          May also be needed:
-            Ana  works  if age >= 15
+  script = """
+    interviewer ivy
+    interviewer kim
+    supervisor sam
+    household H
+    ivy adds Ana
+    sync
+    sam answers age = 14 for Ana
+    sync
+    ivy answers age = 17 for Ana
+    sync
+    kim answers age = (unknown) for Ana
+    sync
+    ivy answers age = (refused) for Ana
+    sync
+    sam reports
+    kim answers age = 14 for Ana
+    sync
+    sam reports
+    """
+  expect story.printed(story.ages_and_work, script) == """
+    == sam's copy ==
+    Household H: incomplete
+      Members: Ana
+      Usable answers: none
+      Shelved answers: none
+      Return visit:
+        Ana  age  disputed, controls the path  17 (ivy) or 14 (sam)
+      May also be needed:
+        Ana  works  if age >= 15
 
-        Totals of usable answers: 1 interview, 0 complete
-          age    0 answers  sum 0
-          works  0 answers  yes 0, no 0
+    Totals of usable answers: 1 interview, 0 complete
+      age    0 answers  sum 0
+      works  0 answers  yes 0, no 0
 
-        == sam's copy ==
-        Household H: complete
-          Members: Ana
-          Usable answers:
-            Ana  age  14
-          Shelved answers: none
-          Return visit: none
+    == sam's copy ==
+    Household H: complete
+      Members: Ana
+      Usable answers:
+        Ana  age  14
+      Shelved answers: none
+      Return visit: none
 
-        Totals of usable answers: 1 interview, 1 complete
-          age    1 answer   sum 14
-          works  0 answers  yes 0, no 0
+    Totals of usable answers: 1 interview, 1 complete
+      age    1 answer   sum 14
+      works  0 answers  yes 0, no 0
 
-        """,
-    }
-  })
+    """
 }
 
 test "a gap still replaces an answer if its tablet hadn't heard from the supervisor"
     with scenarios {
-  with_tool(() => {
-    write_file(
-      "form",
-      """
-        person age "How old?" number 0..99
-        person works "Any work?" choice yes, no if age >= 15
-        """,
-    )
-    write_file(
-      "script",
-      """
-        interviewer ivy
-        interviewer kim
-        supervisor sam
-        household H
-        ivy adds Ana
-        sync
-        sam answers age = 14 for Ana
-        ivy answers age = 17 for Ana
-        sync ivy kim
-        kim answers age = (unknown) for Ana
-        sync
-        sam reports
-        """,
-    )
-    expect run_command("play form script") == CommandResult {
-      stdout: """
-        == sam's copy ==
-        Household H: complete
-          Members: Ana
-          Usable answers:
-            Ana  age  14
-          Shelved answers: none
-          Return visit: none
+  script = """
+    interviewer ivy
+    interviewer kim
+    supervisor sam
+    household H
+    ivy adds Ana
+    sync
+    sam answers age = 14 for Ana
+    ivy answers age = 17 for Ana
+    sync ivy kim
+    kim answers age = (unknown) for Ana
+    sync
+    sam reports
+    """
+  expect story.printed(story.ages_and_work, script) == """
+    == sam's copy ==
+    Household H: complete
+      Members: Ana
+      Usable answers:
+        Ana  age  14
+      Shelved answers: none
+      Return visit: none
 
-        Totals of usable answers: 1 interview, 1 complete
-          age    1 answer   sum 14
-          works  0 answers  yes 0, no 0
+    Totals of usable answers: 1 interview, 1 complete
+      age    1 answer   sum 14
+      works  0 answers  yes 0, no 0
 
-        """,
-    }
-  })
+    """
 }
 
 test "an unquoted address can't have a comment, which may be the rest of the address"
     with scenarios {
-  with_tool(() => {
-    write_file(
-      "form",
-      """
-        household rent "Monthly rent?" number 0..5000
-        """,
-    )
-    write_file(
-      "script",
-      """
-        interviewer ivy
-        household Flat # 4
-        ivy answers rent = 400
-        household Flat # 5
-        ivy answers rent = 500
-        ivy reports
-        """,
-    )
-    expect run_command("play form script") == CommandResult {
-      exit_code: 1,
-      stderr: "survey: script:2: put the address in quotes, since a comment follows it\n",
-    }
-  })
+  form = """
+    household rent "Monthly rent?" number 0..5000
+    """
+  script = """
+    interviewer ivy
+    household Flat # 4
+    ivy answers rent = 400
+    household Flat # 5
+    ivy answers rent = 500
+    ivy reports
+    """
+  expect story.command("play form script", form, script) == CommandResult {
+    exit_code: 1,
+    stderr: "survey: script:2: put the address in quotes, since a comment follows it\n",
+  }
 }
 
 test "a sum has commas, a member named none is quoted, and a quoted address keeps its #"
     with scenarios {
-  with_tool(() => {
-    write_file(
-      "form",
-      """
-        household rent "Monthly rent?" number 0..5000
-        household savings "Savings, less debts?" number -9000..9000
-        person age "How old?" number 0..99
-        """,
-    )
-    write_file(
-      "script",
-      """
-        interviewer ivy
-        household "Flat # 4"  # At the top.
-        ivy adds none  # As written on the form.
-        ivy answers rent = 1200
-        ivy answers savings = -1200
-        ivy answers age = 30 for none
-        household "Flat # 5"
-        ivy answers rent = 500
-        ivy reports
-        """,
-    )
-    expect run_command("play form script") == CommandResult {
-      stdout: """
-        == ivy's copy ==
-        Household Flat # 4: complete
-          Members: "none"
-          Usable answers:
-            (household)  rent     1200
-            (household)  savings  -1200
-            "none"       age      30
-          Shelved answers: none
-          Return visit: none
+  form = """
+    household rent "Monthly rent?" number 0..5000
+    household savings "Savings, less debts?" number -9000..9000
+    person age "How old?" number 0..99
+    """
+  script = """
+    interviewer ivy
+    household "Flat # 4"  # At the top.
+    ivy adds none  # As written on the form.
+    ivy answers rent = 1200
+    ivy answers savings = -1200
+    ivy answers age = 30 for none
+    household "Flat # 5"
+    ivy answers rent = 500
+    ivy reports
+    """
+  expect story.printed(form, script) == """
+    == ivy's copy ==
+    Household Flat # 4: complete
+      Members: "none"
+      Usable answers:
+        (household)  rent     1200
+        (household)  savings  -1200
+        "none"       age      30
+      Shelved answers: none
+      Return visit: none
 
-        Household Flat # 5: incomplete
-          Members: none
-          Usable answers:
-            (household)  rent  500
-          Shelved answers: none
-          Return visit:
-            (household)  (members)  unanswered  Who lives here?
-            (household)  savings    unanswered  Savings, less debts?
+    Household Flat # 5: incomplete
+      Members: none
+      Usable answers:
+        (household)  rent  500
+      Shelved answers: none
+      Return visit:
+        (household)  (members)  unanswered  Who lives here?
+        (household)  savings    unanswered  Savings, less debts?
 
-        Totals of usable answers: 2 interviews, 1 complete
-          rent     2 answers  sum 1,700
-          savings  1 answer   sum -1,200
-          age      1 answer   sum 30
+    Totals of usable answers: 2 interviews, 1 complete
+      rent     2 answers  sum 1,700
+      savings  1 answer   sum -1,200
+      age      1 answer   sum 30
 
-        """,
-    }
-  })
+    """
 }
