@@ -13,6 +13,7 @@ import ./questionnaire { Questionnaire, Value }
 import ./questionnaire_file
 import ./register { EntryId, Role, Stamp }
 import ./report
+import ./story
 import ./tablet { Action, Entry, Tablet }
 
 fn check_slot(slot: Slot, home: Home) {
@@ -41,8 +42,7 @@ pub fn check(model_form: Form, running: Tablet, standing: [Entry], devices: [Dev
     expect visit.is_complete() == home.is_complete()
   }
 
-  printed =
-    report.of_survey(form, running.households).lines().map(line => line.words().list().join(" "))
+  printed = story.rows(report.of_survey(form, running.households))
   expect printed == model_report.lines(model_form, homes)
 }
 

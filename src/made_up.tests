@@ -1,9 +1,8 @@
 import ./household { Household }
 import ./questionnaire { Bounds }
 import ./questionnaire_file
+import ./story
 import ./tablet { Tablet }
-
-const labour: Str = embed "../examples/labour.survey"
 
 test "a made-up value is one that its question allows" (kind: Kind, seed: Int) {
   var rng = random.new(seed)
@@ -17,7 +16,7 @@ test "the widest range of numbers can be drawn from" (seed: Int) {
 }
 
 test "an interviewer runs out of things to do only when the interview is complete" (seed: Int) {
-  form = questionnaire_file.parse(labour)
+  form = questionnaire_file.parse(story.labour)
   gaps: Percent = each(0, 30, 100)
   var rng = random.new(seed), ivy = Tablet.new("ivy", :interviewer)
   loop {
@@ -32,7 +31,7 @@ test "an interviewer runs out of things to do only when the interview is complet
 }
 
 test "about as many new answers as are asked for are gaps, half of each kind" {
-  form = questionnaire_file.parse(labour)
+  form = questionnaire_file.parse(story.labour)
   slot = Interview.of(form, Household.new()).slots[0]
   gaps: Percent = each(0, 3, 50, 100)
   var rng = random.new(1)

@@ -38,13 +38,12 @@ test "a mistake in a file exits with 1, and a missing file with 2" with scenario
   })
 }
 
-const labour: Str = embed "../examples/labour.survey"
 const correction: Str = embed "../examples/correction.script"
 const correction_output: Str = embed "../examples/correction.out"
 
 test "the example script shelves a section, disputes an age and brings the section back"
     with scenarios {
-  expect story.printed(labour, correction) == correction_output
+  expect story.printed(story.labour, correction) == correction_output
 }
 
 test "a script stops at a bad line, after printing its earlier reports" with scenarios {

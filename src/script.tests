@@ -1,29 +1,4 @@
-import ./network { Faults }
-import ./questionnaire_file
-
-const labour: Str = embed "../examples/labour.survey"
-
-// Plays these lines after a common start, and returns the reports and any problem.
-fn outcome(lines: Str, seed: Int = 1) -> (Text, Text?) {
-  start = "interviewer ivy\ninterviewer ian\nsupervisor sam\nhousehold home\nivy adds Ana\nsync\n"
-  tablets = Fleet.new(Faults { loss: 50, repeats: 30, max_delay: 20 }, seed)
-  var output = ""
-  play(questionnaire_file.parse(labour), tablets, start + lines, edit output) catch e {
-    return (output, e.message)
-  }
-
-  (output, none)
-}
-
-fn played(lines: Str, seed: Int = 1) -> Text {
-  (output, problem) = outcome(lines, seed)
-  output + (problem else "")
-}
-
-// Says whether the report has this row, however its columns are padded.
-fn has_row(output: Str, row: Str) -> Bool {
-  output.lines().any(line => line.words().list().join(" ") == row)
-}
+import ./story { has_row, outcome, played }
 
 test "answers follow their person through changes to the list on other tablets" (seed: Int) {
   output = played(
@@ -72,7 +47,7 @@ test "a supervisor's answer can't bring back a removed member, and disputes a re
   answer = "sam answers age = {each("30", "(refused)")} for Ana\n"
   expect played("ivy removes Ana\nsync\n{answer}") == "that question is skipped on this tablet"
   expect has_row(
-    played("supervisor sue\nsync\nsue removes Ana\n{answer}sync\nsam reports"),
+    played("sue removes Ana\n{answer}sync\nsam reports"),
     "Ana (on the list) disputed, controls the path listed (sam) or removed (sue)",
   )
 }
@@ -115,9 +90,7 @@ test "people who share a name are told apart by their ids" {
 
 // Returns the rows about the list itself, in order.
 fn list_rows(output: Str) -> List<Text> {
-  output.lines()
-    .map(line => line.words().list().join(" "))
-    .filter(row => row.contains(" (name") or row.contains(" (on the list) "))
+  story.rows(output).filter(row => row.contains(" (name") or row.contains(" (on the list) "))
 }
 
 test "either side of a disputed name makes a namesake, who is given once and in order" {
@@ -142,7 +115,7 @@ test "a namesake whose removal is disputed still has to be checked" {
 
 // Plays these lines once ian has added a second Ana, and returns who may still live here.
 fn lost_members(lines: Str) -> Text {
-  rows = list_rows(played("ian adds Ana\nsync\n{lines.replace("; ", "\n")}\nsync\nsam reports"))
+  rows = list_rows(played("ian adds Ana; sync; {lines}; sync; sam reports"))
   rows.filter(row => row.contains("may still live here")).map(row => row.cut(' ').0).join(" ")
 }
 
@@ -300,7 +273,7 @@ test "a sync either catches up every tablet that it names, or is refused with th
 
 test "whatever is wrong with a line, only the lines before it print anything" {
   line = each(
-    "supervisor sue",
+    "supervisor sol",
     "household other",
     "sync ivy sam",
     "ivy adds Ben",
@@ -319,19 +292,8 @@ test "whatever is wrong with a line, only the lines before it print anything" {
   expect problem is not none and output == played(earlier)
 }
 
-// Plays these lines on a required question, and returns sam's report once all have caught up.
-fn rent_report(lines: Str) -> Text {
-  form = questionnaire_file.parse(`required household rent "Rent?" number 0..9`)
-  start =
-    "interviewer ivy\ninterviewer joe\nsupervisor sam\nsupervisor sue\nhousehold H\nivy adds Ana\n"
-  var output = ""
-  steps = lines.replace("; ", "\n").replace(":", " answers rent =")
-  play(form, Fleet.new(Faults {}, 1), "{start}{steps}\nsync\nsam reports", edit output)
-  output
-}
-
 fn required_verdict(lines: Str) -> Text {
-  rent_report(lines).lines()[1].trim_prefix("Household H: ")
+  story.rent_report(lines).lines()[1].trim_prefix("Household home: ")
 }
 
 test required_verdict {
@@ -351,25 +313,23 @@ test required_verdict {
 
 // Returns what the report's lists say of the rent.
 fn rent_rows(lines: Str) -> Text {
-  rent_report(lines)
-    .lines()
-    .map(line => line.words().list().join(" "))
+  story.rows(story.rent_report(lines))
     .filter_map(row => copy try row.strip_prefix("(household) rent "))
     .join("; ")
 }
 
 test rent_rows {
-  "ivy: (refused); joe: 5"                       => "5"
-  "ivy: (refused); joe: (unknown); sam: 5"       => "5"
-  "ivy: 5; joe: (unknown); sam: 5"               => "5"
-  "ivy: 5; joe: (unknown); sam: 6"               => "disputed 5 (ivy) or 6 (sam)"
+  "ivy: (refused); ian: 5"                       => "5"
+  "ivy: (refused); ian: (unknown); sam: 5"       => "5"
+  "ivy: 5; ian: (unknown); sam: 5"               => "5"
+  "ivy: 5; ian: (unknown); sam: 6"               => "disputed 5 (ivy) or 6 (sam)"
   "sam: 5; sync; ivy: (unknown)"                 => "5"
   "sam: (unknown); sue: 5"                       => "5"
   "sam: (unknown); sue: 5; ivy: 6"               => "disputed 6 (ivy) or 5 (sue)"
 
   // A gap still replaces what its author saw, and is replaced though it had given way.
-  "ivy: 5; sync; joe: (unknown)"                 => "(unknown); required Rent?"
-  "ivy: (refused); joe: 5; sync; sam: (unknown)" => "(unknown)"
+  "ivy: 5; sync; ian: (unknown)"                 => "(unknown); required Rent?"
+  "ivy: (refused); ian: 5; sync; sam: (unknown)" => "(unknown)"
 
   // But beside a supervisor's ordinary answer, an interviewer's gap replaces only gaps.
   "sam: 5; ivy: 6; sync; ivy: (unknown)"         => "disputed 6 (ivy) or 5 (sam)"
@@ -378,13 +338,13 @@ test rent_rows {
   "sam: 5; ivy: 6; sync; sue: (unknown)"         => "(unknown)"
 
   // It's judged afresh when the answer is replaced by somebody who hadn't seen the gap.
-  "ivy: (refused); joe: 5; sync joe sam; sync joe ivy; sam: (refused)" => "(refused)"
-  "ivy: (refused); joe: 5; sync joe sam; sync joe ivy; sam: (unknown)" => "disputed (refused) (ivy) or (unknown) (sam)"
+  "ivy: (refused); ian: 5; sync ian sam; sync ian ivy; sam: (refused)" => "(refused)"
+  "ivy: (refused); ian: 5; sync ian sam; sync ian ivy; sam: (unknown)" => "disputed (refused) (ivy) or (unknown) (sam)"
 
   // No interviewer undoes a supervisor's gap.
   "ivy: 5; sync; sam: (unknown); sync; ivy: 5"   => "disputed 5 (ivy) or (unknown) (sam)"
   "ivy: 5; sam: (unknown)"                       => "disputed 5 (ivy) or (unknown) (sam)"
-  "ivy: 5; joe: (refused); sam: (unknown)"       => "disputed 5 (ivy) or (unknown) (sam)"
-  "ivy: 5; joe: 6; sam: (unknown)"               => "disputed 5 (ivy) or 6 (joe) or (unknown) (sam)"
+  "ivy: 5; ian: (refused); sam: (unknown)"       => "disputed 5 (ivy) or (unknown) (sam)"
+  "ivy: 5; ian: 6; sam: (unknown)"               => "disputed 6 (ian) or 5 (ivy) or (unknown) (sam)"
   "ivy: 5; sam: (unknown); sync; sam: 5"         => "5"
 }
