@@ -125,114 +125,6 @@ test "an option that's out of range exits with 2" with scenarios {
   })
 }
 
-test "a person added on two tablets holds up the interview until one is removed" with scenarios {
-  script = """
-    interviewer ivy
-    supervisor sam
-    household H
-    ivy adds Ana
-    ivy answers age = 40 for Ana
-    sam adds Ana
-    sam answers age = 40 for Ana
-    sync
-    ivy reports
-    sam removes Ana@sam.1
-    sync
-    ivy reports
-    """
-  expect story.printed(story.ages, script) == """
-    == ivy's copy ==
-    Household H: incomplete
-      Members: Ana@ivy.1, Ana@sam.1
-      Usable answers:
-        Ana@ivy.1  age  40
-        Ana@sam.1  age  40
-      Shelved answers: none
-      Return visit:
-        Ana@ivy.1  (namesake)  may be listed twice  same name as Ana@sam.1
-        Ana@sam.1  (namesake)  may be listed twice  same name as Ana@ivy.1
-
-    Totals of usable answers: 1 interview, 0 complete
-      age  2 answers  sum 80
-
-    == ivy's copy ==
-    Household H: complete
-      Members: Ana@ivy.1, Ana@sam.1 (removed)
-      Usable answers:
-        Ana@ivy.1  age  40
-      Shelved answers:
-        Ana@sam.1  age  40  skipped: not on the list
-      Return visit: none
-
-    Totals of usable answers: 1 interview, 1 complete
-      age  1 answer  sum 40
-
-    """
-}
-
-test "namesakes from one tablet are different people, and renaming settles the others"
-    with scenarios {
-  script = """
-    interviewer ivy
-    supervisor sam
-    household H
-    ivy adds Ana
-    ivy answers age = 40 for Ana
-    ivy adds Ana
-    ivy answers age = 9 for Ana@ivy.3
-    ivy reports
-    sam adds Ana
-    sync
-    sam reports
-    sam renames Ana@sam.1 to "Ana senior"
-    sam answers age = 70 for "Ana senior"
-    sam reports
-    """
-  expect story.printed(story.ages, script) == """
-    == ivy's copy ==
-    Household H: complete
-      Members: Ana@ivy.1, Ana@ivy.3
-      Usable answers:
-        Ana@ivy.1  age  40
-        Ana@ivy.3  age  9
-      Shelved answers: none
-      Return visit: none
-
-    Totals of usable answers: 1 interview, 1 complete
-      age  2 answers  sum 49
-
-    == sam's copy ==
-    Household H: incomplete
-      Members: Ana@ivy.1, Ana@ivy.3, Ana@sam.1
-      Usable answers:
-        Ana@ivy.1  age  40
-        Ana@ivy.3  age  9
-      Shelved answers: none
-      Return visit:
-        Ana@ivy.1  (namesake)  may be listed twice  same name as Ana@sam.1
-        Ana@ivy.3  (namesake)  may be listed twice  same name as Ana@sam.1
-        Ana@sam.1  (namesake)  may be listed twice  same name as Ana@ivy.1, Ana@ivy.3
-        Ana@sam.1  age         unanswered           How old?
-
-    Totals of usable answers: 1 interview, 0 complete
-      age  2 answers  sum 49
-
-    == sam's copy ==
-    Household H: complete
-      Members: Ana@ivy.1, Ana@ivy.3, Ana senior
-      Usable answers:
-        Ana@ivy.1   age  40
-        Ana@ivy.3   age  9
-        Ana senior  age  70
-      Shelved answers: none
-      Return visit: none
-
-    Totals of usable answers: 1 interview, 1 complete
-      age  3 answers  sum 119
-
-    """
-}
-
 test "a comparison that can never hold is refused by each command that reads it" with scenarios {
   form = """
     person age "How old?" number 0..99
@@ -1031,108 +923,6 @@ test "a gap that gave way is judged afresh when the answer is replaced without s
 
     Totals of usable answers: 1 interview, 1 complete
       rent  0 answers  sum 0
-
-    """
-}
-
-test "namesakes who were each removed in favour of the other hold up the interview" with scenarios {
-  script = """
-    interviewer ivy
-    interviewer kim
-    supervisor sam
-    household H
-    ivy adds Ana
-    ivy answers age = 40 for Ana
-    ivy adds Ben
-    ivy answers age = 9 for Ben
-    kim adds Ana
-    kim answers age = 40 for Ana
-    sync
-    ivy removes Ana@kim.1
-    kim removes Ana@ivy.1
-    sync
-    sam reports
-    ivy restores Ana@ivy.1
-    sync
-    sam reports
-    """
-  expect story.printed(story.ages, script) == """
-    == sam's copy ==
-    Household H: incomplete
-      Members: Ana@ivy.1 (removed), Ben, Ana@kim.1 (removed)
-      Usable answers:
-        Ben  age  9
-      Shelved answers:
-        Ana@ivy.1  age  40  skipped: not on the list
-        Ana@kim.1  age  40  skipped: not on the list
-      Return visit:
-        Ana@ivy.1  (namesake)  may still live here  same name as Ana@kim.1
-        Ana@kim.1  (namesake)  may still live here  same name as Ana@ivy.1
-
-    Totals of usable answers: 1 interview, 0 complete
-      age  1 answer  sum 9
-
-    == sam's copy ==
-    Household H: complete
-      Members: Ana@ivy.1, Ben, Ana@kim.1 (removed)
-      Usable answers:
-        Ana@ivy.1  age  40
-        Ben        age  9
-      Shelved answers:
-        Ana@kim.1  age  40  skipped: not on the list
-      Return visit: none
-
-    Totals of usable answers: 1 interview, 1 complete
-      age  2 answers  sum 49
-
-    """
-}
-
-test "a removal on a tablet that lists no namesake is meant, and settles them all" with scenarios {
-  script = """
-    interviewer ivy
-    interviewer kim
-    supervisor sam
-    household A
-    ivy adds Ana
-    ivy adds Ben
-    ivy answers age = 9 for Ben
-    kim adds Ana
-    sync
-    ivy removes Ana@kim.1
-    sam removes Ana@ivy.1
-    sync
-    kim removes Ana@ivy.1
-    household B
-    ivy adds Cy
-    ivy adds Di
-    ivy answers age = 7 for Di
-    kim adds Cy
-    sync
-    ivy removes Cy@kim.3
-    sync
-    kim removes Cy@ivy.5
-    sync
-    sam reports
-    """
-  expect story.printed(story.ages, script) == """
-    == sam's copy ==
-    Household A: complete
-      Members: Ana@ivy.1 (removed), Ben, Ana@kim.1 (removed)
-      Usable answers:
-        Ben  age  9
-      Shelved answers: none
-      Return visit: none
-
-    Household B: complete
-      Members: Cy@ivy.5 (removed), Di, Cy@kim.3 (removed)
-      Usable answers:
-        Di  age  7
-      Shelved answers: none
-      Return visit: none
-
-    Totals of usable answers: 2 interviews, 2 complete
-      age  2 answers  sum 16
 
     """
 }

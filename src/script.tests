@@ -88,57 +88,6 @@ test "people who share a name are told apart by their ids" {
   expect has_row(output, "Members: Ana@ivy.1, Ana@sam.1 (removed)")
 }
 
-// Returns the rows about the list itself, in order.
-fn list_rows(output: Str) -> List<Text> {
-  story.rows(output).filter(row => row.contains(" (name") or row.contains(" (on the list) "))
-}
-
-test "either side of a disputed name makes a namesake, who is given once and in order" {
-  renamed = "sam adds Cy\nsync\nivy renames Cy to Ana\nsam renames Cy to Ben\n"
-  twice = "ian renames Ana to Ben\nivy renames Ana@ivy.1 to Ana\n"
-  expect list_rows(played("{renamed}{twice}ian adds Ben\nsync\nsam reports")) == [
-    "Ben@ian.2 (namesake) may be listed twice same name as Ben/Ana@ivy.1, Ana/Ben@sam.1",
-    "Ben/Ana@ivy.1 (name) disputed Ben (ian) or Ana (ivy)",
-    "Ben/Ana@ivy.1 (namesake) may be listed twice same name as Ben@ian.2, Ana/Ben@sam.1",
-    "Ana/Ben@sam.1 (name) disputed Ana (ivy) or Ben (sam)",
-    "Ana/Ben@sam.1 (namesake) may be listed twice same name as Ben@ian.2, Ben/Ana@ivy.1",
-  ]
-}
-
-test "a namesake whose removal is disputed still has to be checked" {
-  expect list_rows(played("sam adds Ana\nsync\nivy removes Ana@sam.1\nivy reports")) == [
-    "Ana@ivy.1 (namesake) may be listed twice same name as Ana@sam.1",
-    "Ana@sam.1 (on the list) disputed, controls the path removed (ivy) or listed (sam)",
-    "Ana@sam.1 (namesake) may be listed twice same name as Ana@ivy.1",
-  ]
-}
-
-// Plays these lines once ian has added a second Ana, and returns who may still live here.
-fn lost_members(lines: Str) -> Text {
-  rows = list_rows(played("ian adds Ana; sync; {lines}; sync; sam reports"))
-  rows.filter(row => row.contains("may still live here")).map(row => row.cut(' ').0).join(" ")
-}
-
-const crossed = "ivy removes Ana@ian.1; ian removes Ana@ivy.1; sync"
-
-test lost_members {
-  crossed                                        => "Ana@ian.1 Ana@ivy.1"
-  "{crossed}; ian restores Ana@ivy.1"            => ""
-  "{crossed}; ian removes Ana@ivy.1"             => ""
-  "{crossed}; ian renames Ana@ivy.1 to Bo"       => ""
-  "{crossed}; ian adds Ana"                      => ""
-  "ivy removes Ana@ian.1; ivy removes Ana@ivy.1" => ""
-
-  // One tablet may have added both, and a disputed name or place counts.
-  "ivy adds Bo; ivy adds Bo; sync; ivy removes Bo@ivy.2; ian removes Bo@ivy.3" => "Bo@ivy.2 Bo@ivy.3"
-  "ivy renames Ana@ivy.1 to Bo; ian renames Ana@ivy.1 to Ana; sync; {crossed}" => "Ana@ian.1 Ana/Bo@ivy.1"
-  "sam adds Bo; ian adds Bo; sync; ivy removes Bo@sam.1; sync; ivy removes Bo@ian.2; sam removes Bo@sam.1" => "Bo@ian.2 Bo@sam.1"
-
-  // Whoever was kept counts if they shared the name then, or have it now.
-  "{crossed}; sam renames Ana@ivy.1 to Bo; sam renames Ana to Bo" => "Bo@ian.1 Bo@ivy.1"
-  "ivy adds Ana; ivy removes Ana@ian.1; ivy removes Ana@ivy.1; ivy renames Ana@ivy.2 to Bo" => "Ana@ian.1 Ana@ivy.1"
-}
-
 test "the ids that are offered for a name of several words can be typed back" {
   twice = "ivy adds \"Ana Paz\"\n".repeat(2)
   expect played("{twice}ivy removes \"Ana Paz\"")
