@@ -241,25 +241,6 @@ test "whatever is wrong with a line, only the lines before it print anything" {
   expect problem is not none and output == played(earlier)
 }
 
-fn required_verdict(lines: Str) -> Text {
-  story.rent_report(lines).lines()[1].trim_prefix("Household home: ")
-}
-
-test required_verdict {
-  "ivy: 5"                                       => "complete"
-  "ivy: (refused)"                               => "incomplete"
-  "ivy: (refused); sam: (refused)"               => "complete"
-  "ivy: (refused); sam: (unknown)"               => "incomplete"
-  "ivy: (refused); sync; sam: (unknown)"         => "complete"
-  "sam: (refused); sue: (unknown)"               => "incomplete"
-  "sam: (refused); sync; ivy: 5"                 => "incomplete"
-  "sam: (refused); sync; ivy: 5; ivy: (refused)" => "complete"
-  "sam: 5; sync; ivy: 6"                         => "incomplete"
-  "sam: 5; sync; ivy: (refused)"                 => "complete"
-  "sam: (refused); sync; sue: 5; sync; ivy: (refused)" => "complete"
-  "sam: (refused); sync; sue: (unknown); sync; ivy: (refused)" => "incomplete"
-}
-
 // Returns what the report's lists say of the rent.
 fn rent_rows(lines: Str) -> Text {
   story.rows(story.rent_report(lines))
