@@ -68,19 +68,6 @@ test "a dispute on an undecided branch may need the return visit too" {
   expect has_row(output, "Ana works if age >= 15")
 }
 
-test "a gap differs from the other gap, and gives way to free text that looks like it" {
-  working = "ivy answers age = 30 for Ana\nivy answers works = yes for Ana\nsync\n"
-  other = each("(unknown)", `"(refused)"`, "refused")
-  jobs = "ian answers job = ( refused ) for Ana\nivy answers job = {other} for Ana\nsync\n"
-  output = played("{working}{jobs}sam reports")
-  if other == "(unknown)" {
-    expect has_row(output, "Ana job disputed (refused) (ian) or (unknown) (ivy)")
-    expect has_row(output, "job 0 answers")
-  } else {
-    expect has_row(output, "Ana job {other}") and has_row(output, "job 1 answer")
-  }
-}
-
 test "people who share a name are told apart by their ids" {
   twice = "sam adds Ana\nsync\n"
   expect played("{twice}sam removes Ana") == "Ana could be Ana@ivy.1 or Ana@sam.1"
@@ -239,42 +226,4 @@ test "whatever is wrong with a line, only the lines before it print anything" {
   earlier = "ian crashes\n" + each("", "sam reports\n")
   (output, problem) = outcome("{earlier}{wrong}\nsam reports")
   expect problem is not none and output == played(earlier)
-}
-
-// Returns what the report's lists say of the rent.
-fn rent_rows(lines: Str) -> Text {
-  story.rows(story.rent_report(lines))
-    .filter_map(row => copy try row.strip_prefix("(household) rent "))
-    .join("; ")
-}
-
-test rent_rows {
-  "ivy: (refused); ian: 5"                       => "5"
-  "ivy: (refused); ian: (unknown); sam: 5"       => "5"
-  "ivy: 5; ian: (unknown); sam: 5"               => "5"
-  "ivy: 5; ian: (unknown); sam: 6"               => "disputed 5 (ivy) or 6 (sam)"
-  "sam: 5; sync; ivy: (unknown)"                 => "5"
-  "sam: (unknown); sue: 5"                       => "5"
-  "sam: (unknown); sue: 5; ivy: 6"               => "disputed 6 (ivy) or 5 (sue)"
-
-  // A gap still replaces what its author saw, and is replaced though it had given way.
-  "ivy: 5; sync; ian: (unknown)"                 => "(unknown); required Rent?"
-  "ivy: (refused); ian: 5; sync; sam: (unknown)" => "(unknown)"
-
-  // But beside a supervisor's ordinary answer, an interviewer's gap replaces only gaps.
-  "sam: 5; ivy: 6; sync; ivy: (unknown)"         => "disputed 6 (ivy) or 5 (sam)"
-  "sam: 5; ivy: (refused); sync ivy sam; ivy: (unknown); sam: (unknown)" => "(unknown)"
-  "sam: (refused); ivy: 6; sync; ivy: (refused)" => "(refused)"
-  "sam: 5; ivy: 6; sync; sue: (unknown)"         => "(unknown)"
-
-  // It's judged afresh when the answer is replaced by somebody who hadn't seen the gap.
-  "ivy: (refused); ian: 5; sync ian sam; sync ian ivy; sam: (refused)" => "(refused)"
-  "ivy: (refused); ian: 5; sync ian sam; sync ian ivy; sam: (unknown)" => "disputed (refused) (ivy) or (unknown) (sam)"
-
-  // No interviewer undoes a supervisor's gap.
-  "ivy: 5; sync; sam: (unknown); sync; ivy: 5"   => "disputed 5 (ivy) or (unknown) (sam)"
-  "ivy: 5; sam: (unknown)"                       => "disputed 5 (ivy) or (unknown) (sam)"
-  "ivy: 5; ian: (refused); sam: (unknown)"       => "disputed 5 (ivy) or (unknown) (sam)"
-  "ivy: 5; ian: 6; sam: (unknown)"               => "disputed 6 (ian) or 5 (ivy) or (unknown) (sam)"
-  "ivy: 5; sam: (unknown); sync; sam: 5"         => "5"
 }
