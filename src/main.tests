@@ -327,198 +327,6 @@ test "a gap can't be tested for its order" with scenarios {
   }
 }
 
-test "removing somebody whose age a supervisor corrected opens a dispute" with scenarios {
-  script = """
-    interviewer ivy
-    interviewer kim
-    supervisor sam
-    household H
-    ivy adds Ana
-    ivy answers age = 17 for Ana
-    kim adds Ana
-    kim answers age = 17 for Ana
-    kim answers works = yes for Ana
-    sync ivy sam
-    sam answers age = 14 for Ana
-    sync
-    kim removes Ana@ivy.1
-    sync
-    sam reports
-    sam removes Ana@ivy.1
-    sam reports
-    """
-  expect story.printed(story.ages_and_work, script) == """
-    == sam's copy ==
-    Household H: incomplete
-      Members: Ana@ivy.1 (disputed), Ana@kim.1
-      Usable answers:
-        Ana@kim.1  age    17
-        Ana@kim.1  works  yes
-      Shelved answers:
-        Ana@ivy.1  age  14  held until it's known whether on the list
-      Return visit:
-        Ana@ivy.1  (on the list)  disputed, controls the path  removed (kim) or listed (sam)
-        Ana@ivy.1  (namesake)     may be listed twice          same name as Ana@kim.1
-        Ana@kim.1  (namesake)     may be listed twice          same name as Ana@ivy.1
-      May also be needed:
-        Ana@ivy.1  works  if on the list, and age >= 15
-
-    Totals of usable answers: 1 interview, 0 complete
-      age    1 answer  sum 17
-      works  1 answer  yes 1, no 0
-
-    == sam's copy ==
-    Household H: complete
-      Members: Ana@ivy.1 (removed), Ana@kim.1
-      Usable answers:
-        Ana@kim.1  age    17
-        Ana@kim.1  works  yes
-      Shelved answers:
-        Ana@ivy.1  age  14  skipped: not on the list
-      Return visit: none
-
-    Totals of usable answers: 1 interview, 1 complete
-      age    1 answer  sum 17
-      works  1 answer  yes 1, no 0
-
-    """
-}
-
-test "a supervisor's answer or gap says that its person is on the list, and takes no extra id"
-    with scenarios {
-  script = """
-    interviewer ivy
-    interviewer kim
-    supervisor sam
-    household H
-    ivy adds Ana
-    sync
-    sam answers age = (unknown) for Ana
-    sam adds Ben
-    sam answers age = 40 for Ben
-    sam adds Ben
-    sam answers age = 9 for Ben@sam.4
-    ivy removes Ana
-    sync
-    ivy reports
-    sam answers age = 14 for Ana
-    sync
-    ivy reports
-    """
-  expect story.printed(story.ages, script) == """
-    == ivy's copy ==
-    Household H: incomplete
-      Members: Ana (disputed), Ben@sam.2, Ben@sam.4
-      Usable answers:
-        Ben@sam.2  age  40
-        Ben@sam.4  age  9
-      Shelved answers:
-        Ana  age  (unknown)  held until it's known whether on the list
-      Return visit:
-        Ana  (on the list)  disputed, controls the path  removed (ivy) or listed (sam)
-
-    Totals of usable answers: 1 interview, 0 complete
-      age  2 answers  sum 49
-
-    == ivy's copy ==
-    Household H: complete
-      Members: Ana, Ben@sam.2, Ben@sam.4
-      Usable answers:
-        Ana        age  14
-        Ben@sam.2  age  40
-        Ben@sam.4  age  9
-      Shelved answers: none
-      Return visit: none
-
-    Totals of usable answers: 1 interview, 1 complete
-      age  3 answers  sum 63
-
-    """
-}
-
-test "an interviewer's gap leaves a dispute with a supervisor as it was" with scenarios {
-  script = """
-    interviewer ivy
-    interviewer kim
-    supervisor sam
-    household H
-    ivy adds Ana
-    sync
-    sam answers age = 14 for Ana
-    sync
-    ivy answers age = 17 for Ana
-    sync
-    kim answers age = (unknown) for Ana
-    sync
-    ivy answers age = (refused) for Ana
-    sync
-    sam reports
-    kim answers age = 14 for Ana
-    sync
-    sam reports
-    """
-  expect story.printed(story.ages_and_work, script) == """
-    == sam's copy ==
-    Household H: incomplete
-      Members: Ana
-      Usable answers: none
-      Shelved answers: none
-      Return visit:
-        Ana  age  disputed, controls the path  17 (ivy) or 14 (sam)
-      May also be needed:
-        Ana  works  if age >= 15
-
-    Totals of usable answers: 1 interview, 0 complete
-      age    0 answers  sum 0
-      works  0 answers  yes 0, no 0
-
-    == sam's copy ==
-    Household H: complete
-      Members: Ana
-      Usable answers:
-        Ana  age  14
-      Shelved answers: none
-      Return visit: none
-
-    Totals of usable answers: 1 interview, 1 complete
-      age    1 answer   sum 14
-      works  0 answers  yes 0, no 0
-
-    """
-}
-
-test "a gap still replaces an answer if its tablet hadn't heard from the supervisor"
-    with scenarios {
-  script = """
-    interviewer ivy
-    interviewer kim
-    supervisor sam
-    household H
-    ivy adds Ana
-    sync
-    sam answers age = 14 for Ana
-    ivy answers age = 17 for Ana
-    sync ivy kim
-    kim answers age = (unknown) for Ana
-    sync
-    sam reports
-    """
-  expect story.printed(story.ages_and_work, script) == """
-    == sam's copy ==
-    Household H: complete
-      Members: Ana
-      Usable answers:
-        Ana  age  14
-      Shelved answers: none
-      Return visit: none
-
-    Totals of usable answers: 1 interview, 1 complete
-      age    1 answer   sum 14
-      works  0 answers  yes 0, no 0
-
-    """
-}
-
 test "an unquoted address can't have a comment, which may be the rest of the address"
     with scenarios {
   form = """

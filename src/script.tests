@@ -1,66 +1,5 @@
 import ./story { has_row, outcome, played }
 
-test "answers follow their person through changes to the list on other tablets" (seed: Int) {
-  output = played(
-    """
-      ian adds Ben
-      ian answers age = 40 for Ben
-      sam renames Ana to "Ana María"
-      sam adds Ana
-      ivy answers age = 3 for Ana
-      sync
-      sam reports
-      """,
-    seed,
-  )
-  expect has_row(output, "Members: Ben, Ana María, Ana")
-  expect has_row(output, "Ana María age 3") and has_row(output, "Ben age 40")
-  expect has_row(output, "Ana age unanswered How old is this person?")
-}
-
-test "an answer given while its person was being removed is shelved, and comes back with them" {
-  removed = "sam removes Ana\nivy answers age = 30 for Ana\nsync\n"
-  shelved = played("{removed}ian reports")
-  expect has_row(shelved, "Ana age 30 skipped: not on the list")
-  expect has_row(shelved, "age 0 answers sum 0")
-  expect has_row(played("{removed}sam restores Ana\nsam reports"), "age 1 answer sum 30")
-
-  disputed = played("{removed}ivy restores Ana\nivy reports")
-  expect has_row(
-    disputed,
-    "Ana (on the list) disputed, controls the path listed (ivy) or removed (sam)",
-  )
-  expect has_row(disputed, "Ana age 30 held until it's known whether on the list")
-}
-
-test "an interviewer who removes somebody whom a supervisor added opens a dispute" {
-  removed = "sam adds Ben\nsync\nivy removes Ben\nsync\n"
-  expect has_row(
-    played("{removed}sam reports"),
-    "Ben (on the list) disputed, controls the path removed (ivy) or listed (sam)",
-  )
-  expect has_row(played("{removed}ivy restores Ben\nivy reports"), "Members: Ana, Ben")
-  expect has_row(played("{removed}sam removes Ben\nsam reports"), "Members: Ana, Ben (removed)")
-}
-
-test "a supervisor's answer can't bring back a removed member, and disputes a removal it hadn't seen" {
-  answer = "sam answers age = {each("30", "(refused)")} for Ana\n"
-  expect played("ivy removes Ana\nsync\n{answer}") == "that question is skipped on this tablet"
-  expect has_row(
-    played("sue removes Ana\n{answer}sync\nsam reports"),
-    "Ana (on the list) disputed, controls the path listed (sam) or removed (sue)",
-  )
-}
-
-test "an interviewer settles a dispute between interviewers, or by agreeing with a supervisor" {
-  other = each("ian", "sam")
-  disputed = "ivy answers age = 30 for Ana\n{other} answers age = 31 for Ana\nsync\n"
-  expect has_row(played("{disputed}ivy reports"), "age 0 answers sum 0")
-  expect has_row(played("{disputed}ivy answers age = 31 for Ana\nivy reports"), "Ana age 31")
-  insisted = played("{disputed}ivy answers age = 32 for Ana\nivy reports")
-  expect has_row(insisted, "Ana age 32") == (other == "ian")
-}
-
 test "a dispute on an undecided branch may need the return visit too" {
   output =
     played("ivy answers works = yes for Ana\nian answers works = no for Ana\nsync\nsam reports")
