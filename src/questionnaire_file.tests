@@ -1,5 +1,7 @@
 import random
+import server/scenarios { CommandResult }
 import ./model
+import ./story
 
 fn problem(text: Str) -> Text {
   _ = parse(text) catch e { return "{e.number}: {e.message}" }
@@ -188,4 +190,54 @@ test "a comment doesn't swallow choices, or lines that end in a lone CR" {
 test "a choice or a question's name is the same however its accents were typed" {
   expect problem("person a \"A?\" choice s\u{ed}, si\u{301}") == "1: s\u{ed} is listed twice"
   expect problem("person \u{e9} \"A?\" choice x, y\nperson b \"B?\" text if e\u{301} = x") == "none"
+}
+
+test "a comparison that can never hold is refused by each command that reads it" with scenarios {
+  form = """
+    person age "How old?" number 0..99
+    section if age >= 150
+      person works "Any work?" choice yes, no
+    end
+    """
+  expect story.command(each("check form", "simulate form"), form) == CommandResult {
+    exit_code: 1,
+    stderr: "survey: form:2: age >= 150 can never hold, since age is a number from 0 to 99\n",
+  }
+}
+
+test "each comparison is judged alone, for whether it can hold" with scenarios {
+  form = """
+    person age "How old?" number 0..99
+    person a "A?" text if age >= 99
+    person b "B?" text if age != 150
+    person c "C?" text if age < 5 and age > 15
+    """
+  expect story.command("check form", form) == CommandResult {
+    stdout: """
+      age  person  a number from 0 to 99
+      a    person  any text               if age >= 99
+      b    person  any text               if age != 150
+      c    person  any text               if age < 5 and age > 15
+
+      """,
+  }
+}
+
+test "choices that no comma separates are refused" with scenarios {
+  expect story.command("check form", `person works "Any work?" choice はい、いいえ`)
+    == CommandResult {
+      exit_code: 1,
+      stderr: "survey: form:1: a question needs two or more choices, with a comma (,) between them\n",
+    }
+}
+
+test "a gap can't be tested for its order" with scenarios {
+  form = """
+    required person age "How old?" number 0..99
+    person works "Any work?" choice yes, no if age >= (unknown)
+    """
+  expect story.command("check form", form) == CommandResult {
+    exit_code: 1,
+    stderr: "survey: form:2: a gap has no order, so test it with = or !=\n",
+  }
 }

@@ -1,7 +1,9 @@
 import scan
+import server/scenarios
 import ./household { Change, PersonId, Place }
 import ./questionnaire { Value }
 import ./questionnaire_file
+import ./story { has_row, played }
 import ./syntax
 import ./tablet { Tablet }
 
@@ -195,4 +197,148 @@ test "every kind of count and sum in the totals has commas, and an answer has no
       bill  1,000 answers             sum 1,000
 
     """)
+}
+
+test "a dispute on an undecided branch may need the return visit too" {
+  output =
+    played("ivy answers works = yes for Ana\nian answers works = no for Ana\nsync\nsam reports")
+  expect has_row(output, "Ana works no (ian) or yes (ivy) held until it's known whether age >= 15")
+  expect has_row(output, "Ana works if age >= 15")
+}
+
+test "any kind of question takes a gap, and free text that looks like one stays an answer"
+    with scenarios {
+  form = """
+    household rent "Monthly rent?" number 0..5000
+    person job "What job?" text
+    person union "In a union?" choice yes, no
+    """
+  script = """
+    interviewer ivy
+    household A
+    ivy answers rent = (refused)
+    ivy adds Ana
+    ivy answers job = (unknown) for Ana
+    ivy answers union = (refused) for Ana
+    ivy adds Bo
+    ivy answers job = "(refused)" for Bo
+    ivy answers union = (unknown) for Bo
+    household B
+    ivy answers rent = (unknown)
+    ivy answers rent = 700
+    ivy adds Cy
+    ivy answers job = cook for Cy
+    ivy answers union = yes for Cy
+    ivy crashes
+    ivy restarts
+    ivy reports
+    """
+  expect story.printed(form, script) == """
+    == ivy's copy ==
+    Household A: complete
+      Members: Ana, Bo
+      Usable answers:
+        Bo  job  "(refused)"
+      Gaps:
+        (household)  rent   (refused)
+        Ana          job    (unknown)
+        Ana          union  (refused)
+        Bo           union  (unknown)
+      Shelved answers: none
+      Return visit: none
+
+    Household B: complete
+      Members: Cy
+      Usable answers:
+        (household)  rent   700
+        Cy           job    cook
+        Cy           union  yes
+      Shelved answers: none
+      Return visit: none
+
+    Totals of usable answers: 2 interviews, 2 complete
+      rent   1 answer, 1 refused             sum 700
+      job    2 answers, 1 unknown
+      union  1 answer, 1 refused, 1 unknown  yes 1, no 0
+
+    """
+}
+
+test "a name that could be misread is printed in quotes" with scenarios {
+  script = """
+    interviewer ivy
+    supervisor sam
+    household H
+    ivy adds "A/B"
+    ivy adds "(household)"
+    ivy adds Kim
+    ivy answers age = 5 for "A/B"
+    sync
+    ivy renames Kim to "Lee, Kim"
+    sam renames Kim to "Kim Lee"
+    sync
+    ivy reports
+    """
+  expect story.printed(story.ages, script) == """
+    == ivy's copy ==
+    Household H: incomplete
+      Members: "A/B", "(household)", "Lee, Kim"/Kim Lee
+      Usable answers:
+        "A/B"  age  5
+      Shelved answers: none
+      Return visit:
+        "Lee, Kim"/Kim Lee  (name)  disputed    "Lee, Kim" (ivy) or Kim Lee (sam)
+        "(household)"       age     unanswered  How old?
+        "Lee, Kim"/Kim Lee  age     unanswered  How old?
+
+    Totals of usable answers: 1 interview, 0 complete
+      age  1 answer  sum 5
+
+    """
+}
+
+test "a sum has commas, a member named none is quoted, and a quoted address keeps its #"
+    with scenarios {
+  form = """
+    household rent "Monthly rent?" number 0..5000
+    household savings "Savings, less debts?" number -9000..9000
+    person age "How old?" number 0..99
+    """
+  script = """
+    interviewer ivy
+    household "Flat # 4"  # At the top.
+    ivy adds none  # As written on the form.
+    ivy answers rent = 1200
+    ivy answers savings = -1200
+    ivy answers age = 30 for none
+    household "Flat # 5"
+    ivy answers rent = 500
+    ivy reports
+    """
+  expect story.printed(form, script) == """
+    == ivy's copy ==
+    Household Flat # 4: complete
+      Members: "none"
+      Usable answers:
+        (household)  rent     1200
+        (household)  savings  -1200
+        "none"       age      30
+      Shelved answers: none
+      Return visit: none
+
+    Household Flat # 5: incomplete
+      Members: none
+      Usable answers:
+        (household)  rent  500
+      Shelved answers: none
+      Return visit:
+        (household)  (members)  unanswered  Who lives here?
+        (household)  savings    unanswered  Savings, less debts?
+
+    Totals of usable answers: 2 interviews, 1 complete
+      rent     2 answers  sum 1,700
+      savings  1 answer   sum -1,200
+      age      1 answer   sum 30
+
+    """
 }

@@ -1,11 +1,5 @@
+import server/scenarios { CommandResult }
 import ./story { has_row, outcome, played }
-
-test "a dispute on an undecided branch may need the return visit too" {
-  output =
-    played("ivy answers works = yes for Ana\nian answers works = no for Ana\nsync\nsam reports")
-  expect has_row(output, "Ana works no (ian) or yes (ivy) held until it's known whether age >= 15")
-  expect has_row(output, "Ana works if age >= 15")
-}
 
 test "people who share a name are told apart by their ids" {
   twice = "sam adds Ana\nsync\n"
@@ -165,4 +159,68 @@ test "whatever is wrong with a line, only the lines before it print anything" {
   earlier = "ian crashes\n" + each("", "sam reports\n")
   (output, problem) = outcome("{earlier}{wrong}\nsam reports")
   expect problem is not none and output == played(earlier)
+}
+
+test "a sync that names a crashed tablet is refused, and a bare one leaves it out" with scenarios {
+  script = """
+    interviewer ivy
+    supervisor sam
+    household H
+    ivy adds Ana
+    sam crashes
+    sync
+    sync ivy sam
+    """
+  expect story.command("play form script", story.ages, script) == CommandResult {
+    exit_code: 1,
+    stderr: "survey: script:7: sam has crashed, and hasn't restarted\n",
+  }
+}
+
+test "a refused line prints nothing, and earlier lines' reports are still printed" with scenarios {
+  script = """
+    interviewer ivy
+    supervisor sam
+    household H
+    ivy adds Ana
+    ivy answers age = 40 for Ana
+    ivy reports
+    ivy reports now
+    """
+  expect story.command("play form script", story.ages, script) == CommandResult {
+    exit_code: 1,
+    stdout: """
+      == ivy's copy ==
+      Household H: complete
+        Members: Ana
+        Usable answers:
+          Ana  age  40
+        Shelved answers: none
+        Return visit: none
+
+      Totals of usable answers: 1 interview, 1 complete
+        age  1 answer  sum 40
+
+      """,
+    stderr: "survey: script:7: unexpected `now`\n",
+  }
+}
+
+test "an unquoted address can't have a comment, which may be the rest of the address"
+    with scenarios {
+  form = """
+    household rent "Monthly rent?" number 0..5000
+    """
+  script = """
+    interviewer ivy
+    household Flat # 4
+    ivy answers rent = 400
+    household Flat # 5
+    ivy answers rent = 500
+    ivy reports
+    """
+  expect story.command("play form script", form, script) == CommandResult {
+    exit_code: 1,
+    stderr: "survey: script:2: put the address in quotes, since a comment follows it\n",
+  }
 }
