@@ -1,52 +1,29 @@
 import scan
 import server/scenarios
-import ./household { Change, PersonId, Place }
+import ./by_hand { add, age, answer, change, hear, small_form, street, works }
+import ./household { Change, Place }
 import ./questionnaire { Value }
 import ./questionnaire_file
 import ./story { has_row, played }
 import ./syntax
 import ./tablet { Tablet }
 
-fn small_form() -> Questionnaire {
-  questionnaire_file.parse("""
-    person age "Age?" number 0..99
-    person works "Works?" choice yes, no if age >= 15
-    household street "Which street?" text
-    """)
-}
-
-fn Tablet.add(edit self, name: Str) -> PersonId {
-  PersonId { added_by: @enter(small_form(), "home", :add_member(name)) }
-}
-
-fn Tablet.change(edit self, take change: Change) {
-  _ = @enter(small_form(), "home", :change(change))
-}
-
-fn Tablet.answer(edit self, person: PersonId, question: Size, take value: Value) {
-  @change(:answer(Place { subject: :person(person), question }, value))
-}
-
-fn Tablet.hear_from(edit self, edit other: Tablet) {
-  if other.receive(:request(@summary())) is some(news) { _ = @receive(news) }
-}
-
 test "every section of a report" {
   var ivy = Tablet.new("ivy", :interviewer), sam = Tablet.new("sam", :supervisor)
-  (ana, ben, cy) = (ivy.add("Ana"), ivy.add("Ben"), ivy.add("Cy"))
-  sam.hear_from(edit ivy)
+  (ana, ben, cy) = (add(edit ivy, "Ana"), add(edit ivy, "Ben"), add(edit ivy, "Cy"))
+  hear(edit sam, from: edit ivy)
   for person in [ana, ben, cy] {
-    ivy.answer(person, 0, :number(17))
-    ivy.answer(person, 1, :text("yes"))
+    answer(edit ivy, person, age, :number(17))
+    answer(edit ivy, person, works, :text("yes"))
   }
 
-  ivy.answer(ana, 0, :number(14))
-  ivy.change(:presence(ben, :removed))
-  ivy.change(:name(cy, "Cyd"))
-  sam.change(:name(cy, "Cyril"))
-  sam.answer(cy, 0, :number(12))
-  _ = sam.add("Ana")
-  ivy.hear_from(edit sam)
+  answer(edit ivy, ana, age, :number(14))
+  change(edit ivy, :presence(ben, :removed))
+  change(edit ivy, :name(cy, "Cyd"))
+  change(edit sam, :name(cy, "Cyril"))
+  answer(edit sam, cy, age, :number(12))
+  _ = add(edit sam, "Ana")
+  hear(edit ivy, from: edit sam)
   expect of_survey(small_form(), ivy.households) == """
     Household home: incomplete
       Members: Ana@ivy.1, Ben (removed), Cyd/Cyril, Ana@sam.3
@@ -77,7 +54,7 @@ test "every section of a report" {
 
 test "a household with nobody on its list needs a return visit" {
   var ivy = Tablet.new("ivy", :interviewer)
-  ivy.change(:answer(Place { subject: :household, question: 2 }, :text("Mill Lane")))
+  change(edit ivy, :answer(Place { subject: :household, question: street }, :text("Mill Lane")))
   expect of_survey(small_form(), ivy.households).starts_with("""
     Household home: incomplete
       Members: none
@@ -91,12 +68,12 @@ test "a household with nobody on its list needs a return visit" {
 
 test "a shelved answer that's also disputed is listed with both its sides" {
   var ivy = Tablet.new("ivy", :interviewer), sam = Tablet.new("sam", :supervisor)
-  ana = ivy.add("Ana")
-  sam.hear_from(edit ivy)
-  ivy.answer(ana, 1, :text("yes"))
-  sam.answer(ana, 1, :text("no"))
-  sam.answer(ana, 0, :number(14))
-  ivy.hear_from(edit sam)
+  ana = add(edit ivy, "Ana")
+  hear(edit sam, from: edit ivy)
+  answer(edit ivy, ana, works, :text("yes"))
+  answer(edit sam, ana, works, :text("no"))
+  answer(edit sam, ana, age, :number(14))
+  hear(edit ivy, from: edit sam)
   expect of_survey(small_form(), ivy.households).contains("""
       Shelved answers:
         Ana  works  yes (ivy) or no (sam)  skipped: needs age >= 15
@@ -147,14 +124,14 @@ test "whatever members are called, a reader can tell who is on the list" (renami
   var meant = List<List<Text>>()
   start: Text = each("B", "none")
   for (ivys, sams) in renamings {
-    person = ivy.add("Ana")
-    sam.hear_from(edit ivy)
-    ivy.change(:name(person, name_with(start, ivys)))
-    sam.change(:name(person, name_with(start, sams)))
+    person = add(edit ivy, "Ana")
+    hear(edit sam, from: edit ivy)
+    change(edit ivy, :name(person, name_with(start, ivys)))
+    change(edit sam, :name(person, name_with(start, sams)))
     meant.push(Set.of([name_with(start, ivys), name_with(start, sams)]).keys())
   }
 
-  ivy.hear_from(edit sam)
+  hear(edit ivy, from: edit sam)
   members = of_survey(small_form(), ivy.households).lines()[1].trim_prefix("  Members: ")
   expect names_read_from(members) == meant
 }
@@ -162,7 +139,7 @@ test "whatever members are called, a reader can tell who is on the list" (renami
 test "large counts of gaps have commas, like the number of answers beside them" {
   var ivy = Tablet.new("ivy", :interviewer)
   form = small_form()
-  refusal = Change.answer(Place { subject: :household, question: 2 }, :gap(:refused))
+  refusal = Change.answer(Place { subject: :household, question: street }, :gap(:refused))
   for number in 0..1000 { _ = ivy.enter(form, "{number}", :change(refusal)) }
   expect of_survey(form, ivy.households).ends_with("street  0 answers, 1,000 refused\n")
 }

@@ -1,43 +1,24 @@
-import ./questionnaire_file
-
-fn small_form() -> Questionnaire {
-  questionnaire_file.parse("""
-    person age "Age?" number 0..99
-    person hours "Hours?" number 1..80 if age >= 15
-    """)
-}
-
-const age: Size = 0
-const hours: Size = 1
-
-fn Tablet.add(edit self, name: Str) -> PersonId {
-  PersonId { added_by: @enter(small_form(), "home", :add_member(name)) }
-}
-
-fn Tablet.answer(edit self, person: PersonId, question: Size, number: Int) {
-  place = Place { subject: :person(person), question }
-  _ = @enter(small_form(), "home", :change(:answer(place, :number(number))))
-}
+import ./by_hand { add, age, answer, hear, news_for, small_form, works }
 
 test "a new answer replaces the one before" {
   var ivy = Tablet.new("ivy", :interviewer)
-  ana = ivy.add("Ana")
-  ivy.answer(ana, age, 17)
-  ivy.answer(ana, age, 18)
+  ana = add(edit ivy, "Ana")
+  answer(edit ivy, ana, age, :number(17))
+  answer(edit ivy, ana, age, :number(18))
   expect ivy.log.map(entry => entry.stamp.id.number) == [1, 2, 3]
   expect ivy.log[2].stamp.replaces == [ivy.log[1].stamp.id]
 }
 
 test "a tablet refuses what doesn't fit its copy" {
   var ivy = Tablet.new("ivy", :interviewer)
-  ana = ivy.add("Ana")
+  ana = add(edit ivy, "Ana")
   stranger = PersonId { added_by: EntryId { tablet: "sam", number: 1 } }
-  ivy.answer(ana, hours, 20)  // The branch is undecided, and not skipped.
-  ivy.answer(ana, age, 14)
+  answer(edit ivy, ana, works, :text("yes"))  // The branch is undecided, and not skipped.
+  answer(edit ivy, ana, age, :number(14))
 
-  expect ivy.answer(ana, hours, 30) fails :skipped
-  expect ivy.answer(ana, age, each(-1, 100)) fails :wrong_value
-  expect ivy.answer(stranger, age, 30) fails :unknown_person
+  expect answer(edit ivy, ana, works, :text("no")) fails :skipped
+  expect answer(edit ivy, ana, age, :number(each(-1, 100))) fails :wrong_value
+  expect answer(edit ivy, stranger, age, :number(30)) fails :unknown_person
   expect ivy.enter(
     small_form(),
     "home",
@@ -52,28 +33,22 @@ test "a tablet refuses what doesn't fit its copy" {
 
 test "a tablet that starts from its log carries on where it was" {
   var ivy = Tablet.new("ivy", :interviewer)
-  ana = ivy.add("Ana")
-  ivy.answer(ana, age, 17)
+  ana = add(edit ivy, "Ana")
+  answer(edit ivy, ana, age, :number(17))
   var restarted = Tablet.new("ivy", :interviewer, ivy.log)
-  ivy.answer(ana, age, 18)
-  restarted.answer(ana, age, 18)
+  answer(edit ivy, ana, age, :number(18))
+  answer(edit restarted, ana, age, :number(18))
   expect restarted.log == ivy.log
 }
-
-fn Tablet.news_for(edit self, asker: Tablet) -> Message {
-  @receive(:request(asker.summary())) else panic("there's news")
-}
-
-fn Tablet.hear_from(edit self, edit other: Tablet) { _ = @receive(other.news_for(self)) }
 
 test "news is passed on by a third tablet, and a repeat changes nothing" {
   var ivy = Tablet.new("ivy", :interviewer), ian = Tablet.new("ian", :interviewer)
   var sam = Tablet.new("sam", :supervisor)
-  ana = ivy.add("Ana")
-  ian.hear_from(edit ivy)
-  ian.answer(ana, age, 17)
+  ana = add(edit ivy, "Ana")
+  hear(edit ian, from: edit ivy)
+  answer(edit ian, ana, age, :number(17))
 
-  news = ian.news_for(sam)
+  news = news_for(sam, from: edit ian)
   expect sam.receive(news) is none and sam.receive(news) is none
   expect sam.log == ian.log
   expect ian.receive(:request(sam.summary())) is none
@@ -81,29 +56,29 @@ test "news is passed on by a third tablet, and a repeat changes nothing" {
 
 test "news is sent in an order that puts each entry after what its author had seen" {
   var ivy = Tablet.new("ivy", :interviewer), sam = Tablet.new("sam", :supervisor)
-  _ = ivy.add("Ana")
-  ben = sam.add("Ben")
-  ivy.hear_from(edit sam)
-  ivy.answer(ben, age, 17)
+  _ = add(edit ivy, "Ana")
+  ben = add(edit sam, "Ben")
+  hear(edit ivy, from: edit sam)
+  answer(edit ivy, ben, age, :number(17))
 
   var ian = Tablet.new("ian", :interviewer)
-  ian.hear_from(edit ivy)
+  hear(edit ian, from: edit ivy)
   expect ian.log.map(entry => entry.stamp.id.tablet) == ["ivy", "sam", "ivy"]
 }
 
 test "news that builds on entries lost in a crash is ignored" {
   var ivy = Tablet.new("ivy", :interviewer), ian = Tablet.new("ian", :interviewer)
   var sam = Tablet.new("sam", :supervisor)
-  ana = ivy.add("Ana")
-  ian.hear_from(edit ivy)
-  sam.hear_from(edit ivy)
-  sam.answer(ana, age, 14)
+  ana = add(edit ivy, "Ana")
+  hear(edit ian, from: edit ivy)
+  hear(edit sam, from: edit ivy)
+  answer(edit sam, ana, age, :number(14))
 
-  late = sam.news_for(ian)
+  late = news_for(ian, from: edit sam)
   ian = Tablet.new("ian", :interviewer)
   _ = ian.receive(late)
   expect ian.log.is_empty()
 
-  ian.hear_from(edit sam)
+  hear(edit ian, from: edit sam)
   expect ian.log == sam.log
 }
