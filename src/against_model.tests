@@ -31,7 +31,7 @@ fn check_slot(slot: Slot, home: Home) {
 }
 
 // `standing` has the entries of the tablet's log that the model says still stand.
-pub fn check(model_form: Form, running: Tablet, standing: [Entry], devices: [Device] = []) {
+fn check(model_form: Form, running: Tablet, standing: [Entry], devices: [Device] = []) {
   form = questionnaire_file.parse(model_form.text)
   homes = model.homes(model_form, standing, devices)
   for home in homes {
@@ -44,6 +44,11 @@ pub fn check(model_form: Form, running: Tablet, standing: [Entry], devices: [Dev
 
   printed = story.rows(report.of_survey(form, running.households))
   expect printed == model_report.lines(model_form, homes)
+}
+
+// Checks a tablet's copy, given the devices that its entries were made on.
+pub fn check_copy(form: Form, running: Tablet, devices: [Device]) {
+  check(form, running, model.standing(running.log, devices), devices)
 }
 
 // Made-up fieldwork keeps each role to its usual jobs. This draws from all that a tablet offers.
@@ -118,8 +123,7 @@ test "each copy matches the model, whoever does what" (seed: Int) {
     (actor, other) = (Size(rng.below(4)), Size(rng.below(4)))
     if other != actor { tablets.sync([actor, other]) }
     _ = tablets.devices[actor].act(edit rng, form)
-    running = tablets.devices[actor].running()
-    check(form, running, model.standing(running.log, tablets.devices), tablets.devices)
+    check_copy(form, tablets.devices[actor].running(), tablets.devices)
   }
 }
 
@@ -158,8 +162,7 @@ test "whoever has answered what, an interviewer's gap never ends a dispute with 
       expect actor.home().answer(rooms) == before
     }
 
-    standing = model.standing(actor.running().log, tablets.devices)
-    check(Form.shortest(), actor.running(), standing, tablets.devices)
+    check_copy(Form.shortest(), actor.running(), tablets.devices)
   }
 }
 
@@ -211,8 +214,7 @@ fn check_list_changes(seed: Int) -> Text {
 
     tablets.sync(tablets.everyone().filter(at => at == 3 or rng.below(3) > 0))
     running = tablets.devices[3].running()
-    standing = model.standing(running.log, tablets.devices)
-    check(Form.shortest(), running, standing, tablets.devices)
+    check_copy(Form.shortest(), running, tablets.devices)
     printed.add(report.of_survey(shortest_form(), running.households))
   }
 

@@ -1,8 +1,6 @@
-import ./against_model
-import ./model
+import ./against_model { check_copy }
 import ./model_form { Form }
 import ./questionnaire_file
-import ./tablet { Tablet }
 
 // Five tablets crowd into two households, so that they often edit the same answer at once.
 fn busy_plan(seed: Int, offline: Percent, faults: Faults, gaps: Percent = 0) -> Plan {
@@ -17,10 +15,6 @@ fn busy_plan(seed: Int, offline: Percent, faults: Faults, gaps: Percent = 0) -> 
     faults,
     gaps,
   }
-}
-
-fn check_copy(form: Form, running: Tablet, devices: [Device]) {
-  against_model.check(form, running, model.standing(running.log, devices), devices)
 }
 
 fn check_fieldwork(model_form: Form, seed: Int, offline: Percent) {
