@@ -138,6 +138,59 @@ test "an option that's out of range exits with 2" with scenarios {
       "--gaps -1",
       "--gaps 101",
     )
-    expect run_command("simulate form {option}").exit_code == 2
+    ended = run_command("simulate form {option}")
+    expect ended.exit_code == 2 and ended.stdout == ""
   })
+}
+
+test "a seed gives exactly this run" with scenarios {
+  form = """
+    household rent "Monthly rent?" number 0..5000
+    person age "How old?" number 0..99
+    person works "Any work?" choice yes, no if age >= 15
+    """
+  options = "--seed 7 --households 2 --ticks 60 --gaps 20"
+  expect story.command("simulate form {options}", form) == CommandResult {
+    stdout: """
+      Fieldwork: 22 entries on 3 tablets, 5 crashes
+      Messages: 59 sent, 14 lost, 4 repeated
+      After catching up, every tablet gives this report.
+
+      Household H1: complete
+        Members: Zeno (removed), Kofi, Lena
+        Usable answers:
+          Lena  age    28
+          Lena  works  no
+        Gaps:
+          (household)  rent   (unknown)
+          Kofi         age    (refused)
+          Kofi         works  blocked
+        Shelved answers:
+          Zeno  age    15         skipped: not on the list
+          Zeno  works  (refused)  skipped: not on the list
+        Return visit: none
+
+      Household H2: complete
+        Members: Tariq@int2.1, Tariq@int2.4, Tariq@int2.6, Mateo
+        Usable answers:
+          (household)   rent   924
+          Tariq@int2.6  age    58
+          Tariq@int2.6  works  no
+          Mateo         age    34
+        Gaps:
+          Tariq@int2.1  age    (unknown)
+          Tariq@int2.1  works  blocked
+          Tariq@int2.4  age    (refused)
+          Tariq@int2.4  works  blocked
+          Mateo         works  (unknown)
+        Shelved answers: none
+        Return visit: none
+
+      Totals of usable answers: 2 interviews, 2 complete
+        rent   1 answer, 1 unknown              sum 924
+        age    3 answers, 2 refused, 1 unknown  sum 120
+        works  2 answers, 1 unknown, 3 blocked  yes 0, no 2
+
+      """,
+  }
 }

@@ -162,3 +162,51 @@ test "a supervisor's answer or gap says that its person is on the list, and take
 
     """
 }
+
+test "restoring somebody whom a supervisor removed is disputed, but adding them again isn't"
+    with scenarios {
+  script = """
+    interviewer ivy
+    supervisor sam
+    household A
+    ivy adds Ana
+    ivy answers age = 40 for Ana
+    household B
+    ivy adds Bo
+    ivy answers age = 20 for Bo
+    sync
+    sam removes Bo
+    household A
+    sam removes Ana
+    sync
+    ivy restores Ana
+    household B
+    ivy adds Bo
+    ivy answers age = 21 for Bo@ivy.6
+    sync
+    sam reports
+    """
+  expect story.printed(story.ages, script) == """
+    == sam's copy ==
+    Household A: incomplete
+      Members: Ana (disputed)
+      Usable answers: none
+      Shelved answers:
+        Ana  age  40  held until it's known whether on the list
+      Return visit:
+        Ana          (on the list)  disputed, controls the path  listed (ivy) or removed (sam)
+        (household)  (members)      unanswered                   Who lives here?
+
+    Household B: complete
+      Members: Bo@ivy.3 (removed), Bo@ivy.6
+      Usable answers:
+        Bo@ivy.6  age  21
+      Shelved answers:
+        Bo@ivy.3  age  20  skipped: not on the list
+      Return visit: none
+
+    Totals of usable answers: 2 interviews, 1 complete
+      age  1 answer  sum 21
+
+    """
+}

@@ -263,3 +263,53 @@ test lost_members {
   "{crossed}; sam renames Ana@ivy.1 to Bo; sam renames Ana to Bo" => "Bo@ian.1 Bo@ivy.1"
   "ivy adds Ana; ivy removes Ana@ian.1; ivy removes Ana@ivy.1; ivy renames Ana@ivy.2 to Bo" => "Ana@ian.1 Ana@ivy.1"
 }
+
+test "renaming doesn't hide a loss, whether it's the lost or the kept who are renamed"
+    with scenarios {
+  script = """
+    interviewer ivy
+    interviewer kim
+    household A
+    ivy adds Ana
+    kim adds Ana
+    sync
+    ivy removes Ana@kim.1
+    kim removes Ana@ivy.1
+    sync
+    ivy renames Ana@ivy.1 to Anna
+    ivy renames Ana to Anna
+    household B
+    ivy adds Cy
+    ivy adds Cy
+    ivy adds Cy
+    ivy answers age = 9 for Cy@ivy.7
+    ivy removes Cy@ivy.5
+    ivy removes Cy@ivy.6
+    ivy renames Cy@ivy.7 to Cyd
+    ivy reports
+    """
+  expect story.printed(story.ages, script) == """
+    == ivy's copy ==
+    Household A: incomplete
+      Members: Anna@ivy.1 (removed), Anna@kim.1 (removed)
+      Usable answers: none
+      Shelved answers: none
+      Return visit:
+        Anna@ivy.1   (namesake)  may still live here  same name as Anna@kim.1
+        Anna@kim.1   (namesake)  may still live here  same name as Anna@ivy.1
+        (household)  (members)   unanswered           Who lives here?
+
+    Household B: incomplete
+      Members: Cy@ivy.5 (removed), Cy@ivy.6 (removed), Cyd
+      Usable answers:
+        Cyd  age  9
+      Shelved answers: none
+      Return visit:
+        Cy@ivy.5  (namesake)  may still live here  same name as Cy@ivy.6
+        Cy@ivy.6  (namesake)  may still live here  same name as Cy@ivy.5
+
+    Totals of usable answers: 2 interviews, 0 complete
+      age  1 answer  sum 9
+
+    """
+}

@@ -1,4 +1,4 @@
-// What a gap does to the conditions that test it.
+// What a gap or a skipped question does to the conditions that test it.
 import server/scenarios
 import ./story
 
@@ -206,6 +206,44 @@ test "a supervisor's gap blocks a section, even a required question, until it's 
       works   1 answer   yes 1, no 0
       hours   1 answer   sum 20
       school  0 answers  yes 0, no 0
+
+    """
+}
+
+test "every comparison with a skipped question is false, whatever is shelved there" with scenarios {
+  form = """
+    person age "How old?" number 0..99
+    person works "Any work?" choice yes, no if age >= 15
+    person seeking "Looking for work?" choice yes, no if works != yes
+    person days "What fills their days?" text if not works = yes
+    """
+  script = """
+    interviewer ivy
+    household H
+    ivy adds Ana
+    ivy answers age = 16 for Ana
+    ivy answers works = no for Ana
+    ivy answers seeking = yes for Ana
+    ivy answers age = 14 for Ana
+    ivy reports
+    """
+  expect story.printed(form, script) == """
+    == ivy's copy ==
+    Household H: incomplete
+      Members: Ana
+      Usable answers:
+        Ana  age  14
+      Shelved answers:
+        Ana  works    no   skipped: needs age >= 15
+        Ana  seeking  yes  skipped: needs works != yes
+      Return visit:
+        Ana  days  unanswered  What fills their days?
+
+    Totals of usable answers: 1 interview, 0 complete
+      age      1 answer   sum 14
+      works    0 answers  yes 0, no 0
+      seeking  0 answers  yes 0, no 0
+      days     0 answers
 
     """
 }

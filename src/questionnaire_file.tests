@@ -241,3 +241,40 @@ test "a gap can't be tested for its order" with scenarios {
     stderr: "survey: form:2: a gap has no order, so test it with = or !=\n",
   }
 }
+
+test "nested sections' conditions are listed in full, from a file with a byte-order mark and CR LF"
+    with scenarios {
+  lines = """
+    person age "How old?" number 0..99
+    person works "Any work?" choice yes, no
+    section if age < 5 or age > 9
+      section if works = yes  # Inner.
+        person job "What job?" text if not age = 20
+      end
+    end
+    household help "Any help?" choice yes, no if anyone((age < 5) or (age > 80 and works = no))
+
+    """
+  expect story.command("check form", "\u{feff}" + lines.replace("\n", "\r\n")) == CommandResult {
+    stdout: """
+      age    person     a number from 0 to 99
+      works  person     one of yes, no
+      job    person     any text               if (age < 5 or age > 9) and works = yes and not (age = 20)
+      help   household  one of yes, no         if anyone(age < 5 or age > 80 and works = no)
+
+      """,
+  }
+}
+
+test "a household's question is refused in a section that tests a person" with scenarios {
+  form = """
+    person age "How old?" number 0..99
+    section if age < 5
+      household care "Any childcare?" choice yes, no
+    end
+    """
+  expect story.command("check form", form) == CommandResult {
+    exit_code: 1,
+    stderr: "survey: form:3: care is about the household, so it needs anyone(...) to test age\n",
+  }
+}

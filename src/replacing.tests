@@ -93,3 +93,65 @@ test "a gap still replaces an answer if its tablet hadn't heard from the supervi
 
     """
 }
+
+test "a gap replaces interviewers' disputed answers, and a supervisor's answer their own gap"
+    with scenarios {
+  form = """
+    household rent "Monthly rent?" number 0..5000
+    person age "How old?" number 0..99
+    person works "Any work?" choice yes, no if age >= 15
+    """
+  script = """
+    interviewer ivy
+    interviewer kim
+    supervisor sam
+    household H
+    ivy adds Ana
+    sync
+    sam answers rent = (refused)
+    ivy answers rent = 700
+    ivy answers age = 34 for Ana
+    kim answers age = 35 for Ana
+    kim answers works = yes for Ana
+    sync
+    kim reports
+    kim answers age = (refused) for Ana
+    sam answers rent = 700
+    sync
+    kim reports
+    """
+  expect story.printed(form, script) == """
+    == kim's copy ==
+    Household H: incomplete
+      Members: Ana
+      Usable answers: none
+      Shelved answers:
+        Ana  works  yes  held until it's known whether age >= 15
+      Return visit:
+        (household)  rent  disputed                     700 (ivy) or (refused) (sam)
+        Ana          age   disputed, controls the path  34 (ivy) or 35 (kim)
+
+    Totals of usable answers: 1 interview, 0 complete
+      rent   0 answers  sum 0
+      age    0 answers  sum 0
+      works  0 answers  yes 0, no 0
+
+    == kim's copy ==
+    Household H: complete
+      Members: Ana
+      Usable answers:
+        (household)  rent  700
+      Gaps:
+        Ana  age    (refused)
+        Ana  works  blocked
+      Shelved answers:
+        Ana  works  yes  blocked: can't tell whether age >= 15
+      Return visit: none
+
+    Totals of usable answers: 1 interview, 1 complete
+      rent   1 answer              sum 700
+      age    0 answers, 1 refused  sum 0
+      works  0 answers, 1 blocked  yes 0, no 0
+
+    """
+}
