@@ -249,7 +249,7 @@ test "however a duplicate is settled, an interview is never complete without the
       copies = actor.all_but_cy()
       person = pick(edit rng, copies).id
       change = any_list_change(edit rng, person)
-      keeps_one = copies.any(other => other.id != person and interview.is_listed(other) != :no)
+      keeps_one = copies.any(other => other.id != person and other.is_listed() != :no)
       if keeps_one or change is not :presence(_, :removed) { actor.record(:change(change)) }
     }
 
@@ -258,7 +258,7 @@ test "however a duplicate is settled, an interview is never complete without the
       copies = one.all_but_cy()
       is_one_name = copies[0].names().any(name => copies.all(other => other.names().has(name)))
       if is_one_name and Interview.of(shortest_form(), one.home()).is_complete() {
-        expect copies.any(member => interview.is_listed(member) == :yes)
+        expect copies.any(member => member.is_listed() == :yes)
       }
     }
   }

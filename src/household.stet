@@ -1,8 +1,12 @@
 // One copy of what's known about a household. It knows nothing of branches: an answer is kept in
 // the same way whether or not its question applies, which is why a shelved one can come back.
+// This file stores and merges. Its parts read what's stored, and say what a new entry replaces.
+import ./path { Truth }
 import ./questionnaire { Value }
 import ./register { EntryId, Reading, Register, Role, Stamp, Version, is_reading_of, reading_of }
 import ./rules
+
+part giving_way, members, replacing
 
 // A person is known by the entry that added them, and never by a name or a line on the list.
 pub data PersonId { added_by: EntryId }
@@ -53,30 +57,6 @@ pub spec fn Kept.has(self, person: PersonId) -> Bool {
 // Several people's ids. These take far less memory than a whole id for each.
 pub data AddedBy { tablet: Text, numbers: List<Size> }
 
-// Somebody who is on the list, or once was. `removals` has what each removal that stands had kept.
-pub data Member {
-  id: PersonId,
-  name: Reading<Text>,
-  presence: Reading<Presence>,
-  removals: List<Frozen<Kept>?> = [],
-}
-
-pub spec fn Member.goes_by(self, name: Text) -> Bool {
-  @name == :agreed(name)
-    or (@name is :disputed(versions) and any version in versions { version.value == name })
-}
-
-// There's more than one while the name is disputed.
-pub fn Member.names(self) -> List<Text> {
-  claim every name: Text { result.has(name) == @goes_by(name) }
-
-  match @name {
-    :blank => panic("a person is added by giving them a name")
-    :agreed(name) => [name]
-    :disputed(versions) => Set.of(versions.map(version => version.value)).into_list()
-  }
-}
-
 pub type Household {
   names: Map<PersonId, Register<Text>> = Map(),
   presences: Map<PersonId, Register<Presence>> = Map(),
@@ -123,23 +103,6 @@ pub spec fn is_same_fact(a: Change, b: Change) -> Bool {
     :name(person, _) => b is :name(other, _) and other == person
     :presence(person, _) => b is :presence(other, _) and other == person
     :answer(place, _) => b is :answer(other, _) and other == place
-  }
-}
-
-// Says whether the change `made`, by somebody in this role, replaces `other` if that stands on this
-// copy and their role may replace its author's.
-pub spec fn Household.supersedes(self, role: Role, made: Change, other: Change) -> Bool {
-  :answer(place, value) = made else return is_same_fact(other, made)
-  match other {
-    :name(_, _) => false
-    :presence(person, _) => role == :supervisor and place.subject == :person(person)
-    :answer(at, earlier) => at == place
-      and not (role == :interviewer
-        and value is :gap(_)
-        and earlier is not :gap(_)
-        and any said in @standing_answers(place) {
-          said.stamp.role == :supervisor and said.value is not :gap(_)
-        })
   }
 }
 
@@ -237,63 +200,6 @@ fn Household.merge_presence(edit self, stamp: Stamp, person: PersonId, value: Pr
   @presences.get_or_insert(person, Register.new()).merge(Version { stamp, value })
 }
 
-// Returns the entries that this change replaces, if somebody in this role makes it on this copy.
-pub fn Household.replaced_by(self, change: Change, role: Role) -> List<EntryId> {
-  claim every id: EntryId {
-    result.has(id) == any seen: Stamp {
-      any other: Change {
-        @stands(seen, other)
-          and @supersedes(role, change, other)
-          and seen.id == id
-          and (role == :supervisor or seen.role == :interviewer)
-      }
-    }
-  }
-
-  prove match change {
-    :name(person, _) => every one in @standing_names(person) {
-      @stands(one.stamp, :name(person, one.value))
-    }
-    :presence(person, _) => every one in @standing_presences(person) {
-      @stands(one.stamp, :presence(person, one.value))
-    }
-    :answer(place, _) => every one in @standing_answers(place) {
-      @stands(one.stamp, :answer(place, one.value))
-    }
-  }
-
-  prove if change is :answer(place, _) and place.subject is :person(person) {
-    every one in @standing_presences(person) { @stands(one.stamp, :presence(person, one.value)) }
-  }
-
-  match change {
-    :name(person, _) => @names.get(person)?.replaced_by(role) else []
-    :presence(person, _) => @presences.get(person)?.replaced_by(role) else []
-    :answer(place, value) => {
-      answers = @answers_replaced_by(place, value, role)
-      person = vouched_for(place, role) else return answers
-      answers + (@presences.get(person)?.replaced_by(role) else [])
-    }
-  }
-}
-
-// Beside a supervisor's ordinary answer, an interviewer's gap only gives way. If it replaced the
-// other ordinary answers too, it would end a dispute with nobody agreeing.
-fn Household.answers_replaced_by(self, place: Place, value: Value, role: Role) -> List<EntryId> {
-  fact = @answers.get(place) else return []
-  if role == :interviewer and value is :gap(_) and has_supervisors_ordinary(fact.standing) {
-    return fact.standing
-      .filter(version => version.value is :gap(_) and version.stamp.role == :interviewer)
-      .map(version => version.stamp.id)
-  }
-
-  fact.replaced_by(role)
-}
-
-fn has_supervisors_ordinary(standing: [Version<Value>]) -> Bool {
-  standing.any(version => version.value is not :gap(_) and version.stamp.role == :supervisor)
-}
-
 // A removal keeps everybody else who is on this copy's list, even if their place is disputed.
 pub spec fn Household.is_kept_by(self, change: Change, recorded: Frozen<Kept>?) -> Bool {
   :presence(person, :removed) = change else return recorded is none
@@ -347,27 +253,6 @@ fn by_tablet(ids: [EntryId]) -> List<AddedBy> {
   groups.map((tablet, group) => AddedBy { tablet, numbers: group.map(id => id.number) })
 }
 
-// A gap that gives way is left out of the reading, but it still stands until it's replaced.
-pub fn Household.answer(self, place: Place) -> Reading<Value> {
-  claim is_reading_of(result, rules.judged_answers(self, place))
-
-  fact = @answers.get(place) else return :blank
-  if fact.standing.all(version => version.value is not :gap(_)) { return fact.reading() }
-  reading_of(without_gaps_that_give_way(fact.standing))
-}
-
-// A supervisor's gap gives way only to a supervisor's answer, or an interviewer could undo it.
-fn without_gaps_that_give_way(standing: [Version<Value>]) -> List<Version<Value>> {
-  has_ordinary = standing.any(version => version.value is not :gap(_))
-  has_supervisors = has_supervisors_ordinary(standing)
-  standing.filter(
-    version => version.value is not :gap(_) or match version.stamp.role {
-      :interviewer => not has_ordinary
-      :supervisor => not has_supervisors
-    }
-  )
-}
-
 // Says whether a supervisor gave any of the answers that stand here.
 pub fn Household.has_supervisors_answer(self, place: Place) -> Bool {
   claim result == any version in @standing_answers(place) { version.stamp.role == :supervisor }
@@ -393,50 +278,4 @@ pub spec fn Household.people(self) -> [PersonId] {
   claim result.all_distinct(person => person)
 
   @names.entry_list().map(entry => entry.key)
-}
-
-// Says whether the member has what each of their removals that stand had kept, and nothing else.
-pub spec fn Household.has_removals_of(self, member: Member) -> Bool {
-  every kept: Frozen<Kept>? {
-    member.removals.has(kept) == any version in @standing_presences(member.id) {
-      version.value == :removed and version.stamp.kept == kept
-    }
-  }
-}
-
-// The order doesn't depend on when this copy heard of each person.
-pub fn Household.members(self) -> List<Member> {
-  // Everybody who was ever added is here once, with their own name and presence.
-  claim every person: PersonId {
-    @has_person(person) == any member in result { member.id == person }
-  }
-
-  claim every j in 0..result.size {
-    every i in 0..j { result[i].id != result[j].id }
-  }
-
-  claim every member in result {
-    is_reading_of(member.name, @standing_names(member.id))
-      and is_reading_of(member.presence, @standing_presences(member.id))
-  }
-
-  claim every member in result {
-    every name: Text { member.goes_by(name) == rules.goes_by(self, member.id, name) }
-  }
-
-  claim every member in result { @has_removals_of(member) }
-
-  var members = @names.map((id, name) => {
-    presence = @presences.get(id) else return Member { id, name: name.reading(), presence: :blank }
-    removals = presence.standing.filter(version => version.value == :removed)
-    Member {
-      id,
-      name: name.reading(),
-      presence: presence.reading(),
-      removals: removals.map(version => version.stamp.kept),
-    }
-  })
-
-  members.sort_by(member => member.id.added_by)
-  members
 }

@@ -72,14 +72,6 @@ pub fn Slot.omission(self) -> Omission? {
   if @applies == :yes and @reading is :agreed(:gap(gap)) { :gap(gap) } else { none }
 }
 
-pub fn is_listed(member: Member) -> Truth {
-  match member.presence {
-    :blank | :agreed(:listed) => :yes
-    :agreed(:removed) => :no
-    :disputed(_) => :undecided
-  }
-}
-
 pub fn Interview.of(form: Questionnaire, home: Household) -> Interview {
   // Whatever the path, a slot shows what's stored for its own person and question.
   claim every slot in result.slots { identical(slot.reading, home.answer(slot.place)) }
@@ -105,7 +97,7 @@ pub fn Interview.of(form: Questionnaire, home: Household) -> Interview {
   }
 
   claim every member in result.members {
-    is_listed(member) == rules.on_list(home, :person(member.id))
+    member.is_listed() == rules.on_list(home, :person(member.id))
   }
 
   claim every member in result.members {
@@ -120,7 +112,7 @@ pub fn Interview.of(form: Questionnaire, home: Household) -> Interview {
 
   members = home.members()
   spec source = Source { form, home, people: members.map(member => member.id) }
-  var walk = Walk { listed: members.map(member => is_listed(member)), source: proof_only(source) }
+  var walk = Walk { listed: members.map(member => member.is_listed()), source: proof_only(source) }
   var slots = List<Slot>()
   for position, question in form.questions {
     invariant walk.is_right() and walk.facts.size == position and identical(walk.source, source)
@@ -201,7 +193,7 @@ pub fn Interview.slot(self, place: Place) -> read Slot? {
   @slots.first_where(slot => slot.place == place)
 }
 
-pub fn Interview.has_members(self) -> Bool { @members.any(member => is_listed(member) == :yes) }
+pub fn Interview.has_members(self) -> Bool { @members.any(member => member.is_listed() == :yes) }
 
 fn Interview.has_namesakes_to_check(self) -> Bool {
   claim result == any a in @members {
@@ -251,7 +243,7 @@ pub fn Interview.is_complete(self) -> Bool {
   }
 
   @has_members()
-    and @members.all(member => is_listed(member) != :undecided)
+    and @members.all(member => member.is_listed() != :undecided)
     and @slots.all(slot => is_settled(slot))
     and not @has_namesakes_to_check()
     and not @has_lost_namesakes()
@@ -265,7 +257,7 @@ pub proof fn complete_just_when_rules_say(form: Questionnaire, home: Household) 
 
   if Interview.of(form, home) returns visit {
     prove every member in visit.members {
-      is_listed(member) == rules.on_list(home, :person(member.id))
+      member.is_listed() == rules.on_list(home, :person(member.id))
     }
 
     prove every a in visit.members {
@@ -286,7 +278,7 @@ proof fn lost_just_when_rules_say(home: Household, members: [Member]) {
 
   require members.all_distinct(member => member.id)
   require every member in members {
-    is_listed(member) == rules.on_list(home, :person(member.id))
+    member.is_listed() == rules.on_list(home, :person(member.id))
       and home.has_removals_of(member)
       and every name: Text { member.goes_by(name) == rules.goes_by(home, member.id, name) }
   }
@@ -465,30 +457,6 @@ pub proof fn no_gap_counts_beside_an_answer(form: Questionnaire, home: Household
         slot.fact() is not :gap(_) and slot.omission() is not some(:gap(_))
       }
     }
-  }
-}
-
-// The harm: a gap hides that two visits got different answers, and one of them is totalled.
-pub proof fn answers_that_differ_are_disputed(
-  home: Household,
-  place: Place,
-  a: Version<Value>,
-  b: Version<Value>,
-) {
-  require home.standing_answers(place).has(a), home.standing_answers(place).has(b)
-  require a.value is not :gap(_), b.value is not :gap(_), a.value != b.value
-  claim home.answer(place) is :disputed(sides) and sides.has(a) and sides.has(b)
-}
-
-// The harm: a supervisor has spoken, and the report goes by what only interviewers say.
-pub proof fn interviewers_never_overrule_a_supervisor(home: Household, place: Place) {
-  require any said in home.standing_answers(place) { said.stamp.role == :supervisor }
-  claim match home.answer(place) {
-    :blank => false
-    :agreed(value) => any said in home.standing_answers(place) {
-      said.stamp.role == :supervisor and said.value == value
-    }
-    :disputed(sides) => any side in sides { side.stamp.role == :supervisor }
   }
 }
 

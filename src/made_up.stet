@@ -37,7 +37,7 @@ fn interviewer_action(
   visit: Interview,
   gaps: Percent,
 ) -> Action? {
-  listed = visit.members.count(member => interview.is_listed(member) != :no)
+  listed = visit.members.count(member => member.is_listed() != :no)
   if listed == 0 or (listed < 4 and happens(edit rng, 8)) {
     return :add_member(pick(edit rng, names))
   }
@@ -76,7 +76,7 @@ fn supervisor_change(
 }
 
 fn list_change(edit rng: Rng, member: Member) -> Change {
-  if interview.is_listed(member) != :yes { return :presence(member.id, :listed) }
+  if member.is_listed() != :yes { return :presence(member.id, :listed) }
   if happens(edit rng, 50) {
     :presence(member.id, :removed)
   } else {

@@ -1,7 +1,6 @@
 // Finds people who may be listed twice. Two members are namesakes to check if different tablets
 // added them, they share a name, and neither is removed.
 import ./household { Member }
-import ./interview { is_listed }
 
 // For each name, and each tablet, where the members whom it added under that name are in the list.
 // Going by tablet means that a search takes no longer for namesakes who needn't be checked.
@@ -49,7 +48,7 @@ pub fn to_check(members: [Member]) -> List<List<Size>> {
 fn names_in_use(member: Member) -> List<Text> {
   claim every name: Text { result.has(name) == bears(member, name) }
 
-  if is_listed(member) == :no { [] } else { member.names() }
+  if member.is_listed() == :no { [] } else { member.names() }
 }
 
 // Says whether these members are filed under each name that they bear, and nobody else is.

@@ -113,11 +113,7 @@ fn headings_of(members: [Member]) -> Map<Subject, Heading> {
     names = member.names()
     var label = names.map(name => printed_name(name)).join("/")
     if names.any(name => bearers[name] > 1) { label.add("@{member.id.describe()}") }
-    headings[:person(member.id)] = Heading {
-      line: index + 1,
-      label,
-      is_listed: interview.is_listed(member),
-    }
+    headings[:person(member.id)] = Heading { line: index + 1, label, is_listed: member.is_listed() }
   }
 
   headings
@@ -129,7 +125,7 @@ fn Sections.add_member(edit self, label: Str, member: Member) {
     @return_visit.push([label, "(on the list)", "disputed, controls the path", sides])
   }
 
-  if member.name is :disputed(_) and interview.is_listed(member) != :no {
+  if member.name is :disputed(_) and member.is_listed() != :no {
     @return_visit.push([
       label,
       "(name)",
