@@ -60,34 +60,28 @@ fn any_action(edit rng: Rng, form: Form, home: Household) -> Action {
   question = Size(rng.below(form.asks.size))
   ask = form.asks[question]
   subject: Subject = if ask.is_personal { :person(person) } else { :household }
-  :change(match rng.below(8) {
-    0 => :name(person, pick(edit rng, names))
-    1 => :presence(person, :removed)
-    2 => :presence(person, :listed)
+  match rng.below(8) {
+    0 => :rename(person, pick(edit rng, names))
+    1 => :remove(person)
+    2 => :restore(person)
     else => :answer(Place { subject, question }, ask.made_up_answer(edit rng))
-  })
+  }
 }
 
 // Says whether this copy now says something other than the action did, or has dropped the person
 // whom it answered for, with no dispute.
 fn is_overruled(home: Household, action: Action, id: EntryId) -> Bool {
+  members = Map.of(home.members(), member => (member.id, member))
   match action {
     :add_member(name) => {
       person = PersonId { added_by: id }
-      contradicts(home, :name(person, name)) or contradicts(home, :presence(person, :listed))
+      is_overruled(home, :rename(person, name), id) or is_overruled(home, :restore(person), id)
     }
-    :change(change) => contradicts(home, change)
-  }
-}
-
-fn contradicts(home: Household, change: Change) -> Bool {
-  members = Map.of(home.members(), member => (member.id, member))
-  match change {
-    :name(person, name) => members[person].name is :agreed(now) and now != name
-    :presence(person, presence) => members[person].presence is :agreed(now) and now != presence
+    :rename(person, name) => members[person].name is :agreed(now) and now != name
+    :remove(person) => members[person].is_listed() == :yes
+    :restore(person) => members[person].is_listed() == :no
     :answer(place, value) => {
-      is_struck_off =
-        place.subject is :person(person) and contradicts(home, :presence(person, :listed))
+      is_struck_off = place.subject is :person(person) and members[person].is_listed() == :no
       is_struck_off or (home.answer(place) is :agreed(now) and now != value)
     }
   }
@@ -153,7 +147,7 @@ test "whoever has answered what, an interviewer's gap never ends a dispute with 
     (at, other) = (Size(rng.below(4)), Size(rng.below(4)))
     if other != at { tablets.sync([at, other]) }
     (before, value) = (tablets.devices[at].home().answer(rooms), pick(edit rng, values))
-    tablets.devices[at].record(:change(:answer(rooms, value)))
+    tablets.devices[at].record(:answer(rooms, value))
     actor = tablets.devices[at]
     if actor.role == :interviewer
         and value is :gap(_)
@@ -171,9 +165,7 @@ test "whoever has answered what, an interviewer's gap never ends a dispute with 
 fn team_with_namesakes(edit rng: Rng, extra: Int) -> Fleet {
   var tablets = team(rng.below(1 << 40))
   tablets.devices[0].record(:add_member("Cy"))
-  tablets.devices[0].record(
-    :change(:answer(Place { subject: :household, question: 0 }, :number(1)))
-  )
+  tablets.devices[0].record(:answer(Place { subject: :household, question: 0 }, :number(1)))
   for _ in 0..extra {
     tablets.devices[rng.below(4)].record(:add_member(either_name(edit rng)))
   }
@@ -193,11 +185,11 @@ fn Device.all_but_cy(self) -> List<Member> {
 }
 
 // This mostly removes, since namesakes are lost only once all of them are removed.
-fn any_list_change(edit rng: Rng, person: PersonId) -> Change {
+fn any_list_change(edit rng: Rng, person: PersonId) -> Action {
   match rng.below(8) {
-    0 | 1 => :name(person, either_name(edit rng))
-    2 => :presence(person, :listed)
-    else => :presence(person, :removed)
+    0 | 1 => :rename(person, either_name(edit rng))
+    2 => :restore(person)
+    else => :remove(person)
   }
 }
 
@@ -209,7 +201,7 @@ fn check_list_changes(seed: Int) -> Text {
     for _ in 0..4 {
       edit actor = tablets.devices[rng.below(4)]
       person = pick(edit rng, actor.all_but_cy()).id
-      actor.record(:change(any_list_change(edit rng, person)))
+      actor.record(any_list_change(edit rng, person))
     }
 
     tablets.sync(tablets.everyone().filter(at => at == 3 or rng.below(3) > 0))
@@ -250,7 +242,7 @@ test "however a duplicate is settled, an interview is never complete without the
       person = pick(edit rng, copies).id
       change = any_list_change(edit rng, person)
       keeps_one = copies.any(other => other.id != person and other.is_listed() != :no)
-      if keeps_one or change is not :presence(_, :removed) { actor.record(:change(change)) }
+      if keeps_one or change is not :remove(_) { actor.record(change) }
     }
 
     tablets.sync(tablets.everyone().filter(_ => rng.below(4) > 0))

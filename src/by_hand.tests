@@ -1,8 +1,8 @@
 // Helpers for tests that work a tablet directly, with no script, disk or network.
-import ./household { Change, PersonId, Place }
+import ./household { PersonId, Place }
 import ./questionnaire { Questionnaire, Value }
 import ./questionnaire_file
-import ./tablet { Message, Tablet }
+import ./tablet { Action, Message, Tablet }
 
 pub fn small_form() -> Questionnaire {
   questionnaire_file.parse("""
@@ -21,12 +21,10 @@ pub fn add(edit actor: Tablet, name: Str) -> PersonId {
   PersonId { added_by: actor.enter(small_form(), "home", :add_member(name)) }
 }
 
-pub fn change(edit actor: Tablet, take made: Change) {
-  _ = actor.enter(small_form(), "home", :change(made))
-}
+pub fn act(edit actor: Tablet, action: Action) { _ = actor.enter(small_form(), "home", action) }
 
 pub fn answer(edit actor: Tablet, person: PersonId, question: Size, take value: Value) {
-  change(edit actor, :answer(Place { subject: :person(person), question }, value))
+  act(edit actor, :answer(Place { subject: :person(person), question }, value))
 }
 
 pub fn news_for(asker: Tablet, edit from: Tablet) -> Message {

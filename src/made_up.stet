@@ -1,6 +1,6 @@
 // Makes up what interviewers and supervisors do. Each looks only at their own tablet's copy.
 import random { Rng }
-import ./household { Change, Member }
+import ./household { Member }
 import ./interview { Interview, Slot }
 import ./network { Percent, happens }
 import ./questionnaire { Gap, Kind, Questionnaire, Value }
@@ -26,7 +26,7 @@ pub fn action(
 ) -> Action? {
   match role {
     :interviewer => interviewer_action(edit rng, form, visit, gaps)
-    :supervisor => :change(try supervisor_change(edit rng, form, visit, gaps))
+    :supervisor => supervisor_action(edit rng, form, visit, gaps)
   }
 }
 
@@ -42,23 +42,21 @@ fn interviewer_action(
     return :add_member(pick(edit rng, names))
   }
 
-  if happens(edit rng, 2) {
-    return :change(list_change(edit rng, pick(edit rng, visit.members)))
-  }
+  if happens(edit rng, 2) { return list_change(edit rng, pick(edit rng, visit.members)) }
 
   slot = try visit.slots.first_where(slot => slot.status() == :unanswered)
-  :change(new_answer(edit rng, form, slot, gaps))
+  new_answer(edit rng, form, slot, gaps)
 }
 
 // A supervisor settles disputes, and corrects answers, most often those that control the path.
-fn supervisor_change(
+fn supervisor_action(
   edit rng: Rng,
   form: Questionnaire,
   visit: Interview,
   gaps: Percent,
-) -> Change? {
+) -> Action? {
   if visit.members.first_where(member => member.presence is :disputed(_)) is some(member) {
-    return :presence(member.id, if happens(edit rng, 50) { :listed } else { :removed })
+    return if happens(edit rng, 50) { :restore(member.id) } else { :remove(member.id) }
   }
 
   if visit.slots.first_where(slot => slot.status() == :disputed) is some(slot) {
@@ -75,16 +73,12 @@ fn supervisor_change(
   new_answer(edit rng, form, try rng.choice(candidates), gaps)
 }
 
-fn list_change(edit rng: Rng, member: Member) -> Change {
-  if member.is_listed() != :yes { return :presence(member.id, :listed) }
-  if happens(edit rng, 50) {
-    :presence(member.id, :removed)
-  } else {
-    :name(member.id, pick(edit rng, names))
-  }
+fn list_change(edit rng: Rng, member: Member) -> Action {
+  if member.is_listed() != :yes { return :restore(member.id) }
+  if happens(edit rng, 50) { :remove(member.id) } else { :rename(member.id, pick(edit rng, names)) }
 }
 
-fn new_answer(edit rng: Rng, form: Questionnaire, slot: Slot, gaps: Percent) -> Change {
+fn new_answer(edit rng: Rng, form: Questionnaire, slot: Slot, gaps: Percent) -> Action {
   // With no gaps nothing is drawn for them, so a seed gives the run that it always has.
   if gaps > 0 and happens(edit rng, gaps) {
     return :answer(slot.place, :gap(pick(edit rng, Gap.all)))

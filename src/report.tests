@@ -1,12 +1,12 @@
 import scan
 import server/scenarios
-import ./by_hand { add, age, answer, change, hear, small_form, street, works }
-import ./household { Change, Place }
+import ./by_hand { act, add, age, answer, hear, small_form, street, works }
+import ./household { Place }
 import ./questionnaire { Value }
 import ./questionnaire_file
 import ./story { has_row, played }
 import ./syntax
-import ./tablet { Tablet }
+import ./tablet { Action, Tablet }
 
 test "every section of a report" {
   var ivy = Tablet.new("ivy", :interviewer), sam = Tablet.new("sam", :supervisor)
@@ -18,9 +18,9 @@ test "every section of a report" {
   }
 
   answer(edit ivy, ana, age, :number(14))
-  change(edit ivy, :presence(ben, :removed))
-  change(edit ivy, :name(cy, "Cyd"))
-  change(edit sam, :name(cy, "Cyril"))
+  act(edit ivy, :remove(ben))
+  act(edit ivy, :rename(cy, "Cyd"))
+  act(edit sam, :rename(cy, "Cyril"))
   answer(edit sam, cy, age, :number(12))
   _ = add(edit sam, "Ana")
   hear(edit ivy, from: edit sam)
@@ -54,7 +54,7 @@ test "every section of a report" {
 
 test "a household with nobody on its list needs a return visit" {
   var ivy = Tablet.new("ivy", :interviewer)
-  change(edit ivy, :answer(Place { subject: :household, question: street }, :text("Mill Lane")))
+  act(edit ivy, :answer(Place { subject: :household, question: street }, :text("Mill Lane")))
   expect of_survey(small_form(), ivy.households).starts_with("""
     Household home: incomplete
       Members: none
@@ -126,8 +126,8 @@ test "whatever members are called, a reader can tell who is on the list" (renami
   for (ivys, sams) in renamings {
     person = add(edit ivy, "Ana")
     hear(edit sam, from: edit ivy)
-    change(edit ivy, :name(person, name_with(start, ivys)))
-    change(edit sam, :name(person, name_with(start, sams)))
+    act(edit ivy, :rename(person, name_with(start, ivys)))
+    act(edit sam, :rename(person, name_with(start, sams)))
     meant.push(Set.of([name_with(start, ivys), name_with(start, sams)]).keys())
   }
 
@@ -139,8 +139,8 @@ test "whatever members are called, a reader can tell who is on the list" (renami
 test "large counts of gaps have commas, like the number of answers beside them" {
   var ivy = Tablet.new("ivy", :interviewer)
   form = small_form()
-  refusal = Change.answer(Place { subject: :household, question: street }, :gap(:refused))
-  for number in 0..1000 { _ = ivy.enter(form, "{number}", :change(refusal)) }
+  refusal = Action.answer(Place { subject: :household, question: street }, :gap(:refused))
+  for number in 0..1000 { _ = ivy.enter(form, "{number}", refusal) }
   expect of_survey(form, ivy.households).ends_with("street  0 answers, 1,000 refused\n")
 }
 
@@ -156,11 +156,7 @@ test "every kind of count and sum in the totals has commas, and an answer has no
   for number in 0..1000 {
     _ = ivy.enter(form, "{number}", :add_member("Ana"))
     for question, value in answers {
-      _ = ivy.enter(
-        form,
-        "{number}",
-        :change(:answer(Place { subject: :household, question }, value)),
-      )
+      _ = ivy.enter(form, "{number}", :answer(Place { subject: :household, question }, value))
     }
   }
 

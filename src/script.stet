@@ -2,7 +2,7 @@
 import scan { Scanner }
 import ./device { Device }
 import ./fleet { Fleet }
-import ./household { Change, PersonId, Place, Subject }
+import ./household { PersonId, Place, Subject }
 import ./questionnaire { Questionnaire, Value }
 import ./register { Role }
 import ./report
@@ -126,19 +126,19 @@ type View { form: read Questionnaire, running: read Tablet, address: Str }
 fn read_action(edit input: Scanner, verb: Verb, view: View) -> Action {
   match verb {
     :adds => :add_member(read_text(edit input, "a person's name"))
-    :removes => :change(:presence(read_person(edit input, view), :removed))
-    :restores => :change(:presence(read_person(edit input, view), :listed))
+    :removes => :remove(read_person(edit input, view))
+    :restores => :restore(read_person(edit input, view))
     :renames => {
       person = read_person(edit input, view)
       if not eat_keyword(edit input, "to") { fail input.error("expected `to`") }
-      :change(:name(person, read_text(edit input, "a person's name")))
+      :rename(person, read_text(edit input, "a person's name"))
     }
-    :answers => :change(read_answer(edit input, view))
+    :answers => read_answer(edit input, view)
     :crashes | :restarts | :reports => panic("these make no entry")
   }
 }
 
-fn read_answer(edit input: Scanner, view: View) -> Change {
+fn read_answer(edit input: Scanner, view: View) -> Action {
   name = read_word(edit input, "a question's name")
   position = view.form.find(name) else fail input.error("no question is named {name}")
   question = view.form.questions[position]

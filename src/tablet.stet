@@ -10,7 +10,12 @@ import ./rules
 pub data Entry { stamp: Stamp, address: Text, change: Change }
 
 // What somebody does on a tablet.
-pub type Action = add_member(name: Text) | change(Change)
+pub type Action =
+  | add_member(name: Text)
+  | rename(PersonId, Text)
+  | remove(PersonId)
+  | restore(PersonId)
+  | answer(Place, Value)
 
 pub table Refusal | message: Str {
   unknown_person  | "this tablet doesn't know that person"
@@ -89,7 +94,10 @@ pub spec fn records(entry: Entry, address: Str, action: Action) -> Bool {
   entry.address == address and match action {
     :add_member(name) =>
       entry.change is :name(person, given) and person.added_by == entry.stamp.id and given == name
-    :change(change) => entry.change == change
+    :rename(person, name) => entry.change == :name(person, name)
+    :remove(person) => entry.change == :presence(person, :removed)
+    :restore(person) => entry.change == :presence(person, :listed)
+    :answer(place, value) => entry.change == :answer(place, value)
   }
 }
 
@@ -160,9 +168,7 @@ pub fn Tablet.enter(edit self, form: Questionnaire, address: Str, action: Action
   }
 
   // It's refused exactly when it doesn't fit this copy.
-  claim fails
-    == (action is :change(change)
-      and not fits(form, (old @households).get(address) else Household.new(), change))
+  claim fails == not fits(form, (old @households).get(address) else Household.new(), action)
 
   // The new entry says what was done and by whom, under an id that's new to this log.
   claim if succeeds {
@@ -199,7 +205,7 @@ pub fn Tablet.enter(edit self, form: Questionnaire, address: Str, action: Action
 
   // Nor does their gap take a side out of a dispute with a supervisor's ordinary answer.
   claim if @role == :interviewer
-      and action is :change(:answer(place, :gap(_)))
+      and action is :answer(place, :gap(_))
       and (old @households).get(address) is some(home)
       and home.answer(place) is :disputed(sides)
       and any side in sides { side.stamp.role == :supervisor and side.value is not :gap(_) } {
@@ -211,12 +217,13 @@ pub fn Tablet.enter(edit self, form: Questionnaire, address: Str, action: Action
   id = EntryId { tablet: @name, number: @count_from(@name) + 1 }
   nothing_known = Household.new()
   home = @households.get(address) else nothing_known
+  if refusal(form, home, action) is some(reason) { fail reason }
   change: Change = match action {
     :add_member(name) => :name(PersonId { added_by: id }, name)
-    :change(change) => {
-      if refusal(form, home, change) is some(reason) { fail reason }
-      change
-    }
+    :rename(person, name) => :name(person, name)
+    :remove(person) => :presence(person, :removed)
+    :restore(person) => :presence(person, :listed)
+    :answer(place, value) => :answer(place, value)
   }
 
   stamp = Stamp {
@@ -285,23 +292,23 @@ proof fn the_rest_stands(before: Tablet, after: Tablet, added: Entry) {
   }
 }
 
-pub spec fn fits(form: Questionnaire, home: Household, change: Change) -> Bool {
-  match change {
-    :name(person, _) | :presence(person, _) => home.has_person(person)
+pub spec fn fits(form: Questionnaire, home: Household, action: Action) -> Bool {
+  match action {
+    :add_member(_) => true
+    :rename(person, _) | :remove(person) | :restore(person) => home.has_person(person)
     :answer(place, value) => rules.is_asked(form, home, place)
       and rules.applies(form, home, place) != :no
       and form.questions[place.question].kind.allows(value)
   }
 }
 
-fn refusal(form: Questionnaire, home: Household, change: Change) -> Refusal? {
-  claim (result is none) == fits(form, home, change)
+fn refusal(form: Questionnaire, home: Household, action: Action) -> Refusal? {
+  claim (result is none) == fits(form, home, action)
 
-  match change {
-    :name(person, _) | :presence(person, _) => if home.has_person(person) {
-      none
-    } else {
-      :unknown_person
+  match action {
+    :add_member(_) => none
+    :rename(person, _) | :remove(person) | :restore(person) => {
+      if home.has_person(person) { none } else { :unknown_person }
     }
     :answer(place, value) => answer_refusal(form, home, place, value)
   }

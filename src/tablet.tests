@@ -19,15 +19,11 @@ test "a tablet refuses what doesn't fit its copy" {
   expect answer(edit ivy, ana, works, :text("no")) fails :skipped
   expect answer(edit ivy, ana, age, :number(each(-1, 100))) fails :wrong_value
   expect answer(edit ivy, stranger, age, :number(30)) fails :unknown_person
-  expect ivy.enter(
-    small_form(),
-    "home",
-    :change(:presence(stranger, :removed)),
-  ) fails :unknown_person
-  expect ivy.enter(small_form(), "next-door", :change(:name(ana, "Anna"))) fails :unknown_person
+  expect ivy.enter(small_form(), "home", :remove(stranger)) fails :unknown_person
+  expect ivy.enter(small_form(), "next-door", :rename(ana, "Anna")) fails :unknown_person
 
-  household_age = Change.answer(Place { subject: :household, question: age }, :number(30))
-  expect ivy.enter(small_form(), "home", :change(household_age)) fails :wrong_subject
+  household_age = Action.answer(Place { subject: :household, question: age }, :number(30))
+  expect ivy.enter(small_form(), "home", household_age) fails :wrong_subject
   expect ivy.log.size == 3
 }
 
