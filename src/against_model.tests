@@ -1,5 +1,6 @@
 // Compares a tablet's copy with the model.
 import random { Rng }
+import ./by_hand
 import ./device { Device }
 import ./fleet { Fleet }
 import ./household { Change, Household, Member, PersonId, Place, Subject }
@@ -278,7 +279,10 @@ fn Jumble.add_person(edit self, address: Str) -> PersonId {
   id = PersonId { added_by: @next_id(author) }
   @enter(author, address, :name(id, pick(edit @rng, names)))
   if @rng.below(5) == 0 { @enter("sam", address, :name(id, pick(edit @rng, names))) }
-  if @rng.below(5) == 0 { @enter("sam", address, :presence(id, :removed)) }
+  if @rng.below(5) == 0 {
+    @enter("sam", address, :presence(id, by_hand.lone_removal()))
+  }
+
   if @rng.below(5) == 0 { @enter("ivy", address, :presence(id, :listed)) }
   id
 }

@@ -1,7 +1,8 @@
 // Helpers for tests that work a tablet directly, with no script, disk or network.
-import ./household { PersonId, Place }
+import ./household { PersonId, Place, Presence }
 import ./questionnaire { Questionnaire, Value }
 import ./questionnaire_file
+import ./removal { Kept }
 import ./tablet { Action, Message, Tablet }
 
 pub fn small_form() -> Questionnaire {
@@ -16,6 +17,9 @@ pub fn small_form() -> Questionnaire {
 pub const age: Size = 0
 pub const works: Size = 1
 pub const street: Size = 2
+
+// A removal on a tablet that listed nobody else.
+pub fn lone_removal() -> Presence { :removed(Frozen.of(Kept { names: [], people: [] })) }
 
 pub fn add(edit actor: Tablet, name: Str) -> PersonId {
   PersonId { added_by: actor.enter(small_form(), "home", :add_member(name)) }

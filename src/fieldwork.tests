@@ -92,7 +92,7 @@ test "made-up fieldwork reaches every status, and disputes over the list" {
       visit = Interview.of(form, home)
       for slot in visit.slots { seen.add(slot.status().name) }
       if visit.is_complete() { seen.add("complete") }
-      if visit.members.any(member => member.presence is :disputed(_)) { seen.add("list") }
+      if visit.members.any(member => member.listing is :disputed(_)) { seen.add("list") }
     }
   }
 

@@ -4,6 +4,7 @@
 import ./path { Truth }
 import ./questionnaire { Value }
 import ./register { EntryId, Reading, Register, Role, Stamp, Version, is_reading_of, reading_of }
+import ./removal { Kept }
 import ./rules
 
 part giving_way, members, replacing
@@ -18,7 +19,8 @@ pub type Subject = household | person(PersonId)
 // Where an answer belongs: whom it's about, and its question's position in the questionnaire.
 pub data Place { subject: Subject, question: Size }
 
-pub type Presence = listed | removed
+// What an entry says of a person's place on the list. All copies of a removal share what it kept.
+pub type Presence = listed | removed(Frozen<Kept>)
 
 pub type Change =
   | name(PersonId, Text)  // A person's first name adds them to the list.
@@ -43,19 +45,6 @@ pub spec fn says(stamp: Stamp, made: Change, change: Change) -> Bool {
 fn vouched_for(place: Place, role: Role) -> PersonId? {
   if role == :supervisor and place.subject is :person(person) { person } else { none }
 }
-
-// Who else was on the list when somebody was removed. `names` has those of the removed person's
-// names that one of them shared.
-pub data Kept { names: List<Text>, people: List<AddedBy> }
-
-pub spec fn Kept.has(self, person: PersonId) -> Bool {
-  any added in @people {
-    added.tablet == person.added_by.tablet and added.numbers.has(person.added_by.number)
-  }
-}
-
-// Several people's ids. These take far less memory than a whole id for each.
-pub data AddedBy { tablet: Text, numbers: List<Size> }
 
 pub type Household {
   names: Map<PersonId, Register<Text>> = Map(),
@@ -163,7 +152,7 @@ pub fn Household.merge(edit self, stamp: Stamp, change: Change) {
   // them on the list or takes them off.
   claim every person: PersonId {
     says(stamp, change, :presence(person, :listed))
-      or change == :presence(person, :removed)
+      or (change is :presence(changed, _) and changed == person)
       or @standing_presences(person) == (old self).standing_presences(person)
   }
 
@@ -198,59 +187,6 @@ pub fn Household.merge(edit self, stamp: Stamp, change: Change) {
 
 fn Household.merge_presence(edit self, stamp: Stamp, person: PersonId, value: Presence) {
   @presences.get_or_insert(person, Register.new()).merge(Version { stamp, value })
-}
-
-// A removal keeps everybody else who is on this copy's list, even if their place is disputed.
-pub spec fn Household.is_kept_by(self, change: Change, recorded: Frozen<Kept>?) -> Bool {
-  :presence(person, :removed) = change else return recorded is none
-  kept = recorded else return false
-  (every other: PersonId {
-    kept.value.has(other)
-      == (other != person and @has_person(other) and rules.on_list(self, :person(other)) != :no)
-  })
-    and every name: Text {
-      kept.value.names.has(name)
-        == (rules.goes_by(self, person, name)
-          and any other: PersonId { kept.value.has(other) and rules.goes_by(self, other, name) })
-    }
-}
-
-// Returns whom this change keeps on this copy's list, if it's a removal.
-pub fn Household.kept_by(self, change: Change) -> Frozen<Kept>? {
-  claim @is_kept_by(change, result)
-
-  :presence(person, :removed) = change else return none
-  others = @members().filter(member => member.id != person and member.presence != :agreed(:removed))
-  own = @names[person].standing.map(version => version.value)
-  prove every id: PersonId {
-    (any other in others { other.id == id })
-      == (id != person and @has_person(id) and rules.on_list(self, :person(id)) != :no)
-  }
-
-  prove every name: Text { own.has(name) == rules.goes_by(self, person, name) }
-  prove every name: Text {
-    (any other in others { other.goes_by(name) }) == any id: PersonId {
-      id != person
-        and @has_person(id)
-        and rules.on_list(self, :person(id)) != :no
-        and rules.goes_by(self, id, name)
-    }
-  }
-
-  Frozen.of(Kept {
-    names: own.filter(name => others.any(other => other.names().has(name))),
-    people: by_tablet(others.map(other => other.id.added_by)),
-  })
-}
-
-fn by_tablet(ids: [EntryId]) -> List<AddedBy> {
-  claim every id: EntryId {
-    ids.has(id)
-      == any added in result { added.tablet == id.tablet and added.numbers.has(id.number) }
-  }
-
-  groups = ids.group_by(id => id.tablet)
-  groups.map((tablet, group) => AddedBy { tablet, numbers: group.map(id => id.number) })
 }
 
 // Says whether a supervisor gave any of the answers that stand here.

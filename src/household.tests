@@ -1,3 +1,5 @@
+import ./by_hand { lone_removal }
+
 fn stamp(tablet: Str, number: Size) -> Stamp {
   Stamp { id: EntryId { tablet, number }, role: :interviewer, replaces: [] }
 }
@@ -21,9 +23,9 @@ test "a removed person keeps their answers" {
   var home = Household.new()
   home.merge(stamp("ivy", 1), :name(ana, "Ana"))
   home.merge(stamp("ivy", 2), :answer(age_of(ana), :number(17)))
-  home.merge(Stamp { ..stamp("ivy", 3), replaces: [ana.added_by] }, :presence(ana, :removed))
-  expect home.members()
-    == [Member { id: ana, name: :agreed("Ana"), presence: :agreed(:removed), removals: [none] }]
+  home.merge(Stamp { ..stamp("ivy", 3), replaces: [ana.added_by] }, :presence(ana, lone_removal()))
+  nobody = Frozen.of(Kept { names: [], people: [] })
+  expect home.members() == [Member { id: ana, name: :agreed("Ana"), listing: :removed([nobody]) }]
   expect home.answer(age_of(ana)) == :agreed(:number(17))
 }
 
@@ -36,6 +38,6 @@ test "a change replaces only entries about the facts that it speaks of" {
   expect home.replaced_by(correction, :supervisor) == [stamp("ivy", 2).id, ana.added_by]
   expect home.replaced_by(:answer(age_of(ben), :number(14)), :supervisor) == []
   expect home.replaced_by(:name(ana, "Anna"), :supervisor) == [stamp("ivy", 1).id]
-  expect home.replaced_by(:presence(ana, :removed), :supervisor) == [stamp("ivy", 1).id]
-  expect home.replaced_by(:presence(ben, :removed), :supervisor) == []
+  expect home.replaced_by(:presence(ana, lone_removal()), :supervisor) == [stamp("ivy", 1).id]
+  expect home.replaced_by(:presence(ben, lone_removal()), :supervisor) == []
 }

@@ -1,11 +1,12 @@
 // Works out which questions apply to a household, from its answers alone. Nothing here is stored or
 // sent: each tablet works it out again from what it has merged.
-import ./household { Household, Kept, Member, PersonId, Place }
+import ./household { Household, Member, PersonId, Place }
 import ./lost
 import ./namesakes
 import ./path { Fact, Source, Truth, Walk }
 import ./questionnaire { Comparison, Gap, Questionnaire, Value, depends_on }
 import ./register { Reading, Version }
+import ./removal { Kept }
 import ./rules
 
 // One question, as put to the household or to one member.
@@ -104,7 +105,10 @@ pub fn Interview.of(form: Questionnaire, home: Household) -> Interview {
     every name: Text { member.goes_by(name) == rules.goes_by(home, member.id, name) }
   }
 
-  claim every member in result.members { home.has_removals_of(member) }
+  claim every member in result.members {
+    household.is_listing_of(member.listing, home.standing_presences(member.id))
+  }
+
   claim result.members.all_distinct(member => member.id)
 
   // A slot applies, is skipped or is undecided just as the rules say.
@@ -220,7 +224,7 @@ pub fn Interview.is_complete(self) -> Bool {
   }
 
   claim if result {
-    every member in @members { member.presence is not :disputed(_) }
+    every member in @members { member.listing is not :disputed(_) }
   }
 
   claim if result {
@@ -233,7 +237,7 @@ pub fn Interview.is_complete(self) -> Bool {
   claim if @has_members()
       and not @has_namesakes_to_check()
       and not @has_lost_namesakes()
-      and (every member in @members { member.presence is not :disputed(_) })
+      and (every member in @members { member.listing is not :disputed(_) })
       and (every slot in @slots {
         slot.applies is :no | :blocked
           or slot.status() == :usable
@@ -279,7 +283,7 @@ proof fn lost_just_when_rules_say(home: Household, members: [Member]) {
   require members.all_distinct(member => member.id)
   require every member in members {
     member.is_listed() == rules.on_list(home, :person(member.id))
-      and home.has_removals_of(member)
+      and household.is_listing_of(member.listing, home.standing_presences(member.id))
       and every name: Text { member.goes_by(name) == rules.goes_by(home, member.id, name) }
   }
 
@@ -365,8 +369,8 @@ pub proof fn never_complete_with_somebody_lost(
   require a != b, rules.goes_by(home, a, name), rules.goes_by(home, b, name)
   require every person: PersonId {
     every removal in home.standing_presences(person) {
-      if rules.goes_by(home, person, name) and removal.value == :removed {
-        removal.stamp.kept is some(kept) and kept.value.names.has(name)
+      if rules.goes_by(home, person, name) and removal.value is :removed(kept) {
+        kept.value.names.has(name)
       }
     }
   }

@@ -1,8 +1,8 @@
 // Finds people who may have been lost in settling a duplicate. A name is lost if two or more
 // members share it, all of them are removed, and every removal that stands had kept somebody of
 // that name.
-import ./household { Kept, Member, PersonId }
-import ./register { EntryId }
+import ./household { Member, PersonId }
+import ./removal { Kept }
 
 pub spec fn keeps_one(members: [Member], kept: Kept, name: Text) -> Bool {
   kept.names.has(name) or any other in members { kept.has(other.id) and other.goes_by(name) }
@@ -11,9 +11,8 @@ pub spec fn keeps_one(members: [Member], kept: Kept, name: Text) -> Bool {
 pub spec fn are_all_gone(members: [Member], name: Text) -> Bool {
   every member in members {
     if member.goes_by(name) {
-      member.presence == :agreed(:removed) and every removal in member.removals {
-        removal is some(kept) and keeps_one(members, kept.value, name)
-      }
+      member.listing is :removed(removals)
+        and every kept in removals { keeps_one(members, kept.value, name) }
     }
   }
 }
@@ -123,21 +122,8 @@ fn is_lost(name: Text, members: [Member], lines: [Size]) -> Bool {
   }
 
   lines.all(line => {
-    members[line].presence == :agreed(:removed)
-      and members[line].removals.all(
-        removal => removal is some(kept) and has_namesake(kept.value, name, bearers)
-      )
-  })
-}
-
-// Somebody counts if they shared the name then or have it now, so that renaming can't hide a loss.
-fn has_namesake(kept: Kept, name: Text, bearers: Set<PersonId>) -> Bool {
-  claim result
-    == (kept.names.has(name) or any person: PersonId { kept.has(person) and bearers.has(person) })
-
-  kept.names.has(name) or kept.people.any(added => {
-    added.numbers.any(number => bearers.has(PersonId {
-      added_by: EntryId { tablet: added.tablet, number },
-    }))
+    // Somebody counts if they shared the name then or have it now, so renaming can't hide a loss.
+    members[line].listing is :removed(removals)
+      and removals.all(kept => kept.names.has(name) or kept.value.has_any(bearers))
   })
 }

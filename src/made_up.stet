@@ -55,7 +55,7 @@ fn supervisor_action(
   visit: Interview,
   gaps: Percent,
 ) -> Action? {
-  if visit.members.first_where(member => member.presence is :disputed(_)) is some(member) {
+  if visit.members.first_where(member => member.listing is :disputed(_)) is some(member) {
     return if happens(edit rng, 50) { :restore(member.id) } else { :remove(member.id) }
   }
 

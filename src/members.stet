@@ -1,13 +1,11 @@
 // Reads the list of members.
 part of household
 
-// Somebody who is on the list, or once was. `removals` has what each removal that stands had kept.
-pub data Member {
-  id: PersonId,
-  name: Reading<Text>,
-  presence: Reading<Presence>,
-  removals: List<Frozen<Kept>?> = [],
-}
+// Somebody who is on the list, or once was.
+pub data Member { id: PersonId, name: Reading<Text>, listing: Listing }
+
+// A member's place on the list. Removals agree with each other, whomever each had kept.
+pub type Listing = listed | removed(List<Frozen<Kept>>) | disputed(List<Version<Presence>>)
 
 pub spec fn Member.goes_by(self, name: Text) -> Bool {
   @name == :agreed(name)
@@ -26,25 +24,45 @@ pub fn Member.names(self) -> List<Text> {
 }
 
 pub fn Member.is_listed(self) -> Truth {
-  match @presence {
-    :blank | :agreed(:listed) => :yes
-    :agreed(:removed) => :no
+  match @listing {
+    :listed => :yes
+    :removed(_) => :no
     :disputed(_) => :undecided
   }
 }
 
-// Says whether the member has what each of their removals that stand had kept, and nothing else.
-pub spec fn Household.has_removals_of(self, member: Member) -> Bool {
-  every kept: Frozen<Kept>? {
-    member.removals.has(kept) == any version in @standing_presences(member.id) {
-      version.value == :removed and version.stamp.kept == kept
-    }
+pub spec fn is_listing_of(listing: Listing, standing: [Version<Presence>]) -> Bool {
+  match listing {
+    :listed => every version in standing { version.value == :listed }
+    :removed(removals) => not standing.is_empty()
+      and (every version in standing { version.value is :removed(kept) and removals.has(kept) })
+      and every kept in removals {
+        any version in standing { version.value == :removed(kept) }
+      }
+    :disputed(versions) => is_permutation(versions, standing)
+      and (any version in standing { version.value == :listed })
+      and any version in standing { version.value is :removed(_) }
   }
+}
+
+fn listing_of(standing: [Version<Presence>]) -> Listing {
+  claim is_listing_of(result, standing)
+
+  if standing.all(version => version.value is :listed) { return :listed }
+  if standing.any(version => version.value is :listed) {
+    return :disputed(standing.sorted_by(version => version.stamp.id))
+  }
+
+  :removed(standing.filter_map(version => if version.value is :removed(kept) {
+    kept
+  } else {
+    none
+  }))
 }
 
 // The order doesn't depend on when this copy heard of each person.
 pub fn Household.members(self) -> List<Member> {
-  // Everybody who was ever added is here once, with their own name and presence.
+  // Everybody who was ever added is here once, with their own name and place on the list.
   claim every person: PersonId {
     @has_person(person) == any member in result { member.id == person }
   }
@@ -55,24 +73,17 @@ pub fn Household.members(self) -> List<Member> {
 
   claim every member in result {
     is_reading_of(member.name, @standing_names(member.id))
-      and is_reading_of(member.presence, @standing_presences(member.id))
+      and is_listing_of(member.listing, @standing_presences(member.id))
   }
 
   claim every member in result {
     every name: Text { member.goes_by(name) == rules.goes_by(self, member.id, name) }
   }
 
-  claim every member in result { @has_removals_of(member) }
-
-  var members = @names.map((id, name) => {
-    presence = @presences.get(id) else return Member { id, name: name.reading(), presence: :blank }
-    removals = presence.standing.filter(version => version.value == :removed)
-    Member {
-      id,
-      name: name.reading(),
-      presence: presence.reading(),
-      removals: removals.map(version => version.stamp.kept),
-    }
+  var members = @names.map((id, name) => Member {
+    id,
+    name: name.reading(),
+    listing: listing_of(@presences.get(id)?.standing else []),
   })
 
   members.sort_by(member => member.id.added_by)

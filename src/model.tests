@@ -1,6 +1,6 @@
 // A slow, plain model of the survey, written from the rules in README.md. It shares the program's
-// data types and calls none of its code. It ignores what an entry says that it replaces, and goes
-// by what was on its author's disk when it was made.
+// data types and calls none of its code. It ignores what an entry says that it replaces or kept,
+// and goes by what was on its author's disk when it was made.
 import ./device { Device }
 import ./household { PersonId, Place, Subject }
 import ./model_form { Form, Test }
@@ -42,6 +42,10 @@ fn overrules(later: Entry, earlier: Entry, devices: [Device]) -> Bool {
 }
 
 fn is_ordinary(entry: Entry) -> Bool { entry.change is :answer(_, :number(_) | :text(_)) }
+
+fn removes(entry: Entry, person: PersonId) -> Bool {
+  entry.change is :presence(id, :removed(_)) and id == person
+}
 
 // Whoever adds a person also says that they're on the list, and so does a supervisor who answers
 // for them.
@@ -98,7 +102,7 @@ pub fn homes(form: Form, entries: [Entry], devices: [Device] = []) -> List<Home>
     own = entries.filter(entry => entry.address == address).sorted_by(entry => entry.stamp.id)
     var home = Home { form, address, entries: own.filter(entry => not gives_way(entry, own)) }
     for entry in own {
-      if entry.change is not :presence(_, :removed) { continue }
+      if entry.change is not :presence(_, :removed(_)) { continue }
       seen = seen_before(entry, devices).filter(other => other.address == address)
       home.before_removal[entry.stamp.id] = Home { form, address, entries: standing(seen, devices) }
     }
@@ -147,7 +151,7 @@ fn Home.is_lost(self, name: Text) -> Bool {
   bearers = @people().filter(id => @names(id).has(name))
   bearers.size >= 2 and bearers.all(id => {
     @listed(:person(id)) == :no and @entries.all(entry => {
-      if entry.change != :presence(id, :removed) { return true }
+      if not removes(entry, id) { return true }
       before = @before_removal[entry.stamp.id]
       before.people().any(other => {
         shared_it = before.names(id).has(name) and before.names(other).has(name)
@@ -177,7 +181,7 @@ pub fn Home.values(self, place: Place) -> List<Value> {
 
 pub fn Home.listed(self, subject: Subject) -> Truth {
   :person(id) = subject else return :yes
-  if not @entries.any(entry => entry.change == :presence(id, :removed)) { return :yes }
+  if not @entries.any(entry => removes(entry, id)) { return :yes }
   if @entries.any(entry => entry.change == :presence(id, :listed)) { :undecided } else { :no }
 }
 

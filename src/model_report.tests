@@ -128,7 +128,8 @@ fn name_in(change: Change, person: PersonId) -> Text? {
 }
 
 fn presence_in(change: Change, person: PersonId) -> Text? {
-  if change is :presence(id, presence) and id == person { presence.name } else { none }
+  :presence(id, presence) = change else return none
+  if id != person { none } else if presence is :removed(_) { "removed" } else { "listed" }
 }
 
 fn printed_name(name: Str) -> Text {

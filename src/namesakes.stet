@@ -11,7 +11,7 @@ spec fn is_filed(bearers: Bearers, name: Text, tablet: Text, line: Size) -> Bool
 }
 
 spec fn bears(member: Member, name: Text) -> Bool {
-  member.presence != :agreed(:removed) and member.goes_by(name)
+  member.listing is not :removed(_) and member.goes_by(name)
 }
 
 pub spec fn are_to_check(a: Member, b: Member) -> Bool {

@@ -1,7 +1,6 @@
 // The merge rule for one fact, such as one person's age. Each version of the fact names the
 // versions that its author saw and meant to replace. The others all stand, so no clock picks a
 // winner, and versions that stand together and differ are a dispute.
-import ./household { Kept }
 
 pub type Role = interviewer | supervisor
 
@@ -9,9 +8,8 @@ pub type Role = interviewer | supervisor
 pub data EntryId { tablet: Text, number: Size }
 pub EntryId is Ordered
 
-// Who made an entry, and which entries it replaces. Only a removal has `kept`, which all its
-// copies share.
-pub data Stamp { id: EntryId, role: Role, replaces: List<EntryId>, kept: Frozen<Kept>? = none }
+// Who made an entry, and which entries it replaces.
+pub data Stamp { id: EntryId, role: Role, replaces: List<EntryId> }
 
 pub data Version<T> { stamp: Stamp, value: T }
 

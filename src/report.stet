@@ -7,7 +7,7 @@ import ./lost
 import ./namesakes
 import ./path { Truth }
 import ./questionnaire { Gap, Questionnaire }
-import ./register { Reading }
+import ./register { Reading, Version }
 import ./syntax
 import ./totals { Totals }
 
@@ -120,8 +120,9 @@ fn headings_of(members: [Member]) -> Map<Subject, Heading> {
 }
 
 fn Sections.add_member(edit self, label: Str, member: Member) {
-  if member.presence is :disputed(_) {
-    sides = describe(member.presence, presence => presence.name)
+  if member.listing is :disputed(versions) {
+    sides =
+      describe_sides(versions, presence => if presence is :listed { "listed" } else { "removed" })
     @return_visit.push([label, "(on the list)", "disputed, controls the path", sides])
   }
 
@@ -247,10 +248,12 @@ fn describe<T>(reading: Reading<T>, show: fn(T) -> Text) -> Text {
   match reading {
     :blank => ""
     :agreed(value) => show(value)
-    :disputed(versions) => {
-      versions.map(version => "{show(version.value)} ({version.stamp.id.tablet})").join(" or ")
-    }
+    :disputed(versions) => describe_sides(versions, show)
   }
+}
+
+fn describe_sides<T>(versions: [Version<T>], show: fn(T) -> Text) -> Text {
+  versions.map(version => "{show(version.value)} ({version.stamp.id.tablet})").join(" or ")
 }
 
 fn of_totals(form: Questionnaire, sums: Totals) -> Text {

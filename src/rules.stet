@@ -1,11 +1,12 @@
 // README.md's rules for which questions apply and which answers are usable, written for claims to
 // be judged by. None of this runs. It goes straight from the answers that stand, and has to stay
 // apart from the code in path and interview, or one slip would change both.
-import ./household { Change, Household, Kept, PersonId, Place, Subject }
+import ./household { Change, Household, PersonId, Place, Subject }
 import ./interview { Omission }
 import ./path { Truth }
 import ./questionnaire { Comparison, Condition, Questionnaire, Value, depends_on }
 import ./register { Stamp, Version }
+import ./removal { Kept }
 
 // Says whether the place's question is put to its subject.
 pub spec fn is_asked(form: Questionnaire, home: Household, place: Place) -> Bool {
@@ -19,7 +20,7 @@ pub spec fn on_list(home: Household, subject: Subject) -> Truth {
   :person(person) = subject else return :yes
   standing = home.standing_presences(person)
   if every version in standing { version.value == :listed } { return :yes }
-  if every version in standing { version.value == :removed } { :no } else { :undecided }
+  if every version in standing { version.value is :removed(_) } { :no } else { :undecided }
 }
 
 // A gap gives way to an ordinary answer beside it, but a supervisor's doesn't to an interviewer's.
@@ -218,7 +219,7 @@ pub spec fn are_all_gone(home: Household, name: Text) -> Bool {
   every person: PersonId {
     if goes_by(home, person, name) {
       on_list(home, :person(person)) == :no and every removal in home.standing_presences(person) {
-        removal.stamp.kept is some(kept) and keeps_one(home, kept.value, name)
+        removal.value is :removed(kept) and keeps_one(home, kept.value, name)
       }
     }
   }

@@ -4,6 +4,7 @@ import ./household { Change, Household, PersonId, Place, is_same_fact, says }
 import ./interview { Interview }
 import ./questionnaire { Questionnaire, Value }
 import ./register { EntryId, Role, Stamp }
+import ./removal { Kept }
 import ./rules
 
 // `address` says which household it's about.
@@ -95,7 +96,7 @@ pub spec fn records(entry: Entry, address: Str, action: Action) -> Bool {
     :add_member(name) =>
       entry.change is :name(person, given) and person.added_by == entry.stamp.id and given == name
     :rename(person, name) => entry.change == :name(person, name)
-    :remove(person) => entry.change == :presence(person, :removed)
+    :remove(person) => entry.change is :presence(removed, :removed(_)) and removed == person
     :restore(person) => entry.change == :presence(person, :listed)
     :answer(place, value) => entry.change == :answer(place, value)
   }
@@ -192,8 +193,8 @@ pub fn Tablet.enter(edit self, form: Questionnaire, address: Str, action: Action
   // A removal says whom it left on this copy's list.
   claim if succeeds
       and @log.last() is some(entry)
-      and (old @households).get(address) is some(home) {
-    home.is_kept_by(entry.change, entry.stamp.kept)
+      and entry.change is :presence(person, :removed(kept)) {
+    (old @households).get(address) is some(home) and kept.value.is_for(home, person)
   }
 
   // An interviewer never undoes what a supervisor said, such as that somebody is on the list.
@@ -221,18 +222,12 @@ pub fn Tablet.enter(edit self, form: Questionnaire, address: Str, action: Action
   change: Change = match action {
     :add_member(name) => :name(PersonId { added_by: id }, name)
     :rename(person, name) => :name(person, name)
-    :remove(person) => :presence(person, :removed)
+    :remove(person) => :presence(person, :removed(Frozen.of(Kept.of(home, person))))
     :restore(person) => :presence(person, :listed)
     :answer(place, value) => :answer(place, value)
   }
 
-  stamp = Stamp {
-    id,
-    role: @role,
-    replaces: home.replaced_by(change, @role),
-    kept: home.kept_by(change),
-  }
-
+  stamp = Stamp { id, role: @role, replaces: home.replaced_by(change, @role) }
   prove every seen: Stamp {
     every other: Change {
       home.stands(seen, other) == @stands(Entry { stamp: seen, address, change: other })
