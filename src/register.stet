@@ -47,16 +47,18 @@ pub fn Register.merge(edit self, version: Version<T>) {
   @heard = proof_only(@heard + [version])
 }
 
-// Returns what a new version by somebody in this role replaces. An interviewer's leaves a
+pub fn Register.replaced_by(self, role: Role) -> List<EntryId> { replaced_among(@standing, role) }
+
+// Returns which of these a new version by somebody in this role replaces. An interviewer's leaves a
 // supervisor's standing, so a correction can be disputed but can't be quietly undone.
-pub fn Register.replaced_by(self, role: Role) -> List<EntryId> {
+pub fn replaced_among<T: Key + Copy + Owned>(versions: [Version<T>], role: Role) -> List<EntryId> {
   claim every id: EntryId {
-    result.has(id) == any version in @standing {
+    result.has(id) == any version in versions {
       version.stamp.id == id and (role == :supervisor or version.stamp.role == :interviewer)
     }
   }
 
-  @standing
+  versions
     .filter(version => role == :supervisor or version.stamp.role == :interviewer)
     .map(version => version.stamp.id)
 }

@@ -63,9 +63,7 @@ pub fn Household.replaced_by(self, change: Change, role: Role) -> List<EntryId> 
 fn Household.answers_replaced_by(self, place: Place, value: Value, role: Role) -> List<EntryId> {
   fact = @answers.get(place) else return []
   if role == :interviewer and value is :gap(_) and has_supervisors_ordinary(fact.standing) {
-    return fact.standing
-      .filter(version => version.value is :gap(_) and version.stamp.role == :interviewer)
-      .map(version => version.stamp.id)
+    return register.replaced_among(fact.standing.filter(version => version.value is :gap(_)), role)
   }
 
   fact.replaced_by(role)
