@@ -1,12 +1,10 @@
 // Works out which questions apply to a household, from its answers alone. Nothing here is stored or
 // sent: each tablet works it out again from what it has merged.
 import ./household { Household, Member, PersonId, Place }
-import ./lost
 import ./namesakes
 import ./path { Fact, Source, Truth, Walk }
 import ./questionnaire { Comparison, Gap, Questionnaire, Value, depends_on }
 import ./register { Reading, Version }
-import ./removal { Kept }
 import ./rules
 
 // One question, as put to the household or to one member.
@@ -93,23 +91,10 @@ pub fn Interview.of(form: Questionnaire, home: Household) -> Interview {
   claim are_distinct(result.slots)
 
   // Everybody who was ever added is a member, who is on the list or not as the rules say.
-  claim every person: PersonId {
-    home.has_person(person) == any member in result.members { member.id == person }
-  }
-
+  claim household.are_members_of(result.members, home)
   claim every member in result.members {
     member.is_listed() == rules.on_list(home, :person(member.id))
   }
-
-  claim every member in result.members {
-    every name: Text { member.goes_by(name) == rules.goes_by(home, member.id, name) }
-  }
-
-  claim every member in result.members {
-    household.is_listing_of(member.listing, home.standing_presences(member.id))
-  }
-
-  claim result.members.all_distinct(member => member.id)
 
   // A slot applies, is skipped or is undecided just as the rules say.
   claim every slot in result.slots { slot.applies == rules.applies(form, home, slot.place) }
@@ -199,20 +184,8 @@ pub fn Interview.slot(self, place: Place) -> read Slot? {
 
 pub fn Interview.has_members(self) -> Bool { @members.any(member => member.is_listed() == :yes) }
 
-fn Interview.has_namesakes_to_check(self) -> Bool {
-  claim result == any a in @members {
-    any b in @members { namesakes.are_to_check(a, b) }
-  }
-
-  namesakes.to_check(@members).any(others => not others.is_empty())
-}
-
-fn Interview.has_lost_namesakes(self) -> Bool {
-  claim result == any a in 0..@members.size {
-    any b in 0..@members.size { lost.are_lost(@members, a, b) }
-  }
-
-  lost.namesakes(@members).any(others => not others.is_empty())
+fn Interview.has_namesakes(self) -> Bool {
+  namesakes.find(@members).any(found => not found.to_check.is_empty() or not found.lost.is_empty())
 }
 
 pub fn Interview.is_complete(self) -> Bool {
@@ -231,12 +204,11 @@ pub fn Interview.is_complete(self) -> Bool {
     every slot in @slots { slot.applies is :no | :blocked or slot.reading is not :blank }
   }
 
-  claim if result { not @has_namesakes_to_check() and not @has_lost_namesakes() }
+  claim if result { not @has_namesakes() }
 
   // Nothing on a skipped or blocked branch does, and nor does a gap that needs no supervisor.
   claim if @has_members()
-      and not @has_namesakes_to_check()
-      and not @has_lost_namesakes()
+      and not @has_namesakes()
       and (every member in @members { member.listing is not :disputed(_) })
       and (every slot in @slots {
         slot.applies is :no | :blocked
@@ -249,8 +221,7 @@ pub fn Interview.is_complete(self) -> Bool {
   @has_members()
     and @members.all(member => member.is_listed() != :undecided)
     and @slots.all(slot => is_settled(slot))
-    and not @has_namesakes_to_check()
-    and not @has_lost_namesakes()
+    and not @has_namesakes()
 }
 
 // From the stored answers to the verdict, with nothing taken on trust from the slots.
@@ -260,53 +231,8 @@ pub proof fn complete_just_when_rules_say(form: Questionnaire, home: Household) 
   }
 
   if Interview.of(form, home) returns visit {
-    prove every member in visit.members {
-      member.is_listed() == rules.on_list(home, :person(member.id))
-    }
-
-    prove every a in visit.members {
-      every b in visit.members {
-        namesakes.are_to_check(a, b) == rules.are_namesakes_to_check(home, a.id, b.id)
-      }
-    }
-
-    lost_just_when_rules_say(home, visit.members)
+    namesakes.just_as_rules_say(home, visit.members)
     prove every slot in visit.slots { is_settled(slot) == rules.is_settled(form, home, slot.place) }
-  }
-}
-
-proof fn lost_just_when_rules_say(home: Household, members: [Member]) {
-  require every person: PersonId {
-    home.has_person(person) == any member in members { member.id == person }
-  }
-
-  require members.all_distinct(member => member.id)
-  require every member in members {
-    member.is_listed() == rules.on_list(home, :person(member.id))
-      and household.is_listing_of(member.listing, home.standing_presences(member.id))
-      and every name: Text { member.goes_by(name) == rules.goes_by(home, member.id, name) }
-  }
-
-  claim every i, a in members {
-    every j, b in members {
-      lost.are_lost(members, i, j) == rules.are_lost_namesakes(home, a.id, b.id)
-    }
-  }
-
-  claim every a: PersonId {
-    every b: PersonId {
-      if rules.are_lost_namesakes(home, a, b) { home.has_person(a) and home.has_person(b) }
-    }
-  }
-
-  prove every name: Text {
-    every kept: Kept {
-      lost.keeps_one(members, kept, name) == rules.keeps_one(home, kept, name)
-    }
-  }
-
-  prove every name: Text {
-    lost.are_all_gone(members, name) == rules.are_all_gone(home, name)
   }
 }
 

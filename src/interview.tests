@@ -1,6 +1,7 @@
 import ./household { Change, PersonId, Subject }
 import ./questionnaire_file
 import ./register { EntryId, Stamp }
+import ./removal
 
 const form_text = """
   person age "Age?" number 0..99
@@ -118,7 +119,7 @@ test "anyone looks only at those on the list, and waits while the list is disput
   desk.answer(bo, "age", :number(2))
   expect desk.statuses().ends_with(" unanswered")
 
-  desk.enter(:presence(bo, :removed(Frozen.of(Kept.of(desk.home, bo)))))
+  desk.enter(:presence(bo, :removed(Frozen.of(removal.Kept.of(desk.home, bo)))))
   expect desk.statuses().ends_with(" skipped") and desk.interview().is_complete()
 
   desk.enter(:presence(bo, :listed), is_unseen: true)

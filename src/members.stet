@@ -60,25 +60,22 @@ fn listing_of(standing: [Version<Presence>]) -> Listing {
   }))
 }
 
+// Says whether everybody who was ever added is here once, with their own names and place.
+pub spec fn are_members_of(members: [Member], home: Household) -> Bool {
+  (every person: PersonId {
+    home.has_person(person) == any member in members { member.id == person }
+  })
+    and members.all_distinct(member => member.id)
+    and every member in members {
+      is_listing_of(member.listing, home.standing_presences(member.id))
+        and every name: Text { member.goes_by(name) == rules.goes_by(home, member.id, name) }
+    }
+}
+
 // The order doesn't depend on when this copy heard of each person.
 pub fn Household.members(self) -> List<Member> {
-  // Everybody who was ever added is here once, with their own name and place on the list.
-  claim every person: PersonId {
-    @has_person(person) == any member in result { member.id == person }
-  }
-
-  claim every j in 0..result.size {
-    every i in 0..j { result[i].id != result[j].id }
-  }
-
-  claim every member in result {
-    is_reading_of(member.name, @standing_names(member.id))
-      and is_listing_of(member.listing, @standing_presences(member.id))
-  }
-
-  claim every member in result {
-    every name: Text { member.goes_by(name) == rules.goes_by(self, member.id, name) }
-  }
+  claim are_members_of(result, self)
+  claim every member in result { is_reading_of(member.name, @standing_names(member.id)) }
 
   var members = @names.map((id, name) => Member {
     id,

@@ -1,132 +1,249 @@
-// Finds people who may be listed twice. Two members are namesakes to check if different tablets
-// added them, they share a name, and neither is removed.
-import ./household { Member }
+// Finds members who share a name, and so may be one person. They're namesakes to check if different
+// tablets added them and neither is removed. They're lost if all of that name are removed, and
+// every removal that stands had kept one of them.
+import ./household { Household, Member, PersonId }
+import ./removal { Kept }
+import ./rules
 
-// For each name, and each tablet, where the members whom it added under that name are in the list.
-// Going by tablet means that a search takes no longer for namesakes who needn't be checked.
-type Bearers = Map<Text, Map<Text, List<Size>>>
+// One member's namesakes, by their lines in the list and in that order.
+pub data Namesakes { shares_a_name: Bool, to_check: List<Size>, lost: List<Size> }
 
-spec fn is_filed(bearers: Bearers, name: Text, tablet: Text, line: Size) -> Bool {
-  bearers.get(name) is some(tablets) and tablets.get(tablet) is some(lines) and lines.has(line)
-}
+// Two or more members who go by one name. `listed` has the lines of those who aren't removed, by
+// the tablet that added them, so a search takes no longer for namesakes who needn't be checked.
+data Group { lines: List<Size>, listed: Map<Text, List<Size>>, is_lost: Bool }
 
-spec fn bears(member: Member, name: Text) -> Bool {
-  member.listing is not :removed(_) and member.goes_by(name)
-}
-
-pub spec fn are_to_check(a: Member, b: Member) -> Bool {
-  a.id.added_by.tablet != b.id.added_by.tablet
-    and any name: Text { bears(a, name) and bears(b, name) }
-}
-
-// Returns, for each member, where their namesakes to check are in the list, in order.
-pub fn to_check(members: [Member]) -> List<List<Size>> {
+// Returns each member's namesakes.
+pub fn find(members: [Member]) -> List<Namesakes> {
   claim result.size == members.size
-  claim every others in result { others.is_sorted() and others.all_distinct(other => other) }
-  claim every line, others in result {
-    every other: Size {
-      others.has(other) == (other < members.size and are_to_check(members[line], members[other]))
-    }
-  }
+  claim every line, found in result { are_namesakes_of(found, members, line) }
 
-  bearers = bearers_in(members)
-  prove every member in members {
-    every other, candidate in members {
-      are_to_check(member, candidate) == any name: Text {
-        bears(member, name) and is_filed_elsewhere(bearers, name, member.id.added_by.tablet, other)
-      }
-    }
-  } by {
-    prove every name: Text {
-      is_filed(bearers, name, candidate.id.added_by.tablet, other) == bears(candidate, name)
-    }
-  }
-
-  members.map(member => namesakes_of(member, bearers))
+  groups = groups_in(members)
+  List.filled_by(members.size, line => namesakes_of(members, line, groups))
 }
 
-fn names_in_use(member: Member) -> List<Text> {
-  claim every name: Text { result.has(name) == bears(member, name) }
+fn namesakes_of(members: [Member], own: Size, groups: Map<Text, Group>) -> Namesakes {
+  proved require are_groups_of(groups, members)
+  claim are_namesakes_of(result, members, own)
 
-  if member.is_listed() == :no { [] } else { member.names() }
-}
-
-// Says whether these members are filed under each name that they bear, and nobody else is.
-spec fn are_filed(members: [Member], bearers: Bearers) -> Bool {
-  every name: Text {
-    every tablet: Text {
-      every line: Size {
-        is_filed(bearers, name, tablet, line)
-          == (members.get(line) is some(member)
-            and member.id.added_by.tablet == tablet
-            and bears(member, name))
-      }
-    }
+  member = members[own]
+  shared = member.names().filter(name => groups.has(name))
+  Namesakes {
+    shares_a_name: not shared.is_empty(),
+    to_check: in_order(shared.flat_map(name => groups[name].to_check(member))),
+    lost: in_order(shared.flat_map(name => groups[name].lost_with(own))),
   }
 }
 
-fn bearers_in(members: [Member]) -> Bearers {
-  claim are_filed(members, result)
+fn in_order(lines: [Size]) -> List<Size> {
+  claim is_in_order(result)
+  claim every line: Size { result.has(line) == lines.has(line) }
 
-  var bearers: Bearers = Map()
-  for line, member in members {
-    invariant are_filed(members[..line], bearers)
-
-    spec before = bearers
-    names = names_in_use(member)
-    for done, name in names {
-      invariant every any_name: Text {
-        every tablet: Text {
-          every at: Size {
-            is_filed(bearers, any_name, tablet, at)
-              == (is_filed(before, any_name, tablet, at)
-                or (at == line
-                  and tablet == member.id.added_by.tablet
-                  and names[..done].has(any_name)))
-          }
-        }
-      }
-
-      bearers.get_or_insert(name, Map()).get_or_insert(member.id.added_by.tablet, []).push(line)
-    }
-  }
-
-  bearers
-}
-
-fn namesakes_of(member: Member, bearers: Bearers) -> List<Size> {
-  claim result.is_sorted() and result.all_distinct(line => line)
-  claim every line: Size {
-    result.has(line) == any name: Text {
-      bears(member, name) and is_filed_elsewhere(bearers, name, member.id.added_by.tablet, line)
-    }
-  }
-
-  lines = names_in_use(member)
-    .flat_map(name => from_other_tablets(bearers, name, member.id.added_by.tablet))
   Set.of(lines).keys().sorted()
 }
 
-spec fn is_filed_elsewhere(bearers: Bearers, name: Text, own: Text, line: Size) -> Bool {
-  any tablet: Text { tablet != own and is_filed(bearers, name, tablet, line) }
-}
-
-fn from_other_tablets(bearers: Bearers, name: Text, own: Text) -> List<Size> {
+fn Group.to_check(self, member: Member) -> List<Size> {
   claim every line: Size {
-    result.has(line) == is_filed_elsewhere(bearers, name, own, line)
+    result.has(line)
+      == (member.is_listed() != :no and any tablet: Text {
+        tablet != member.id.added_by.tablet and is_filed(@listed, tablet, line)
+      })
   }
 
+  if member.is_listed() == :no { return [] }
   var found = List<Size>()
-  tablets = bearers[name]
-  for tablet, lines in tablets {
+  for tablet, lines in @listed {
     invariant every line: Size {
       found.has(line) == any done: Text {
-        not _rest.has(done) and done != own and is_filed(bearers, name, done, line)
+        not _rest.has(done) and done != member.id.added_by.tablet and is_filed(@listed, done, line)
       }
     }
 
-    if tablet != own { found.extend(lines) }
+    if tablet != member.id.added_by.tablet { found.extend(lines) }
   }
 
   found
+}
+
+fn Group.lost_with(self, own: Size) -> List<Size> {
+  claim every line: Size {
+    result.has(line) == (@is_lost and line != own and @lines.has(line))
+  }
+
+  if @is_lost { @lines.filter(line => line != own) } else { [] }
+}
+
+// Returns a group for each name that's shared.
+fn groups_in(members: [Member]) -> Map<Text, Group> {
+  claim are_groups_of(result, members)
+
+  var groups = Map<Text, Group>()
+  filed = lines_by_name(members)
+  for name, lines in filed {
+    invariant every done, group in groups { is_group_of(group, members, done) }
+    invariant every done, own in filed { _rest.has(done) or own.size <= 1 or groups.has(done) }
+
+    if lines.size > 1 { groups[name] = Group.of(members, name, lines) }
+  }
+
+  groups
+}
+
+fn lines_by_name(members: [Member]) -> Map<Text, List<Size>> {
+  claim every name: Text {
+    every line: Size { is_filed(result, name, line) == is_at(members, name, line) }
+  }
+
+  var found = Map<Text, List<Size>>()
+  for line, member in members {
+    // The members so far are filed under each of their names.
+    invariant every name: Text {
+      every at: Size {
+        is_filed(found, name, at) == (at < line and is_at(members, name, at))
+      }
+    }
+
+    spec before = found
+    names = member.names()
+    for done, name in names {
+      invariant every any_name: Text {
+        every at: Size {
+          is_filed(found, any_name, at)
+            == (is_filed(before, any_name, at) or (at == line and names[..done].has(any_name)))
+        }
+      }
+
+      found.get_or_insert(name, []).push(line)
+    }
+  }
+
+  found
+}
+
+fn Group.of(members: [Member], name: Text, lines: [Size]) -> Group {
+  proved require every line: Size { lines.has(line) == is_at(members, name, line) }
+  claim is_group_of(result, members, name)
+
+  listed = lines.filter(line => members[line].is_listed() != :no)
+  Group {
+    lines,
+    listed: listed.group_by(line => members[line].id.added_by.tablet),
+    is_lost: listed.is_empty() and is_lost(members, name, lines),
+  }
+}
+
+fn is_lost(members: [Member], name: Text, lines: [Size]) -> Bool {
+  proved require every line: Size { lines.has(line) == is_at(members, name, line) }
+  claim result == are_all_gone(members, name)
+
+  people = Set.of(lines.map(line => members[line].id))
+  prove every person: PersonId {
+    people.has(person) == any other in members { other.id == person and other.goes_by(name) }
+  }
+
+  lines.all(line => {
+    // Somebody counts if they shared the name then or have it now, so renaming can't hide a loss.
+    members[line].listing is :removed(removals)
+      and removals.all(kept => kept.names.has(name) or kept.value.has_any(people))
+  })
+}
+
+// The rest is only for the proofs.
+
+pub spec fn are_namesakes_of(found: Namesakes, members: [Member], line: Size) -> Bool {
+  is_in_order(found.to_check) and is_in_order(found.lost) and every other: Size {
+    found.to_check.has(other) == are_to_check(members, line, other)
+      and found.lost.has(other) == are_lost(members, line, other)
+  }
+}
+
+pub spec fn is_in_order(lines: [Size]) -> Bool {
+  lines.is_sorted() and lines.all_distinct(line => line)
+}
+
+pub spec fn is_at(members: [Member], name: Text, line: Size) -> Bool {
+  members.get(line) is some(member) and member.goes_by(name)
+}
+
+// Returns the tablet that added the member on this line, unless they're removed.
+pub spec fn listed_by(members: [Member], line: Size) -> Text? {
+  member = members.get(line) else return none
+  if member.listing is :removed(_) { none } else { member.id.added_by.tablet }
+}
+
+pub spec fn are_to_check(members: [Member], a: Size, b: Size) -> Bool {
+  listed_by(members, a) is some(one)
+    and listed_by(members, b) is some(other)
+    and one != other
+    and any name: Text { is_at(members, name, a) and is_at(members, name, b) }
+}
+
+pub spec fn are_lost(members: [Member], a: Size, b: Size) -> Bool {
+  a != b and any name: Text {
+    is_at(members, name, a) and is_at(members, name, b) and are_all_gone(members, name)
+  }
+}
+
+pub spec fn are_all_gone(members: [Member], name: Text) -> Bool {
+  every member in members {
+    if member.goes_by(name) {
+      member.listing is :removed(removals)
+        and every kept in removals { keeps_one(members, kept.value, name) }
+    }
+  }
+}
+
+pub spec fn keeps_one(members: [Member], kept: Kept, name: Text) -> Bool {
+  kept.names.has(name) or any other in members { kept.has(other.id) and other.goes_by(name) }
+}
+
+spec fn is_filed(found: Map<Text, List<Size>>, heading: Text, line: Size) -> Bool {
+  found.get(heading) is some(lines) and lines.has(line)
+}
+
+spec fn is_group_of(group: Group, members: [Member], name: Text) -> Bool {
+  group.is_lost == are_all_gone(members, name)
+    and (every line: Size { group.lines.has(line) == is_at(members, name, line) })
+    and every tablet: Text {
+      every line: Size {
+        is_filed(group.listed, tablet, line)
+          == (is_at(members, name, line) and listed_by(members, line) == tablet)
+      }
+    }
+}
+
+spec fn are_groups_of(groups: Map<Text, Group>, members: [Member]) -> Bool {
+  (every name, group in groups { is_group_of(group, members, name) }) and every name: Text {
+    every a: Size {
+      every b: Size {
+        if a != b and is_at(members, name, a) and is_at(members, name, b) { groups.has(name) }
+      }
+    }
+  }
+}
+
+// The namesakes among a copy's members are those that the rules give for that copy.
+pub proof fn just_as_rules_say(home: Household, members: [Member]) {
+  require household.are_members_of(members, home)
+  claim every i, a in members {
+    every j, b in members {
+      are_to_check(members, i, j) == rules.are_namesakes_to_check(home, a.id, b.id)
+        and are_lost(members, i, j) == rules.are_lost_namesakes(home, a.id, b.id)
+    }
+  }
+
+  claim every a: PersonId {
+    every b: PersonId {
+      if rules.are_lost_namesakes(home, a, b) { home.has_person(a) and home.has_person(b) }
+    }
+  }
+
+  prove every name: Text {
+    every kept: Kept {
+      keeps_one(members, kept, name) == rules.keeps_one(home, kept, name)
+    }
+  }
+
+  prove every name: Text {
+    are_all_gone(members, name) == rules.are_all_gone(home, name)
+  }
 }

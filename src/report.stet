@@ -3,8 +3,7 @@
 import unicode
 import ./household { Household, Member, Subject }
 import ./interview { Interview, Slot }
-import ./lost
-import ./namesakes
+import ./namesakes { Namesakes }
 import ./path { Truth }
 import ./questionnaire { Gap, Questionnaire }
 import ./register { Reading, Version }
@@ -54,16 +53,15 @@ spec fn homes_at(households: Map<Text, Household>, addresses: [Text]) -> [Househ
 }
 
 fn of_interview(form: Questionnaire, address: Str, visit: Interview) -> Text {
-  headings = headings_of(visit.members)
+  found = namesakes.find(visit.members)
+  headings = headings_of(visit.members, found)
   var sections = Sections {}, names = List<Text>()
-  to_check = namesakes.to_check(visit.members)
-  lost_with = lost.namesakes(visit.members)
   labels = visit.members.map(member => headings[:person(member.id)].label)
   for line, member in visit.members {
     heading = headings[:person(member.id)]
     sections.add_member(heading.label, member)
-    sections.add_namesakes(labels, line, "may be listed twice", to_check[line])
-    sections.add_namesakes(labels, line, "may still live here", lost_with[line])
+    sections.add_namesakes(labels, line, "may be listed twice", found[line].to_check)
+    sections.add_namesakes(labels, line, "may still live here", found[line].lost)
     names.push(match heading.is_listed {
       :yes => heading.label
       :no => "{heading.label} (removed)"
@@ -101,18 +99,12 @@ fn printed_name(name: Str) -> Text {
 }
 
 // Members who share a name are told apart by their ids, as a script would write them.
-fn headings_of(members: [Member]) -> Map<Subject, Heading> {
-  var bearers = Map<Text, Int>()
-  for member in members {
-    for name in member.names() { bearers.increment(name) }
-  }
-
+fn headings_of(members: [Member], found: [Namesakes]) -> Map<Subject, Heading> {
   var headings = Map<Subject, Heading>()
   headings[:household] = Heading { line: 0, label: household_label, is_listed: :yes }
   for index, member in members {
-    names = member.names()
-    var label = names.map(name => printed_name(name)).join("/")
-    if names.any(name => bearers[name] > 1) { label.add("@{member.id.describe()}") }
+    var label = member.names().map(name => printed_name(name)).join("/")
+    if found[index].shares_a_name { label.add("@{member.id.describe()}") }
     headings[:person(member.id)] = Heading { line: index + 1, label, is_listed: member.is_listed() }
   }
 
