@@ -1,6 +1,7 @@
 // Compares a tablet's copy with the model.
 import random { Rng }
 import ./by_hand
+import ./completeness { assess }
 import ./device { Device }
 import ./fleet { Fleet }
 import ./household { Change, Household, Member, PersonId, Place, Subject }
@@ -40,7 +41,7 @@ fn check(model_form: Form, running: Tablet, standing: [Entry], devices: [Device]
     expect visit.members.map(member => member.id) == home.people()
     expect visit.slots.map(slot => slot.place) == home.applies.keys()
     for slot in visit.slots { check_slot(slot, home) }
-    expect visit.is_complete() == home.is_complete()
+    expect assess(visit).is_complete == home.is_complete()
   }
 
   printed = story.rows(report.of_survey(form, running.households))
@@ -250,7 +251,7 @@ test "however a duplicate is settled, an interview is never complete without the
     for one in tablets.devices {
       copies = one.all_but_cy()
       is_one_name = copies[0].names().any(name => copies.all(other => other.names().has(name)))
-      if is_one_name and Interview.of(shortest_form(), one.home()).is_complete() {
+      if is_one_name and assess(Interview.of(shortest_form(), one.home())).is_complete {
         expect copies.any(member => member.is_listed() == :yes)
       }
     }

@@ -1,4 +1,5 @@
-// What holds up an interview. The tests of namesakes are in namesakes.tests.
+// What holds up an interview. See also namesakes.tests, and for disputes over the path,
+// interview.tests.
 import server/scenarios
 import ./story
 

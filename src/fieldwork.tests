@@ -1,4 +1,5 @@
 import ./against_model { check_copy }
+import ./completeness { assess }
 import ./model_form { Form }
 import ./questionnaire_file
 
@@ -91,7 +92,7 @@ test "made-up fieldwork reaches every status, and disputes over the list" {
     for _, home in running.households {
       visit = Interview.of(form, home)
       for slot in visit.slots { seen.add(slot.status().name) }
-      if visit.is_complete() { seen.add("complete") }
+      if assess(visit).is_complete { seen.add("complete") }
       if visit.members.any(member => member.listing is :disputed(_)) { seen.add("list") }
     }
   }

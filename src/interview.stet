@@ -1,10 +1,9 @@
 // Works out which questions apply to a household, from its answers alone. Nothing here is stored or
 // sent: each tablet works it out again from what it has merged.
-import ./household { Household, Member, PersonId, Place }
-import ./namesakes
+import ./household { Household, Member, Place }
 import ./path { Fact, Source, Truth, Walk }
 import ./questionnaire { Comparison, Gap, Questionnaire, Value, depends_on }
-import ./register { Reading, Version }
+import ./register { Reading }
 import ./rules
 
 // One question, as put to the household or to one member.
@@ -184,171 +183,6 @@ pub fn Interview.slot(self, place: Place) -> read Slot? {
 
 pub fn Interview.has_members(self) -> Bool { @members.any(member => member.is_listed() == :yes) }
 
-fn Interview.has_namesakes(self) -> Bool {
-  namesakes.find(@members).any(found => not found.to_check.is_empty() or not found.lost.is_empty())
-}
-
-pub fn Interview.is_complete(self) -> Bool {
-  // A dispute over the path holds the interview up, unless it's on a skipped or blocked branch.
-  claim if result {
-    every slot in @slots {
-      slot.applies is :no | :blocked or not (slot.controls_path and slot.reading is :disputed(_))
-    }
-  }
-
-  claim if result {
-    every member in @members { member.listing is not :disputed(_) }
-  }
-
-  claim if result {
-    every slot in @slots { slot.applies is :no | :blocked or slot.reading is not :blank }
-  }
-
-  claim if result { not @has_namesakes() }
-
-  // Nothing on a skipped or blocked branch does, and nor does a gap that needs no supervisor.
-  claim if @has_members()
-      and not @has_namesakes()
-      and (every member in @members { member.listing is not :disputed(_) })
-      and (every slot in @slots {
-        slot.applies is :no | :blocked
-          or slot.status() == :usable
-          or (slot.status() == :gap and not slot.needs_supervisor)
-      }) {
-    result
-  }
-
-  @has_members()
-    and @members.all(member => member.is_listed() != :undecided)
-    and @slots.all(slot => is_settled(slot))
-    and not @has_namesakes()
-}
-
-// From the stored answers to the verdict, with nothing taken on trust from the slots.
-pub proof fn complete_just_when_rules_say(form: Questionnaire, home: Household) {
-  claim if Interview.of(form, home) returns visit and visit.is_complete() returns verdict {
-    verdict == rules.is_complete(form, home)
-  }
-
-  if Interview.of(form, home) returns visit {
-    namesakes.just_as_rules_say(home, visit.members)
-    prove every slot in visit.slots { is_settled(slot) == rules.is_settled(form, home, slot.place) }
-  }
-}
-
-// The harm: an interview is signed off, while it's in dispute what should have been asked.
-pub proof fn never_complete_over_a_dispute(
-  form: Questionnaire,
-  home: Household,
-  place: Place,
-  a: Version<Value>,
-  b: Version<Value>,
-) {
-  require rules.is_asked(form, home, place), rules.applies(form, home, place) is :yes | :undecided
-  require any later in form.questions { depends_on(later, place.question) }
-  require home.stands(a.stamp, :answer(place, a.value)),
-    home.stands(b.stamp, :answer(place, b.value))
-  require a.value != b.value
-  require not rules.gives_way(a, home.standing_answers(place)),
-    not rules.gives_way(b, home.standing_answers(place))
-  claim if Interview.of(form, home) returns visit { not visit.is_complete() }
-}
-
-// The harm: an interview is signed off, while somebody whom two tablets added is counted twice.
-pub proof fn never_complete_with_somebody_counted_twice(
-  form: Questionnaire,
-  home: Household,
-  a: PersonId,
-  b: PersonId,
-  question: Size,
-) {
-  require a.added_by.tablet != b.added_by.tablet
-  require any name: Text {
-    rules.goes_by(home, a, name) and rules.goes_by(home, b, name)
-  }
-
-  require any value: Value {
-    rules.is_usable(form, home, Place { subject: :person(a), question }, value)
-  }
-
-  require any value: Value {
-    rules.is_usable(form, home, Place { subject: :person(b), question }, value)
-  }
-
-  claim if Interview.of(form, home) returns visit and visit.is_complete() returns verdict {
-    not verdict
-  }
-
-  complete_just_when_rules_say(form, home)
-  prove rules.are_namesakes_to_check(home, a, b)
-}
-
-// The harm: somebody was listed more than once, each was removed in favour of another, and the
-// interview is signed off without them.
-pub proof fn never_complete_with_somebody_lost(
-  form: Questionnaire,
-  home: Household,
-  name: Text,
-  a: PersonId,
-  b: PersonId,
-) {
-  require a != b, rules.goes_by(home, a, name), rules.goes_by(home, b, name)
-  require every person: PersonId {
-    every removal in home.standing_presences(person) {
-      if rules.goes_by(home, person, name) and removal.value is :removed(kept) {
-        kept.value.names.has(name)
-      }
-    }
-  }
-
-  claim if Interview.of(form, home) returns visit
-      and visit.is_complete() returns verdict
-      and verdict {
-    any person: PersonId {
-      rules.goes_by(home, person, name) and rules.on_list(home, :person(person)) == :yes
-    }
-  }
-
-  complete_just_when_rules_say(form, home)
-  prove if rules.are_all_gone(home, name) { rules.are_lost_namesakes(home, a, b) }
-}
-
-// The harm: an interview is signed off without an answer that the office requires, and no
-// supervisor has agreed to that.
-pub proof fn never_complete_without_what_is_required(
-  form: Questionnaire,
-  home: Household,
-  place: Place,
-) {
-  require rules.is_asked(form, home, place), rules.applies(form, home, place) == :yes
-  require form.questions[place.question].is_required
-  claim if Interview.of(form, home) returns visit
-      and visit.is_complete() returns verdict
-      and verdict {
-    any given in home.standing_answers(place) {
-      (given.value is not :gap(_) or given.stamp.role == :supervisor)
-        and every other in home.standing_answers(place) {
-          other.value == given.value or rules.gives_way(other, [given])
-        }
-    }
-  }
-
-  complete_just_when_rules_say(form, home)
-  prove if rules.is_complete(form, home) { rules.is_settled(form, home, place) }
-  if rules.is_settled(form, home, place) {
-    judged = rules.judged_answers(home, place)
-    prove every one in judged { rules.agreed_answer(home, place) == one.value }
-
-    // A supervisor's gap gives way only to a supervisor's answer, so take one if there is one.
-    given = judged.first_where(one => one.stamp.role == :supervisor) else judged[0]
-    prove home.standing_answers(place).has(given)
-    prove given.value is not :gap(_) or given.stamp.role == :supervisor
-    prove every other in home.standing_answers(place) {
-      other.value == given.value or rules.gives_way(other, [given])
-    }
-  }
-}
-
 // The harm: a refusal is read as an answer, so that somebody is asked a question or let off it.
 pub proof fn a_gap_is_never_taken_for_a_value(
   form: Questionnaire,
@@ -387,14 +221,5 @@ pub proof fn no_gap_counts_beside_an_answer(form: Questionnaire, home: Household
         slot.fact() is not :gap(_) and slot.omission() is not some(:gap(_))
       }
     }
-  }
-}
-
-fn is_settled(slot: Slot) -> Bool {
-  match slot.status() {
-    :usable | :shelved | :skipped | :blocked => true
-    :gap => not slot.needs_supervisor
-    :disputed => not slot.controls_path and not slot.is_required
-    :unanswered | :held | :possible => false
   }
 }

@@ -1,3 +1,4 @@
+import ./completeness { assess }
 import ./household { Change, PersonId, Subject }
 import ./questionnaire_file
 import ./register { EntryId, Stamp }
@@ -37,6 +38,8 @@ fn Desk.answer(edit self, person: PersonId, name: Str, value: Value, is_unseen: 
 
 fn Desk.interview(self) -> Interview { Interview.of(@form, @home) }
 
+fn Desk.is_complete(self) -> Bool { assess(@interview()).is_complete }
+
 fn Desk.statuses(self) -> Text { @interview().slots.map(slot => slot.status().name).join(" ") }
 
 // Returns a finished interview, of one person who works.
@@ -51,7 +54,7 @@ fn with_worker() -> (Desk, PersonId) {
 
 test "branches wait for a missing answer" {
   var desk = Desk.new()
-  expect desk.statuses() == "skipped" and not desk.interview().is_complete()
+  expect desk.statuses() == "skipped" and not desk.is_complete()
   _ = desk.add("Ana")
   expect desk.statuses() == "unanswered possible possible possible possible"
 }
@@ -59,7 +62,7 @@ test "branches wait for a missing answer" {
 test "a correction shelves a whole branch, and another brings it back" {
   var (desk, ana) = with_worker()
   before = desk.interview()
-  expect desk.statuses() == "usable usable usable skipped skipped" and before.is_complete()
+  expect desk.statuses() == "usable usable usable skipped skipped" and desk.is_complete()
 
   // The shelved "yes" no longer leads to hours, or away from idle.
   desk.answer(ana, "age", :number(4))
@@ -73,7 +76,7 @@ test "a gap blocks a whole branch, and an answer brings it back" {
   var (desk, ana) = with_worker()
   before = desk.interview()
   desk.answer(ana, "age", :gap(each(:refused, :unknown)))
-  expect desk.statuses() == "gap blocked blocked blocked blocked" and desk.interview().is_complete()
+  expect desk.statuses() == "gap blocked blocked blocked blocked" and desk.is_complete()
 
   desk.answer(ana, "age", :number(17))
   expect desk.interview() == before
@@ -83,25 +86,25 @@ test "a dispute on a blocked branch holds up the interview only once the branch 
   var (desk, ana) = with_worker()
   desk.answer(ana, "works", :text("no"), is_unseen: true)
   desk.answer(ana, "age", :gap(:refused))
-  expect desk.interview().is_complete()
+  expect desk.is_complete()
 
   desk.answer(ana, "age", :number(17))
   expect desk.statuses() == "usable disputed held possible skipped"
-  expect not desk.interview().is_complete()
+  expect not desk.is_complete()
 }
 
 test "a dispute over the path holds its branches, even if both sides lead the same way" {
   var (desk, ana) = with_worker()
   desk.answer(ana, "age", :number(each(14, 18)), is_unseen: true)
   expect desk.statuses() == "disputed held held possible possible"
-  expect not desk.interview().is_complete()
+  expect not desk.is_complete()
 }
 
 test "a dispute that controls nothing leaves the interview complete" {
   var (desk, ana) = with_worker()
   desk.answer(ana, "hours", :number(30), is_unseen: true)
   expect desk.statuses() == "usable usable disputed skipped skipped"
-  expect desk.interview().is_complete()
+  expect desk.is_complete()
 }
 
 test "a dispute on a skipped branch leaves the interview complete" {
@@ -110,7 +113,7 @@ test "a dispute on a skipped branch leaves the interview complete" {
   desk.answer(ana, "age", :number(14))
   desk.answer(ana, "idle", :number(1))
   expect desk.statuses() == "usable shelved shelved usable skipped"
-  expect desk.interview().is_complete()
+  expect desk.is_complete()
 }
 
 test "anyone looks only at those on the list, and waits while the list is disputed" {
@@ -120,10 +123,10 @@ test "anyone looks only at those on the list, and waits while the list is disput
   expect desk.statuses().ends_with(" unanswered")
 
   desk.enter(:presence(bo, :removed(Frozen.of(removal.Kept.of(desk.home, bo)))))
-  expect desk.statuses().ends_with(" skipped") and desk.interview().is_complete()
+  expect desk.statuses().ends_with(" skipped") and desk.is_complete()
 
   desk.enter(:presence(bo, :listed), is_unseen: true)
-  expect desk.statuses().ends_with(" possible") and not desk.interview().is_complete()
+  expect desk.statuses().ends_with(" possible") and not desk.is_complete()
 }
 
 test "an answer controls the path if only a section tests it" {
@@ -140,8 +143,8 @@ test "an answer controls the path if only a section tests it" {
   ana = desk.add("Ana")
   desk.answer(ana, "works", :text("no"))
   desk.answer(ana, "age", :number(17))
-  expect desk.interview().is_complete()
+  expect desk.is_complete()
 
   desk.answer(ana, "age", :number(14), is_unseen: true)
-  expect desk.statuses() == "disputed usable skipped" and not desk.interview().is_complete()
+  expect desk.statuses() == "disputed usable skipped" and not desk.is_complete()
 }

@@ -1,3 +1,4 @@
+import ./completeness { assess }
 import ./household { Household }
 import ./questionnaire { Bounds }
 import ./questionnaire_file
@@ -22,7 +23,7 @@ test "an interviewer runs out of things to do only when the interview is complet
   loop {
     visit = Interview.of(form, ivy.households.get("home") else Household.new())
     next = action(edit rng, form, :interviewer, visit, gaps) else {
-      expect visit.is_complete()
+      expect assess(visit).is_complete
       return
     }
 

@@ -1,8 +1,9 @@
 // Prints a copy of the survey: each household's usable answers, its gaps, its shelved answers and
 // what a return visit has to ask, and then the totals.
 import unicode
+import ./completeness { Assessment }
 import ./household { Household, Member, Subject }
-import ./interview { Interview, Slot }
+import ./interview { Slot }
 import ./namesakes { Namesakes }
 import ./path { Truth }
 import ./questionnaire { Gap, Questionnaire }
@@ -33,8 +34,8 @@ pub fn of_survey(form: Questionnaire, households: Map<Text, Household>) -> Text 
   for done, address in addresses {
     invariant sums.are_for(form, homes_at(households, addresses[..done]))
 
-    visit = sums.add_household(form, households[address])
-    text.add(of_interview(form, address, visit) + "\n")
+    judged = sums.add_household(form, households[address])
+    text.add(of_interview(form, address, judged) + "\n")
   }
 
   prove identical(
@@ -52,16 +53,16 @@ spec fn homes_at(households: Map<Text, Household>, addresses: [Text]) -> [Househ
   addresses.map(address => households.get(address) else Household.new())
 }
 
-fn of_interview(form: Questionnaire, address: Str, visit: Interview) -> Text {
-  found = namesakes.find(visit.members)
-  headings = headings_of(visit.members, found)
+fn of_interview(form: Questionnaire, address: Str, judged: Assessment) -> Text {
+  visit = judged.visit
+  headings = headings_of(visit.members, judged.namesakes)
   var sections = Sections {}, names = List<Text>()
   labels = visit.members.map(member => headings[:person(member.id)].label)
   for line, member in visit.members {
     heading = headings[:person(member.id)]
     sections.add_member(heading.label, member)
-    sections.add_namesakes(labels, line, "may be listed twice", found[line].to_check)
-    sections.add_namesakes(labels, line, "may still live here", found[line].lost)
+    sections.add_namesakes(labels, line, "may be listed twice", judged.namesakes[line].to_check)
+    sections.add_namesakes(labels, line, "may still live here", judged.namesakes[line].lost)
     names.push(match heading.is_listed {
       :yes => heading.label
       :no => "{heading.label} (removed)"
@@ -78,7 +79,7 @@ fn of_interview(form: Questionnaire, address: Str, visit: Interview) -> Text {
     sections.add_slot(form, headings[slot.place.subject], slot)
   }
 
-  "Household {address}: {if visit.is_complete() { "complete" } else { "incomplete" }}\n"
+  "Household {address}: {if judged.is_complete { "complete" } else { "incomplete" }}\n"
     + "  Members: {if names.is_empty() { no_members } else { names.join(", ") }}\n"
     + section("Usable answers", sections.usable)
     + optional_section("Gaps", sections.gaps)

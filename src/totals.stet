@@ -1,4 +1,5 @@
 // Counts the usable answers of many interviews, and apart from them the gaps and blocked questions.
+import ./completeness { Assessment, assess }
 import ./household { Household, Place }
 import ./interview { Interview, Omission, Slot }
 import ./questionnaire { Questionnaire, Value }
@@ -70,14 +71,14 @@ pub fn Totals.new() -> Totals {
   Totals {}
 }
 
-// Adds a household, and returns the interview that it was counted by.
-pub fn Totals.add_household(edit self, form: Questionnaire, home: Household) -> Interview {
+// Adds a household, and returns the assessment that it was counted by.
+pub fn Totals.add_household(edit self, form: Questionnaire, home: Household) -> Assessment {
   claim every homes: List<Household> {
     if (old self).are_for(form, homes) { @are_for(form, homes + [home]) }
   }
 
   visit = Interview.of(form, home)
-  proof interview.complete_just_when_rules_say(form, home)
+  proof completeness.complete_just_when_rules_say(form, home)
   prove every question: Size {
     every value: Value {
       visit.slots.count(slot => gives(slot, question, value))
@@ -96,38 +97,40 @@ pub fn Totals.add_household(edit self, form: Questionnaire, home: Household) -> 
     counts_omissions(form, home, question, why)
   }
 
-  @add(visit)
-  visit
+  judged = assess(visit)
+  @add(judged)
+  judged
 }
 
-fn Totals.add(edit self, visit: Interview) {
+fn Totals.add(edit self, judged: Assessment) {
   // Each usable answer is counted once, and nothing else is counted.
   claim every question: Size {
     every value: Value {
       @count(question, value)
         == (old self).count(question, value)
-          + visit.slots.count(slot => gives(slot, question, value))
+          + judged.visit.slots.count(slot => gives(slot, question, value))
     }
   }
 
   claim every question: Size {
     every why: Omission {
       @omitted(question, why)
-        == (old self).omitted(question, why) + visit.slots.count(slot => omits(slot, question, why))
+        == (old self).omitted(question, why)
+          + judged.visit.slots.count(slot => omits(slot, question, why))
     }
   }
 
   claim @interviews == old @interviews + 1
-  claim @complete_interviews == old @complete_interviews + Int(visit.is_complete())
+  claim @complete_interviews == old @complete_interviews + Int(judged.is_complete)
 
   @interviews += 1
-  if visit.is_complete() { @complete_interviews += 1 }
-  for at, slot in visit.slots {
+  if judged.is_complete { @complete_interviews += 1 }
+  for at, slot in judged.visit.slots {
     invariant every question: Size {
       every value: Value {
         @count(question, value)
           == (old self).count(question, value)
-            + visit.slots[..at].count(done => gives(done, question, value))
+            + judged.visit.slots[..at].count(done => gives(done, question, value))
       }
     }
 
@@ -135,7 +138,7 @@ fn Totals.add(edit self, visit: Interview) {
       every why: Omission {
         @omitted(question, why)
           == (old self).omitted(question, why)
-            + visit.slots[..at].count(done => omits(done, question, why))
+            + judged.visit.slots[..at].count(done => omits(done, question, why))
       }
     }
 

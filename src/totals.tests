@@ -8,7 +8,7 @@ fn slot(applies: Truth, take reading: Reading<Value>) -> Slot {
 
 fn totals_of(slots: [Slot]) -> Totals {
   var totals = Totals.new()
-  for one in slots { totals.add(Interview { members: [], slots: [one] }) }
+  for one in slots { totals.add(assess(Interview { members: [], slots: [one] })) }
   totals
 }
 
