@@ -27,7 +27,7 @@ pub fn assess(take visit: Interview) -> Assessment {
 
 fn is_settled(slot: Slot) -> Bool {
   match slot.status() {
-    :usable | :shelved | :skipped | :blocked => true
+    :usable | :skipped_answer | :skipped | :blocked => true
     :gap => not slot.needs_supervisor
     :disputed => not slot.controls_path and not slot.is_required
     :unanswered | :held | :possible => false

@@ -16,16 +16,17 @@ pub data Slot {
   needs_supervisor: Bool = false,  // It's required, and has a gap that only interviewers gave.
 }
 
+// README.md calls an answer shelved if its slot is `skipped_answer`, `held` or `blocked`.
 pub type Status =
   | usable
   | gap  // It has a gap that counts.
   | unanswered
   | disputed
-  | shelved  // It has an answer, on a skipped branch.
+  | skipped_answer  // It has an answer, on a skipped branch.
   | skipped
   | held      // It has an answer, on a branch that's undecided.
   | possible  // It has no answer, and may need one when its branch is decided.
-  | blocked   // A gap hides whether it applies. Any answer that it has is shelved.
+  | blocked   // A gap hides whether it applies. It may have an answer.
 
 // Why a slot has a row under Gaps.
 pub type Omission = gap(Gap) | blocked
@@ -39,7 +40,7 @@ table status_of(applies: Truth, reading: Reading<Value>) -> Status {
   :yes       | :blank           => :unanswered
   :yes       | :disputed(_)     => :disputed
   :no        | :blank           => :skipped
-  :no        | _                => :shelved
+  :no        | _                => :skipped_answer
   :undecided | :blank           => :possible
   :undecided | _                => :held
   :blocked   | _                => :blocked

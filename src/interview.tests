@@ -66,7 +66,7 @@ test "a correction shelves a whole branch, and another brings it back" {
 
   // The shelved "yes" no longer leads to hours, or away from idle.
   desk.answer(ana, "age", :number(4))
-  expect desk.statuses() == "usable shelved shelved unanswered unanswered"
+  expect desk.statuses() == "usable skipped_answer skipped_answer unanswered unanswered"
 
   desk.answer(ana, "age", :number(17))
   expect desk.interview() == before
@@ -112,7 +112,7 @@ test "a dispute on a skipped branch leaves the interview complete" {
   desk.answer(ana, "works", :text("no"), is_unseen: true)
   desk.answer(ana, "age", :number(14))
   desk.answer(ana, "idle", :number(1))
-  expect desk.statuses() == "usable shelved shelved usable skipped"
+  expect desk.statuses() == "usable skipped_answer skipped_answer usable skipped"
   expect desk.is_complete()
 }
 

@@ -188,7 +188,7 @@ fn Sections.add_slot(edit self, form: Questionnaire, heading: Heading, slot: Slo
       why = if slot.controls_path { "disputed, controls the path" } else { "disputed" }
       @return_visit.push(start + [why, answer])
     }
-    :shelved => {
+    :skipped_answer => {
       why = if heading.is_listed == :no {
         "not on the list"
       } else {
