@@ -28,8 +28,8 @@ pub type Status =
   | possible  // It has no answer, and may need one when its branch is decided.
   | blocked   // A gap hides whether it applies. It may have an answer.
 
-// Why a slot has a row under Gaps.
-pub type Omission = gap(Gap) | blocked
+// What a slot adds to the totals: a usable answer, a gap that counts or a blocked question.
+pub type Outcome = answer(Value) | gap(Gap) | blocked
 
 // The slots are in the questionnaire's order.
 pub data Interview { members: List<Member>, slots: List<Slot> }
@@ -66,9 +66,13 @@ pub fn Slot.fact(self) -> Fact {
   }
 }
 
-pub fn Slot.omission(self) -> Omission? {
-  if @applies == :blocked { return :blocked }
-  if @applies == :yes and @reading is :agreed(:gap(gap)) { :gap(gap) } else { none }
+pub fn Slot.outcome(self) -> Outcome? {
+  match @fact() {
+    :known(value) => :answer(value)
+    :gap(gap) => :gap(gap)
+    :blocked => :blocked
+    :skipped | :pending => none
+  }
 }
 
 pub fn Interview.of(form: Questionnaire, home: Household) -> Interview {
@@ -219,7 +223,7 @@ pub proof fn no_gap_counts_beside_an_answer(form: Questionnaire, home: Household
   claim if Interview.of(form, home) returns visit {
     every slot in visit.slots {
       if any given in home.standing_answers(slot.place) { given.value is not :gap(_) } {
-        slot.fact() is not :gap(_) and slot.omission() is not some(:gap(_))
+        slot.fact() is not :gap(_) and slot.outcome() is not some(:gap(_))
       }
     }
   }

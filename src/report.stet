@@ -258,7 +258,7 @@ fn of_totals(form: Questionnaire, sums: Totals) -> Text {
       :choice(choices) => {
         row.push(
           choices
-            .map(choice => "{choice} {sums.count(position, :text(choice)).with_commas()}")
+            .map(choice => "{choice} {sums.count(position, :answer(:text(choice))).with_commas()}")
             .join(", ")
         )
       }
@@ -275,8 +275,8 @@ fn of_totals(form: Questionnaire, sums: Totals) -> Text {
 
 // For example, "2 answers, 1 refused, 3 blocked".
 fn counts_of(sums: Totals, question: Size) -> Text {
-  omissions = Gap.all.map(gap => (gap.name, sums.omitted(question, :gap(gap))))
-    + [("blocked", sums.omitted(question, :blocked))]
+  omissions = Gap.all.map(gap => (gap.name, sums.count(question, :gap(gap))))
+    + [("blocked", sums.count(question, :blocked))]
   var text = sums.answers(question).with_noun("answer", "answers")
   for (name, count) in omissions {
     if count > 0 { text.add(", {count.with_commas()} {name}") }

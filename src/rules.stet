@@ -2,7 +2,7 @@
 // be judged by. None of this runs. It goes straight from the answers that stand, and has to stay
 // apart from the code in path and interview, or one slip would change both.
 import ./household { Change, Household, PersonId, Place, Subject }
-import ./interview { Omission }
+import ./interview { Outcome }
 import ./path { Truth }
 import ./questionnaire { Comparison, Condition, Questionnaire, Value, depends_on }
 import ./register { Stamp, Version }
@@ -63,26 +63,27 @@ pub spec fn is_usable(form: Questionnaire, home: Household, place: Place, value:
     and value is not :gap(_)
 }
 
-// How many usable answers to this question have this value.
-pub spec fn times_given(form: Questionnaire, home: Household, question: Size, value: Value) -> Int {
-  subjects(home).count(subject => is_usable(form, home, Place { subject, question }, value))
-}
-
-// Says whether the question is blocked, or has this gap and it counts.
-pub spec fn is_omitted(form: Questionnaire, home: Household, place: Place, why: Omission) -> Bool {
-  is_asked(form, home, place) and match why {
+// Says whether the question has this usable answer, has this gap and it counts, or is blocked.
+pub spec fn has_outcome(
+  form: Questionnaire,
+  home: Household,
+  place: Place,
+  outcome: Outcome,
+) -> Bool {
+  is_asked(form, home, place) and match outcome {
+    :answer(value) => is_usable(form, home, place, value)
     :gap(gap) => applies(form, home, place) == :yes and agreed_answer(home, place) == Value.gap(gap)
     :blocked => applies(form, home, place) == :blocked
   }
 }
 
-pub spec fn times_omitted(
+pub spec fn times_had(
   form: Questionnaire,
   home: Household,
   question: Size,
-  why: Omission,
+  outcome: Outcome,
 ) -> Int {
-  subjects(home).count(subject => is_omitted(form, home, Place { subject, question }, why))
+  subjects(home).count(subject => has_outcome(form, home, Place { subject, question }, outcome))
 }
 
 pub spec fn subjects(home: Household) -> [Subject] {

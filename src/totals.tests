@@ -1,5 +1,6 @@
 import ./household { Place }
 import ./path { Truth }
+import ./questionnaire { Value }
 import ./register { Reading }
 
 fn slot(applies: Truth, take reading: Reading<Value>) -> Slot {
@@ -24,7 +25,7 @@ test "only usable answers are counted" {
     slot(:blocked, :agreed(:number(10_000))),
     slot(:yes, :agreed(:gap(:refused))),
   ])
-  expect totals.answers(0) == 3 and totals.sum(0) == 5 and totals.count(0, :number(3)) == 2
+  expect totals.answers(0) == 3 and totals.sum(0) == 5 and totals.count(0, :answer(:number(3))) == 2
   expect totals.answers(1) == 0 and totals.sum(1) == 0
   expect totals.interviews == 9 and totals.complete_interviews == 0
 }
@@ -46,7 +47,7 @@ test "gaps that count and blocked questions are counted apart from the answers" 
     slot(:blocked, :blank),
     slot(:blocked, :disputed([])),
   ])
-  expect totals.omitted(0, :gap(:refused)) == 2 and totals.omitted(0, :gap(:unknown)) == 1
-  expect totals.omitted(0, :blocked) == 3 and totals.omitted(1, :blocked) == 0
+  expect totals.count(0, :gap(:refused)) == 2 and totals.count(0, :gap(:unknown)) == 1
+  expect totals.count(0, :blocked) == 3 and totals.count(1, :blocked) == 0
   expect totals.answers(0) == 0
 }
