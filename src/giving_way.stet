@@ -6,6 +6,8 @@ pub fn Household.answer(self, place: Place) -> Reading<Value> {
   claim is_reading_of(result, rules.judged_answers(self, place))
 
   fact = @answers.get(place) else return :blank
+
+  // This is only for speed. Few questions have a gap, and taking gaps out copies the answers.
   if fact.standing.all(version => version.value is not :gap(_)) { return fact.reading() }
   reading_of(without_gaps_that_give_way(fact.standing))
 }

@@ -79,7 +79,7 @@ fn list_change(edit rng: Rng, member: Member) -> Action {
 }
 
 fn new_answer(edit rng: Rng, form: Questionnaire, slot: Slot, gaps: Percent) -> Action {
-  // With no gaps nothing is drawn for them, so a seed gives the run that it always has.
+  // Nothing is drawn if there are to be no gaps. An extra draw would change every seed's run.
   if gaps > 0 and happens(edit rng, gaps) {
     return :answer(slot.place, :gap(pick(edit rng, Gap.all)))
   }

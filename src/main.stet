@@ -17,18 +17,20 @@ type Command =
   | play(questionnaire: cli.File, script: cli.File)  // act out a script, and print its reports
   | simulate(questionnaire: cli.File, Simulate)  // make up fieldwork, and print the merged report
 
+const usual_faults = Faults {}
+
 data Simulate {
-  seed: Int = 1,            // the same seed gives the same run
+  seed: Int = 1,  // the same seed gives the same run
   interviewers: Count = 2,  // how many interviewers have tablets
-  supervisors: Size = 1,    // how many supervisors have tablets
-  households: Count = 3,    // how many households they share
-  ticks: Size = 150,        // how long the fieldwork lasts
-  crashes: Size = 5,        // the most crashes that there are, in all
-  offline: Percent = 40,    // the percentage of the time that a tablet is out of reach
-  loss: LossPercent = 20,   // the percentage of messages that are lost
-  repeats: Percent = 10,    // the percentage of messages that arrive twice
-  max_delay: u16 = 5,       // how many ticks late a message may be
-  gaps: Percent = 0,        // the percentage of new answers that are refused or not known
+  supervisors: Size = 1,  // how many supervisors have tablets
+  households: Count = 3,  // how many households they share
+  ticks: Size = 150,  // how long the fieldwork lasts
+  crashes: Size = 5,  // the most crashes that there are, in all
+  offline: Percent = 40,  // the percentage of the time that a tablet is out of reach
+  loss: LossPercent = usual_faults.loss,  // the percentage of messages that are lost
+  repeats: Percent = usual_faults.repeats,  // the percentage of messages that arrive twice
+  max_delay: u16 = usual_faults.max_delay,  // how many ticks late a message may be
+  gaps: Percent = 0,  // the percentage of new answers that are refused or not known
 }
 
 Command is cli.Cli

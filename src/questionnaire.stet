@@ -11,6 +11,10 @@ pub type Kind = number(Bounds) | choice(Choices) | text
 // Why somebody who was asked gave no ordinary answer.
 pub type Gap = refused | unknown
 
+pub fn Gap.describe(self) -> Text { "({@name})" }
+
+pub const gap_spellings: List<Text> = Gap.all.map(gap => gap.describe())
+
 // An answer. A choice is held as its text.
 pub type Value = number(Int) | text(Text) | gap(Gap)
 
@@ -183,8 +187,8 @@ fn Questionnaire.describe_one(self, condition: Condition) -> Text {
 pub fn Value.describe(self) -> Text {
   match self {
     :number(n) => "{n}"
-    :text(text) if text is "(refused)" | "(unknown)" => "\"{text}\""  // It isn't a gap.
+    :text(text) if gap_spellings.has(text) => "\"{text}\""  // It isn't a gap.
     :text(text) => text
-    :gap(gap) => "({gap.name})"
+    :gap(gap) => gap.describe()
   }
 }

@@ -63,7 +63,7 @@ pub fn replaced_among<T: Key + Copy + Owned>(versions: [Version<T>], role: Role)
     .map(version => version.stamp.id)
 }
 
-// What `Register.reading` claims, for those that hand a reading on.
+// Says whether these versions read as blank, as agreed or as a dispute between all of them.
 pub spec fn is_reading_of<T: Key + Copy + Owned>(
   reading: Reading<T>,
   standing: [Version<T>],
@@ -79,16 +79,7 @@ pub spec fn is_reading_of<T: Key + Copy + Owned>(
 }
 
 pub fn Register.reading(self) -> Reading<T> {
-  claim (result is :blank) == @standing.is_empty()
-  claim (result is :disputed(_)) == any a in @standing {
-    any b in @standing { a.value != b.value }
-  }
-
-  claim if result is :agreed(value) {
-    every version in @standing { version.value == value }
-  }
-
-  claim if result is :disputed(versions) { is_permutation(versions, @standing) }
+  claim is_reading_of(result, @standing)
 
   reading_of(@standing)
 }

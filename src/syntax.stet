@@ -3,7 +3,7 @@
 // their accents were typed, so that the rest of the program can compare them with ==.
 import scan { Scanner }
 import unicode
-import ./questionnaire { Gap }
+import ./questionnaire { Gap, gap_spellings }
 
 // A mistake in a file, or a line of a script that a tablet refused.
 pub data BadLine { number: Int, message: Text }
@@ -12,6 +12,7 @@ pub data BadLine { number: Int, message: Text }
 pub data Line { number: Int, has_comment: Bool }
 
 const number_bytes = ascii_set("-0123456789")
+const any_gap: Text = gap_spellings.join(" or ")
 
 // Calls `read_statement` on each line that has one. It has to read the whole line.
 pub fn each_statement(text: Str, read_statement: fn(Line, edit Scanner) fails scan.ParseError) {
@@ -83,8 +84,7 @@ pub fn read_number(edit input: Scanner) -> Int {
 // Reads (refused) or (unknown). Returns none, and reads nothing, unless a parenthesis comes next.
 pub fn read_gap(edit input: Scanner) -> Gap? {
   if not input.eat_token("(") { return none }
-  gaps = "(refused) or (unknown)"
-  gap = Gap.from_name(read_word(edit input, gaps)) else fail input.error("expected {gaps}")
+  gap = Gap.from_name(read_word(edit input, any_gap)) else fail input.error("expected {any_gap}")
   input.expect_token(")")
   gap
 }
