@@ -17,11 +17,16 @@ pub type Assessment {
 }
 
 pub fn assess(take visit: Interview) -> Assessment {
+  claim result.namesakes.size == result.visit.members.size
+  claim every line, own in result.namesakes {
+    namesakes.are_namesakes_of(own, result.visit.members, line)
+  }
+
   found = namesakes.find(visit.members)
   is_complete = visit.has_members()
     and visit.members.all(member => member.is_listed() != :undecided)
     and visit.slots.all(slot => is_settled(slot))
-    and found.all(own => own.to_check.is_empty() and own.lost.is_empty())
+    and namesakes.are_none(found)
   Assessment { visit, namesakes: found, is_complete }
 }
 

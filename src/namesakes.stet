@@ -5,6 +5,8 @@ import ./household { Household, Member, PersonId }
 import ./removal { Kept }
 import ./rules
 
+part namesakes_proofs
+
 // One member's namesakes, by their lines in the list and in that order.
 pub data Namesakes { shares_a_name: Bool, to_check: List<Size>, lost: List<Size> }
 
@@ -18,20 +20,55 @@ pub fn find(members: [Member]) -> List<Namesakes> {
   claim every line, found in result { are_namesakes_of(found, members, line) }
 
   groups = groups_in(members)
-  List.filled_by(members.size, line => namesakes_of(members, line, groups))
+  proof groups_have_every_pair(members, groups)
+  List.filled_by(members.size, line => namesakes_of(members[line], line, groups))
 }
 
-fn namesakes_of(members: [Member], own: Size, groups: Map<Text, Group>) -> Namesakes {
-  proved require are_groups_of(groups, members)
-  claim are_namesakes_of(result, members, own)
-
-  member = members[own]
-  shared = member.names().filter(name => groups.has(name))
-  Namesakes {
-    shares_a_name: not shared.is_empty(),
-    to_check: in_order(shared.flat_map(name => groups[name].to_check(member))),
-    lost: in_order(shared.flat_map(name => groups[name].lost_with(own))),
+// Says whether nobody has a namesake who is lost or has to be checked.
+pub fn are_none(found: [Namesakes]) -> Bool {
+  claim result == every own in found {
+    every line: Size { not own.to_check.has(line) and not own.lost.has(line) }
   }
+
+  found.all(own => own.to_check.is_empty() and own.lost.is_empty())
+}
+
+fn namesakes_of(member: Member, own: Size, groups: Map<Text, Group>) -> Namesakes {
+  claim is_in_order(result.to_check) and is_in_order(result.lost)
+  claim every other: Size {
+    result.to_check.has(other) == any name: Text {
+      member.goes_by(name) and groups.get(name) is some(group) and group.has_to_check(member, other)
+    }
+  }
+
+  claim every other: Size {
+    result.lost.has(other) == any name: Text {
+      member.goes_by(name) and groups.get(name) is some(group) and group.has_lost(own, other)
+    }
+  }
+
+  var shares_a_name = false, to_check = List<Size>(), lost = List<Size>()
+  names = member.names()
+  for at, name in names {
+    invariant every other: Size {
+      to_check.has(other) == any done in names[..at] {
+        groups.get(done) is some(group) and group.has_to_check(member, other)
+      }
+    }
+
+    invariant every other: Size {
+      lost.has(other) == any done in names[..at] {
+        groups.get(done) is some(group) and group.has_lost(own, other)
+      }
+    }
+
+    group = groups.get(name) else continue
+    shares_a_name = true
+    to_check.append(group.to_check(member))
+    lost.append(group.lost_with(own))
+  }
+
+  Namesakes { shares_a_name, to_check: in_order(to_check), lost: in_order(lost) }
 }
 
 fn in_order(lines: [Size]) -> List<Size> {
@@ -42,12 +79,7 @@ fn in_order(lines: [Size]) -> List<Size> {
 }
 
 fn Group.to_check(self, member: Member) -> List<Size> {
-  claim every line: Size {
-    result.has(line)
-      == (member.is_listed() != :no and any tablet: Text {
-        tablet != member.id.added_by.tablet and is_filed(@listed, tablet, line)
-      })
-  }
+  claim every line: Size { result.has(line) == @has_to_check(member, line) }
 
   if member.is_listed() == :no { return [] }
   var found = List<Size>()
@@ -65,9 +97,7 @@ fn Group.to_check(self, member: Member) -> List<Size> {
 }
 
 fn Group.lost_with(self, own: Size) -> List<Size> {
-  claim every line: Size {
-    result.has(line) == (@is_lost and line != own and @lines.has(line))
-  }
+  claim every line: Size { result.has(line) == @has_lost(own, line) }
 
   if @is_lost { @lines.filter(line => line != own) } else { [] }
 }
@@ -147,7 +177,7 @@ fn is_lost(members: [Member], name: Text, lines: [Size]) -> Bool {
   })
 }
 
-// The rest is only for the proofs.
+// The rest defines the terms that the claims use.
 
 pub spec fn are_namesakes_of(found: Namesakes, members: [Member], line: Size) -> Bool {
   is_in_order(found.to_check) and is_in_order(found.lost) and every other: Size {
@@ -200,6 +230,16 @@ spec fn is_filed(found: Map<Text, List<Size>>, heading: Text, line: Size) -> Boo
   found.get(heading) is some(lines) and lines.has(line)
 }
 
+spec fn Group.has_to_check(self, member: Member, line: Size) -> Bool {
+  member.listing is not :removed(_) and any tablet: Text {
+    tablet != member.id.added_by.tablet and is_filed(@listed, tablet, line)
+  }
+}
+
+spec fn Group.has_lost(self, own: Size, line: Size) -> Bool {
+  @is_lost and line != own and @lines.has(line)
+}
+
 spec fn is_group_of(group: Group, members: [Member], name: Text) -> Bool {
   group.is_lost == are_all_gone(members, name)
     and (every line: Size { group.lines.has(line) == is_at(members, name, line) })
@@ -218,32 +258,5 @@ spec fn are_groups_of(groups: Map<Text, Group>, members: [Member]) -> Bool {
         if a != b and is_at(members, name, a) and is_at(members, name, b) { groups.has(name) }
       }
     }
-  }
-}
-
-// The namesakes among a copy's members are those that the rules give for that copy.
-pub proof fn just_as_rules_say(home: Household, members: [Member]) {
-  require household.are_members_of(members, home)
-  claim every i, a in members {
-    every j, b in members {
-      are_to_check(members, i, j) == rules.are_namesakes_to_check(home, a.id, b.id)
-        and are_lost(members, i, j) == rules.are_lost_namesakes(home, a.id, b.id)
-    }
-  }
-
-  claim every a: PersonId {
-    every b: PersonId {
-      if rules.are_lost_namesakes(home, a, b) { home.has_person(a) and home.has_person(b) }
-    }
-  }
-
-  prove every name: Text {
-    every kept: Kept {
-      keeps_one(members, kept, name) == rules.keeps_one(home, kept, name)
-    }
-  }
-
-  prove every name: Text {
-    are_all_gone(members, name) == rules.are_all_gone(home, name)
   }
 }

@@ -65,10 +65,20 @@ pub fn Kept.of(home: Household, removed: PersonId) -> Kept {
     }
   }
 
-  Kept {
+  kept = Kept {
     names: own.filter(name => others.any(other => other.names().has(name))),
     people: by_tablet(others.map(other => other.id.added_by)),
   }
+
+  prove every id: PersonId {
+    kept.has(id) == any other in others { other.id == id }
+  }
+
+  prove every name: Text {
+    kept.names.has(name) == (own.has(name) and any other in others { other.goes_by(name) })
+  }
+
+  kept
 }
 
 fn by_tablet(ids: [EntryId]) -> List<AddedBy> {
