@@ -17,6 +17,7 @@ pub type Assessment {
 }
 
 pub fn assess(take visit: Interview) -> Assessment {
+  claim identical(result.visit, old visit)
   claim result.namesakes.size == result.visit.members.size
   claim every line, own in result.namesakes {
     namesakes.are_namesakes_of(own, result.visit.members, line)

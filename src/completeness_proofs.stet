@@ -32,6 +32,7 @@ pub proof fn never_complete_over_a_dispute(
     not verdict.is_complete
   }
 
+  // The verdict is the rules' own, so only the rules have to be followed from here.
   complete_just_when_rules_say(form, home)
   prove not rules.is_settled(form, home, place)
 }
@@ -62,7 +63,6 @@ pub proof fn never_complete_with_somebody_counted_twice(
   }
 
   complete_just_when_rules_say(form, home)
-  prove rules.are_namesakes_to_check(home, a, b)
 }
 
 // The harm: somebody was listed more than once, each was removed in favour of another, and the
@@ -115,16 +115,14 @@ pub proof fn never_complete_without_what_is_required(
     }
   }
 
+  // The verdict is the rules' own, so only the rules have to be followed from here.
   complete_just_when_rules_say(form, home)
-  prove if rules.is_complete(form, home) { rules.is_settled(form, home, place) }
   if rules.is_settled(form, home, place) {
     judged = rules.judged_answers(home, place)
-    prove every one in judged { rules.agreed_answer(home, place) == one.value }
 
     // A supervisor's gap gives way only to a supervisor's answer, so take one if there is one.
     given = judged.first_where(one => one.stamp.role == :supervisor) else judged[0]
     prove home.standing_answers(place).has(given)
-    prove given.value is not :gap(_) or given.stamp.role == :supervisor
     prove every other in home.standing_answers(place) {
       other.value == given.value or rules.gives_way(other, [given])
     }

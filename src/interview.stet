@@ -166,6 +166,12 @@ pub spec fn are_distinct(slots: [Slot]) -> Bool {
 }
 
 fn slot_for(form: Questionnaire, home: Household, take place: Place, applies: Truth) -> Slot {
+  claim result.place == old place and result.applies == applies
+  claim identical(result.reading, home.answer(result.place))
+  claim form.questions.get(result.place.question)?.controls_path == result.controls_path
+  claim result.is_required == rules.is_required(form, result.place.question)
+    and result.needs_supervisor == rules.needs_supervisor(form, home, result.place)
+
   reading = home.answer(place)
   question = form.questions[place.question]
   is_required = question.is_required

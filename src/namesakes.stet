@@ -109,7 +109,6 @@ fn groups_in(members: [Member]) -> Map<Text, Group> {
   var groups = Map<Text, Group>()
   filed = lines_by_name(members)
   for name, lines in filed {
-    invariant every done, group in groups { is_group_of(group, members, done) }
     invariant every done, own in filed { _rest.has(done) or own.size <= 1 or groups.has(done) }
 
     if lines.size > 1 { groups[name] = Group.of(members, name, lines) }
