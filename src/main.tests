@@ -58,6 +58,17 @@ test "a mistake in a file exits with 1, and a missing file with 2" with scenario
 const correction: Str = embed "../examples/correction.script"
 const correction_output: Str = embed "../examples/correction.out"
 
+const readme: Str = embed "../README.md"
+const first_form: Str = embed "../examples/first.survey"
+const first_script: Str = embed "../examples/first.script"
+
+test "README.md's first run shows its files, and all that they print" with scenarios {
+  for text in [first_form, first_script, story.printed(first_form, first_script)[..]] {
+    indented = text.lines().map(line => if line.is_empty() { "\n" } else { "    {line}\n" })
+    expect readme.contains("\n\n{indented.join("")}\n")
+  }
+}
+
 test "the example script shelves a section, disputes an age and brings the section back"
     with scenarios {
   expect story.printed(story.labour, correction) == correction_output
